@@ -1,10 +1,10 @@
-import server/scenarios
-import ./account { joined, signed_in }
+import server/scenarios { anonymous }
+import ./account { teacher }
 import ./main { play }
 
-test "the class list starts empty, and only staff can read it" with scenarios {
+test "the class list starts empty, and a visitor can't read it" with scenarios {
   play(() => {
-    expect signed_in("admin").send(Server.pupils.list()).is_empty()
-    expect joined("ann").send(Server.pupils.list()) fails e and e.kind is :forbidden
+    expect teacher().send(Server.pupils.list()).is_empty()
+    expect anonymous().send(Server.pupils.list()) fails e and e.kind is :signed_out
   })
 }

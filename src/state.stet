@@ -1,23 +1,16 @@
-// What the server saves, and the rules that it follows. Rows are held in memory, and each change is
-// synced to a log on disk before the reply is sent.
+// What the server saves, and the rules that every change has to follow.
 import server/members
 import server/saved_state
 import server/store
-import ./roles { Role }
+import ../share/roles { Role }
 
 // A form shows the message that follows each `where`.
-pub type UserName = Text
-  where not it.is_blank() and it.char_count() <= 100, "Enter a name of up to 100 characters."
-
 pub type PupilName = Text
   where not it.is_blank() and it.char_count() <= 40, "Enter a name of up to 40 characters."
 
 pub data Pupil { name: PupilName }
 
-// Every user may see all of these rows. In a table that would hurt to leak, make them private.
 pub type State {
-  // By user id. Show these to others, and not email addresses.
-  pub names: store.Table<Text, UserName> = store.Table(),
   pub pupils: store.Table<Text, Pupil> = store.Table(),  // by account id
 }
 
@@ -25,35 +18,26 @@ pub State is store.Tables
 
 pub const database = saved_state.Database<State>.new()
 
-// Users sign in with an email address that they've shown is theirs. Their session is in a cookie.
+// Children have no email address, so everyone signs in with a username.
 pub const store_options: saved_state.Options = saved_state.Options {
   members: members.Options {
     token_transport: :cookie,
-    names: :confirmed_emails,
-    // So that an admin who leaves can be removed by another. Any admin can then demote or disable
-    // the rest, so say that in your README.
-    top_role: Role.admin.rank(),
+    names: :words,
+    top_role: Role.teacher.rank,  // so that a teacher who leaves can be removed by another
   },
 }
 
 pub State is saved_state.Stored {
   keeps_members = true
   keeps_jobs = true
-  staff_role = Role.staff.rank()  // The lowest rank for an export that takes `Staff`.
+  staff_role = Role.substitute.rank
 
-  // This runs after every change, whichever mutation, job or sign-up made it. If a rule is broken,
-  // nothing is saved. To add a rule, copy one of these, and test it in state.tests.
+  // This runs after every change, and nothing is saved if a rule is broken.
   fn rules(before: State, after: State, edit tx: saved_state.Tx) {
-    // A new table won't compile until it's listed here. Give it a rule, or write `name: _`.
-    State { names, pupils } = after
-
-    only_own_name = names.all_changes(before.names, (member_id, _, _) => member_id == tx.user_id)
-    tx.guard_rule(
-      "only staff can set someone else's name",
-      only_own_name or tx.role >= Role.staff.rank(),
-    )
+    State { pupils } = after
+    is_teacher = tx.role >= Role.teacher.rank
 
     same_pupils = pupils.all_changes(before.pupils, (_, _, _) => false)
-    tx.guard_rule("only staff change the class list", same_pupils or tx.role >= Role.staff.rank())
+    tx.guard_rule("only a teacher changes the class list", is_teacher or same_pupils)
   }
 }

@@ -1,24 +1,17 @@
 // These tests break each rule in `State.rules` on purpose. The mutations never do, so nothing else
-// would notice if a rule were weakened or removed. The same works for a rule that you add.
+// would notice if a rule were weakened or removed.
 
-// Returns whether the rules let `user_id` make this edit, starting from a State in which Ann is
-// a pupil.
-fn is_allowed(user_id: Str, role: Int = 0, make_edit: fn(edit State)) -> Bool {
+// Returns whether the rules let someone in this role make the edit, in a class whose pupil is Ann.
+fn is_allowed(role: Role, make_edit: fn(edit State)) -> Bool {
   var before = State {}
   before.pupils.insert("ann", Pupil { name: "Ann" })
-  var after = copy before, tx = saved_state.fake_tx(user_id, Moment.epoch(), role)
+  var after = copy before, tx = saved_state.fake_tx("ann", Moment.epoch(), role.rank)
   make_edit(edit after)
   saved_state.run_rules(before, after, edit tx)
-  tx.broken_rule is none  // It's an Error, whose text() is the rule's message, or else its name.
+  tx.broken_rule is none
 }
 
-test "only staff can set someone else's name" {
-  expect is_allowed("ann", current => current.names.put("ann", "Ann"))
-  expect not is_allowed("bo", current => current.names.put("ann", "Ann"))
-  expect is_allowed("bo", Role.staff.rank(), current => current.names.put("ann", "Ann"))
-}
-
-test "only staff change the class list" {
-  expect is_allowed("bo", Role.staff.rank(), current => current.pupils.remove("ann"))
-  expect not is_allowed("bo", current => current.pupils.remove("ann"))
+test "only a teacher changes the class list" {
+  expect is_allowed(:teacher, db => db.pupils.remove("ann"))
+  expect not is_allowed(each(Role.pupil, Role.substitute), db => db.pupils.remove("ann"))
 }

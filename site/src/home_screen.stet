@@ -1,12 +1,4 @@
 // The first screen after signing in.
-import ../../src/account
-import ./layout { Layout }
+import ./layout { MemberLayout }
 
-view HomeScreen() at "/" in Layout {
-  live name = await Server.account.my_name()
-
-  <header>
-    <h1><a href="/account">{@name}</a></h1>
-    <button on.click={Server.sign_out("/")}>"Sign out"</button>
-  </header>
-}
+view HomeScreen() at "/" in MemberLayout { <h1>"Welcome"</h1> }

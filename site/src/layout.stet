@@ -1,20 +1,52 @@
-// What the screens share.
+// The frames that go around the screens.
+import widgets/dialog
+import widgets/toasts
+import ../../src/account
 import ./sign_in { SignInAgain }
 
-// Goes around every screen.
+// Goes around every screen, including the sign-in form.
 pub view Layout(children: view()) {
   <title>"The Friday Draw"</title>
   if Server.session_ended { <SignInAgain/> }
 
-  // Put any header in here too. An invisible screen keeps its typing and its scroll position.
-  <div class.signed-out={Server.session_ended}>
-    <main class="flow narrow">children()</main>
-  </div>
+  // An invisible screen keeps its typing and its scroll position.
+  <div class="paper" class.signed-out={Server.session_ended}>children()</div>
+  <dialog.ConfirmDialog/>
+  <toasts.ToastList/>
 
   // The last title wins, and the screen's may be private.
   if Server.session_ended { <title>"Sign in again"</title> }
 }
 
+// Goes around the screens that need an account.
+pub view MemberLayout(children: view()) in Layout {
+  live me = await Server.account.me()
+
+  task live { await Server.follow_changes() }
+
+  <Masthead>
+    <nav aria-label="Sections"></nav>
+    <div class="account">
+      <a href="/account" aria-label="Your account">{@me.username}</a>
+      <button class="link" on.click={Server.sign_out("/")}>"Sign out"</button>
+    </div>
+  </Masthead>
+  <main>children()</main>
+}
+
+// The paper's name, with `children` in the bar below it.
+pub view Masthead(children: view()) {
+  <header class="masthead">
+    <a class="nameplate" href="/">"The Friday Draw"</a>
+    <div class="bar">children()</div>
+  </header>
+}
+
 // An input and its label. If what's typed is refused, Stet puts the reason after the label, inside
 // the div.
-pub view Field(label: Str, ...input) {<div><label>{label} <input .../></label></div>}
+pub view Field(label: Str, hint: Str = "", ...input) {
+  <div>
+    <label>{label} <input .../></label>
+    if not hint.is_empty() { <small class="muted">{hint}</small> }
+  </div>
+}

@@ -1,0 +1,27 @@
+.masthead { padding-top: 1.1rem; text-align: center }
+
+.nameplate {
+  font: 700 clamp(1.7rem, 4vw, 2.3rem) / 1.1 var(--font-serif);
+  letter-spacing: -0.02em;
+  color: inherit;
+  text-decoration: none;
+}
+
+.bar {
+  display: flex;
+  flex-wrap: wrap;
+  align-items: center;
+  justify-content: center;
+  column-gap: 1.5rem;
+  min-height: 2.75rem;
+  margin-top: 0.8rem;
+  border-top: 1px solid var(--foreground);
+  border-bottom: 3px double var(--foreground);
+  font-size: 0.9rem;
+}
+
+nav { display: flex; gap: clamp(0.9rem, 3vw, 1.5rem); margin-inline-end: auto }
+.account { display: flex; align-items: center; gap: 1rem }
+.account a, .account button { color: var(--muted-foreground); font-size: inherit; font-weight: 400; text-decoration: none }
+
+@media print { .masthead { display: none } }

@@ -1,0 +1,65 @@
+// The adults' accounts. A teacher can remove any other adult but never themselves, so one is always
+// left.
+import calls
+import server/backend { ShownOnce, Staff, Tx }
+import server/members
+import server/password_reset
+import ../share/roles
+import ../share/roles { Role }
+import ./access
+import ./state { database, State }
+
+pub type Username = Text
+  where 1 <= it.size <= 64 and not it.has(' '), "Enter a short username with no spaces."
+
+pub data Colleague { key id: Text, username: Text, role: Role, has_password: Bool, is_me: Bool }
+
+// If the role went to whoever came first, a stranger could take over a new server.
+pub fn add_first_teacher() {
+  members.add_admin_from_env("ADMIN_EMAIL", "ADMIN_PASSWORD", database, Role.teacher.rank)
+}
+
+export query list(staff: Staff) -> List<Colleague> {
+  access.check_teacher(staff)
+  adults = database.members().list().items.filter(member => member.role > Role.pupil.rank)
+  adults.map(member => Colleague {
+    id: member.id,
+    username: member.name,
+    role: roles.with_rank(member.role),
+    has_password: not member.invited,
+    is_me: member.id == staff.id,
+  })
+}
+
+// Returns the code with which they choose a password.
+export mutation invite(
+  staff: Staff,
+  edit _db: State,
+  edit tx: Tx,
+  username: Username,
+  role: Role,
+) -> ShownOnce {
+  access.check_teacher(staff)
+  if role is :pupil { fail calls.invalid("Add pupils to the class list instead.") }
+
+  // Inviting a pupil who has no password yet would otherwise make them staff.
+  if tx.members.any_by_name(username) is not none {
+    fail calls.invalid("Someone already has that username.", field: "username")
+  }
+
+  (member, code) =
+    password_reset.invite_by_hand(edit tx, username, members.as_staff(staff), database)
+  members.set_role(edit tx, member.id, role.rank, members.as_staff(staff), database)
+  backend.show_once(code)
+}
+
+export mutation remove(staff: Staff, edit _db: State, edit tx: Tx, id: Text) {
+  access.check_teacher(staff)
+  member = tx.members.get(id) else return
+  if member.role == Role.pupil.rank {
+    fail calls.invalid("Remove pupils from the class list instead.")
+  }
+
+  if id == staff.id { fail calls.forbidden("You can't remove your own account.") }
+  members.remove_account(edit tx, id, members.as_staff(staff), database)
+}

@@ -1,0 +1,32 @@
+import server/scenarios { TestClient }
+import ./account { teacher, with_slip }
+import ./main { play }
+
+pub fn invited(username: Str, role: Role = :substitute) -> TestClient {
+  with_slip(username, teacher().send(Server.colleagues.invite(username, role)))
+}
+
+pub fn colleague_id(username: Str) -> Text {
+  everyone = teacher().send(Server.colleagues.list())
+  copy (everyone.first_where(it => it.username == username) else panic("not listed")).id
+}
+
+test "a substitute can't list, invite or remove anyone" with scenarios {
+  play(() => {
+    (lee, _) = (invited("lee"), invited("kim"))
+    expect lee.send(Server.colleagues.list()) fails e and e.kind is :forbidden
+    expect lee.send(Server.colleagues.invite("mal", :substitute)) fails e and e.kind is :forbidden
+    expect lee.send(Server.colleagues.remove(colleague_id("kim"))) fails e
+      and e.message == "Only a teacher can do that."
+  })
+}
+
+test "a teacher can remove another, even the first, but not themselves" with scenarios {
+  play(() => {
+    (first, kim) = (teacher(), invited("kim", :teacher))
+    (first_id, kim_id) = (colleague_id("teacher@example.com"), colleague_id("kim"))
+    kim.send(Server.colleagues.remove(first_id))
+    expect first.send(Server.colleagues.list()) fails e and e.kind is :signed_out
+    expect kim.send(Server.colleagues.remove(kim_id)) fails e and e.kind is :forbidden
+  })
+}
