@@ -1,0 +1,73 @@
+// How a week's marks become tickets, and tickets become a chance.
+import ./calendar { Day }
+
+pub table Mark | title: Str {
+  unmarked     | "Not marked"
+  present      | "Present"
+  absent       | "Absent"
+  excused      | "Excused"
+}
+
+// One pupil's week, from Monday to Friday.
+pub type Marks = [Mark; 5]
+
+pub const no_marks: Marks = [Mark.unmarked; 5]
+
+// 60 divides by 1, 2, 3, 4 and 5, so no share of a week has to be rounded.
+pub const full_weight = 60
+
+pub type Tickets = Int where 0 <= it <= full_weight
+pub type DayCount = Int where 0 <= it <= 5
+
+pub fn with_mark(marks: Marks, day: Day, mark: Mark) -> Marks {
+  var changed = marks
+  changed[Int(day)] = mark
+  changed
+}
+
+pub fn days_came(marks: Marks) -> DayCount { marks.count(mark => mark is :present) }
+
+pub fn days_possible(marks: Marks) -> DayCount { marks.count(mark => mark is :present | :absent) }
+
+pub fn tickets(marks: Marks) -> Tickets {
+  spec came = marks.count(mark => mark == :present)
+  spec missed = marks.count(mark => mark == :absent)
+
+  // The weight is exactly the share of days came, out of the days that they could have come.
+  claim result * (came + missed) == full_weight * came
+
+  // Only an absence that isn't excused costs anything, and only never coming costs everything.
+  claim (result == full_weight) == (missed == 0)
+  claim (result == 0) == (came == 0 and missed > 0)
+
+  possible = days_possible(marks)
+  if possible == 0 { full_weight } else { full_weight * days_came(marks) / possible }
+}
+
+pub proof fn excused_days_cost_nothing(marks: Marks, day: Day) {
+  claim tickets(with_mark(marks, day, :excused)) == tickets(with_mark(marks, day, :unmarked))
+  claim tickets(with_mark(marks, day, :excused)) >= tickets(with_mark(marks, day, :absent))
+  claim tickets([Mark.excused; 5]) == full_weight
+}
+
+pub proof fn coming_never_hurts(marks: Marks, day: Day) {
+  claim tickets(with_mark(marks, day, :present)) >= tickets(marks)
+}
+
+// In tenths of a percent.
+pub type Chance = Int where 0 <= it <= 1_000
+
+// The chance that `own` tickets have in a hat with `others` more. It's rounded to the nearest
+// tenth of a percent, but never to "no chance" or to "certain".
+pub fn chance(own: Tickets, others: Size) -> Chance {
+  claim (result == 0) == (own == 0)
+  claim (result == 1_000) == (own > 0 and others == 0)
+  claim if 1 < result < 999 {
+    2 * (result * (own + others) - 1_000 * own).abs() <= own + others
+  }
+
+  if own == 0 { return 0 }
+  if others == 0 { return 1_000 }
+  total = own + others
+  ((2_000 * own + total) / (2 * total)).clamp(1, 999)
+}
