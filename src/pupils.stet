@@ -1,10 +1,115 @@
-// The class list.
-import server/backend { Staff }
+// The class list. Each pupil has an account, which a sign-in slip opens.
+import calls { Edit }
+import text_search
+import unicode
+import server/backend { ShownOnce, Staff, Tx }
+import server/members
+import server/password_reset
+import ../share/calendar
+import ../share/calendar { Week }
 import ./access
-import ./state { State }
+import ./classroom
+import ./state { database, Pupil, State }
 
-pub data ListedPupil { key id: Text, name: Text }
+pub type PupilName = state.PupilName
+pub data ListedPupil { key id: Text, name: PupilName, username: Text, has_password: Bool }
 
-export query list(staff: Staff, db: State) -> List<ListedPupil> {
-  access.pupils(db, staff).map(((id, pupil)) => ListedPupil { id, name: pupil.name })
+export query list(staff: Staff) -> List<ListedPupil> {
+  access.check_teacher(staff)
+  access.pupils(database.state(), staff).filter_map(((id, pupil)) => {
+    member = try database.members().get(id)
+    ListedPupil { id, name: pupil.name, username: member.name, has_password: not member.invited }
+  })
+}
+
+// Takes a name on each line, and adds all of them or none.
+export mutation add(staff: Staff, edit db: State, edit tx: Tx, names: Text) {
+  access.check_teacher(staff)
+  _ = classroom.existing(db)
+  lines = names.lines().filter(line => not unicode.trim(line).is_empty())
+  if lines.is_empty() {
+    fail calls.invalid("Enter at least one name.", field: "names")
+  }
+
+  first_week = calendar.school_week(db.today(tx.now))
+  for line in lines { _ = enroll(edit db, edit tx, tidied(line), first_week) }
+}
+
+// Returns the new pupil's id.
+pub fn enroll(edit db: State, edit tx: Tx, name: PupilName, first_week: Week) -> Text {
+  check_name_is_free(db, name)
+  account = members.add_account(edit tx, free_username(tx, name), members.no_password(), database)
+  db.pupils.insert(account.id, Pupil { name, first_week })
+  account.id
+}
+
+export mutation rename(
+  staff: Staff,
+  edit db: State,
+  id: Text,
+  change: Edit<PupilName>,
+) -> PupilName {
+  pupil = access.pupil_to_change(db, staff, id)
+  name = tidied(change.over(pupil.name))
+  check_name_is_free(db, name, except: id)
+  db.pupils.put(id, Pupil { ..pupil, name })
+  name
+}
+
+export mutation remove(staff: Staff, edit db: State, edit tx: Tx, id: Text) {
+  _ = access.pupil_to_change(db, staff, id)
+  withdraw(edit db, edit tx, staff, id)
+}
+
+// Deletes a pupil and their account.
+pub fn withdraw(edit db: State, edit tx: Tx, staff: Staff, id: Str) {
+  members.remove_account(edit tx, id, members.as_staff(staff), database)
+  db.pupils.remove(id)
+}
+
+// Returns the code for a new sign-in slip. Any earlier code stops working. So does their password,
+// but only if `is_reset` says that the teacher knew that they had one.
+export mutation new_slip(
+  staff: Staff,
+  edit db: State,
+  edit tx: Tx,
+  id: Text,
+  is_reset: Bool,
+) -> ShownOnce {
+  pupil = access.pupil_to_change(db, staff, id)
+  member = tx.members.get(id) else panic("every pupil has an account")
+  if not member.invited {
+    if not is_reset {
+      fail calls.invalid("{pupil.name} has just chosen a password.").with_code("has_password")
+    }
+
+    members.set_password(edit tx, id, members.no_password(), members.as_staff(staff), database)
+  }
+
+  (_, code) = password_reset.invite_by_hand(edit tx, member.name, members.as_staff(staff), database)
+  backend.show_once(code)
+}
+
+fn tidied(typed: Str) -> PupilName {
+  name = unicode.trim(typed).replace("\t", " ")
+  PupilName.of(name) else fail calls.invalid("Put one name on each line, of up to 40 characters.")
+}
+
+fn check_name_is_free(db: State, name: Str, except: Str = "") {
+  if db.pupils.find(it => it.name, unicode.name_key(name)) is some((id, _)) and id != except {
+    fail calls.invalid("Two pupils would be called {name}. Add an initial to tell them apart.")
+  }
+}
+
+// A first name is easy to remember and to type, so Zoë Park is "zoe", and a second Zoe is "zoe2".
+fn free_username(tx: Tx, name: Str) -> Text {
+  letters = text_search.fold(name.cut(' ').0).bytes.filter(letter => letter is 'a'..='z')
+  stem = if letters.is_empty() { "pupil" } else { letters.utf8_lossy().first_bytes(20) }
+  var username = Text(stem), number = 1
+  while tx.members.any_by_name(username) is not none {
+    number += 1
+    username = "{stem}{number}"
+  }
+
+  username
 }

@@ -1,10 +1,83 @@
-import server/scenarios { anonymous }
-import ./account { teacher }
+import server/scenarios { TestClient, anonymous }
+import ./account { signed_in, teacher, with_slip }
+import ./classroom { class_of }
+import ./colleagues { colleague_id, invited }
 import ./main { play }
 
-test "the class list starts empty, and a visitor can't read it" with scenarios {
+with scenarios
+
+pub fn listed(staff: TestClient, name: Str) -> ListedPupil {
+  copy (staff.send(Server.pupils.list()).first_where(it => it.name == name)
+    else panic("not listed"))
+}
+
+// Gives a pupil their slip, and signs them in.
+pub fn as_pupil(staff: TestClient, name: Str) -> TestClient {
+  pupil = listed(staff, name)
+  with_slip(pupil.username, staff.send(Server.pupils.new_slip(pupil.id, false)))
+}
+
+test "pupils are listed by name, each with a username of their own" {
   play(() => {
-    expect teacher().send(Server.pupils.list()).is_empty()
-    expect anonymous().send(Server.pupils.list()) fails e and e.kind is :signed_out
+    ms_okafor = class_of(["Zoë Park", " Émile\tRoy ", "", "Zoe Adams", "李明"])
+    expect ms_okafor.send(Server.pupils.list()).map(it => "{it.name}: {it.username}")
+      == ["Émile Roy: emile", "Zoe Adams: zoe2", "Zoë Park: zoe", "李明: pupil"]
+  })
+}
+
+test "a list with a mistake in it adds nobody" {
+  play(() => {
+    expect teacher().send(Server.pupils.add("Ann")) fails e
+      and e.message == "Set up the class first."
+    ms_okafor = class_of(["Ann"])
+    expect ms_okafor.send(Server.pupils.add("Bo\nANN")) fails e
+      and e.message.contains("Add an initial")
+    expect ms_okafor.send(Server.pupils.add("Bo\n{"x".repeat(41)}")) fails e
+      and e.message.contains("40")
+    expect ms_okafor.send(Server.pupils.add(" \n")) fails e and e.message.contains("at least one")
+    expect ms_okafor.send(Server.pupils.list()).size == 1
+  })
+}
+
+test "a pupil can be renamed, but not to a classmate's name" {
+  play(() => {
+    ms_okafor = class_of(["ann", "Bo"])
+    id = listed(ms_okafor, "ann").id
+    expect ms_okafor.send(Server.pupils.rename(id, Edit.of("ann", "bo"))) fails e
+      and e.kind is :invalid
+    expect ms_okafor.send(Server.pupils.rename(id, Edit.of("ann", "Ann"))) == "Ann"
+  })
+}
+
+test "a new slip ends a password only when the teacher means it to" {
+  play(() => {
+    ms_okafor = class_of(["Ann"])
+    (ann, id) = (as_pupil(ms_okafor, "Ann"), listed(ms_okafor, "Ann").id)
+    expect ms_okafor.send(Server.pupils.new_slip(id, false)) fails e and e.code == "has_password"
+    expect ann.send(Server.account.me()).role is :pupil
+
+    code = ms_okafor.send(Server.pupils.new_slip(id, true))
+    expect ann.send(Server.account.me()) fails e and e.kind is :signed_out
+    expect with_slip("ann", code).send(Server.account.me()).username == "ann"
+  })
+}
+
+test "a removed pupil is signed out" {
+  play(() => {
+    ms_okafor = class_of(["Ann"])
+    ann = as_pupil(ms_okafor, "Ann")
+    ms_okafor.send(Server.pupils.remove(listed(ms_okafor, "Ann").id))
+    expect ann.send(Server.account.me()) fails e and e.kind is :signed_out
+  })
+}
+
+test "pupils' accounts and adults' aren't mixed up" {
+  play(() => {
+    (ms_okafor, _) = (class_of(["Ann"]), invited("lee"))
+    expect ms_okafor.send(Server.colleagues.invite("Ann", :teacher)) fails e and e.kind is :invalid
+    expect ms_okafor.send(Server.colleagues.remove(listed(ms_okafor, "Ann").id)) fails e
+      and e.kind is :invalid
+    expect ms_okafor.send(Server.pupils.new_slip(colleague_id("lee"), true)) fails e
+      and e.kind is :not_found
   })
 }

@@ -1,0 +1,33 @@
+import server/scenarios { TestClient }
+import ./account { teacher }
+import ./colleagues { invited }
+import ./main { play }
+import ./pupils
+
+// Sets up a class with these pupils, and returns its teacher.
+pub fn class_of(names: [Str], zone: Str = "UTC") -> TestClient {
+  ms_okafor = teacher()
+  ms_okafor.send(Server.classroom.set_up(Settings { name: "Room 12", zone }))
+  if not names.is_empty() { ms_okafor.send(Server.pupils.add(names.join("\n"))) }
+  ms_okafor
+}
+
+test "a class is set up once, by a teacher, in a real time zone" with scenarios {
+  play(() => {
+    setting_up = Server.classroom.set_up(Settings { name: "Room 12", zone: "Asia/Tokyo" })
+    expect invited("lee").send(setting_up) fails e and e.kind is :forbidden
+    expect class_of([], zone: "Mars/Olympus") fails e and e.message.contains("Choose a time zone")
+    teacher().send(setting_up)
+    expect teacher().send(setting_up) fails e and e.message.contains("already been set up")
+  })
+}
+
+test "a change of settings doesn't overwrite one that it hasn't seen" with scenarios {
+  play(() => {
+    (ms_okafor, seen) = (class_of([]), Settings { name: "Room 12", zone: "UTC" })
+    _ = ms_okafor.send(Server.classroom.update(Edit.of(seen, Settings { ..seen, name: "5B" })))
+    late = Server.classroom.update(Edit.of(seen, Settings { ..seen, name: "5C" }))
+    expect ms_okafor.send(late) fails _
+    expect ms_okafor.send(Server.classroom.settings())?.name == "5B"
+  })
+}
