@@ -39,6 +39,7 @@ fn set_up_users(name: Str) -> Customer {
   ms_okafor.send(Server.pupils.add("{name}\nnew {name}"))
   (substitute, leaver) = (invited("sub-{name}"), invited("left-{name}"))
   pupil = as_pupil(ms_okafor, name)
+  _ = ms_okafor.send(Server.pupils.new_slip(listed(ms_okafor, "new {name}").id, false))
   Customer {
     people: [pupil],
     staff: [copy ms_okafor, copy substitute],

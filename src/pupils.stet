@@ -1,5 +1,6 @@
 // The class list. Each pupil has an account, which a sign-in slip opens.
 import calls { Edit }
+import fields
 import text_search
 import unicode
 import server/backend { ShownOnce, Staff, Tx }
@@ -13,6 +14,8 @@ import ./state { database, Pupil, State }
 
 pub type PupilName = state.PupilName
 pub data ListedPupil { key id: Text, name: PupilName, username: Text, has_password: Bool }
+
+pub ListedPupil is fields.Fields
 
 export query list(staff: Staff) -> List<ListedPupil> {
   access.check_teacher(staff)

@@ -1,5 +1,6 @@
+import test_tabs { css, open_tab }
 import server/scenarios { TestClient, anonymous }
-import ./account { signed_in, teacher, with_slip }
+import ./account { fill_in_slip, signed_in, teacher, with_slip }
 import ./classroom { class_of }
 import ./colleagues { colleague_id, invited }
 import ./main { play }
@@ -79,5 +80,46 @@ test "pupils' accounts and adults' aren't mixed up" {
       and e.kind is :invalid
     expect ms_okafor.send(Server.pupils.new_slip(colleague_id("lee"), true)) fails e
       and e.kind is :not_found
+  })
+}
+
+// ## Through the page
+
+test "the teacher adds, renames and removes pupils" with test_tabs {
+  play(() => {
+    tab = class_of([]).open_tab("/class")
+    expect tab.is_visible("Who's in your class?")
+    tab.type("Names, one on each line", "Cy\nAnn\nBo")
+    tab.click("Add to the class")
+    expect tab.is_visible("3 pupils in the draw")
+
+    tab.click("Actions for Ann")
+    tab.click("Rename")
+    tab.type("Name", "Di")
+    tab.click("Save")
+    tab.click("Actions for Bo")
+    tab.click("Remove from class")
+    tab.click("Remove")
+    expect tab.texts(css("td .name")) == ["Cy", "Di"]
+  })
+}
+
+test "slips are made for those with no password, and let them in" with test_tabs {
+  play(() => {
+    ms_okafor = class_of(["Ann", "Bo", "Cy"])
+    (bo, tab) = (as_pupil(ms_okafor, "Bo"), ms_okafor.open_tab("/class"))
+    tab.click("Make 2 slips")
+    expect tab.texts(css("dd.username")) == ["ann", "cy"]
+    phone = open_tab("/", browser: "phone")
+    phone.click("I have a sign-in slip")
+    fill_in_slip(phone, "cy", tab.texts(css("dd.code"))[1])
+    expect phone.is_visible("Sign out")
+
+    tab.click("Done")
+    tab.click("Actions for Bo")
+    tab.click("New sign-in slip")
+    expect bo.send(Server.account.me()).username == "bo"
+    tab.click("Reset")
+    expect tab.texts(css("dd.username")) == ["bo"]
   })
 }

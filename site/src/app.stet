@@ -3,6 +3,7 @@ import calls { CallError }
 import site
 import ./layout { Layout, Masthead }
 import ./account_screen
+import ./class_screen
 import ./home_screen
 import ./sign_in { SignInForm }
 

@@ -21,6 +21,9 @@
 }
 
 nav { display: flex; gap: clamp(0.9rem, 3vw, 1.5rem); margin-inline-end: auto }
+nav a { padding-block: 0.65rem; color: inherit; font-weight: 500; text-decoration: none; white-space: nowrap }
+nav a:hover { color: var(--primary-text) }
+nav a[aria-current] { font-weight: 700; box-shadow: inset 0 -3px var(--foreground) }
 .account { display: flex; align-items: center; gap: 1rem }
 .account a, .account button { color: var(--muted-foreground); font-size: inherit; font-weight: 400; text-decoration: none }
 

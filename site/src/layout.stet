@@ -1,4 +1,5 @@
 // The frames that go around the screens.
+import router
 import widgets/dialog
 import widgets/toasts
 import ../../src/account
@@ -25,7 +26,9 @@ pub view MemberLayout(children: view()) in Layout {
   task live { await Server.follow_changes() }
 
   <Masthead>
-    <nav aria-label="Sections"></nav>
+    <nav aria-label="Sections">
+      if @me.role is :teacher { <SectionLink section="class">"Class"</SectionLink> }
+    </nav>
     <div class="account">
       <a href="/account" aria-label="Your account">{@me.username}</a>
       <button class="link" on.click={Server.sign_out("/")}>"Sign out"</button>
@@ -34,12 +37,26 @@ pub view MemberLayout(children: view()) in Layout {
   <main>children()</main>
 }
 
+view SectionLink(section: Str, children: view()) {
+  <a href="/{section}" aria-current={if router.segments().first() == section { "page" }}>
+    children()
+  </a>
+}
+
 // The paper's name, with `children` in the bar below it.
 pub view Masthead(children: view()) {
   <header class="masthead">
     <a class="nameplate" href="/">"The Friday Draw"</a>
     <div class="bar">children()</div>
   </header>
+}
+
+// A screen's heading, under a small line that says which section it's in.
+pub view Headline(kicker: Str, children: view()) {
+  <div>
+    <p class="kicker">{kicker}</p>
+    <h1>children()</h1>
+  </div>
 }
 
 // An input and its label. If what's typed is refused, Stet puts the reason after the label, inside
