@@ -17,13 +17,15 @@
 h1 { font-size: clamp(1.9rem, 4.4vw, 3rem); font-weight: 700; line-height: 1.08; letter-spacing: -0.015em; text-wrap: balance }
 h2 { font-size: 1.35rem; font-weight: 700; line-height: 1.2; letter-spacing: -0.005em }
 .kicker { margin-bottom: 0.5rem; color: var(--muted-foreground); font-size: 0.75rem; font-weight: 700; letter-spacing: 0.09em; text-transform: uppercase }
+.deck { max-width: 42rem; color: var(--muted-foreground); font: 1.2rem / 1.45 var(--font-serif) }
 .note { color: var(--muted-foreground); font-size: 0.85rem; line-height: 1.45 }
 .name { font: 600 1.05rem var(--font-serif) }
 
 /* A wide story with a narrow column beside it. Each part of that column starts with a rule. */
 .spread { display: grid; grid-template-columns: minmax(0, 1fr) 18rem; align-items: start; gap: 2rem 2.5rem }
 .spread > aside { display: grid; gap: 1.75rem }
-.spread section { display: grid; gap: 0.7rem; padding-top: 0.7rem; border-top: 1px solid var(--foreground) }
+.halves { display: grid; grid-template-columns: repeat(auto-fit, minmax(min(19rem, 100%), 1fr)); align-items: start; gap: 2rem 2.5rem }
+:is(.spread, .halves) section { display: grid; gap: 0.7rem; padding-top: 0.7rem; border-top: 1px solid var(--foreground) }
 
 @media (width < 60rem) { .spread { grid-template-columns: minmax(0, 1fr) } }
 

@@ -1,3 +1,4 @@
+import test_tabs { css, role }
 import server/scenarios { TestClient }
 import ./account { teacher }
 import ./colleagues { invited }
@@ -29,5 +30,20 @@ test "a change of settings doesn't overwrite one that it hasn't seen" with scena
     late = Server.classroom.update(Edit.of(seen, Settings { ..seen, name: "5C" }))
     expect ms_okafor.send(late) fails _
     expect ms_okafor.send(Server.classroom.settings())?.name == "5B"
+  })
+}
+
+test "the teacher sets up her class, and later moves it to another zone" with scenarios, test_tabs {
+  play(() => {
+    tab = teacher().open_tab("/")
+    tab.type("Name of the class", "5B")
+    tab.click("Set up my class")
+    expect teacher().send(Server.classroom.settings()) == Settings { name: "5B", zone: "UTC" }
+
+    tab.click("Settings and substitutes")
+    tab.type("The school's time zone", "new york")
+    tab.click(role(:option, "America/New York"))
+    tab.click("Save")
+    expect teacher().send(Server.classroom.settings())?.zone == "America/New_York"
   })
 }

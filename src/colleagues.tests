@@ -1,3 +1,4 @@
+import test_tabs { css }
 import server/scenarios { TestClient }
 import ./account { teacher, with_slip }
 import ./main { play }
@@ -28,5 +29,20 @@ test "a teacher can remove another, even the first, but not themselves" with sce
     kim.send(Server.colleagues.remove(first_id))
     expect first.send(Server.colleagues.list()) fails e and e.kind is :signed_out
     expect kim.send(Server.colleagues.remove(kim_id)) fails e and e.kind is :forbidden
+  })
+}
+
+test "a teacher gives a substitute a slip, and later removes them" with scenarios, test_tabs {
+  play(() => {
+    tab = teacher().open_tab("/class/settings")
+    tab.type("Their username", "lee")
+    tab.click("Make their slip")
+    lee = with_slip("lee", tab.texts(css("dd.code"))[0])
+    expect lee.send(Server.account.me()).role is :substitute
+
+    tab.click("Done")
+    tab.click("Remove lee")
+    tab.click("Remove")
+    expect lee.send(Server.account.me()) fails e and e.kind is :signed_out
   })
 }

@@ -46,6 +46,9 @@ view ClassScreen() at "/class" in MemberLayout {
           </button>
         </section>
       }
+      <section>
+        <a href="/class/settings">"Settings and substitutes"</a>
+      </section>
     </aside>
   </div>
   if not @slips.is_empty() and not make_slips.running {

@@ -1,4 +1,27 @@
-// The first screen after signing in.
-import ./layout { MemberLayout }
+// The first screen after signing in, which sets up a new class or sends each person on to theirs.
+import router
+import ../../src/account
+import ../../src/classroom
+import ./layout { Headline, MemberLayout }
+import ./settings_forms { SetUpForm }
 
-view HomeScreen() at "/" in MemberLayout { <h1>"Welcome"</h1> }
+view HomeScreen() at "/" in MemberLayout {
+  live me = await Server.account.me()
+  live settings = await Server.classroom.settings()
+
+  task move_on {
+    run while @settings is not none
+
+    if @me.role is :teacher { router.replace("/class") }
+  }
+
+  if @settings is none {
+    <Headline kicker="First edition">"Put away the scissors"</Headline>
+    <p class="deck">
+      "Take the register each morning and draw on Friday. The tickets count themselves. First, tell us about your class."
+    </p>
+    <SetUpForm on.submit={await Server.classroom.set_up(value)}>
+      <button class="primary">"Set up my class"</button>
+    </SetUpForm>
+  }
+}
