@@ -64,10 +64,13 @@ export mutation remove(staff: Staff, edit db: State, edit tx: Tx, id: Text) {
   withdraw(edit db, edit tx, staff, id)
 }
 
-// Deletes a pupil and their account.
+// Deletes a pupil, their account and their marks.
 pub fn withdraw(edit db: State, edit tx: Tx, staff: Staff, id: Str) {
   members.remove_account(edit tx, id, members.as_staff(staff), database)
   db.pupils.remove(id)
+  for key in db.marks.all().keys() {
+    if key.1 == id { db.marks.remove(key) }
+  }
 }
 
 // Returns the code for a new sign-in slip. Any earlier code stops working. So does their password,

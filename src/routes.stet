@@ -5,6 +5,7 @@ import ./account
 import ./classroom
 import ./colleagues
 import ./pupils
+import ./register
 import ./state { database }
 
 pub fn config() -> http.Config {
@@ -19,6 +20,7 @@ pub fn add(edit router: backend.Router) {
   classroom.add_routes(edit router)
   colleagues.add_routes(edit router)
   pupils.add_routes(edit router)
+  register.add_routes(edit router)
   backend.add_sign_out(edit router, database)
 }
 

@@ -2,11 +2,17 @@
 import time
 import tzdata
 import unicode
+import extra/text_order
 import server/members
+import server/private_rows { Private, Reader }
 import server/saved_state
 import server/store
-import ../share/calendar { Week }
+import ../share/calendar
+import ../share/calendar { Day, Week }
 import ../share/roles { Role }
+import ../share/sheet
+import ../share/sheet { Line, Sheet }
+import ../share/weight { Marks, no_marks }
 
 // A form shows the message that follows each `where`.
 pub type PupilName = Text
@@ -28,14 +34,37 @@ pub PupilIndexes is store.Indexes<Text, Pupil> {
 }
 
 pub type State {
-  pub classroom: Classroom? = none,  // It's none until the teacher has set it up.
-  // by account id
+  // It's none until the teacher has set it up.
+  pub classroom: Classroom? = none,
+  // By account id.
   pub pupils: store.Table<Text, Pupil, store.InMemory, PupilIndexes> = store.Table(),
+  // By week and pupil. Each row is private to its pupil.
+  pub marks: store.Table<(Week, Text), Private<Marks>> = store.Table(),
+  pub closed_days: store.Table<Week, List<Day>> = store.Table(),
 }
 
 pub fn State.today(self, now: Moment) -> time.Date {
   classroom = @classroom else return time.date(now)
   tzdata.load(classroom.zone)?.to_local(now).date else time.date(now)
+}
+
+// Gathers a week's marks in order of name. The caller has to have the right to read them all.
+pub fn State.sheet(self, week: Week, reader_for: fn(Str) -> Reader) -> Sheet {
+  closed_days = @closed_days.get(week) else []
+  var lines = List<Line>()
+  for (id, pupil) in @pupils.all().to_list() {
+    if pupil.first_week > week { continue }
+    saved = opened(@marks.get((week, id)), reader_for(id))
+    lines.push(Line { id, name: pupil.name, marks: sheet.counted(saved, closed_days) })
+  }
+
+  text_order.sort_by(edit lines, line => line.name)
+  Sheet { week, lines, closed_days }
+}
+
+pub fn opened(row: Private<Marks>?, reader: Reader) -> Marks {
+  stored = row else return no_marks
+  stored.read(reader) else panic("marks are filed under their own pupil")
 }
 
 pub State is store.Tables
@@ -58,11 +87,36 @@ pub State is saved_state.Stored {
 
   // This runs after every change, and nothing is saved if a rule is broken.
   fn rules(before: State, after: State, edit tx: saved_state.Tx) {
-    State { classroom, pupils } = after
+    State { classroom, pupils, marks, closed_days } = after
     is_teacher = tx.role >= Role.teacher.rank
 
     same_class =
       classroom == before.classroom and pupils.all_changes(before.pupils, (_, _, _) => false)
     tx.guard_rule("only a teacher changes the class", is_teacher or same_class)
+
+    same_register = marks.all_changes(before.marks, (_, _, _) => false)
+      and closed_days.all_changes(before.closed_days, (_, _, _) => false)
+    tx.guard_rule("only staff take the register", tx.role >= Role.substitute.rank or same_register)
+
+    well_filed =
+      marks.all_changes(before.marks, ((_, id), _, row) => row is none or row?.owner == id)
+    tx.guard_rule("marks are private to their own pupil", well_filed)
+    if not well_filed { return }
+
+    none_early = marks.all_changes(before.marks, ((week, id), old_row, new_row) => {
+      reader = private_rows.read_as(id)
+      not marks_ahead(week, opened(old_row, reader), opened(new_row, reader), after.today(tx.now))
+    })
+
+    tx.guard_rule("nobody is marked present or absent ahead of the day", none_early)
   }
+}
+
+fn marks_ahead(week: Week, old_marks: Marks, new_marks: Marks, today: time.Date) -> Bool {
+  Day.all.any(day => {
+    mark = new_marks[Int(day)]
+    mark != old_marks[Int(day)]
+      and mark is :present | :absent
+      and not calendar.has_come(week, day, today)
+  })
 }

@@ -1,14 +1,25 @@
 // These tests break each rule in `State.rules` on purpose. The mutations never do, so nothing else
 // would notice if a rule were weakened or removed.
 
-// Returns whether the rules let someone in this role make the edit, in a class whose pupil is Ann.
+import ../share/weight { marks_of }
+
+// The week of Monday 2027-03-01.
+const week = 2_983
+
+// Returns whether the rules let someone in this role make the edit, on that week's Wednesday. The
+// class has one pupil, Ann.
 fn is_allowed(role: Role, make_edit: fn(edit State)) -> Bool {
   var before = State {}
   before.pupils.insert("ann", Pupil { name: "Ann", first_week: 0 })
-  var after = copy before, tx = saved_state.fake_tx("ann", Moment.epoch(), role.rank)
+  now = calendar.date_of(week, :wednesday).start_of_day()
+  var after = copy before, tx = saved_state.fake_tx("ann", now, role.rank)
   make_edit(edit after)
   saved_state.run_rules(before, after, edit tx)
   tx.broken_rule is none
+}
+
+fn mark_ann(edit db: State, letters: Str) {
+  db.marks.put((week, "ann"), Private("ann", marks_of(letters)))
 }
 
 test "only a teacher changes the class" {
@@ -16,4 +27,20 @@ test "only a teacher changes the class" {
   expect is_allowed(:teacher, db => db.pupils.remove("ann"))
   expect not is_allowed(lower, db => db.pupils.remove("ann"))
   expect not is_allowed(lower, db => { db.classroom = Classroom { name: "Mine", zone: "UTC" } })
+}
+
+test "only staff take the register" {
+  expect is_allowed(:substitute, db => mark_ann(edit db, "P...."))
+  expect not is_allowed(:pupil, db => mark_ann(edit db, "P...."))
+  expect not is_allowed(:pupil, db => db.closed_days.put(week, [:monday]))
+}
+
+test "marks are private to their own pupil" {
+  expect not is_allowed(:teacher, db => db.marks.put((week, "ann"), Private("bo", no_marks)))
+}
+
+test "nobody is marked present or absent ahead of the day" {
+  expect is_allowed(:teacher, db => mark_ann(edit db, "PAPEE"))
+  letters = each("...P.", "....A")
+  expect not is_allowed(:teacher, db => mark_ann(edit db, letters))
 }

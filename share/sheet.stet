@@ -1,0 +1,33 @@
+// One week of the register, for the whole class.
+import ./calendar { Day, Week }
+import ./weight
+import ./weight { Mark, Marks }
+
+// `marks` are the ones that count, so a day with no school has none.
+pub data Line { key id: Text, name: Text, marks: Marks }
+
+pub data Sheet { week: Week, lines: List<Line>, closed_days: List<Day> }
+
+pub fn Line.mark_on(self, day: Day) -> Mark { @marks[Int(day)] }
+
+pub fn Sheet.school_days(self) -> List<Day> { Day.all.filter(day => not @closed_days.has(day)) }
+
+pub fn Sheet.count(self, day: Day, mark: Mark) -> Size {
+  @lines.count(line => line.mark_on(day) == mark)
+}
+
+// The school days on which someone has no mark.
+pub fn Sheet.unfinished_days(self) -> List<Day> {
+  @school_days().filter(day => @count(day, :unmarked) > 0)
+}
+
+// A closed day's marks stay saved, so that closing one by mistake loses nothing.
+pub fn counted(saved: Marks, closed_days: [Day]) -> Marks {
+  claim every day: Day {
+    result[Int(day)] == if closed_days.has(day) { Mark.unmarked } else { saved[Int(day)] }
+  }
+
+  var marks = saved
+  for day in closed_days { marks[Int(day)] = :unmarked }
+  marks
+}

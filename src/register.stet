@@ -1,0 +1,76 @@
+// Taking the register.
+import calls
+import time
+import server/backend { Now, Staff }
+import server/private_rows { Private }
+import ../share/calendar
+import ../share/calendar { Day, Week }
+import ../share/sheet { Sheet }
+import ../share/weight
+import ../share/weight { Mark }
+import ./access
+import ./classroom
+import ./state { State }
+
+pub data Register { class_name: Text, today: time.Date, sheet: Sheet }
+
+// One pupil's square on one day.
+pub data Square { pupil_id: Text, week: Week, day: Day }
+
+// Gives the current week unless another is asked for.
+export query of_week(staff: Staff, db: State, now: Now, week: Week?) -> Register {
+  today = db.today(now)
+  shown = week else calendar.week_of(today)
+  check_is_near(shown, today)
+  Register { class_name: classroom.existing(db).name, today, sheet: access.sheet(db, staff, shown) }
+}
+
+export mutation set_mark(staff: Staff, edit db: State, now: Now, square: Square, mark: Mark) {
+  Square { pupil_id, week, day } = square
+  saved = access.marks(db, staff, week, pupil_id)
+  check_can_mark(db, week, day, mark, db.today(now))
+  db.marks.put((week, pupil_id), Private(pupil_id, weight.with_mark(saved, day, mark)))
+}
+
+// This fills only the blanks, so it can't undo a mark that the caller's screen hadn't shown yet.
+export mutation mark_rest_present(staff: Staff, edit db: State, now: Now, week: Week, day: Day) {
+  check_can_mark(db, week, day, :present, db.today(now))
+  for line in access.sheet(db, staff, week).lines {
+    if line.mark_on(day) is not :unmarked { continue }
+    saved = access.marks(db, staff, week, line.id)
+    db.marks.put((week, line.id), Private(line.id, weight.with_mark(saved, day, :present)))
+  }
+}
+
+// For a holiday or a snow day.
+export mutation set_closed(
+  _staff: Staff,
+  edit db: State,
+  now: Now,
+  week: Week,
+  day: Day,
+  is_closed: Bool,
+) {
+  check_is_near(week, db.today(now))
+  was_closed = db.closed_days.get(week) else []
+  db.closed_days.put(week, Day.all.filter(it => if it == day {
+    is_closed
+  } else {
+    was_closed.has(it)
+  }))
+}
+
+pub fn check_is_near(week: Week, today: time.Date) {
+  if week > calendar.week_of(today) + 1 { fail calls.invalid("That week is too far ahead.") }
+}
+
+fn check_can_mark(db: State, week: Week, day: Day, mark: Mark, today: time.Date) {
+  check_is_near(week, today)
+  if (db.closed_days.get(week) else []).has(day) {
+    fail calls.invalid("{day.title} is marked as a day with no school.")
+  }
+
+  if mark is :present | :absent and not calendar.has_come(week, day, today) {
+    fail calls.invalid("That {day.title} hasn't come yet. Until it does, you can only excuse it.")
+  }
+}

@@ -1,0 +1,137 @@
+import tasks
+import server/scenarios { TestClient, kill, move_clock, start, stored_rows }
+import ../share/weight { Marks, marks_of }
+import ./classroom { class_of }
+import ./colleagues { invited }
+import ./main { play }
+import ./pupils { as_pupil, listed }
+
+with scenarios
+
+// The week in which every scene starts.
+pub const first_week = 2_983
+
+expect "{calendar.date_of(first_week, :monday)}" == "2027-03-01"
+
+pub fn skip_days(count: Int) { move_clock(24h * count) }
+
+// Gives each named pupil a week of marks, such as "PAE..".
+pub fn mark_week(staff: TestClient, weeks: [(Str, Str)], week: Week = first_week) {
+  for (name, letters) in weeks {
+    pupil_id = listed(staff, name).id
+    for day in Day.all {
+      mark = marks_of(letters)[Int(day)]
+      if mark is not :unmarked {
+        staff.send(Server.register.set_mark(Square { pupil_id, week, day }, mark))
+      }
+    }
+  }
+}
+
+pub fn all_marks(staff: TestClient, week: Week? = none) -> List<Marks> {
+  staff.send(Server.register.of_week(week)).sheet.lines.map(line => line.marks)
+}
+
+pub fn square(staff: TestClient, name: Str, day: Day, week: Week = first_week) -> Square {
+  Square { pupil_id: listed(staff, name).id, week, day }
+}
+
+test "marks survive a restart, and Monday starts fresh" {
+  play(() => {
+    ms_okafor = class_of(["Bo", "Ann"])
+    skip_days(2)
+    mark_week(ms_okafor, [("Ann", "PAE.."), ("Bo", "AP...")])
+    kill()
+    start([])
+    skip_days(4)
+    expect all_marks(ms_okafor) == [marks_of("PAE.."), marks_of("AP...")]
+    skip_days(1)
+    expect all_marks(ms_okafor) == [marks_of("....."), marks_of(".....")]
+  })
+}
+
+test "a day that hasn't come can only be excused, up to next week" {
+  play(() => {
+    ms_okafor = class_of(["Ann"])
+    early =
+      Server.register.set_mark(square(ms_okafor, "Ann", :tuesday), each(Mark.present, Mark.absent))
+    expect ms_okafor.send(early) fails e and e.message.contains("Tuesday hasn't come yet")
+    expect ms_okafor.send(Server.register.mark_rest_present(first_week, :tuesday)) fails e
+      and e.kind is :invalid
+    mark_week(ms_okafor, [("Ann", "....E")], week: first_week + 1)
+    expect mark_week(ms_okafor, [("Ann", "E....")], week: first_week + 2) fails e
+      and e.message == "That week is too far ahead."
+  })
+}
+
+test "the day changes at the school's midnight" {
+  play(() => {
+    ms_okafor = class_of(["Ann"], zone: "America/Los_Angeles")
+    move_clock(22h)  // It's Tuesday in UTC, and 23:00 on Monday at the school.
+    expect mark_week(ms_okafor, [("Ann", ".P...")]) fails _
+    move_clock(1h)
+    mark_week(ms_okafor, [("Ann", ".P...")])
+  })
+}
+
+test "marking the rest present keeps an absence that someone else marks at the same time" {
+  play(() => {
+    (ms_okafor, lee) = (class_of(["Ann", "Bo", "Cy"]), invited("lee"))
+    mark_week(ms_okafor, [("Cy", "E....")])
+    at_once = [
+      ms_okafor.new_call(Server.register.mark_rest_present(first_week, :monday)),
+      lee.new_call(Server.register.set_mark(square(ms_okafor, "Bo", :monday), :absent)),
+    ]
+
+    simulate(only: [], () => {
+      expect tasks.map_index(2, i => at_once[i].send().status()) == [200, 200]
+      expect all_marks(lee) == [marks_of("P...."), marks_of("A...."), marks_of("E....")]
+    })
+  })
+}
+
+test "a closed day's marks don't count, and come back if it's reopened" {
+  play(() => {
+    ms_okafor = class_of(["Ann"])
+    mark_week(ms_okafor, [("Ann", "A....")])
+    ms_okafor.send(Server.register.set_closed(first_week, :monday, true))
+    expect mark_week(ms_okafor, [("Ann", "P....")]) fails e and e.message.contains("no school")
+    skip_days(1)
+    ms_okafor.send(Server.register.mark_rest_present(first_week, :tuesday))
+    expect all_marks(ms_okafor) == [marks_of(".P...")]
+    ms_okafor.send(Server.register.set_closed(first_week, :monday, false))
+    expect all_marks(ms_okafor) == [marks_of("AP...")]
+  })
+}
+
+test "a pupil who is added on a weekend isn't in the week that has ended" {
+  play(() => {
+    ms_okafor = class_of(["Ann"])
+    skip_days(5)
+    ms_okafor.send(Server.pupils.add("Bo"))
+    expect all_marks(ms_okafor).size == 1 and all_marks(ms_okafor, week: first_week + 1).size == 2
+    expect mark_week(ms_okafor, [("Bo", "P....")]) fails e
+      and e.message == "Bo wasn't in the class that week."
+  })
+}
+
+test "a pupil can't read or take the register" {
+  play(() => {
+    ms_okafor = class_of(["Ann"])
+    ann = as_pupil(ms_okafor, "Ann")
+    expect all_marks(ann) fails e and e.kind is :forbidden
+    expect ann.send(Server.register.set_mark(square(ms_okafor, "Ann", :monday), :present)) fails e
+      and e.kind is :forbidden
+  })
+}
+
+test "removing a pupil deletes their marks, and nobody else's" {
+  play(() => {
+    ms_okafor = class_of(["Ann", "Bo"])
+    mark_week(ms_okafor, [("Ann", "A...."), ("Bo", "P....")])
+    anns = square(ms_okafor, "Ann", :monday)
+    ms_okafor.send(Server.pupils.remove(anns.pupil_id))
+    expect stored_rows("marks").size == 1 and all_marks(ms_okafor) == [marks_of("P....")]
+    expect ms_okafor.send(Server.register.set_mark(anns, :present)) fails e and e.kind is :not_found
+  })
+}
