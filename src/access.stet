@@ -5,6 +5,7 @@ import extra/text_order
 import server/backend { Staff }
 import server/private_rows
 import ../share/calendar { Week }
+import ../share/hat { Draw }
 import ../share/roles { Role }
 import ../share/sheet { Sheet }
 import ../share/weight { Marks }
@@ -37,6 +38,11 @@ pub fn marks(db: State, _staff: Staff, week: Week, pupil_id: Str) -> Marks {
   }
 
   state.opened(db.marks.get((week, pupil_id)), private_rows.read_as(pupil_id))
+}
+
+pub fn draw(db: State, _staff: Staff, week: Week) -> Draw? {
+  stored = try db.draws.get(week)
+  stored.read(private_rows.read_as(state.staff_room))
 }
 
 fn no_such_pupil() -> calls.CallError { calls.not_found("That pupil is no longer in the class.") }

@@ -17,8 +17,13 @@ import ./colleagues
 import ./routes
 import ./state { database }
 
-// Only these functions can look inside a pupil's marks.
-claim never uses private_rows.read_as except [access.sheet, access.marks, state.State.rules]
+// Only these functions can look inside a pupil's marks or a draw.
+claim never uses private_rows.read_as except [
+  access.sheet,
+  access.marks,
+  access.draw,
+  state.State.rules,
+]
 
 fn main() {
   system.private_file_modes()  // so that this machine's other users can't read what it saves

@@ -5,6 +5,8 @@ import server/backend { Now, Staff }
 import server/private_rows { Private }
 import ../share/calendar
 import ../share/calendar { Day, Week }
+import ../share/hat
+import ../share/hat { Draw, Entry }
 import ../share/sheet { Sheet }
 import ../share/weight
 import ../share/weight { Mark }
@@ -12,7 +14,26 @@ import ./access
 import ./classroom
 import ./state { State }
 
-pub data Register { class_name: Text, today: time.Date, sheet: Sheet }
+pub data Register {
+  class_name: Text,
+  today: time.Date,
+  sheet: Sheet,
+  outcome: Outcome?,
+  // A week that has ended and could still be drawn.
+  forgotten_week: Week?,
+}
+
+// A week's draw, as staff see it.
+pub data Outcome { winner: Entry, entries: List<Entry>, ticket: Int, drawn_at: Moment }
+
+fn Outcome.new(draw: Draw) -> Outcome {
+  Outcome {
+    winner: draw.winner(),
+    entries: draw.entries,
+    ticket: draw.ticket,
+    drawn_at: draw.drawn_at,
+  }
+}
 
 // One pupil's square on one day.
 pub data Square { pupil_id: Text, week: Week, day: Day }
@@ -22,7 +43,24 @@ export query of_week(staff: Staff, db: State, now: Now, week: Week?) -> Register
   today = db.today(now)
   shown = week else calendar.week_of(today)
   check_is_near(shown, today)
-  Register { class_name: classroom.existing(db).name, today, sheet: access.sheet(db, staff, shown) }
+  Register {
+    class_name: classroom.existing(db).name,
+    today,
+    sheet: access.sheet(db, staff, shown),
+    outcome: access.draw(db, staff, shown).map(Outcome.new),
+    forgotten_week: forgotten_week(db, staff, today),
+  }
+}
+
+// This looks at just the last week that has marks, so a week that she chose to skip stops nagging.
+fn forgotten_week(db: State, staff: Staff, today: time.Date) -> Week? {
+  latest = db.marks.all().before((calendar.week_of(today), "")).reversed().limit(1).keys()
+  (week, _) = try latest.first()
+  if db.draws.has(week) { return none }
+  match hat.obstacle(access.sheet(db, staff, week), today) {
+    none | some(:unfinished(_)) => week
+    else => none
+  }
 }
 
 export mutation set_mark(staff: Staff, edit db: State, now: Now, square: Square, mark: Mark) {

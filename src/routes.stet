@@ -4,6 +4,7 @@ import server/http
 import ./account
 import ./classroom
 import ./colleagues
+import ./draws
 import ./pupils
 import ./register
 import ./state { database }
@@ -19,6 +20,7 @@ pub fn add(edit router: backend.Router) {
   account.add_routes(edit router)
   classroom.add_routes(edit router)
   colleagues.add_routes(edit router)
+  draws.add_routes(edit router)
   pupils.add_routes(edit router)
   register.add_routes(edit router)
   backend.add_sign_out(edit router, database)

@@ -9,6 +9,8 @@ import server/saved_state
 import server/store
 import ../share/calendar
 import ../share/calendar { Day, Week }
+import ../share/hat
+import ../share/hat { Draw }
 import ../share/roles { Role }
 import ../share/sheet
 import ../share/sheet { Line, Sheet }
@@ -41,7 +43,12 @@ pub type State {
   // By week and pupil. Each row is private to its pupil.
   pub marks: store.Table<(Week, Text), Private<Marks>> = store.Table(),
   pub closed_days: store.Table<Week, List<Day>> = store.Table(),
+  // A draw lists everyone's tickets, so its owner is `staff_room`.
+  pub draws: store.Table<Week, Private<Draw>> = store.Table(),
 }
+
+// An owner of private rows that isn't any account's id.
+pub const staff_room = "staff room"
 
 pub fn State.today(self, now: Moment) -> time.Date {
   classroom = @classroom else return time.date(now)
@@ -87,7 +94,8 @@ pub State is saved_state.Stored {
 
   // This runs after every change, and nothing is saved if a rule is broken.
   fn rules(before: State, after: State, edit tx: saved_state.Tx) {
-    State { classroom, pupils, marks, closed_days } = after
+    State { classroom, pupils, marks, closed_days, draws } = after
+    is_staff = tx.role >= Role.substitute.rank
     is_teacher = tx.role >= Role.teacher.rank
 
     same_class =
@@ -96,7 +104,7 @@ pub State is saved_state.Stored {
 
     same_register = marks.all_changes(before.marks, (_, _, _) => false)
       and closed_days.all_changes(before.closed_days, (_, _, _) => false)
-    tx.guard_rule("only staff take the register", tx.role >= Role.substitute.rank or same_register)
+    tx.guard_rule("only staff take the register", is_staff or same_register)
 
     well_filed =
       marks.all_changes(before.marks, ((_, id), _, row) => row is none or row?.owner == id)
@@ -109,6 +117,26 @@ pub State is saved_state.Stored {
     })
 
     tx.guard_rule("nobody is marked present or absent ahead of the day", none_early)
+
+    tx.guard_rule(
+      "a draw is never changed or removed",
+      draws.all_old_rows(before.draws, _ => false),
+    )
+
+    by_staff_on_time = draws.all_changes(before.draws, (week, _, row) => {
+      row is none or (is_staff and calendar.has_come(week, :friday, after.today(tx.now)))
+    })
+
+    tx.guard_rule("only staff draw a week, and not before its Friday", by_staff_on_time)
+
+    from_register = draws.all_changes(before.draws, (week, _, row) => {
+      stored = row else return true
+      draw = stored.read(private_rows.read_as(staff_room)) else return false
+      register = after.sheet(week, id => private_rows.read_as(id))
+      register.unfinished_days().is_empty() and draw.entries == hat.entries(register)
+    })
+
+    tx.guard_rule("a draw's tickets come from that week's finished register", from_register)
   }
 }
 

@@ -7,10 +7,12 @@ import ../share/weight { marks_of }
 const week = 2_983
 
 // Returns whether the rules let someone in this role make the edit, on that week's Wednesday. The
-// class has one pupil, Ann.
+// class has one pupil, Ann. She has marks for the two weeks before, and won the earlier one.
 fn is_allowed(role: Role, make_edit: fn(edit State)) -> Bool {
   var before = State {}
   before.pupils.insert("ann", Pupil { name: "Ann", first_week: 0 })
+  for past in week - 2..week { mark_ann(edit before, "PPPPA", in_week: past) }
+  draw_for_ann(edit before, week - 2, 48)
   now = calendar.date_of(week, :wednesday).start_of_day()
   var after = copy before, tx = saved_state.fake_tx("ann", now, role.rank)
   make_edit(edit after)
@@ -18,8 +20,13 @@ fn is_allowed(role: Role, make_edit: fn(edit State)) -> Bool {
   tx.broken_rule is none
 }
 
-fn mark_ann(edit db: State, letters: Str) {
-  db.marks.put((week, "ann"), Private("ann", marks_of(letters)))
+fn mark_ann(edit db: State, letters: Str, in_week: Week = week) {
+  db.marks.put((in_week, "ann"), Private("ann", marks_of(letters)))
+}
+
+fn draw_for_ann(edit db: State, in_week: Week, tickets: weight.Tickets, ticket: Int = 0) {
+  entries: List<hat.Entry> = [hat.Entry { id: "ann", name: "Ann", tickets }]
+  db.draws.put(in_week, Private(staff_room, Draw { entries, ticket, drawn_at: Moment.epoch() }))
 }
 
 test "only a teacher changes the class" {
@@ -43,4 +50,23 @@ test "nobody is marked present or absent ahead of the day" {
   expect is_allowed(:teacher, db => mark_ann(edit db, "PAPEE"))
   letters = each("...P.", "....A")
   expect not is_allowed(:teacher, db => mark_ann(edit db, letters))
+}
+
+test "a draw is never changed or removed" {
+  expect not is_allowed(:teacher, db => db.draws.remove(week - 2))
+  expect not is_allowed(:teacher, db => draw_for_ann(edit db, week - 2, 48, ticket: 1))
+}
+
+test "only staff draw a week, and not before its Friday" {
+  expect is_allowed(:substitute, db => draw_for_ann(edit db, week - 1, 48))
+  expect not is_allowed(:pupil, db => draw_for_ann(edit db, week - 1, 48))
+  expect not is_allowed(:teacher, db => {
+    mark_ann(edit db, "EEEEE")
+    draw_for_ann(edit db, week, 60)
+  })
+}
+
+test "a draw's tickets come from that week's finished register" {
+  expect not is_allowed(:teacher, db => draw_for_ann(edit db, week - 1, 60))
+  expect not is_allowed(:teacher, db => draw_for_ann(edit db, week - 3, 60))
 }

@@ -1,0 +1,89 @@
+// The hat: who has how many tickets in it, when it may be drawn from, and whose ticket comes out.
+import time
+import ./calendar
+import ./calendar { Day }
+import ./sheet { Sheet }
+import ./weight
+import ./weight { Chance, Tickets }
+
+pub data Entry { key id: Text, name: Text, tickets: Tickets }
+
+pub fn entries(sheet: Sheet) -> List<Entry> {
+  sheet.lines.map(line => Entry {
+    id: line.id,
+    name: line.name,
+    tickets: weight.tickets(line.marks),
+  })
+}
+
+pub fn total(entries: [Entry]) -> Size { entries.sum(entry => Int(entry.tickets)) }
+
+pub fn tickets_of_others(entries: [Entry], id: Str) -> Size {
+  total(entries.filter(entry => entry.id != id))
+}
+
+pub fn chance_of(entries: [Entry], entry: Entry) -> Chance {
+  weight.chance(entry.tickets, tickets_of_others(entries, entry.id))
+}
+
+// The tickets are numbered from 0, and dealt out in the order of the list. This finds who has one.
+fn holder(entries: [Entry], ticket: Int) -> Size {
+  require 0 <= ticket < total(entries)
+  claim result < entries.size
+  claim total(entries[..result]) <= ticket < total(entries[..result]) + entries[result].tickets
+
+  var dealt = 0
+  for at, entry in entries {
+    invariant dealt == total(entries[..at]) and dealt <= ticket
+
+    dealt += entry.tickets
+    if ticket < dealt { return at }
+  }
+
+  panic("every ticket has been dealt")
+}
+
+// Each pupil wins on exactly as many numbers as they have tickets: the ones that they were dealt.
+pub proof fn every_ticket_wins_for_its_holder(entries: [Entry], at: Size, nth: Size) {
+  require at < entries.size and nth < entries[at].tickets
+  claim holder(entries, total(entries[..at]) + nth) == at
+}
+
+// A result keeps its own copy of the hat, so that nothing that's changed later can alter it.
+pub data Draw { entries: List<Entry>, ticket: Int, drawn_at: Moment }
+  where 0 <= ticket < total(entries)
+
+pub fn Draw.winner(self) -> Entry {
+  claim result.tickets > 0
+
+  @entries[holder(@entries, @ticket)]
+}
+
+pub type Obstacle = no_pupils | no_school | too_early | unfinished(List<Day>) | no_tickets
+
+// Returns why this week can't be drawn today, or none if it can.
+pub fn obstacle(sheet: Sheet, today: time.Date) -> Obstacle? {
+  if sheet.lines.is_empty() { return :no_pupils }
+  if sheet.school_days().is_empty() { return :no_school }
+  if not calendar.has_come(sheet.week, :friday, today) { return :too_early }
+  if not sheet.unfinished_days().is_empty() { return :unfinished(sheet.unfinished_days()) }
+  if total(entries(sheet)) == 0 { return :no_tickets }
+  none
+}
+
+pub fn Obstacle.message(self) -> Text {
+  match self {
+    :no_pupils => "Nobody was in the class that week."
+    :no_school => "There's no school that week, so there's no draw."
+    :too_early => "The draw opens on Friday."
+    :unfinished(days) =>
+      "Finish the register for {in_words(days)} first, or mark a day as having no school."
+    :no_tickets => "Nobody has a ticket, so there's nothing to draw."
+  }
+}
+
+fn in_words(days: [Day]) -> Text {
+  titles = days.map(day => Text(day.title))
+  if titles.size < 2 { return titles.join("") }
+  "{titles[..titles.size - 1].join(", ")} and {titles[titles.size - 1]}"
+}

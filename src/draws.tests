@@ -1,0 +1,122 @@
+import calls { Edit, ExportCall }
+import tasks
+import server/scenarios { TestClient, kill, start }
+import ./classroom { class_of }
+import ./colleagues { invited }
+import ./main { play }
+import ./pupils { as_pupil, listed }
+import ./register { Outcome, first_week, mark_week, skip_days, square }
+
+with scenarios
+
+// Moves on to Friday, with these pupils and these marks. Returns their teacher.
+pub fn friday_class(weeks: [(Str, Str)]) -> TestClient {
+  ms_okafor = class_of(weeks.map(((name, _)) => name))
+  skip_days(4)
+  mark_week(ms_okafor, weeks)
+  ms_okafor
+}
+
+// The call that a screen would make if it showed the week as it is now.
+pub fn drawing(staff: TestClient, week: Week = first_week) -> ExportCall<()> {
+  Server.draws.draw(week, Seen.of(hat.entries(staff.send(Server.register.of_week(week)).sheet)))
+}
+
+pub fn result_of(staff: TestClient, week: Week = first_week) -> Outcome? {
+  staff.send(Server.register.of_week(week)).outcome
+}
+
+test "every ticket can come out, and about equally often" {
+  entries: List<Entry> = [
+    Entry { id: "ann", name: "Ann", tickets: 2 },
+    Entry { id: "bo", name: "Bo", tickets: 1 },
+  ]
+  var counts = [0; 3]
+  for _ in 0..3_000 { counts[pull_ticket(entries, Moment.epoch()).ticket] += 1 }
+  expect counts.all(count => 800 < count < 1_200)
+}
+
+test "nothing that happens after a draw changes it" {
+  play(() => {
+    ms_okafor = friday_class([("Ann", "AAAAA"), ("Bo", "PPAEP")])
+    ms_okafor.send(drawing(ms_okafor))
+    first = result_of(ms_okafor)
+    expect first?.winner.name == "Bo" and first?.winner.tickets == 45
+
+    mark_week(ms_okafor, [("Ann", "PPPPP"), ("Bo", "AAAAA")])
+    ms_okafor.send(Server.register.set_closed(first_week, :monday, true))
+    bo_id = listed(ms_okafor, "Bo").id
+    _ = ms_okafor.send(Server.pupils.rename(bo_id, Edit.of("Bo", "Cy")))
+    ms_okafor.send(drawing(ms_okafor))
+    ms_okafor.send(Server.pupils.remove(bo_id))
+    kill()
+    start([])
+    ms_okafor.send(drawing(ms_okafor))
+    expect result_of(ms_okafor) == first
+  })
+}
+
+test "two adults who draw at once get the same result" {
+  play(() => {
+    ms_okafor = friday_class([("Ann", "PPPPP"), ("Bo", "EEEEE")])
+    adults = [copy ms_okafor, invited("lee")]
+    simulate(only: [], () => {
+      results = tasks.map_index(2, i => {
+        adults[i].send(drawing(adults[i]))
+        result_of(adults[i])
+      })
+
+      expect results[0] is not none and results[0] == results[1]
+    })
+  })
+}
+
+test "a draw that was announced stands, even if the server crashes or its disk fails" {
+  play(() => {
+    ms_okafor = friday_class([("Ann", "PPPPP"), ("Bo", "PPPPP")])
+    click = drawing(ms_okafor)
+    was_unanswered = simulate(() => ms_okafor.send(click) fails _)
+    saved = result_of(ms_okafor)
+    expect saved is not none or was_unanswered
+    ms_okafor.send(drawing(ms_okafor))
+    expect result_of(ms_okafor) is not none and (saved is none or result_of(ms_okafor) == saved)
+  })
+}
+
+test "a week isn't drawn early, with marks missing, or by a pupil" {
+  play(() => {
+    ms_okafor = class_of(["Ann"])
+    skip_days(3)
+    mark_week(ms_okafor, [("Ann", "P.PPE")])
+    expect ms_okafor.send(drawing(ms_okafor)) fails e and e.message == "The draw opens on Friday."
+    skip_days(1)
+    expect ms_okafor.send(drawing(ms_okafor)) fails e
+      and e.message.contains("register for Tuesday first")
+    ms_okafor.send(Server.register.set_closed(first_week, :tuesday, true))
+    expect as_pupil(ms_okafor, "Ann").send(drawing(ms_okafor)) fails e and e.kind is :forbidden
+    expect result_of(ms_okafor) is none
+  })
+}
+
+test "a screen that's out of date can't draw" {
+  play(() => {
+    ms_okafor = friday_class([("Ann", "PPPPP"), ("Bo", "PPPPP")])
+    stale = drawing(ms_okafor)
+    invited("lee").send(Server.register.set_mark(square(ms_okafor, "Bo", :friday), :absent))
+    expect ms_okafor.send(stale) fails e and e.message.contains("The register has just changed.")
+    expect result_of(ms_okafor) is none
+  })
+}
+
+test "a forgotten week is pointed out on Monday, and can still be drawn" {
+  play(() => {
+    ms_okafor = friday_class([("Ann", "PPPPP")])
+    expect ms_okafor.send(Server.register.of_week(none)).forgotten_week is none
+    skip_days(3)
+    mark_week(ms_okafor, [("Ann", "A....")], week: first_week + 1)
+    expect ms_okafor.send(Server.register.of_week(none)).forgotten_week == first_week
+    ms_okafor.send(drawing(ms_okafor))
+    expect result_of(ms_okafor)?.winner.tickets == 60
+    expect ms_okafor.send(Server.register.of_week(none)).forgotten_week is none
+  })
+}
