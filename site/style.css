@@ -9,14 +9,21 @@
   --font-serif: Charter, "Bitstream Charter", "Sitka Text", Cambria, Georgia, "Liberation Serif", serif;
   --font-heading: var(--font-serif);
   --background: light-dark(#fbf9f4, #171615);
+  --faint: light-dark(#f0ece2, #252320);
+  --present: light-dark(#1f5a8f, #7db2e3);
+  --absent: light-dark(#c2452d, #f08c73);
+  --excused: light-dark(#e6bb4f, #d9b24f);
+  --excused-ink: light-dark(#5c4300, #f6e0a3);
+  --hatching: repeating-linear-gradient(135deg, light-dark(#efcf7c, #6b5620) 0 2px, light-dark(#faf0d2, #362e18) 2px 5px);
 }
 
 /* The page is a column of blocks, as a newspaper's is. */
-.paper { max-width: 70rem; margin-inline: auto; padding: 0 clamp(1rem, 4vw, 2.5rem) 4rem }
+.paper { max-width: 76rem; margin-inline: auto; padding: 0 clamp(1rem, 4vw, 2.5rem) 4rem }
 .paper > main { display: grid; grid-template-columns: minmax(0, 1fr); gap: 2rem; padding-top: 1.75rem }
+h1, h2, h3 { margin: 0; font-family: var(--font-serif) }
 h1 { font-size: clamp(1.9rem, 4.4vw, 3rem); font-weight: 700; line-height: 1.08; letter-spacing: -0.015em; text-wrap: balance }
 h2 { font-size: 1.35rem; font-weight: 700; line-height: 1.2; letter-spacing: -0.005em }
-.kicker { margin-bottom: 0.5rem; color: var(--muted-foreground); font-size: 0.75rem; font-weight: 700; letter-spacing: 0.09em; text-transform: uppercase }
+.kicker { margin-block: 0.5rem; color: var(--muted-foreground); font-size: 0.75rem; font-weight: 700; letter-spacing: 0.09em; text-transform: uppercase }
 .deck { max-width: 42rem; color: var(--muted-foreground); font: 1.2rem / 1.45 var(--font-serif) }
 .note { color: var(--muted-foreground); font-size: 0.85rem; line-height: 1.45 }
 .name { font: 600 1.05rem var(--font-serif) }

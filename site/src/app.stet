@@ -5,6 +5,7 @@ import ./layout { Layout, Masthead }
 import ./account_screen
 import ./class_screen
 import ./home_screen
+import ./register_screen
 import ./settings_screen
 import ./sign_in { SignInForm }
 

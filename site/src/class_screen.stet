@@ -63,7 +63,9 @@ view Roster(everyone: List<ListedPupil>, on.slip: ListedPupil) {
     data_table.column("has_password", "Account"),
     data_table.actions_column("Actions"),
   ]
-  live table = data_table.table(everyone, pupil => pupil.id, @columns, is_paged: false)
+  var query = data_table.Query { page_size: 500 }  // The whole class is on one page.
+  live table =
+    data_table.table(everyone, pupil => pupil.id, @columns, @query, on.query: @query = value)
 
   <data_table.Table table={@table} label="Pupils" empty="Nobody yet. Add your pupils by name.">
     view cell(pupil, field) {

@@ -8,11 +8,17 @@ import ./settings_forms { SetUpForm }
 view HomeScreen() at "/" in MemberLayout {
   live me = await Server.account.me()
   live settings = await Server.classroom.settings()
+  var landing: Href = "/register"
+
+  fn set_up(wanted: classroom.Settings) {
+    @landing = "/class"
+    await Server.classroom.set_up(wanted)
+  }
 
   task move_on {
     run while @settings is not none
 
-    if @me.role is :teacher { router.replace("/class") }
+    if @me.role is not :pupil { router.replace(@landing) }
   }
 
   if @settings is none {
@@ -20,8 +26,6 @@ view HomeScreen() at "/" in MemberLayout {
     <p class="deck">
       "Take the register each morning and draw on Friday. The tickets count themselves. First, tell us about your class."
     </p>
-    <SetUpForm on.submit={await Server.classroom.set_up(value)}>
-      <button class="primary">"Set up my class"</button>
-    </SetUpForm>
+    <SetUpForm on.submit={await set_up(value)}/>
   }
 }

@@ -25,6 +25,7 @@ nav a { padding-block: 0.65rem; color: inherit; font-weight: 500; text-decoratio
 nav a:hover { color: var(--primary-text) }
 nav a[aria-current] { font-weight: 700; box-shadow: inset 0 -3px var(--foreground) }
 .account { display: flex; align-items: center; gap: 1rem }
+.account a { display: flex; align-items: center; gap: 0.35rem; padding-block: 0.5rem }
 .account a, .account button { color: var(--muted-foreground); font-size: inherit; font-weight: 400; text-decoration: none }
 
 @media print { .masthead { display: none } }

@@ -1,4 +1,5 @@
 // The frames that go around the screens.
+import icons { Icon }
 import router
 import widgets/dialog
 import widgets/toasts
@@ -27,10 +28,14 @@ pub view MemberLayout(children: view()) in Layout {
 
   <Masthead>
     <nav aria-label="Sections">
+      if @me.role is not :pupil { <SectionLink section="register">"Register"</SectionLink> }
       if @me.role is :teacher { <SectionLink section="class">"Class"</SectionLink> }
     </nav>
     <div class="account">
-      <a href="/account" aria-label="Your account">{@me.username}</a>
+      <a href="/account" aria-label="Your account">
+        <Icon name={icons.circle_user}/>
+        <span class="wide-only">{@me.username}</span>
+      </a>
       <button class="link" on.click={Server.sign_out("/")}>"Sign out"</button>
     </div>
   </Masthead>

@@ -7,7 +7,7 @@ import widgets/toasts
 import ../../src/classroom { Settings }
 import ./layout { Field }
 
-pub view SetUpForm(on.submit: Settings, children: view()) {
+pub view SetUpForm(on.submit: Settings) {
   live zones = Server.classroom.zones()
   var search = ""
   var device_zone = locale.zone_name()
@@ -25,7 +25,7 @@ pub view SetUpForm(on.submit: Settings, children: view()) {
         />
       </label>
     </div>
-    children()
+    <button class="primary">"Set up my class"</button>
   </form>
 }
 

@@ -1,0 +1,138 @@
+// The teacher's week, where she marks one day at a time.
+import time
+import widgets/tabs
+import ../../share/calendar
+import ../../share/calendar { Day }
+import ../../share/sheet { Sheet }
+import ../../share/weight { Mark }
+import ../../src/register { Register }
+import ./layout { MemberLayout }
+import ./register_table { RegisterTable }
+import ./squares { Legend }
+import ./week_nav { WeekNav }
+import ./words
+
+view RegisterScreen(week: time.Date? = none) at "/register" in MemberLayout {
+  live shown = await Server.register.of_week(week.map(calendar.week_of))
+
+  <title>"Register"</title>
+
+  // The key makes a tab that was left open overnight move on to the new day.
+  <RegisterWeek register={@shown} key="{@shown.sheet.week} {@shown.today}"/>
+}
+
+view RegisterWeek(register: Register) {
+  live sheet = register.sheet
+  var day = calendar.latest_day(register.sheet.week, register.today)
+  live has_come = calendar.has_come(@sheet.week, @day, register.today)
+
+  <div>
+    <WeekNav
+      section="register"
+      label={register.class_name}
+      week={@sheet.week}
+      today={register.today}
+    />
+    <h1>{headline(@sheet, @day, @has_come)}</h1>
+  </div>
+  if @sheet.lines.is_empty() {
+    <p class="deck">
+      "Pupils appear here from the week in which they're added to the "
+      <a href="/class">"class list"</a>
+      ", or from Monday if that's on a weekend."
+    </p>
+  } else {
+    <div class="spread">
+      <div class="days">
+        <tabs.Tabs
+          id="days"
+          aria-label="Days"
+          items={Day.all}
+          selected={@day}
+          on.select={@day = value}
+        >
+          view label(tab) { <DayTab sheet={@sheet} day={tab}/> }
+        </tabs.Tabs>
+        <tabs.Panel id="days" class="stack">
+          <DayActions sheet={@sheet} day={@day} has_come={@has_come}/>
+          <RegisterTable register={register} day={@day}/>
+        </tabs.Panel>
+      </div>
+      <aside>
+        <section>
+          <h2>"Reading the table"</h2>
+          <Legend/>
+          <p class="note">
+            "Tickets are 60 times the share of days that a pupil came, out of the days they could have come. Excused days aren't counted."
+          </p>
+        </section>
+      </aside>
+    </div>
+  }
+}
+
+fn headline(sheet: Sheet, day: Day, has_come: Bool) -> Text {
+  (size, blanks) = (sheet.lines.size, sheet.count(day, :unmarked))
+  if size == 0 { return "Nobody is on this week's register" }
+  if sheet.closed_days.has(day) { return "No school on {day.title}" }
+  if not has_come { return "{day.title} is still to come" }
+  if blanks == size { return "Who came on {day.title}?" }
+  if blanks > 0 { return "{blanks} left to mark for {day.title}" }
+  came = sheet.count(day, :present)
+  if came == size { "Everyone came on {day.title}" } else { "{came} of {size} came on {day.title}" }
+}
+
+// Each tab is also a bar of the week's attendance chart.
+view DayTab(sheet: Sheet, day: Day) {
+  live blanks = sheet.count(day, :unmarked)
+
+  <span class="day">
+    <span><b>{day.short}</b> <span class="date">" {words.short_date(sheet.week, day)}"</span></span>
+    <span class="split-bar" aria-hidden="true">
+      for mark in [Mark.present, Mark.excused, Mark.absent] key mark {
+        <span
+          class={mark.name}
+          style.width="{100.0 * F64(sheet.count(day, mark)) / F64(max(sheet.lines.size, 1))}%"
+        ></span>
+      }
+    </span>
+    <span class="tally">
+      if sheet.closed_days.has(day) {
+        "No school"
+      } else if @blanks > 0 {
+        "{@blanks} to mark"
+      } else {
+        "{sheet.count(day, :present)} came"
+      }
+    </span>
+  </span>
+}
+
+view DayActions(sheet: Sheet, day: Day, has_come: Bool) {
+  live is_closed = sheet.closed_days.has(day)
+  live blanks = sheet.count(day, :unmarked)
+
+  <div class="row actions">
+    if @is_closed {
+      <p class="note">"This day doesn't count for anyone."</p>
+    } else if not has_come {
+      <p class="note">"You can excuse someone ahead of time."</p>
+    } else if @blanks > 0 {
+      <button class="primary" on.click={await Server.register.mark_rest_present(sheet.week, day)}>
+        if @blanks == sheet.lines.size {
+          "Mark everyone present"
+        } else {
+          "Mark the other {@blanks} present"
+        }
+      </button>
+    } else {
+      <p class="note">"Everyone is marked. Corrections are saved as you make them."</p>
+    }
+    <button
+      class="end"
+      on.click={await Server.register.set_closed(sheet.week, day, not @is_closed)}
+    >
+      if @is_closed { "Reopen this day" } else { "No school" }
+    </button>
+  </div>
+}

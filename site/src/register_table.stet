@@ -1,0 +1,100 @@
+// The class's marks, tickets and chances, with the buttons for marking one day.
+import fields
+import extra/data_table
+import ../../share/calendar
+import ../../share/calendar { Day }
+import ../../share/hat
+import ../../share/weight
+import ../../share/weight { Chance, Mark, Marks }
+import ../../src/register { Register, Square }
+import ./squares { Strip }
+import ./words
+
+// A pupil who joined after the draw has no tickets or chance.
+data Row { id: Text, name: Text, marks: Marks, tickets: Int?, chance: Chance? }
+
+Row is fields.Fields
+
+// Once the week is drawn, the figures are those that it was drawn with.
+fn rows_of(register: Register) -> List<Row> {
+  entries = register.outcome?.entries else hat.entries(register.sheet)
+  register.sheet.lines.map(line => {
+    entry = entries.first_where(it => it.id == line.id)
+    chance = entry.map(it => hat.chance_of(entries, it))
+    Row { id: line.id, name: line.name, marks: line.marks, tickets: entry?.tickets, chance }
+  })
+}
+
+fn Row.is_corrected(self) -> Bool {
+  @tickets is some(drawn_with) and drawn_with != weight.tickets(@marks)
+}
+
+pub view RegisterTable(register: Register, day: Day) {
+  live sheet = register.sheet
+  live rows = rows_of(register)
+  live best = max(@rows.filter_map(row => row.chance).max() else 1, 1)
+  live columns = [
+    data_table.column("name", "Pupil"),
+    data_table.column("mark", day.title, has_data: false),
+    data_table.column("week", "The week", has_data: false),
+    data_table.column("tickets", "Tickets"),
+    data_table.column("chance", "Chance"),
+  ]
+  var query = data_table.Query { page_size: 500 }  // The whole class is on one page.
+  live table = data_table.table(@rows, row => row.id, @columns, @query, on.query: @query = value)
+
+  <data_table.Table table={@table} label="Register" class="register" cards={false}>
+    view cell(row, field) {
+      match field {
+        "name" => <span class="name">{row.name}</span>
+        "mark" => <MarkButtons register={register} row={row} day={day}/>
+        "week" => <Strip marks={row.marks} closed_days={@sheet.closed_days}/>
+        "tickets" => <span class="tickets">
+          if row.tickets is some(tickets) { "{tickets}" } else { "–" }
+          if row.is_corrected() { "*" }
+        </span>
+        else => if row.chance is some(chance) { <ChanceBar chance={chance} best={@best}/> }
+      }
+    }
+  </data_table.Table>
+  if @rows.any(row => row.is_corrected()) {
+    <p class="note">"* Corrected since the draw. These are the tickets that were in the hat."</p>
+  }
+}
+
+view ChanceBar(chance: Chance, best: Int) {
+  <span class="chance">
+    <span class="track"><span style.width="{100 * chance / best}%"></span></span>
+    <span class="figure">{words.percent(chance)}</span>
+  </span>
+}
+
+// A press shows at once, and goes back with a notice if it isn't saved.
+view MarkButtons(register: Register, row: Row, day: Day) {
+  live week = register.sheet.week
+  live square = Square { pupil_id: row.id, week: @week, day }
+  live chosen = Server.register.set_mark.pending_for(@square)?.mark else row.marks[Int(day)]
+  live has_come = calendar.has_come(@week, day, register.today)
+
+  fn press(mark: Mark) {
+    // No other mark can replace an excuse that was given ahead, so a second press takes it back.
+    Server.register.set_mark(
+      @square,
+      if @chosen == mark and not @has_come { :unmarked } else { mark },
+    )
+  }
+
+  <span class="marks">
+    for mark in [Mark.present, Mark.absent, Mark.excused] key mark {
+      <button
+        class="plain {mark.name}"
+        aria-label="{row.name}: {mark.title}"
+        aria-pressed={@chosen == mark}
+        disabled={register.sheet.closed_days.has(day) or (not @has_come and mark is not :excused)}
+        on.click={press(mark)}
+      >
+        {mark.title.first_bytes(1)} <span class="rest">{mark.title[1..]}</span>
+      </button>
+    }
+  </span>
+}

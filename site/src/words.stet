@@ -1,0 +1,17 @@
+// Figures as the screens write them.
+import locale
+import ../../share/calendar
+import ../../share/calendar { Day, Week }
+import ../../share/weight { Chance }
+
+pub fn percent(chance: Chance) -> Text {
+  if chance % 10 == 0 { "{chance / 10}%" } else { "{chance / 10}.{chance % 10}%" }
+}
+
+pub fn ticket_count(count: Int) -> Text { count.with_noun("ticket", "tickets") }
+
+pub fn short_date(week: Week, day: Day) -> Text {
+  locale.date(calendar.date_of(week, day), :month_and_day)
+}
+
+pub fn week_title(week: Week) -> Text { "Week of {locale.date(calendar.date_of(week, :monday))}" }
