@@ -1,10 +1,10 @@
 import ./sheet { Line }
-import ./weight { marks_of }
+import ./weight { from_letters }
 
 // Makes a sheet for the first week of 1970, whose pupils' ids and names are "0", "1" and so on.
 pub fn sheet_of(weeks: [Str], closed_days: List<Day> = []) -> Sheet {
   lines =
-    List.filled_by(weeks.size, i => Line { id: "{i}", name: "{i}", marks: marks_of(weeks[i]) })
+    List.filled_by(weeks.size, i => Line { id: "{i}", name: "{i}", marks: from_letters(weeks[i]) })
   Sheet { week: 1, lines, closed_days }
 }
 

@@ -19,6 +19,23 @@ pub const full_weight = 60
 pub type Tickets = Int where 0 <= it <= full_weight
 pub type DayCount = Int where 0 <= it <= 5
 
+// Reads a week such as "PAE..", where a dot is a day with no mark.
+pub fn from_letters(letters: Str) -> Marks {
+  require letters.size == 5
+
+  var marks = no_marks
+  for i in 0..5 {
+    marks[i] = match letters[i] {
+      'P' => :present
+      'A' => :absent
+      'E' => :excused
+      else => :unmarked
+    }
+  }
+
+  marks
+}
+
 pub fn with_mark(marks: Marks, day: Day, mark: Mark) -> Marks {
   var changed = marks
   changed[Int(day)] = mark

@@ -29,6 +29,10 @@ export query list(staff: Staff) -> List<ListedPupil> {
 export mutation add(staff: Staff, edit db: State, edit tx: Tx, names: Text) {
   access.check_teacher(staff)
   _ = classroom.existing(db)
+  if db.is_sample {
+    fail calls.invalid("Clear the sample class before you add your own pupils.")
+  }
+
   lines = names.lines().filter(line => not unicode.trim(line).is_empty())
   if lines.is_empty() {
     fail calls.invalid("Enter at least one name.", field: "names")

@@ -1,6 +1,6 @@
 import tasks
 import server/scenarios { TestClient, kill, move_clock, start, stored_rows }
-import ../share/weight { Marks, marks_of }
+import ../share/weight { Marks, from_letters }
 import ./classroom { class_of }
 import ./colleagues { invited }
 import ./main { play }
@@ -20,7 +20,7 @@ pub fn mark_week(staff: TestClient, weeks: [(Str, Str)], week: Week = first_week
   for (name, letters) in weeks {
     pupil_id = listed(staff, name).id
     for day in Day.all {
-      mark = marks_of(letters)[Int(day)]
+      mark = from_letters(letters)[Int(day)]
       if mark is not :unmarked {
         staff.send(Server.register.set_mark(Square { pupil_id, week, day }, mark))
       }
@@ -44,9 +44,9 @@ test "marks survive a restart, and Monday starts fresh" {
     kill()
     start([])
     skip_days(4)
-    expect all_marks(ms_okafor) == [marks_of("PAE.."), marks_of("AP...")]
+    expect all_marks(ms_okafor) == [from_letters("PAE.."), from_letters("AP...")]
     skip_days(1)
-    expect all_marks(ms_okafor) == [marks_of("....."), marks_of(".....")]
+    expect all_marks(ms_okafor) == [from_letters("....."), from_letters(".....")]
   })
 }
 
@@ -85,7 +85,7 @@ test "marking the rest present keeps an absence that someone else marks at the s
 
     simulate(only: [], () => {
       expect tasks.map_index(2, i => at_once[i].send().status()) == [200, 200]
-      expect all_marks(lee) == [marks_of("P...."), marks_of("A...."), marks_of("E....")]
+      expect all_marks(lee) == [from_letters("P...."), from_letters("A...."), from_letters("E....")]
     })
   })
 }
@@ -98,9 +98,9 @@ test "a closed day's marks don't count, and come back if it's reopened" {
     expect mark_week(ms_okafor, [("Ann", "P....")]) fails e and e.message.contains("no school")
     skip_days(1)
     ms_okafor.send(Server.register.mark_rest_present(first_week, :tuesday))
-    expect all_marks(ms_okafor) == [marks_of(".P...")]
+    expect all_marks(ms_okafor) == [from_letters(".P...")]
     ms_okafor.send(Server.register.set_closed(first_week, :monday, false))
-    expect all_marks(ms_okafor) == [marks_of("AP...")]
+    expect all_marks(ms_okafor) == [from_letters("AP...")]
   })
 }
 
@@ -131,7 +131,7 @@ test "removing a pupil deletes their marks, and nobody else's" {
     mark_week(ms_okafor, [("Ann", "A...."), ("Bo", "P....")])
     anns = square(ms_okafor, "Ann", :monday)
     ms_okafor.send(Server.pupils.remove(anns.pupil_id))
-    expect stored_rows("marks").size == 1 and all_marks(ms_okafor) == [marks_of("P....")]
+    expect stored_rows("marks").size == 1 and all_marks(ms_okafor) == [from_letters("P....")]
     expect ms_okafor.send(Server.register.set_mark(anns, :present)) fails e and e.kind is :not_found
   })
 }

@@ -1,7 +1,7 @@
 // The register, through the page.
 import test_tabs { BrowserTab, css, role }
 import server/scenarios { becomes_true, wait }
-import ../share/weight { marks_of }
+import ../share/weight { from_letters }
 import ./classroom { class_of }
 import ./main { play }
 import ./register { all_marks, first_week, mark_week, skip_days }
@@ -20,7 +20,7 @@ test "the teacher marks the exceptions, and then everyone else" {
     expect headline(tab) == "2 left to mark for Monday"
     tab.click("Mark the other 2 present")
     expect headline(tab) == "2 of 4 came on Monday"
-    expect all_marks(ms_okafor) == ["P....", "A....", "E....", "P...."].map(marks_of)
+    expect all_marks(ms_okafor) == ["P....", "A....", "E....", "P...."].map(from_letters)
   })
 }
 
@@ -51,10 +51,10 @@ test "a day that hasn't come can be excused, and the excuse taken back" {
     tab.click("Week after")
     expect tab.is_disabled("Ann: Present") and tab.is_disabled("Ann: Absent")
     tab.click("Ann: Excused")
-    expect all_marks(ms_okafor, week: first_week + 1) == [marks_of("E....")]
+    expect all_marks(ms_okafor, week: first_week + 1) == [from_letters("E....")]
     wait(1s)
     tab.click("Ann: Excused")
-    expect all_marks(ms_okafor, week: first_week + 1) == [marks_of(".....")]
+    expect all_marks(ms_okafor, week: first_week + 1) == [from_letters(".....")]
   })
 }
 

@@ -7,6 +7,7 @@ import ./colleagues
 import ./draws
 import ./pupils
 import ./register
+import ./sample
 import ./state { database }
 
 pub fn config() -> http.Config {
@@ -23,6 +24,7 @@ pub fn add(edit router: backend.Router) {
   draws.add_routes(edit router)
   pupils.add_routes(edit router)
   register.add_routes(edit router)
+  sample.add_routes(edit router)
   backend.add_sign_out(edit router, database)
 }
 

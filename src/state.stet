@@ -2,6 +2,7 @@
 import time
 import tzdata
 import unicode
+import zone
 import extra/text_order
 import server/members
 import server/private_rows { Private, Reader }
@@ -38,6 +39,7 @@ pub PupilIndexes is store.Indexes<Text, Pupil> {
 pub type State {
   // It's none until the teacher has set it up.
   pub classroom: Classroom? = none,
+  pub is_sample: Bool = false,
   // By account id.
   pub pupils: store.Table<Text, Pupil, store.InMemory, PupilIndexes> = store.Table(),
   // By week and pupil. Each row is private to its pupil.
@@ -50,9 +52,16 @@ pub type State {
 // An owner of private rows that isn't any account's id.
 pub const staff_room = "staff room"
 
-pub fn State.today(self, now: Moment) -> time.Date {
-  classroom = @classroom else return time.date(now)
-  tzdata.load(classroom.zone)?.to_local(now).date else time.date(now)
+pub fn State.is_empty(self) -> Bool { @pupils.size() == 0 and @draws.size() == 0 }
+
+pub fn State.today(self, now: Moment) -> time.Date { school_zone(@classroom).to_local(now).date }
+
+pub fn State.start_of_day(self, date: time.Date) -> Moment {
+  school_zone(@classroom).start_of_day(date)
+}
+
+fn school_zone(classroom: Classroom?) -> zone.Zone {
+  tzdata.load(classroom?.zone else "UTC") else panic("a zone is checked before it's saved")
 }
 
 // Gathers a week's marks in order of name. The caller has to have the right to read them all.
@@ -94,12 +103,13 @@ pub State is saved_state.Stored {
 
   // This runs after every change, and nothing is saved if a rule is broken.
   fn rules(before: State, after: State, edit tx: saved_state.Tx) {
-    State { classroom, pupils, marks, closed_days, draws } = after
+    State { classroom, is_sample, pupils, marks, closed_days, draws } = after
     is_staff = tx.role >= Role.substitute.rank
     is_teacher = tx.role >= Role.teacher.rank
 
-    same_class =
-      classroom == before.classroom and pupils.all_changes(before.pupils, (_, _, _) => false)
+    same_class = classroom == before.classroom
+      and is_sample == before.is_sample
+      and pupils.all_changes(before.pupils, (_, _, _) => false)
     tx.guard_rule("only a teacher changes the class", is_teacher or same_class)
 
     same_register = marks.all_changes(before.marks, (_, _, _) => false)
@@ -118,10 +128,15 @@ pub State is saved_state.Stored {
 
     tx.guard_rule("nobody is marked present or absent ahead of the day", none_early)
 
-    tx.guard_rule(
-      "a draw is never changed or removed",
-      draws.all_old_rows(before.draws, _ => false),
-    )
+    is_clearing_sample = before.is_sample and not is_sample
+    draws_stand = draws.all_changes(before.draws, (_, old_row, new_row) => {
+      old_row is none or (new_row is none and is_clearing_sample)
+    })
+
+    tx.guard_rule("a draw is never changed, and only the sample's are removed", draws_stand)
+
+    stays_real = before.is_sample or not is_sample or before.is_empty()
+    tx.guard_rule("a real class never becomes the sample", stays_real)
 
     by_staff_on_time = draws.all_changes(before.draws, (week, _, row) => {
       row is none or (is_staff and calendar.has_come(week, :friday, after.today(tx.now)))

@@ -1,7 +1,7 @@
 // These tests break each rule in `State.rules` on purpose. The mutations never do, so nothing else
 // would notice if a rule were weakened or removed.
 
-import ../share/weight { marks_of }
+import ../share/weight { from_letters }
 
 // The week of Monday 2027-03-01.
 const week = 2_983
@@ -21,7 +21,7 @@ fn is_allowed(role: Role, make_edit: fn(edit State)) -> Bool {
 }
 
 fn mark_ann(edit db: State, letters: Str, in_week: Week = week) {
-  db.marks.put((in_week, "ann"), Private("ann", marks_of(letters)))
+  db.marks.put((in_week, "ann"), Private("ann", from_letters(letters)))
 }
 
 fn draw_for_ann(edit db: State, in_week: Week, tickets: weight.Tickets, ticket: Int = 0) {
@@ -52,9 +52,13 @@ test "nobody is marked present or absent ahead of the day" {
   expect not is_allowed(:teacher, db => mark_ann(edit db, letters))
 }
 
-test "a draw is never changed or removed" {
+test "a real draw is never changed or removed" {
   expect not is_allowed(:teacher, db => db.draws.remove(week - 2))
   expect not is_allowed(:teacher, db => draw_for_ann(edit db, week - 2, 48, ticket: 1))
+}
+
+test "a real class never becomes the sample" {
+  expect not is_allowed(:teacher, db => { db.is_sample = true })
 }
 
 test "only staff draw a week, and not before its Friday" {

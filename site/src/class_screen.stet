@@ -5,11 +5,13 @@ import extra/data_table
 import widgets/dialog
 import widgets/menus
 import ../../src/pupils { ListedPupil }
+import ../../src/sample
 import ./layout { Field, Headline, MemberLayout }
 import ./slips { Slip, SlipSheet }
 
 view ClassScreen() at "/class" in MemberLayout {
   live everyone = await Server.pupils.list()
+  live sample_status = await Server.sample.status()
   live newcomers = @everyone.filter(pupil => not pupil.has_password)
   var slips: List<Slip> = []
 
@@ -34,7 +36,8 @@ view ClassScreen() at "/class" in MemberLayout {
   <div class="spread">
     <Roster everyone={@everyone} on.slip={make_slips([value])}/>
     <aside>
-      <AddForm/>
+      if @sample_status is not :loaded { <AddForm/> }
+      <SampleSection status={@sample_status}/>
       if not @newcomers.is_empty() {
         <section>
           <h2>"Sign-in slips"</h2>
@@ -163,4 +166,40 @@ view AddForm() {
       <button class="primary">"Add to the class"</button>
     </form>
   </section>
+}
+
+view SampleSection(status: sample.Status) {
+  action clear() {
+    skip if running
+
+    detail = "Its pupils, marks and draws will be deleted."
+    if await dialog.confirm(
+      "Clear the sample class?",
+      detail: detail,
+      accept: "Clear it",
+      is_destructive: true,
+    ) {
+      await Server.sample.clear()
+    }
+  }
+
+  if status is :available {
+    <section>
+      <h2>"Just looking?"</h2>
+      <p class="note">
+        "Try it with 22 made-up pupils and a few weeks of marks. You can clear them afterward."
+      </p>
+      <button on.click={await Server.sample.load()}>"Load a sample class"</button>
+    </section>
+  } else if status is :loaded {
+    <section>
+      <h2>"These pupils are made up"</h2>
+      <p class="note">
+        "Take their "
+        <a href="/register">"register"</a>
+        ", draw a winner, or sign in with one of their slips. Clear them when you're ready to add your own."
+      </p>
+      <button on.click={clear()}>"Clear the sample class"</button>
+    </section>
+  }
 }

@@ -1,0 +1,103 @@
+// A made-up class to try the app with. It never mixes with a real one.
+import calls
+import time
+import server/backend { Staff, Tx }
+import server/private_rows { Private }
+import ../share/calendar
+import ../share/calendar { Day, Week }
+import ../share/hat
+import ../share/weight
+import ../share/weight { Marks }
+import ./access
+import ./classroom
+import ./draws
+import ./pupils
+import ./state { PupilName, State }
+
+// Each pupil's current week. Their earlier weeks are borrowed from other rows.
+const sample_class: [(Str, Str)] = [
+  ("Amara Okoye", "PPPPP"),
+  ("Ben Kowalski", "PAPPP"),
+  ("Camila Reyes", "PPPPP"),
+  ("Dev Patel", "EEEEE"),
+  ("Elsie Thornton", "PPPPP"),
+  ("Farid Haddad", "PPEPP"),
+  ("Grace Liu", "PPPPP"),
+  ("Hugo Lindqvist", "APAPP"),
+  ("Imani Brooks", "PPPPP"),
+  ("Jonah Weiss", "PPPAP"),
+  ("Keiko Mori", "PPPPP"),
+  ("Luca Romano", "PPPPA"),
+  ("Maya Fontaine", "PAEPP"),
+  ("Noor Rahman", "PPPPP"),
+  ("Oscar Byrne", "PPPPP"),
+  ("Priya Nair", "EEPPP"),
+  ("Quinn Delgado", "PPPPP"),
+  ("Rosa Marín", "PPAPP"),
+  ("Sam Whitfield", "AAPAP"),
+  ("Tariq Mensah", "PPPPP"),
+  ("Vera Novak", "PPPEE"),
+  ("Zoë Park", "PPPPP"),
+]
+
+const earlier_weeks = 5
+
+// Today's register and last week's draw are left undone, so there's something to try on any day.
+export mutation load(staff: Staff, edit db: State, edit tx: Tx) {
+  access.check_teacher(staff)
+  _ = classroom.existing(db)
+  if not db.is_empty() {
+    fail calls.invalid("The sample is only for a class that has no pupils or draws yet.")
+  }
+
+  db.is_sample = true
+  today = db.today(tx.now)
+  this_week = calendar.week_of(today)
+  first_week = this_week - earlier_weeks
+  for row, (name, _) in sample_class {
+    id = pupils.enroll(
+      edit db,
+      edit tx,
+      PupilName.of(name) else panic("the names are short"),
+      first_week,
+    )
+    for week in first_week..=this_week {
+      letters = sample_class[(row + 5 * (this_week - week)) % sample_class.size].1
+      db.marks.put((week, id), Private(id, marks_before(today, week, weight.from_letters(letters))))
+    }
+  }
+
+  for week in first_week..this_week - 1 {
+    entries = hat.entries(access.sheet(db, staff, week))
+    afternoon = db.start_of_day(calendar.date_of(week, :friday)) + 15h
+    db.draws.insert(week, Private(state.staff_room, draws.pull_ticket(entries, afternoon)))
+  }
+}
+
+fn marks_before(today: time.Date, week: Week, whole_week: Marks) -> Marks {
+  var marks = weight.no_marks
+  for day in Day.all {
+    if calendar.date_of(week, day) < today { marks[Int(day)] = whole_week[Int(day)] }
+  }
+
+  marks
+}
+
+export mutation clear(staff: Staff, edit db: State, edit tx: Tx) {
+  access.check_teacher(staff)
+  if not db.is_sample {
+    fail calls.invalid("The sample class has already been cleared.")
+  }
+
+  for id in db.pupils.all().keys() { pupils.withdraw(edit db, edit tx, staff, id) }
+  for week in db.draws.all().keys() { db.draws.remove(week) }
+  for week in db.closed_days.all().keys() { db.closed_days.remove(week) }
+  db.is_sample = false
+}
+
+export query status(staff: Staff, db: State) -> Status {
+  access.check_teacher(staff)
+  if db.is_sample { :loaded } else if db.is_empty() { :available } else { :unavailable }
+}
+
+pub type Status = available | loaded | unavailable

@@ -1,0 +1,52 @@
+import test_tabs { css }
+import server/scenarios { stored_rows }
+import ./classroom { class_of }
+import ./draws { drawing, friday_class, result_of }
+import ./main { play }
+import ./pupils { listed }
+import ./register { first_week, skip_days }
+
+with scenarios
+
+test "on any day, the sample has earlier winners and a week that's ready to draw" {
+  days = each(0, 4, 6)
+  play(() => {
+    ms_okafor = class_of([])
+    skip_days(days)
+    ms_okafor.send(Server.sample.load())
+    register = ms_okafor.send(Server.register.of_week(none))
+    expect register.sheet.unfinished_days().size == max(5 - days, 0)
+    expect register.forgotten_week == first_week - 1
+    expect result_of(ms_okafor, week: first_week - 2) is not none
+    ms_okafor.send(drawing(ms_okafor, week: first_week - 1))
+  })
+}
+
+test "the sample takes no real pupils, and leaves nothing behind" with test_tabs {
+  play(() => {
+    ms_okafor = class_of([])
+    tab = ms_okafor.open_tab("/class")
+    tab.click("Load a sample class")
+    expect tab.is_visible("22 pupils in the draw")
+    expect ms_okafor.send(Server.pupils.add("Ann")) fails e
+      and e.message.contains("Clear the sample")
+
+    tab.click("Clear the sample class")
+    tab.click("Clear it")
+    expect tab.count(css("td .name")) == 0
+    expect stored_rows("marks").is_empty() and stored_rows("draws").is_empty()
+    ms_okafor.send(Server.pupils.add("Maya Stone"))
+    expect listed(ms_okafor, "Maya Stone").username == "maya"
+  })
+}
+
+test "the sample can't be used to erase a real draw" {
+  play(() => {
+    ms_okafor = friday_class([("Ann", "PPPPP")])
+    ms_okafor.send(drawing(ms_okafor))
+    ms_okafor.send(Server.pupils.remove(listed(ms_okafor, "Ann").id))
+    expect ms_okafor.send(Server.sample.load()) fails e and e.kind is :invalid
+    expect ms_okafor.send(Server.sample.clear()) fails e and e.kind is :invalid
+    expect result_of(ms_okafor)?.winner.name == "Ann"
+  })
+}
