@@ -1,6 +1,7 @@
 import calls { Edit, ExportCall }
 import tasks
-import server/scenarios { TestClient, kill, start }
+import test_tabs { css }
+import server/scenarios { TestClient, becomes_true, kill, start, wait }
 import ./classroom { class_of }
 import ./colleagues { invited }
 import ./main { play }
@@ -118,5 +119,50 @@ test "a forgotten week is pointed out on Monday, and can still be drawn" {
     ms_okafor.send(drawing(ms_okafor))
     expect result_of(ms_okafor)?.winner.tickets == 60
     expect ms_okafor.send(Server.register.of_week(none)).forgotten_week is none
+  })
+}
+
+// ## Through the page
+
+test "the teacher draws in front of the class, once, whatever the network does" with test_tabs {
+  play(() => {
+    ms_okafor = friday_class([("Ann", "AAAAA"), ("Bo", "PPAEP")])
+    tab = ms_okafor.open_tab("/register/draw/2027-03-01")
+    tab.set_network(each(:ok, :lost_request(1), :lost_reply(1), :repeat(2s)))
+    tab.click("Draw the winner")
+    expect not tab.is_visible("The winner is")
+    expect becomes_true(45s, () => tab.is_visible("The winner is"))
+    expect tab.texts(css(".ticket")) == ["Bo"] and not tab.is_visible("Draw the winner")
+    expect not tab.screen().contains("%") and not tab.screen().contains("45")
+  })
+}
+
+test "the register explains the draw, and keeps its figures after a correction" with test_tabs {
+  play(() => {
+    ms_okafor = friday_class([("Ann", "PPPPP"), ("Bo", "PAAA."), ("Cy", "AAAAA")])
+    tab = ms_okafor.open_tab("/register")
+    expect tab.is_visible("75 tickets in the hat") and not tab.is_visible("Go to the draw")
+    expect tab.has_text(css(".draw-panel"), "Finish the register for Friday first")
+    tab.click("Bo: Excused")
+    expect tab.attribute(css(".hat span:first-child"), "style") == "width: 80%;"
+
+    tab.click("Go to the draw")
+    tab.click("Draw the winner")
+    wait(10s)
+    tab.click("Back to the register")
+    outcome = result_of(ms_okafor) else panic("it wasn't drawn")
+    (name, held) = if outcome.ticket < 60 {
+      ("Ann", "60, for a chance of 80%")
+    } else {
+      ("Bo", "15, for a chance of 20%")
+    }
+
+    expect tab.is_visible("{name} won")
+    expect tab.has_text(css(".draw-panel"), "Ticket {outcome.ticket + 1} of 75 was drawn on Mar 5")
+    expect tab.has_text(css(".draw-panel"), "The winner held {held}.")
+
+    tab.click("Cy: Present")
+    expect tab.texts(css(".tickets")) == ["60", "15", "0*"]
+    expect tab.texts(css(".figure")) == ["80%", "20%", "0%"] and tab.is_visible("{name} won")
   })
 }

@@ -4,6 +4,7 @@ import site
 import ./layout { Layout, Masthead }
 import ./account_screen
 import ./class_screen
+import ./draw_screen
 import ./home_screen
 import ./register_screen
 import ./settings_screen

@@ -6,6 +6,7 @@ import ../../share/calendar { Day }
 import ../../share/sheet { Sheet }
 import ../../share/weight { Mark }
 import ../../src/register { Register }
+import ./draw_panel { DrawPanel, ForgottenWeek }
 import ./layout { MemberLayout }
 import ./register_table { RegisterTable }
 import ./squares { Legend }
@@ -35,6 +36,7 @@ view RegisterWeek(register: Register) {
     />
     <h1>{headline(@sheet, @day, @has_come)}</h1>
   </div>
+  if register.forgotten_week is some(week) and week != @sheet.week { <ForgottenWeek week={week}/> }
   if @sheet.lines.is_empty() {
     <p class="deck">
       "Pupils appear here from the week in which they're added to the "
@@ -59,6 +61,7 @@ view RegisterWeek(register: Register) {
         </tabs.Panel>
       </div>
       <aside>
+        <DrawPanel register={register}/>
         <section>
           <h2>"Reading the table"</h2>
           <Legend/>
@@ -92,7 +95,7 @@ view DayTab(sheet: Sheet, day: Day) {
       for mark in [Mark.present, Mark.excused, Mark.absent] key mark {
         <span
           class={mark.name}
-          style.width="{100.0 * F64(sheet.count(day, mark)) / F64(max(sheet.lines.size, 1))}%"
+          style.width="{words.share(sheet.count(day, mark), sheet.lines.size)}%"
         ></span>
       }
     </span>

@@ -32,7 +32,7 @@ fn Row.is_corrected(self) -> Bool {
 pub view RegisterTable(register: Register, day: Day) {
   live sheet = register.sheet
   live rows = rows_of(register)
-  live best = max(@rows.filter_map(row => row.chance).max() else 1, 1)
+  live best = @rows.filter_map(row => row.chance).max() else 0
   live columns = [
     data_table.column("name", "Pupil"),
     data_table.column("mark", day.title, has_data: false),
@@ -64,7 +64,7 @@ pub view RegisterTable(register: Register, day: Day) {
 
 view ChanceBar(chance: Chance, best: Int) {
   <span class="chance">
-    <span class="track"><span style.width="{100 * chance / best}%"></span></span>
+    <span class="track"><span style.width="{words.share(chance, best)}%"></span></span>
     <span class="figure">{words.percent(chance)}</span>
   </span>
 }

@@ -10,6 +10,11 @@ pub fn percent(chance: Chance) -> Text {
 
 pub fn ticket_count(count: Int) -> Text { count.with_noun("ticket", "tickets") }
 
+// A part of a whole as a percentage, for a length in a chart.
+pub fn share(part: Int, whole: Int) -> F64 {
+  if whole == 0 { 0.0 } else { 100.0 * F64(part) / F64(whole) }
+}
+
 pub fn short_date(week: Week, day: Day) -> Text {
   locale.date(calendar.date_of(week, day), :month_and_day)
 }

@@ -1,0 +1,69 @@
+// What the register says about its week's draw.
+import locale
+import ../../share/calendar
+import ../../share/calendar { Week }
+import ../../share/hat
+import ../../share/hat { Entry }
+import ../../src/register { Outcome, Register }
+import ./words
+
+pub view DrawPanel(register: Register) {
+  live entries = hat.entries(register.sheet)
+  live monday = calendar.date_of(register.sheet.week, :monday)
+
+  <section class="draw-panel">
+    if register.outcome is some(outcome) {
+      <h2>"{outcome.winner.name} won"</h2>
+      <HatChart entries={outcome.entries} outcome={outcome}/>
+      <p class="note">{account_of(outcome)}</p>
+      <a href="/register/draw/{@monday}">"Show the class"</a>
+    } else {
+      <h2>"{words.ticket_count(hat.total(@entries))} in the hat"</h2>
+      <HatChart entries={@entries} outcome={none}/>
+      if hat.obstacle(register.sheet, register.today) is some(obstacle) {
+        <p class="note">{obstacle.message()}</p>
+      } else {
+        <a class="button primary" href="/register/draw/{@monday}">"Go to the draw"</a>
+        <p class="note">"That screen shows nobody's marks, so you can put it up for the class."</p>
+      }
+    }
+  </section>
+}
+
+fn account_of(outcome: Outcome) -> Text {
+  Outcome { winner, entries, ticket, drawn_at } = outcome
+  chance = words.percent(hat.chance_of(entries, winner))
+  drawn = "Ticket {(ticket + 1).with_commas()} of {hat.total(entries).with_commas()} was drawn on {locale.date_time(drawn_at)}."
+  "{drawn} The winner held {winner.tickets}, for a chance of {chance}. Corrections won't change the result."
+}
+
+// Every ticket, laid end to end, with a pointer at the one that was drawn.
+view HatChart(entries: List<Entry>, outcome: Outcome?) {
+  live total = hat.total(entries)
+
+  if @total > 0 {
+    <figure>
+      <div class="hat" aria-hidden="true">
+        for entry in entries if entry.tickets > 0 {
+          <span
+            class.winner={entry.id == outcome?.winner.id}
+            style.width="{words.share(entry.tickets, @total)}%"
+          ></span>
+        }
+        if outcome is some(drawn) {
+          <i style.left="{words.share(2 * drawn.ticket + 1, 2 * @total)}%"></i>
+        }
+      </div>
+      <figcaption class="note">"Each block is one pupil's tickets, from A to Z."</figcaption>
+    </figure>
+  }
+}
+
+pub view ForgottenWeek(week: Week) {
+  <p class="alert warning">
+    <span>
+      "The week of {words.short_date(week, :monday)} hasn't been drawn. "
+      <a href="/register?week={calendar.date_of(week, :monday)}">"Open that week"</a>
+    </span>
+  </p>
+}
