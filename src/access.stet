@@ -1,15 +1,20 @@
 // Who may see and do what. Queries and mutations get their rows from these functions, and don't
 // test the user themselves.
-import calls
+import calls { CallError }
+import time
 import extra/text_order
-import server/backend { Staff }
+import server/backend { Staff, User }
 import server/private_rows
 import ../share/calendar { Week }
 import ../share/hat { Draw }
 import ../share/roles { Role }
 import ../share/sheet { Sheet }
 import ../share/weight { Marks }
+import ./standing
+import ./standing { Standing }
 import ./state { Pupil, State }
+
+// ## For staff
 
 pub fn check_teacher(staff: Staff) {
   if staff.role < Role.teacher.rank { fail calls.forbidden("Only a teacher can do that.") }
@@ -33,16 +38,31 @@ pub fn sheet(db: State, _staff: Staff, week: Week) -> Sheet {
 // A pupil's marks as they're saved, including those on closed days.
 pub fn marks(db: State, _staff: Staff, week: Week, pupil_id: Str) -> Marks {
   pupil = db.pupils.get(pupil_id) else fail no_such_pupil()
-  if week < pupil.first_week {
-    fail calls.invalid("{pupil.name} wasn't in the class that week.")
-  }
+  if week < pupil.first_week { fail not_in_class(pupil.name) }
 
   state.opened(db.marks.get((week, pupil_id)), private_rows.read_as(pupil_id))
 }
 
 pub fn draw(db: State, _staff: Staff, week: Week) -> Draw? {
-  stored = try db.draws.get(week)
-  stored.read(private_rows.read_as(state.staff_room))
+  db.draw(week, private_rows.read_as(state.staff_room))
 }
 
-fn no_such_pupil() -> calls.CallError { calls.not_found("That pupil is no longer in the class.") }
+// ## For pupils too
+
+pub fn pupil_to_see(db: State, user: User, id: Str) -> Pupil {
+  if id != user.id and user.role < Role.substitute.rank { fail no_such_pupil() }
+  db.pupils.get(id) else fail no_such_pupil()
+}
+
+// A chance depends on everyone's marks, so this reads them all, and returns just one pupil's part.
+pub fn standing_of(db: State, user: User, id: Str, week: Week, today: time.Date) -> Standing {
+  claim if succeeds { id == user.id or user.role >= Role.substitute.rank }
+
+  name = pupil_to_see(db, user, id).name
+  whole_class = db.sheet(week, owner => private_rows.read_as(owner))
+  drawn = db.draw(week, private_rows.read_as(state.staff_room))
+  standing.of(whole_class, drawn, id, today) else fail not_in_class(name)
+}
+
+fn no_such_pupil() -> CallError { calls.not_found("That pupil isn't in the class.") }
+fn not_in_class(name: Str) -> CallError { calls.invalid("{name} wasn't in the class that week.") }

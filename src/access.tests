@@ -1,10 +1,15 @@
+import calls { Edit, ExportCall }
 import server/access_test { Customer }
-import server/scenarios
+import server/scenarios { TestClient, anonymous }
+import server/two_worlds
 import ./account { teacher }
 import ./classroom { class_of }
 import ./colleagues { colleague_id, invited }
+import ./draws { drawing, friday_class }
 import ./main { play }
 import ./pupils { as_pupil, listed }
+import ./register { square }
+import ./sample
 
 // This fails if a pupil can see or change what's another's, or if anyone can use what's only for a
 // higher role. It finds each export by itself.
@@ -13,6 +18,8 @@ test "each route keeps users apart" with scenarios {
   access_test.run(with_class, set_up_users, [
     :shared("/_calls/account/use_slip"),  // A code works for whoever holds the slip.
     :shared_input("/_calls/account/change_password", "new_password"),  // Any text will do.
+    // A chance is a share of everyone's tickets. The tests below check that it's all that's shared.
+    :shared_reply("/_calls/pupil_week/mine"),
   ])
 }
 
@@ -26,11 +33,12 @@ fn with_class(scene: fn()) {
 // A route that's added later is refused to these roles until it's listed after `except`.
 const not_for_pupils = """
   /_calls/* except /_calls/account/* /_calls/session /_calls/sign_out /_calls/classroom/settings
+  /_calls/pupil_week/mine
   """
 
 const not_for_substitutes = """
   /_calls/* except /_calls/account/* /_calls/session /_calls/sign_out /_calls/classroom/settings
-  /_calls/classroom/zones /_calls/register/* /_calls/draws/*
+  /_calls/classroom/zones /_calls/register/* /_calls/draws/* /_calls/pupil_week/*
   """
 
 // This is called for each of two pupils, on one server.
@@ -46,5 +54,58 @@ fn set_up_users(name: Str) -> Customer {
     staff_only: [not_for_pupils],
     refused: [(substitute, not_for_substitutes)],
     leavers: [(leaver, ms_okafor.new_call(Server.colleagues.remove(colleague_id("left-{name}"))))],
+  }
+}
+
+// Each of these plays a scene twice, changing only a secret, and fails if any route then sends Ann
+// or a visitor something different.
+
+test "a pupil can't tell which classmate was absent" with scenarios {
+  set_time_limit(5m)
+  two_worlds.run(play, worlds => {
+    ms_okafor = friday_class([("Ann", "PPPPP"), ("Bo", "PPPPP"), ("Cy", "PPPPP")])
+    (bos, cys) = (square(ms_okafor, "Bo", :monday), square(ms_okafor, "Cy", :friday))
+    (outsiders, guess) = ([as_pupil(ms_okafor, "Ann"), anonymous()], drawing(ms_okafor))
+    _ = worlds.secretly_either(
+      owner: ms_okafor,
+      outsiders: outsiders,
+      () => ms_okafor.post_call(Server.register.set_mark(bos, :absent)),
+      () => ms_okafor.post_call(Server.register.set_mark(cys, :absent)),
+    )
+
+    try_staff_calls(outsiders, guess)
+  })
+}
+
+test "a pupil can't tell the winner's marks, or a classmate's name" with scenarios {
+  set_time_limit(5m)
+  two_worlds.run(play, worlds => {
+    ms_okafor = friday_class([("Ann", "AAAAA"), ("Bo", "PPPP."), ("Cy", "AAAAA")])
+    (bos, cy_id) = (square(ms_okafor, "Bo", :friday), listed(ms_okafor, "Cy").id)
+    (outsiders, guess) = ([as_pupil(ms_okafor, "Ann"), anonymous()], drawing(ms_okafor))
+    _ = worlds.secretly_either(
+      owner: ms_okafor,
+      outsiders: outsiders,
+      () => {
+        _ = ms_okafor.send(Server.pupils.rename(cy_id, Edit.of("Cy", "Al")))
+        ms_okafor.post_call(Server.register.set_mark(bos, :absent))
+      },
+      () => {
+        _ = ms_okafor.send(Server.pupils.rename(cy_id, Edit.of("Cy", "Di")))
+        ms_okafor.post_call(Server.register.set_mark(bos, :excused))
+      },
+    )
+
+    ms_okafor.send(drawing(ms_okafor))
+    try_staff_calls(outsiders, guess)
+  })
+}
+
+// two_worlds can't make these work by itself, so it wouldn't compare their refusals.
+fn try_staff_calls(outsiders: [TestClient], draw: ExportCall<()>) {
+  for outsider in outsiders {
+    expect outsider.send(draw) fails _
+    expect outsider.send(Server.sample.load()) fails _
+    expect outsider.send(Server.sample.clear()) fails _
   }
 }

@@ -22,6 +22,7 @@ claim never uses private_rows.read_as except [
   access.sheet,
   access.marks,
   access.draw,
+  access.standing_of,
   state.State.rules,
 ]
 

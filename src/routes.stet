@@ -5,6 +5,7 @@ import ./account
 import ./classroom
 import ./colleagues
 import ./draws
+import ./pupil_week
 import ./pupils
 import ./register
 import ./sample
@@ -22,6 +23,7 @@ pub fn add(edit router: backend.Router) {
   classroom.add_routes(edit router)
   colleagues.add_routes(edit router)
   draws.add_routes(edit router)
+  pupil_week.add_routes(edit router)
   pupils.add_routes(edit router)
   register.add_routes(edit router)
   sample.add_routes(edit router)

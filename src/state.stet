@@ -78,6 +78,11 @@ pub fn State.sheet(self, week: Week, reader_for: fn(Str) -> Reader) -> Sheet {
   Sheet { week, lines, closed_days }
 }
 
+pub fn State.draw(self, week: Week, reader: Reader) -> Draw? {
+  stored = try @draws.get(week)
+  stored.read(reader)
+}
+
 pub fn opened(row: Private<Marks>?, reader: Reader) -> Marks {
   stored = row else return no_marks
   stored.read(reader) else panic("marks are filed under their own pupil")
@@ -145,8 +150,8 @@ pub State is saved_state.Stored {
     tx.guard_rule("only staff draw a week, and not before its Friday", by_staff_on_time)
 
     from_register = draws.all_changes(before.draws, (week, _, row) => {
-      stored = row else return true
-      draw = stored.read(private_rows.read_as(staff_room)) else return false
+      if row is none { return true }
+      draw = after.draw(week, private_rows.read_as(staff_room)) else return false
       register = after.sheet(week, id => private_rows.read_as(id))
       register.unfinished_days().is_empty() and draw.entries == hat.entries(register)
     })

@@ -1,0 +1,40 @@
+// One pupil's week, for that pupil or for staff who want to go over it with them.
+import time
+import server/backend { Now, Staff, User }
+import ../share/calendar
+import ../share/calendar { Week }
+import ./access
+import ./classroom
+import ./register
+import ./standing { Standing }
+import ./state { State }
+
+pub data PupilWeek {
+  name: Text,
+  class_name: Text,
+  first_week: Week,
+  today: time.Date,
+  standing: Standing,
+}
+
+// Gives the current week unless another is asked for.
+export query mine(user: User, db: State, now: Now, week: Week?) -> PupilWeek {
+  pupil_week(db, user, user.id, week, db.today(now))
+}
+
+export query of_pupil(staff: Staff, db: State, now: Now, id: Text, week: Week?) -> PupilWeek {
+  pupil_week(db, User.of_staff(staff), id, week, db.today(now))
+}
+
+fn pupil_week(db: State, user: User, id: Str, week: Week?, today: time.Date) -> PupilWeek {
+  pupil = access.pupil_to_see(db, user, id)
+  shown = week else max(calendar.week_of(today), pupil.first_week)
+  register.check_is_near(shown, today)
+  PupilWeek {
+    name: pupil.name,
+    class_name: classroom.existing(db).name,
+    first_week: pupil.first_week,
+    today,
+    standing: access.standing_of(db, user, id, shown, today),
+  }
+}

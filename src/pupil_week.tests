@@ -1,0 +1,64 @@
+import server/scenarios { anonymous }
+import ../share/weight { from_letters }
+import ./draws { drawing, friday_class }
+import ./main { play }
+import ./pupils { as_pupil, listed }
+import ./register { first_week, mark_week, skip_days }
+import ./standing { Odds, Verdict }
+
+with scenarios
+
+test "a pupil gets their own week, and can't ask for a classmate's" {
+  play(() => {
+    ms_okafor = friday_class([("Ann", "PPPPP"), ("Bo", "PAEA.")])
+    (bo, ann_id) = (as_pupil(ms_okafor, "Bo"), listed(ms_okafor, "Ann").id)
+    own = bo.send(Server.pupil_week.mine(none))
+    expect own.standing.marks == from_letters("PAEA.")
+    expect own.standing.odds == Odds { tickets: 20, chance: 250 }
+    expect ms_okafor.send(Server.pupil_week.of_pupil(listed(ms_okafor, "Bo").id, none)) == own
+
+    expect bo.send(Server.pupil_week.of_pupil(ann_id, none)) fails e and e.kind is :forbidden
+    expect anonymous().send(Server.pupil_week.mine(none)) fails e and e.kind is :signed_out
+    expect bo.send(Server.pupil_week.mine(first_week - 1)) fails e
+      and e.message == "Bo wasn't in the class that week."
+  })
+}
+
+test "after the draw, a pupil has the winner's name and the odds that they were drawn with" {
+  play(() => {
+    ms_okafor = friday_class([("Ann", "PPPPP"), ("Bo", "AAAAA")])
+    ms_okafor.send(drawing(ms_okafor))
+    mark_week(ms_okafor, [("Bo", "PPPPP")])
+    ms_okafor.send(Server.pupils.add("Cy"))
+    verdicts = ["Ann", "Bo", "Cy"].map(
+      name => as_pupil(ms_okafor, name).send(Server.pupil_week.mine(none)).standing.verdict
+    )
+    expect verdicts[0]
+      == Verdict { winner_name: "Ann", is_mine: true, odds: Odds { tickets: 60, chance: 1_000 } }
+    expect verdicts[1]
+      == Verdict { winner_name: "Ann", is_mine: false, odds: Odds { tickets: 0, chance: 0 } }
+    expect verdicts[2] == Verdict { winner_name: "Ann", is_mine: false, odds: none }
+  })
+}
+
+test "on Monday, last week's winner and last week's absentee have the same chance" {
+  play(() => {
+    ms_okafor = friday_class([("Ann", "PPPPP"), ("Bo", "AAAAA")])
+    ms_okafor.send(drawing(ms_okafor))
+    skip_days(3)
+    for name in ["Ann", "Bo"] {
+      fresh = as_pupil(ms_okafor, name).send(Server.pupil_week.mine(none)).standing
+      expect fresh.odds == Odds { tickets: 60, chance: 500 } and fresh.verdict is none
+    }
+  })
+}
+
+test "a pupil who is added on a weekend is shown their first week" {
+  play(() => {
+    ms_okafor = friday_class([("Ann", "PPPPP")])
+    skip_days(2)
+    ms_okafor.send(Server.pupils.add("Bo"))
+    first = as_pupil(ms_okafor, "Bo").send(Server.pupil_week.mine(none)).standing
+    expect first.week == first_week + 1 and first.forecast?.day == :monday
+  })
+}

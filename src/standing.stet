@@ -1,0 +1,105 @@
+// Cuts the class's week down to what one pupil may know. Classmates' marks come into it only
+// through a rounded chance.
+import time
+import ../share/calendar
+import ../share/calendar { Day, Week }
+import ../share/hat
+import ../share/hat { Draw }
+import ../share/sheet { Sheet }
+import ../share/weight
+import ../share/weight { Chance, Marks, Tickets }
+
+pub data Odds { tickets: Tickets, chance: Chance }
+
+// What one more day could do, if everyone else's tickets stayed as they are.
+pub data Forecast { day: Day, if_present: Odds, if_excused: Odds, if_absent: Odds }
+
+// `odds` are the pupil's own at the draw, and are none if they joined after it.
+pub data Verdict { winner_name: Text, is_mine: Bool, odds: Odds? }
+
+pub data Standing {
+  week: Week,
+  marks: Marks,
+  closed_days: List<Day>,
+  odds: Odds,
+  forecast: Forecast?,
+  verdict: Verdict?,
+}
+
+// Returns none if the pupil wasn't in the class that week.
+pub fn of(sheet: Sheet, draw: Draw?, pupil_id: Str, today: time.Date) -> Standing? {
+  claim if result is some(standing) {
+    any line in sheet.lines { line.id == pupil_id and line.marks == standing.marks }
+  }
+
+  marks = try own_marks(sheet, pupil_id)
+  others = hat.tickets_of_others(hat.entries(sheet), pupil_id)
+  next_day = if draw is none {
+    day_to_forecast(sheet.week, sheet.closed_days, marks, today)
+  } else {
+    none
+  }
+
+  Standing {
+    week: sheet.week,
+    marks,
+    closed_days: sheet.closed_days,
+    odds: odds_of(marks, others),
+    forecast: next_day.map(day => forecast(marks, day, others)),
+    verdict: draw.map(drawn => verdict(drawn, pupil_id)),
+  }
+}
+
+fn own_marks(sheet: Sheet, pupil_id: Str) -> Marks? {
+  sheet.lines.first_where(line => line.id == pupil_id)?.marks
+}
+
+fn odds_of(marks: Marks, others: Size) -> Odds {
+  tickets = weight.tickets(marks)
+  Odds { tickets, chance: weight.chance(tickets, others) }
+}
+
+// Tomorrow, or the next day that's still open. If the week has none left, it's today until the
+// register is taken.
+fn day_to_forecast(week: Week, closed_days: [Day], marks: Marks, today: time.Date) -> Day? {
+  open = Day.all.filter(day => marks[Int(day)] is :unmarked and not closed_days.has(day))
+  if open.first_where(day => not calendar.has_come(week, day, today)) is some(day) { return day }
+  open.first_where(day => calendar.date_of(week, day) == today)
+}
+
+fn forecast(marks: Marks, day: Day, others: Size) -> Forecast {
+  Forecast {
+    day,
+    if_present: odds_of(weight.with_mark(marks, day, :present), others),
+    if_excused: odds_of(weight.with_mark(marks, day, :excused), others),
+    if_absent: odds_of(weight.with_mark(marks, day, :absent), others),
+  }
+}
+
+fn verdict(draw: Draw, pupil_id: Str) -> Verdict {
+  own = draw.entries.first_where(entry => entry.id == pupil_id)
+  Verdict {
+    winner_name: draw.winner().name,
+    is_mine: draw.winner().id == pupil_id,
+    odds: own.map(entry => Odds {
+      tickets: entry.tickets,
+      chance: hat.chance_of(draw.entries, entry),
+    }),
+  }
+}
+
+// Two classes look the same to a pupil if they differ only in who else is in them and what those
+// pupils' marks are, as long as the others' tickets add up to the same.
+pub proof fn hides_classmates(
+  one: Sheet,
+  other: Sheet,
+  draw: Draw?,
+  pupil_id: Str,
+  today: time.Date,
+) {
+  require one.week == other.week and one.closed_days == other.closed_days
+  require own_marks(one, pupil_id) == own_marks(other, pupil_id)
+  require hat.tickets_of_others(hat.entries(one), pupil_id)
+    == hat.tickets_of_others(hat.entries(other), pupil_id)
+  claim of(one, draw, pupil_id, today) == of(other, draw, pupil_id, today)
+}
