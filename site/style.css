@@ -20,6 +20,7 @@
 /* The page is a column of blocks, as a newspaper's is. */
 .paper { max-width: 76rem; margin-inline: auto; padding: 0 clamp(1rem, 4vw, 2.5rem) 4rem }
 .paper > main { display: grid; grid-template-columns: minmax(0, 1fr); gap: 2rem; padding-top: 1.75rem }
+p { margin: 0 }
 h1, h2, h3 { margin: 0; font-family: var(--font-serif) }
 h1 { font-size: clamp(1.9rem, 4.4vw, 3rem); font-weight: 700; line-height: 1.08; letter-spacing: -0.015em; text-wrap: balance }
 h2 { font-size: 1.35rem; font-weight: 700; line-height: 1.2; letter-spacing: -0.005em }

@@ -4,18 +4,11 @@ import server/backend { Now, Staff, User }
 import ../share/calendar
 import ../share/calendar { Week }
 import ./access
-import ./classroom
 import ./register
 import ./standing { Standing }
 import ./state { State }
 
-pub data PupilWeek {
-  name: Text,
-  class_name: Text,
-  first_week: Week,
-  today: time.Date,
-  standing: Standing,
-}
+pub data PupilWeek { name: Text, first_week: Week, today: time.Date, standing: Standing }
 
 // Gives the current week unless another is asked for.
 export query mine(user: User, db: State, now: Now, week: Week?) -> PupilWeek {
@@ -32,7 +25,6 @@ fn pupil_week(db: State, user: User, id: Str, week: Week?, today: time.Date) -> 
   register.check_is_near(shown, today)
   PupilWeek {
     name: pupil.name,
-    class_name: classroom.existing(db).name,
     first_week: pupil.first_week,
     today,
     standing: access.standing_of(db, user, id, shown, today),

@@ -9,6 +9,7 @@ import ./home_screen
 import ./register_screen
 import ./settings_screen
 import ./sign_in { SignInForm }
+import ./week_screen
 
 const config = site.Config {}
 

@@ -18,7 +18,7 @@ view HomeScreen() at "/" in MemberLayout {
   task move_on {
     run while @settings is not none
 
-    if @me.role is not :pupil { router.replace(@landing) }
+    if @me.role is :pupil { router.replace("/week") } else { router.replace(@landing) }
   }
 
   if @settings is none {

@@ -28,7 +28,11 @@ pub view MemberLayout(children: view()) in Layout {
 
   <Masthead>
     <nav aria-label="Sections">
-      if @me.role is not :pupil { <SectionLink section="register">"Register"</SectionLink> }
+      if @me.role is :pupil {
+        <SectionLink section="week">"My week"</SectionLink>
+      } else {
+        <SectionLink section="register">"Register"</SectionLink>
+      }
       if @me.role is :teacher { <SectionLink section="class">"Class"</SectionLink> }
     </nav>
     <div class="account">

@@ -29,7 +29,7 @@ view RegisterWeek(register: Register) {
 
   <div>
     <WeekNav
-      section="register"
+      address="/register"
       label={register.class_name}
       week={@sheet.week}
       today={register.today}
@@ -66,7 +66,7 @@ view RegisterWeek(register: Register) {
           <h2>"Reading the table"</h2>
           <Legend/>
           <p class="note">
-            "Tickets are 60 times the share of days that a pupil came, out of the days they could have come. Excused days aren't counted."
+            "Tickets are 60 times the share of days that a pupil came, out of the days they could have come. Excused days aren't counted. Choose a name to see that pupil's own page."
           </p>
         </section>
       </aside>

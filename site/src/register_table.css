@@ -6,7 +6,8 @@
 .marks .absent[aria-pressed=true] { background: var(--absent) }
 .marks .excused[aria-pressed=true] { background: var(--excused); color: #2b2000 }
 
-.name { white-space: normal }
+.name { color: inherit; text-decoration: none; white-space: normal }
+.name:hover { text-decoration: underline }
 .chance { display: inline-flex; align-items: center; gap: 0.5rem }
 .track { width: 3.5rem; height: 0.55rem }
 .track > span { display: block; height: 100%; background: var(--foreground); print-color-adjust: exact }

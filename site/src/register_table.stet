@@ -46,7 +46,12 @@ pub view RegisterTable(register: Register, day: Day) {
   <data_table.Table table={@table} label="Register" class="register" cards={false}>
     view cell(row, field) {
       match field {
-        "name" => <span class="name">{row.name}</span>
+        "name" => <a
+          class="name"
+          href="/register/pupils/{row.id}?week={calendar.date_of(@sheet.week, :monday)}"
+        >
+          {row.name}
+        </a>
         "mark" => <MarkButtons register={register} row={row} day={day}/>
         "week" => <Strip marks={row.marks} closed_days={@sheet.closed_days}/>
         "tickets" => <span class="tickets">

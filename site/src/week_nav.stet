@@ -5,19 +5,19 @@ import ../../share/calendar
 import ../../share/calendar { Week }
 import ./words
 
-// `section` is the screen that the links lead to.
-pub view WeekNav(section: Str, label: Str, week: Week, today: time.Date, first_week: Week = 0) {
+// `address` is the screen that the links lead to.
+pub view WeekNav(address: Href, label: Str, week: Week, today: time.Date, first_week: Week = 0) {
   live this_week = calendar.week_of(today)
 
   <nav aria-label="Weeks">
     <p class="kicker">"{label} · {words.week_title(week)}"</p>
     if week != @this_week and @this_week >= first_week {
-      <a class="back" href="/{section}">"This week"</a>
+      <a class="back" href={address}>"This week"</a>
     }
     if week > first_week {
       <a
         class="button ghost icon small"
-        href="/{section}?week={calendar.date_of(week - 1, :monday)}"
+        href="{address}?week={calendar.date_of(week - 1, :monday)}"
         aria-label="Week before"
       >
         <Icon name={icons.chevron_left}/>
@@ -26,7 +26,7 @@ pub view WeekNav(section: Str, label: Str, week: Week, today: time.Date, first_w
     if week <= @this_week {
       <a
         class="button ghost icon small"
-        href="/{section}?week={calendar.date_of(week + 1, :monday)}"
+        href="{address}?week={calendar.date_of(week + 1, :monday)}"
         aria-label="Week after"
       >
         <Icon name={icons.chevron_right}/>

@@ -1,0 +1,123 @@
+// A pupil's own week, told as a newspaper would tell it.
+import time
+import ../../share/calendar
+import ../../share/weight
+import ../../share/weight { Marks, full_weight }
+import ../../src/pupil_week { PupilWeek }
+import ../../src/standing { Odds, Standing }
+import ./charts { ForecastChart, HundredDraws, TicketGrid }
+import ./day_squares { DaySquares }
+import ./layout { MemberLayout }
+import ./week_nav { WeekNav }
+import ./words
+
+view MyWeekScreen(week: time.Date? = none) at "/week" in MemberLayout {
+  live shown = await Server.pupil_week.mine(week.map(calendar.week_of))
+
+  <title>"My week"</title>
+  <Story shown={@shown} address="/week"/>
+}
+
+view PreviewScreen(id: Text, week: time.Date? = none) at "/register/pupils/{id}" in MemberLayout {
+  live shown = await Server.pupil_week.of_pupil(id, week.map(calendar.week_of))
+
+  <title>"{@shown.name}'s week"</title>
+  <p class="alert">
+    <span>
+      "This is the page that {@shown.name} sees. " <a href="/register">"Back to the register"</a>
+    </span>
+  </p>
+  <Story shown={@shown} address="/register/pupils/{id}"/>
+}
+
+view Story(shown: PupilWeek, address: Href) {
+  live standing = shown.standing
+
+  // Once the week is drawn, the odds that matter are the ones that it was drawn with.
+  live odds = if @standing.verdict is some(verdict) { verdict.odds } else { some(@standing.odds) }
+
+  <div class="lead" class.winner={@standing.verdict?.is_mine == true}>
+    <WeekNav
+      address={address}
+      label={shown.name}
+      week={@standing.week}
+      today={shown.today}
+      first_week={shown.first_week}
+    />
+    <h1>{headline(@standing)}</h1>
+    <p class="deck">{deck(@standing)}</p>
+  </div>
+  <DaySquares standing={@standing} today={shown.today}/>
+  <div class="halves">
+    if @standing.forecast is some(forecast) {
+      <ForecastChart
+        now={@standing.odds}
+        forecast={forecast}
+        week={@standing.week}
+        today={shown.today}
+      />
+    } else {
+      <section>
+        <h2>"Monday starts fresh"</h2>
+        <TicketGrid tickets={full_weight}/>
+        <p class="note">
+          "Whatever happened this week, everyone begins the next with all {full_weight} tickets."
+        </p>
+      </section>
+    }
+    if @odds is some(odds) {
+      <section class="held-tickets">
+        <h2>
+          "You {if @standing.verdict is none { "hold" } else { "held" }} {odds.tickets} of {full_weight} tickets"
+        </h2>
+        <TicketGrid tickets={odds.tickets}/>
+        <p class="note">{working(@standing, odds)}</p>
+      </section>
+      <HundredDraws chance={odds.chance}/>
+    }
+  </div>
+}
+
+fn headline(standing: Standing) -> Text {
+  if standing.verdict is some(verdict) {
+    return if verdict.is_mine { "You won the draw!" } else { "{verdict.winner_name} won the draw" }
+  }
+
+  if standing.closed_days.size == 5 { return "No school, so no draw this week" }
+  "Your chance in Friday's draw is {words.percent(standing.odds.chance)}"
+}
+
+fn deck(standing: Standing) -> Text {
+  verdict = standing.verdict
+    else return "{attendance(standing.marks)} {in_round_numbers(standing.odds.chance)}"
+  odds = verdict.odds else return "You joined the class after this draw. You'll be in the next one."
+  "You had {words.ticket_count(odds.tickets)} in the hat, for a chance of {words.percent(odds.chance)}."
+}
+
+fn attendance(marks: Marks) -> Text {
+  (came, possible) = (weight.days_came(marks), weight.days_possible(marks))
+  if possible > 0 {
+    "You came on {came} of the {possible.with_noun("day", "days")} you could have come."
+  } else if marks.has(:excused) {
+    "Excused days cost nothing, so you have every one of your tickets."
+  } else {
+    "Everyone starts the week with all {full_weight} tickets."
+  }
+}
+
+// "1 in N" is too coarse for a large chance, where it would turn 40% into 1 in 3.
+fn in_round_numbers(chance: weight.Chance) -> Text {
+  if chance == 0 or chance > 250 { return "" }
+  "That gives you about 1 chance in {(1_000 + chance / 2) / chance}."
+}
+
+fn working(standing: Standing, odds: Odds) -> Text {
+  (came, possible) = (weight.days_came(standing.marks), weight.days_possible(standing.marks))
+  if odds.tickets != standing.odds.tickets {
+    "Your marks were corrected after the draw. These are the tickets that were in the hat."
+  } else if possible == 0 {
+    "No day counts against you, so you have full weight."
+  } else {
+    "Your share of days is {came} out of {possible}, and the same share of {full_weight} tickets is {odds.tickets}."
+  }
+}

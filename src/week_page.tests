@@ -1,0 +1,116 @@
+// A pupil's week, through the page. Every figure here was worked out by hand.
+import test_tabs { BrowserTab, css }
+import server/scenarios { TestClient, becomes_true }
+import ./classroom { class_of }
+import ./draws { drawing, friday_class }
+import ./main { play }
+import ./pupils { as_pupil, listed }
+import ./register { first_week, mark_week, skip_days }
+
+with scenarios, test_tabs
+
+// It's Wednesday. Maya has 30 tickets, and the others have 60, 60 and 40.
+fn wednesday_class() -> TestClient {
+  ms_okafor = class_of(["Maya", "Quentin", "Ximena", "Yusuf"])
+  skip_days(2)
+  mark_week(ms_okafor, [
+    ("Maya", "PAE.."), ("Quentin", "PPP.."), ("Ximena", "EEEEE"), ("Yusuf", "APP.."),
+  ])
+  ms_okafor
+}
+
+fn headline(tab: BrowserTab) -> Text { tab.texts(css("h1")).join("") }
+
+test "a pupil's page has their chance, and a note on each of five days" {
+  play(() => {
+    ms_okafor = wednesday_class()
+    ms_okafor.send(Server.register.set_closed(first_week, :friday, true))
+    tab = as_pupil(ms_okafor, "Maya").open_tab("/")
+    expect headline(tab) == "Your chance in Friday's draw is 15.8%"
+    expect tab.is_visible(
+      "You came on 1 of the 2 days you could have come. That gives you about 1 chance in 6."
+    )
+    expect tab.texts(css(".annotation")) == [
+      "Present. That makes 1 of 1 day, so you stay at 60 tickets.",
+      "Absent. That makes 1 of 2 days, so you drop to 30 tickets.",
+      "Excused. It costs nothing, so you stay at 30 tickets.",
+      "Still to come.",
+      "No school. It counts for nobody.",
+    ]
+    expect tab.count(css("li:nth-child(2) .square.absent")) == 1
+    expect tab.texts(css(".today .date")) == ["Wednesday Today"]
+    expect tab.count(css(".held-tickets .held")) == 30 and tab.count(css(".hundred .held")) == 16
+    expect tab.is_visible(
+      "Your share of days is 1 out of 2, and the same share of 60 tickets is 30."
+    )
+  })
+}
+
+test "the chart shows what tomorrow could do, with bars to scale" {
+  play(() => {
+    tab = as_pupil(wednesday_class(), "Maya").open_tab("/week")
+    expect tab.is_visible("Coming tomorrow lifts your chance to 20%")
+    expect tab.texts(css(".outcome")) == [
+      "If you come: 20% with 40 tickets",
+      "If you're excused: 15.8% with 30 tickets",
+      "If you're absent: 11.1% with 20 tickets",
+    ]
+    widths = [".bar.present", ".bar.excused", ".bar.absent", ".now"].map(
+      it => tab.attribute(css(it), "style") else ""
+    )
+    expect widths == ["width: 100%;", "width: 79%;", "width: 55.5%;", "width: 79%;"]
+  })
+}
+
+test "a pupil who is excused all week is told that they have full weight" {
+  play(() => {
+    tab = as_pupil(wednesday_class(), "Ximena").open_tab("/week")
+    expect headline(tab) == "Your chance in Friday's draw is 31.6%"
+    expect tab.is_visible("You hold 60 of 60 tickets") and tab.is_visible("Monday starts fresh")
+  })
+}
+
+test "a pupil's page follows the register, and is never sent a classmate's name or id" {
+  play(() => {
+    ms_okafor = wednesday_class()
+    tab = as_pupil(ms_okafor, "Maya").open_tab("/week")
+    mark_week(ms_okafor, [("Maya", "..P..")])
+    expect becomes_true(10s, () => headline(tab) == "Your chance in Friday's draw is 20%")
+    expect tab.is_visible("Present. That makes 2 of 3 days, so you rise to 40 tickets.")
+
+    tab.visit("/register")
+    expect headline(tab) == "You don't have permission to do that."
+    for name in ["Quentin", "Ximena", "Yusuf"] {
+      expect not tab.received_text().contains(name)
+      expect not tab.received_text().contains(listed(ms_okafor, name).id)
+    }
+  })
+}
+
+test "pupils see the winner as it's drawn, and a correction doesn't change their odds" {
+  play(() => {
+    ms_okafor = friday_class([("Ann", "PPAPP"), ("Bo", "AAAAA")])
+    (ann, bo) =
+      (as_pupil(ms_okafor, "Ann").open_tab("/week"), as_pupil(ms_okafor, "Bo").open_tab("/week"))
+    ms_okafor.send(drawing(ms_okafor))
+    mark_week(ms_okafor, [("Bo", "EEEEE")])
+    expect becomes_true(
+      10s,
+      () => bo.has_text(css("main"), "Your marks were corrected after the draw."),
+    )
+    expect headline(bo) == "Ann won the draw" and headline(ann) == "You won the draw!"
+    expect bo.is_visible("You had 0 tickets in the hat, for a chance of 0%.")
+    expect ann.is_visible("You had 48 tickets in the hat, for a chance of 100%.")
+  })
+}
+
+test "the teacher can open a pupil's page from the register" {
+  play(() => {
+    tab = wednesday_class().open_tab("/register")
+    tab.click("Yusuf")
+    expect headline(tab) == "Your chance in Friday's draw is 21.1%"
+    tab.click("Week after")
+    expect headline(tab) == "Your chance in Friday's draw is 25%"
+    expect tab.is_visible("Coming on Monday keeps your chance at 25%")
+  })
+}
