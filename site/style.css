@@ -37,6 +37,13 @@ h2 { font-size: 1.35rem; font-weight: 700; line-height: 1.2; letter-spacing: -0.
 
 @media (width < 60rem) { .spread { grid-template-columns: minmax(0, 1fr) } }
 
+/* A paper ticket, with a bite out of each end. */
+.ticket-shape {
+  mask:
+    radial-gradient(circle var(--bite) at 0 50%, transparent 96%, black) intersect,
+    radial-gradient(circle var(--bite) at 100% 50%, transparent 96%, black);
+}
+
 .short-form { max-width: 24rem }
 .signed-out { visibility: hidden }
 .sign-in { width: 100%; max-width: 24rem; margin-inline: auto }

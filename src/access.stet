@@ -64,5 +64,21 @@ pub fn standing_of(db: State, user: User, id: Str, week: Week, today: time.Date)
   standing.of(whole_class, drawn, id, today) else fail not_in_class(name)
 }
 
+pub data Win { key week: Week, name: Text, is_mine: Bool }
+
+// Newest first. A pupil gets none from before they joined.
+pub fn winners(db: State, user: User) -> List<Win> {
+  first_week = if user.role >= Role.substitute.rank {
+    0
+  } else {
+    pupil_to_see(db, user, user.id).first_week
+  }
+
+  db.draws.all().from(first_week).reversed().keys().filter_map(week => {
+    winner = (try db.draw(week, private_rows.read_as(state.staff_room))).winner()
+    Win { week, name: winner.name, is_mine: winner.id == user.id }
+  })
+}
+
 fn no_such_pupil() -> CallError { calls.not_found("That pupil isn't in the class.") }
 fn not_in_class(name: Str) -> CallError { calls.invalid("{name} wasn't in the class that week.") }

@@ -33,7 +33,7 @@ fn with_class(scene: fn()) {
 // A route that's added later is refused to these roles until it's listed after `except`.
 const not_for_pupils = """
   /_calls/* except /_calls/account/* /_calls/session /_calls/sign_out /_calls/classroom/settings
-  /_calls/pupil_week/mine
+  /_calls/pupil_week/mine /_calls/draws/winners
   """
 
 const not_for_substitutes = """

@@ -1,12 +1,16 @@
-// Drawing a week's winner.
+// Drawing a week's winner, and listing those who have won.
 import calls { Seen }
-import server/backend { Staff, Tx }
+import server/backend { Staff, Tx, User }
 import server/private_rows { Private }
 import ../share/calendar { Week }
 import ../share/hat
 import ../share/hat { Draw, Entry }
 import ./access
 import ./state { State }
+
+pub type Win = access.Win
+
+export query winners(user: User, db: State) -> List<Win> { access.winners(db, user) }
 
 // `seen` is the hat as the caller's screen had it. It's only compared, since a draw can't be taken
 // back. A second click finds the week drawn, and leaves it so.

@@ -23,6 +23,7 @@ claim never uses private_rows.read_as except [
   access.marks,
   access.draw,
   access.standing_of,
+  access.winners,
   state.State.rules,
 ]
 

@@ -114,3 +114,29 @@ test "the teacher can open a pupil's page from the register" {
     expect tab.is_visible("Coming on Monday keeps your chance at 25%")
   })
 }
+
+test "winners are listed newest first, from the week in which a pupil joined" {
+  play(() => {
+    ms_okafor = friday_class([("Ann", "PPPPP")])
+    ann = as_pupil(ms_okafor, "Ann")
+    expect headline(ann.open_tab("/winners")) == "No winners yet"
+    ms_okafor.send(drawing(ms_okafor))
+    skip_days(7)
+    ms_okafor.send(Server.pupils.add("Bo"))
+    mark_week(ms_okafor, [("Ann", "AAAAA"), ("Bo", "EEEEP")], week: first_week + 1)
+    ms_okafor.send(drawing(ms_okafor, week: first_week + 1))
+    skip_days(3)
+
+    tab = ann.open_tab("/week")
+    expect tab.texts(css(".latest")) == ["Latest winner: Bo, in the week of Mar 8. All winners"]
+    tab.click("All winners")
+    expect tab.texts(css(".stubs .name")) == ["Bo", "Ann (you!)"]
+    expect tab.texts(css(".stubs .week")) == ["Week of Mar 8, 2027", "Week of Mar 1, 2027"]
+    tab.click(css(".stubs .mine"))
+    expect headline(tab) == "You won the draw!"
+
+    expect as_pupil(ms_okafor, "Bo").open_tab("/winners").texts(css(".stubs .name"))
+      == ["Bo (you!)"]
+    expect ms_okafor.open_tab("/winners").texts(css(".stubs .name")) == ["Bo", "Ann"]
+  })
+}

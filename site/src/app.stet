@@ -10,6 +10,7 @@ import ./register_screen
 import ./settings_screen
 import ./sign_in { SignInForm }
 import ./week_screen
+import ./winners_screen
 
 const config = site.Config {}
 

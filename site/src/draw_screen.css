@@ -2,7 +2,6 @@
 .below { display: grid; align-content: start; justify-items: center; gap: 0.6rem; min-height: 5.5rem }
 .below button { height: auto; padding: 0.8rem 2rem; font-size: 1.15rem }
 
-/* A paper ticket, with a bite out of each end. */
 .ticket {
   display: grid;
   place-content: center;
@@ -13,7 +12,7 @@
   color: var(--muted-foreground);
   outline: 2px dashed currentColor;
   outline-offset: -1.75rem;
-  mask: radial-gradient(circle 1.1rem at 0 50%, transparent 97%, black) intersect, radial-gradient(circle 1.1rem at 100% 50%, transparent 97%, black);
+  --bite: 1.1rem;
   transition: background-color 0.5s, color 0.5s;
 }
 

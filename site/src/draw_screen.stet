@@ -44,7 +44,7 @@ view Ceremony(register: Register) {
   <h1>
     if @winner is none { "Whose ticket will it be?" } else { "The winner is" }
   </h1>
-  <div class="ticket" class.rolling={draw.running} class.won={@winner is not none}>
+  <div class="ticket ticket-shape" class.rolling={draw.running} class.won={@winner is not none}>
     <p role="status">{@winner else ""}</p>
     if @winner is none {
       <p aria-hidden="true">

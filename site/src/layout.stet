@@ -33,6 +33,7 @@ pub view MemberLayout(children: view()) in Layout {
       } else {
         <SectionLink section="register">"Register"</SectionLink>
       }
+      <SectionLink section="winners">"Winners"</SectionLink>
       if @me.role is :teacher { <SectionLink section="class">"Class"</SectionLink> }
     </nav>
     <div class="account">

@@ -3,19 +3,25 @@ import time
 import ../../share/calendar
 import ../../share/weight
 import ../../share/weight { Marks, full_weight }
+import ../../src/draws
 import ../../src/pupil_week { PupilWeek }
 import ../../src/standing { Odds, Standing }
 import ./charts { ForecastChart, HundredDraws, TicketGrid }
 import ./day_squares { DaySquares }
 import ./layout { MemberLayout }
 import ./week_nav { WeekNav }
+import ./winners_screen { LatestWinner }
 import ./words
 
 view MyWeekScreen(week: time.Date? = none) at "/week" in MemberLayout {
   live shown = await Server.pupil_week.mine(week.map(calendar.week_of))
+  live wins = await Server.draws.winners()
 
   <title>"My week"</title>
   <Story shown={@shown} address="/week"/>
+  if @wins.first() is some(latest) and latest.week != @shown.standing.week {
+    <LatestWinner win={latest}/>
+  }
 }
 
 view PreviewScreen(id: Text, week: time.Date? = none) at "/register/pupils/{id}" in MemberLayout {

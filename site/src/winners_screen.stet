@@ -1,0 +1,53 @@
+// Every week's winner, newest first.
+import ../../share/calendar
+import ../../src/account
+import ../../src/draws { Win }
+import ./layout { Headline, MemberLayout }
+import ./words
+
+view WinnersScreen() at "/winners" in MemberLayout {
+  live me = await Server.account.me()
+  live wins = await Server.draws.winners()
+  live address: Href = if @me.role is :pupil { "/week" } else { "/register" }
+
+  <title>"Winners"</title>
+  <Headline kicker="Winners">
+    if @wins.first() is some(latest) {
+      "{latest.name} won the latest draw"
+    } else {
+      "No winners yet"
+    }
+  </Headline>
+  <p class="deck">
+    if @wins.is_empty() {
+      "The first name will appear here on Friday."
+    } else {
+      "The hat has no memory. Winning one week makes the next no more or less likely."
+    }
+  </p>
+  <ol class="stubs">
+    for win in @wins {
+      <li>
+        <a
+          href="{@address}?week={calendar.date_of(win.week, :monday)}"
+          class="ticket-shape"
+          class.mine={win.is_mine}
+        >
+          <span class="week">{words.week_title(win.week)}</span>
+          <span class="name">
+            {win.name} if win.is_mine { " (you!)" }
+          </span>
+        </a>
+      </li>
+    }
+  </ol>
+}
+
+// On Monday a pupil's page starts fresh, so this keeps Friday's news on it.
+pub view LatestWinner(win: Win) {
+  <p class="latest">
+    <b>"Latest winner: "</b>
+    "{if win.is_mine { "you" } else { win.name[..] }}, in the week of {words.short_date(win.week, :monday)}. "
+    <a href="/winners">"All winners"</a>
+  </p>
+}
