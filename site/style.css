@@ -25,7 +25,8 @@ h1, h2, h3 { margin: 0; font-family: var(--font-serif) }
 h1 { font-size: clamp(1.9rem, 4.4vw, 3rem); font-weight: 700; line-height: 1.08; letter-spacing: -0.015em; text-wrap: balance }
 h2 { font-size: 1.35rem; font-weight: 700; line-height: 1.2; letter-spacing: -0.005em }
 .kicker { margin-block: 0.5rem; color: var(--muted-foreground); font-size: 0.75rem; font-weight: 700; letter-spacing: 0.09em; text-transform: uppercase }
-.deck { max-width: 42rem; color: var(--muted-foreground); font: 1.2rem / 1.45 var(--font-serif) }
+h1 + .deck { margin-top: 0.6rem }
+.deck { max-width: 52rem; color: var(--muted-foreground); font: 1.2rem / 1.45 var(--font-serif) }
 .note { color: var(--muted-foreground); font-size: 0.85rem; line-height: 1.45 }
 .name { font: 600 1.05rem var(--font-serif) }
 
@@ -35,7 +36,12 @@ h2 { font-size: 1.35rem; font-weight: 700; line-height: 1.2; letter-spacing: -0.
 .halves { display: grid; grid-template-columns: repeat(auto-fit, minmax(min(19rem, 100%), 1fr)); align-items: start; gap: 2rem 2.5rem }
 :is(.spread, .halves) section { display: grid; gap: 0.7rem; padding-top: 0.7rem; border-top: 1px solid var(--foreground) }
 
-@media (width < 60rem) { .spread { grid-template-columns: minmax(0, 1fr) } }
+.front-page { display: grid; grid-template-columns: minmax(0, 1fr) 21rem; align-items: start; gap: 2rem 2.5rem }
+.front-page .sign-in { grid-row: span 2; margin-top: 0.5rem }
+
+@media (width < 60rem) {
+  .spread, .front-page { grid-template-columns: minmax(0, 1fr) }
+}
 
 /* A paper ticket, with a bite out of each end. */
 .ticket-shape {

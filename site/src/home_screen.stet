@@ -22,10 +22,12 @@ view HomeScreen() at "/" in MemberLayout {
   }
 
   if @settings is none {
-    <Headline kicker="First edition">"Put away the scissors"</Headline>
-    <p class="deck">
-      "Take the register each morning and draw on Friday. The tickets count themselves. First, tell us about your class."
-    </p>
+    <Headline
+      kicker="First edition"
+      deck="Take the register each morning and draw on Friday. The tickets count themselves. First, tell us about your class."
+    >
+      "Put away the scissors"
+    </Headline>
     <SetUpForm on.submit={await set_up(value)}/>
   }
 }

@@ -34,6 +34,7 @@ pub view MemberLayout(children: view()) in Layout {
         <SectionLink section="register">"Register"</SectionLink>
       }
       <SectionLink section="winners">"Winners"</SectionLink>
+      <SectionLink section="rules">"Rules"</SectionLink>
       if @me.role is :teacher { <SectionLink section="class">"Class"</SectionLink> }
     </nav>
     <div class="account">
@@ -61,11 +62,13 @@ pub view Masthead(children: view()) {
   </header>
 }
 
-// A screen's heading, under a small line that says which section it's in.
-pub view Headline(kicker: Str, children: view()) {
+// A screen's heading, under a small line that says which section it's in. A `deck` is the
+// sentence or two below it.
+pub view Headline(kicker: Str, deck: Str = "", children: view()) {
   <div>
     <p class="kicker">{kicker}</p>
     <h1>children()</h1>
+    if not deck.is_empty() { <p class="deck">{deck}</p> }
   </div>
 }
 

@@ -1,2 +1,1 @@
-.deck { max-width: 52rem; margin-top: 0.6rem }
 .winner h1 { color: var(--present) }

@@ -1,4 +1,3 @@
-.deck { margin-top: -1.4rem }
 .stubs { display: grid; grid-template-columns: repeat(auto-fill, minmax(min(15.5rem, 100%), 1fr)); gap: 1rem; margin: 0; padding: 0; list-style: none }
 .stubs li { display: grid; margin: 0 }
 

@@ -11,20 +11,18 @@ view WinnersScreen() at "/winners" in MemberLayout {
   live address: Href = if @me.role is :pupil { "/week" } else { "/register" }
 
   <title>"Winners"</title>
-  <Headline kicker="Winners">
-    if @wins.first() is some(latest) {
+  if @wins.first() is some(latest) {
+    <Headline
+      kicker="Winners"
+      deck="The hat has no memory. Winning one week makes the next no more or less likely."
+    >
       "{latest.name} won the latest draw"
-    } else {
+    </Headline>
+  } else {
+    <Headline kicker="Winners" deck="The first name will appear here on Friday.">
       "No winners yet"
-    }
-  </Headline>
-  <p class="deck">
-    if @wins.is_empty() {
-      "The first name will appear here on Friday."
-    } else {
-      "The hat has no memory. Winning one week makes the next no more or less likely."
-    }
-  </p>
+    </Headline>
+  }
   <ol class="stubs">
     for win in @wins {
       <li>
