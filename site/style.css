@@ -51,6 +51,7 @@ h1 + .deck { margin-top: 0.6rem }
 }
 
 .short-form { max-width: 24rem }
+.short-form [role=combobox] { width: 100% }
 .signed-out { visibility: hidden }
 .sign-in { width: 100%; max-width: 24rem; margin-inline: auto }
 .sign-in-again { width: 26rem; border: 0; background: none; box-shadow: none }

@@ -24,7 +24,7 @@ pub fn fill_in_slip(tab: BrowserTab, username: Str, code: Str) {
 }
 
 fn sign_in_by_form(tab: BrowserTab, password: Str) {
-  tab.type("Username", "teacher@example.com")
+  tab.type("Username or email", "teacher@example.com")
   tab.type("Password", password)
   tab.click("Sign in")
 }

@@ -163,6 +163,6 @@ test "the register explains the draw, and keeps its figures after a correction" 
 
     tab.click("Cy: Present")
     expect tab.texts(css(".tickets")) == ["60", "15", "0*"]
-    expect tab.texts(css(".figure")) == ["80%", "20%", "0%"] and tab.is_visible("{name} won")
+    expect tab.texts(css(".figure")) == ["80.0%", "20.0%", "0.0%"] and tab.is_visible("{name} won")
   })
 }

@@ -31,7 +31,7 @@ test "the table and the tabs show the week's figures" {
     mark_week(ms_okafor, [("Ann", "PPPP."), ("Bo", "PAEP."), ("Cy", "EEEEE"), ("Di", "AAE..")])
     tab = ms_okafor.open_tab("/register")
     expect tab.texts(css(".tickets")) == ["60", "40", "60", "0"]
-    expect tab.texts(css(".figure")) == ["37.5%", "25%", "37.5%", "0%"]
+    expect tab.texts(css(".figure")) == ["37.5%", "25.0%", "37.5%", "0.0%"]
     expect tab.texts(css(".tally")) == ["2 came", "1 came", "1 came", "1 to mark", "3 to mark"]
     expect tab.is_visible(
       role(:img, "Mon Present, Tue Absent, Wed Excused, Thu Present, Fri Not marked")

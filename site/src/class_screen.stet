@@ -70,7 +70,12 @@ view Roster(everyone: List<ListedPupil>, on.slip: ListedPupil) {
   live table =
     data_table.table(everyone, pupil => pupil.id, @columns, @query, on.query: @query = value)
 
-  <data_table.Table table={@table} label="Pupils" empty="Nobody yet. Add your pupils by name.">
+  <data_table.Table
+    table={@table}
+    label="Pupils"
+    cards={false}
+    empty="Nobody yet. Add your pupils by name."
+  >
     view cell(pupil, field) {
       match field {
         "name" => <span class="name">{pupil.name}</span>

@@ -20,12 +20,13 @@ pub view DrawPanel(register: Register) {
     } else {
       <h2>"{words.ticket_count(hat.total(@entries))} in the hat"</h2>
       <HatChart entries={@entries} outcome={none}/>
-      if hat.obstacle(register.sheet, register.today) is some(obstacle) {
-        <p class="note">{obstacle.message()}</p>
-      } else {
-        <a class="button primary" href="/register/draw/{@monday}">"Go to the draw"</a>
-        <p class="note">"That screen shows nobody's marks, so you can put it up for the class."</p>
-      }
+      <p class="note">
+        if hat.obstacle(register.sheet, register.today) is some(obstacle) {
+          "{obstacle.message()}"
+        } else {
+          "The register is finished. The draw's screen shows nobody's marks, so you can put it up for the class."
+        }
+      </p>
     }
   </section>
 }

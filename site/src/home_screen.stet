@@ -24,10 +24,24 @@ view HomeScreen() at "/" in MemberLayout {
   if @settings is none {
     <Headline
       kicker="First edition"
-      deck="Take the register each morning and draw on Friday. The tickets count themselves. First, tell us about your class."
+      deck="Take the register each morning and draw on Friday. The tickets count themselves."
     >
       "Put away the scissors"
     </Headline>
-    <SetUpForm on.submit={await set_up(value)}/>
+    <div class="halves">
+      <section>
+        <h2>"Your class"</h2>
+        <SetUpForm on.submit={await set_up(value)}/>
+      </section>
+      <section>
+        <h2>"What comes next"</h2>
+        <ol>
+          <li>"Paste in your pupils' names, or try a made-up class first."</li>
+          <li>"Print a sign-in slip for each pupil. Nobody needs an email address."</li>
+          <li>"Each morning, mark who's away, and then everyone else with one press."</li>
+          <li>"On Friday, draw the winner in front of the class."</li>
+        </ol>
+      </section>
+    </div>
   }
 }

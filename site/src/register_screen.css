@@ -10,7 +10,8 @@
 .present { background: var(--present) }
 .absent { background: var(--absent) }
 .excused { background: var(--excused) }
-.actions { min-height: 2.5rem }
+.actions { flex-wrap: nowrap; min-height: 2.5rem }
+.actions button { flex: none }
 
 @media (width < 40rem) {
   .date { display: none }

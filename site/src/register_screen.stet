@@ -3,6 +3,7 @@ import time
 import widgets/tabs
 import ../../share/calendar
 import ../../share/calendar { Day }
+import ../../share/hat
 import ../../share/sheet { Sheet }
 import ../../share/weight { Mark }
 import ../../src/register { Register }
@@ -26,6 +27,7 @@ view RegisterWeek(register: Register) {
   live sheet = register.sheet
   var day = calendar.latest_day(register.sheet.week, register.today)
   live has_come = calendar.has_come(@sheet.week, @day, register.today)
+  live can_draw = register.outcome is none and hat.obstacle(@sheet, register.today) is none
 
   <div>
     <WeekNav
@@ -56,7 +58,7 @@ view RegisterWeek(register: Register) {
           view label(tab) { <DayTab sheet={@sheet} day={tab}/> }
         </tabs.Tabs>
         <tabs.Panel id="days" class="stack">
-          <DayActions sheet={@sheet} day={@day} has_come={@has_come}/>
+          <DayActions sheet={@sheet} day={@day} has_come={@has_come} can_draw={@can_draw}/>
           <RegisterTable register={register} day={@day}/>
         </tabs.Panel>
       </div>
@@ -111,12 +113,16 @@ view DayTab(sheet: Sheet, day: Day) {
   </span>
 }
 
-view DayActions(sheet: Sheet, day: Day, has_come: Bool) {
+view DayActions(sheet: Sheet, day: Day, has_come: Bool, can_draw: Bool) {
   live is_closed = sheet.closed_days.has(day)
   live blanks = sheet.count(day, :unmarked)
 
   <div class="row actions">
-    if @is_closed {
+    if can_draw {
+      <a class="button primary" href="/register/draw/{calendar.date_of(sheet.week, :monday)}">
+        "Go to the draw"
+      </a>
+    } else if @is_closed {
       <p class="note">"This day doesn't count for anyone."</p>
     } else if not has_come {
       <p class="note">"You can excuse someone ahead of time."</p>

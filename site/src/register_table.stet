@@ -70,7 +70,7 @@ pub view RegisterTable(register: Register, day: Day) {
 view ChanceBar(chance: Chance, best: Int) {
   <span class="chance">
     <span class="track"><span style.width="{words.share(chance, best)}%"></span></span>
-    <span class="figure">{words.percent(chance)}</span>
+    <span class="figure">{words.column_percent(chance)}</span>
   </span>
 }
 

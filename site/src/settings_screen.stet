@@ -28,6 +28,7 @@ view SettingsScreen() at "/class/settings" in MemberLayout {
       <ul class="list">
         for adult in @adults { <ColleagueRow adult={adult}/> }
       </ul>
+      <h3>"Add someone"</h3>
       <InviteForm/>
     </section>
   </div>

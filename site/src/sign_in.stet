@@ -24,7 +24,13 @@ pub view SignInForm() {
 
 view PasswordForm() {
   <form on.submit={await Server.account.sign_in(form)}>
-    <Field label="Username" name="username" required autocomplete="username" autocapitalize="none"/>
+    <Field
+      label="Username or email"
+      name="username"
+      required
+      autocomplete="username"
+      autocapitalize="none"
+    />
     <Field
       label="Password"
       hint="Forgotten it? Ask your teacher for a new slip."

@@ -1,1 +1,2 @@
 .winner h1 { color: var(--present) }
+.fresh-start { --square: 3.25rem }

@@ -9,6 +9,7 @@ import ../../src/standing { Odds, Standing }
 import ./charts { ForecastChart, HundredDraws, TicketGrid }
 import ./day_squares { DaySquares }
 import ./layout { MemberLayout }
+import ./squares { Strip }
 import ./week_nav { WeekNav }
 import ./winners_screen { LatestWinner }
 import ./words
@@ -62,14 +63,6 @@ view Story(shown: PupilWeek, address: Href) {
         week={@standing.week}
         today={shown.today}
       />
-    } else {
-      <section>
-        <h2>"Monday starts fresh"</h2>
-        <TicketGrid tickets={full_weight}/>
-        <p class="note">
-          "Whatever happened this week, everyone begins the next with all {full_weight} tickets."
-        </p>
-      </section>
     }
     if @odds is some(odds) {
       <section class="held-tickets">
@@ -81,7 +74,18 @@ view Story(shown: PupilWeek, address: Href) {
       </section>
       <HundredDraws chance={odds.chance}/>
     }
+    if @standing.forecast is none { <FreshStart/> }
   </div>
+}
+
+view FreshStart() {
+  <section class="fresh-start">
+    <h2>"Monday starts fresh"</h2>
+    <Strip marks={weight.no_marks}/>
+    <p class="note">
+      "Whatever happened this week, everyone begins the next with five blank days and all {full_weight} tickets."
+    </p>
+  </section>
 }
 
 fn headline(standing: Standing) -> Text {

@@ -5,8 +5,11 @@ import ../../share/calendar { Day, Week }
 import ../../share/weight { Chance }
 
 pub fn percent(chance: Chance) -> Text {
-  if chance % 10 == 0 { "{chance / 10}%" } else { "{chance / 10}.{chance % 10}%" }
+  if chance % 10 == 0 { "{chance / 10}%" } else { column_percent(chance) }
 }
+
+// Figures in a column line up if each has its tenths.
+pub fn column_percent(chance: Chance) -> Text { "{chance / 10}.{chance % 10}%" }
 
 pub fn ticket_count(count: Int) -> Text { count.with_noun("ticket", "tickets") }
 
