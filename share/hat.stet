@@ -63,6 +63,15 @@ pub type Obstacle = no_pupils | no_school | too_early | unfinished(List<Day>) | 
 
 // Returns why this week can't be drawn today, or none if it can.
 pub fn obstacle(sheet: Sheet, today: time.Date) -> Obstacle? {
+  // A pupil who was never marked would have full weight, so a draw has to wait for every mark.
+  claim if result is none {
+    every line in sheet.lines {
+      every day: Day {
+        sheet.closed_days.has(day) or line.marks[Int(day)] != :unmarked
+      }
+    }
+  }
+
   if sheet.lines.is_empty() { return :no_pupils }
   if sheet.school_days().is_empty() { return :no_school }
   if not calendar.has_come(sheet.week, :friday, today) { return :too_early }

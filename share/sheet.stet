@@ -13,11 +13,19 @@ pub fn Line.mark_on(self, day: Day) -> Mark { @marks[Int(day)] }
 pub fn Sheet.school_days(self) -> List<Day> { Day.all.filter(day => not @closed_days.has(day)) }
 
 pub fn Sheet.count(self, day: Day, mark: Mark) -> Size {
+  claim if result == 0 {
+    every line in @lines { line.marks[Int(day)] != mark }
+  }
+
   @lines.count(line => line.mark_on(day) == mark)
 }
 
 // The school days on which someone has no mark.
 pub fn Sheet.unfinished_days(self) -> List<Day> {
+  claim every day: Day {
+    result.has(day) == (not @closed_days.has(day) and @count(day, :unmarked) > 0)
+  }
+
   @school_days().filter(day => @count(day, :unmarked) > 0)
 }
 

@@ -69,6 +69,7 @@ pub proof fn excused_days_cost_nothing(marks: Marks, day: Day) {
 
 pub proof fn coming_never_hurts(marks: Marks, day: Day) {
   claim tickets(with_mark(marks, day, :present)) >= tickets(marks)
+  claim tickets(with_mark(marks, day, :present)) >= tickets(with_mark(marks, day, :excused))
 }
 
 // In tenths of a percent.
@@ -87,4 +88,9 @@ pub fn chance(own: Tickets, others: Size) -> Chance {
   if others == 0 { return 1_000 }
   total = own + others
   ((2_000 * own + total) / (2 * total)).clamp(1, 999)
+}
+
+pub proof fn more_tickets_never_hurt(fewer: Tickets, more: Tickets, others: Size) {
+  require fewer <= more
+  claim chance(fewer, others) <= chance(more, others)
 }

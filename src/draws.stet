@@ -38,6 +38,12 @@ export mutation draw(
 pub fn pull_ticket(take entries: List<Entry>, now: Moment) -> Draw {
   require hat.total(entries) > 0
 
+  // One number is drawn from all the tickets, and it's the one that's kept.
+  claim Random.below.calls.size == 1
+  claim before Random.below(count) { count == hat.total(entries) }
+  claim after Random.below(_) returned number { result.ticket == number }
+  claim result.entries == entries
+
   ticket = Random.below(hat.total(entries))
   Draw { entries, ticket, drawn_at: now }
 }

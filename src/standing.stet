@@ -68,6 +68,17 @@ fn day_to_forecast(week: Week, closed_days: [Day], marks: Marks, today: time.Dat
 }
 
 fn forecast(marks: Marks, day: Day, others: Size) -> Forecast {
+  // The chart never tells a child that staying away would pay.
+  claim result.if_present.chance >= result.if_excused.chance >= result.if_absent.chance
+
+  spec came = weight.tickets(weight.with_mark(marks, day, :present))
+  spec excused = weight.tickets(weight.with_mark(marks, day, :excused))
+  spec missed = weight.tickets(weight.with_mark(marks, day, :absent))
+  proof weight.coming_never_hurts(marks, day)
+  proof weight.excused_days_cost_nothing(marks, day)
+  proof weight.more_tickets_never_hurt(excused, came, others)
+  proof weight.more_tickets_never_hurt(missed, excused, others)
+
   Forecast {
     day,
     if_present: odds_of(weight.with_mark(marks, day, :present), others),

@@ -1,4 +1,6 @@
-// What the server saves, and the rules that every change has to follow.
+// What the server saves. rules.stet says how it may change.
+part rules
+
 import time
 import tzdata
 import unicode
@@ -52,7 +54,14 @@ pub type State {
 // An owner of private rows that isn't any account's id.
 pub const staff_room = "staff room"
 
-pub fn State.is_empty(self) -> Bool { @pupils.size() == 0 and @draws.size() == 0 }
+pub fn State.is_empty(self) -> Bool {
+  // The rule that protects real draws rests on this.
+  claim if result {
+    every week: Week { @draws.row(week) is none }
+  }
+
+  @pupils.size() == 0 and @draws.size() == 0
+}
 
 pub fn State.today(self, now: Moment) -> time.Date { school_zone(@classroom).to_local(now).date }
 
@@ -99,72 +108,4 @@ pub const store_options: saved_state.Options = saved_state.Options {
     names: :words,
     top_role: Role.teacher.rank,  // so that a teacher who leaves can be removed by another
   },
-}
-
-pub State is saved_state.Stored {
-  keeps_members = true
-  keeps_jobs = true
-  staff_role = Role.substitute.rank
-
-  // This runs after every change, and nothing is saved if a rule is broken.
-  fn rules(before: State, after: State, edit tx: saved_state.Tx) {
-    State { classroom, is_sample, pupils, marks, closed_days, draws } = after
-    is_staff = tx.role >= Role.substitute.rank
-    is_teacher = tx.role >= Role.teacher.rank
-
-    same_class = classroom == before.classroom
-      and is_sample == before.is_sample
-      and pupils.all_changes(before.pupils, (_, _, _) => false)
-    tx.guard_rule("only a teacher changes the class", is_teacher or same_class)
-
-    same_register = marks.all_changes(before.marks, (_, _, _) => false)
-      and closed_days.all_changes(before.closed_days, (_, _, _) => false)
-    tx.guard_rule("only staff take the register", is_staff or same_register)
-
-    well_filed =
-      marks.all_changes(before.marks, ((_, id), _, row) => row is none or row?.owner == id)
-    tx.guard_rule("marks are private to their own pupil", well_filed)
-    if not well_filed { return }
-
-    none_early = marks.all_changes(before.marks, ((week, id), old_row, new_row) => {
-      reader = private_rows.read_as(id)
-      not marks_ahead(week, opened(old_row, reader), opened(new_row, reader), after.today(tx.now))
-    })
-
-    tx.guard_rule("nobody is marked present or absent ahead of the day", none_early)
-
-    is_clearing_sample = before.is_sample and not is_sample
-    draws_stand = draws.all_changes(before.draws, (_, old_row, new_row) => {
-      old_row is none or (new_row is none and is_clearing_sample)
-    })
-
-    tx.guard_rule("a draw is never changed, and only the sample's are removed", draws_stand)
-
-    stays_real = before.is_sample or not is_sample or before.is_empty()
-    tx.guard_rule("a real class never becomes the sample", stays_real)
-
-    by_staff_on_time = draws.all_changes(before.draws, (week, _, row) => {
-      row is none or (is_staff and calendar.has_come(week, :friday, after.today(tx.now)))
-    })
-
-    tx.guard_rule("only staff draw a week, and not before its Friday", by_staff_on_time)
-
-    from_register = draws.all_changes(before.draws, (week, _, row) => {
-      if row is none { return true }
-      draw = after.draw(week, private_rows.read_as(staff_room)) else return false
-      register = after.sheet(week, id => private_rows.read_as(id))
-      register.unfinished_days().is_empty() and draw.entries == hat.entries(register)
-    })
-
-    tx.guard_rule("a draw's tickets come from that week's finished register", from_register)
-  }
-}
-
-fn marks_ahead(week: Week, old_marks: Marks, new_marks: Marks, today: time.Date) -> Bool {
-  Day.all.any(day => {
-    mark = new_marks[Int(day)]
-    mark != old_marks[Int(day)]
-      and mark is :present | :absent
-      and not calendar.has_come(week, day, today)
-  })
 }

@@ -61,7 +61,7 @@ test "a real class never becomes the sample" {
   expect not is_allowed(:teacher, db => { db.is_sample = true })
 }
 
-test "only staff draw a week, and not before its Friday" {
+test "only staff draw a week, and never before its Friday" {
   expect is_allowed(:substitute, db => draw_for_ann(edit db, week - 1, 48))
   expect not is_allowed(:pupil, db => draw_for_ann(edit db, week - 1, 48))
   expect not is_allowed(:teacher, db => {

@@ -39,7 +39,7 @@ fn account_of(outcome: Outcome) -> Text {
 }
 
 // Every ticket, laid end to end, with a pointer at the one that was drawn.
-view HatChart(entries: List<Entry>, outcome: Outcome?) {
+view HatChart(entries: List<Entry>, outcome: read Outcome?) {
   live total = hat.total(entries)
 
   if @total > 0 {

@@ -12,6 +12,7 @@ pub view SetUpForm(on.submit: Settings) {
   var search = ""
   var device_zone = locale.zone_name()
 
+  // allow(unchecked-edit): nothing is saved yet, and the device's zone is only a suggestion.
   <form class="short-form" on.submit={await on.submit(form)}>
     <Field label="Name of the class" name="name" placeholder="Room 12" required/>
     <div>
