@@ -161,6 +161,11 @@ test "the register explains the draw, and keeps its figures after a correction" 
     expect tab.has_text(css(".draw-panel"), "Ticket {outcome.ticket + 1} of 75 was drawn on Mar 5")
     expect tab.has_text(css(".draw-panel"), "The winner held {held}.")
 
+    pointer = 100.0 * (F64(outcome.ticket) + 0.5) / 75.0
+    left = (tab.attribute(css(".hat i"), "style") else "").replace("left: ", "").replace("%;", "")
+    expect ((left.to_float() else -1.0) - pointer).abs() < 0.01
+    expect tab.count(css(".hat .winner:nth-child({if name == "Ann" { 1 } else { 2 }})")) == 1
+
     tab.click("Cy: Present")
     expect tab.texts(css(".tickets")) == ["60", "15", "0*"]
     expect tab.texts(css(".figure")) == ["80.0%", "20.0%", "0.0%"] and tab.is_visible("{name} won")

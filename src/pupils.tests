@@ -1,5 +1,5 @@
 import test_tabs { css, open_tab }
-import server/scenarios { TestClient, anonymous }
+import server/scenarios { TestClient, anonymous, becomes_true, wait }
 import ./account { fill_in_slip, signed_in, teacher, with_slip }
 import ./classroom { class_of }
 import ./colleagues { colleague_id, invited }
@@ -121,5 +121,21 @@ test "slips are made for those with no password, and let them in" with test_tabs
     expect bo.send(Server.account.me()).username == "bo"
     tab.click("Reset")
     expect tab.texts(css("dd.username")) == ["bo"]
+  })
+}
+
+test "a pupil who chooses a password while slips are being made keeps it" with test_tabs {
+  play(() => {
+    ms_okafor = class_of(["Ann", "Bo", "Cy"])
+    tab = ms_okafor.open_tab("/class")
+    tab.set_network(:late_request(3s), only: "/_calls/pupils/new_slip")
+    tab.click("Make 3 slips")
+    bo = as_pupil(ms_okafor, "Bo")
+    expect becomes_true(10s, () => tab.texts(css("dd.username")) == ["ann", "cy"])
+    expect tab.is_visible("Bo has just chosen a password.")
+    wait(10s)
+    expect bo.send(Server.account.me()).username == "bo"
+    expect with_slip("ann", tab.texts(css("dd.code"))[0]).send(Server.account.me()).username
+      == "ann"
   })
 }

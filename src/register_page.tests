@@ -3,6 +3,7 @@ import test_tabs { BrowserTab, css, role }
 import server/scenarios { becomes_true, wait }
 import ../share/weight { from_letters }
 import ./classroom { class_of }
+import ./colleagues { invited }
 import ./main { play }
 import ./register { all_marks, first_week, mark_week, skip_days }
 
@@ -36,6 +37,14 @@ test "the table and the tabs show the week's figures" {
     expect tab.is_visible(
       role(:img, "Mon Present, Tue Absent, Wed Excused, Thu Present, Fri Not marked")
     )
+
+    monday_bar = ["present", "excused", "absent"].map(mark => {
+      tab.attribute(css("[role=tab]:first-child .split-bar .{mark}"), "style") else ""
+    })
+
+    expect monday_bar == ["width: 50%;", "width: 25%;", "width: 25%;"]
+    expect tab.attribute(css("tr:first-child .track span"), "style") == "width: 100%;"
+    expect tab.attribute(css("tr:last-child .track span"), "style") == "width: 0%;"
 
     tab.click(css("[role=tab]", showing: "Tue"))
     tab.click("No school")
@@ -74,5 +83,26 @@ test "a register that's left open overnight moves on to the new day" {
     tab = class_of(["Ann"]).open_tab("/register")
     skip_days(1)
     expect becomes_true(10s, () => headline(tab) == "Who came on Tuesday?")
+  })
+}
+
+test "a substitute takes the register, and isn't offered the class list" {
+  play(() => {
+    ms_okafor = class_of(["Ann", "Bo"])
+    (hers, lees) = (ms_okafor.open_tab("/"), invited("lee").open_tab("/"))
+    expect lees.texts(css(".masthead nav a")) == ["Register", "Winners", "Rules"]
+    lees.click("Mark everyone present")
+    expect becomes_true(10s, () => headline(hers) == "Everyone came on Monday")
+    lees.visit("/class")
+    expect headline(lees) == "Only a teacher can do that."
+  })
+}
+
+test "a week from before the class began has an empty register" {
+  play(() => {
+    tab = class_of(["Ann"]).open_tab("/register?week=1901-01-01")
+    expect headline(tab) == "Nobody is on this week's register"
+    tab.visit("/register?week=9999-12-31")
+    expect headline(tab) == "That week is too far ahead."
   })
 }

@@ -4,6 +4,7 @@ import icons { Icon }
 import extra/data_table
 import widgets/dialog
 import widgets/menus
+import widgets/toasts
 import ../../src/pupils { ListedPupil }
 import ../../src/sample
 import ./layout { Field, Headline, MemberLayout }
@@ -20,7 +21,12 @@ view ClassScreen() at "/class" in MemberLayout {
     skip if running
 
     for pupil in wanted {
-      code = await Server.pupils.new_slip(pupil.id, pupil.has_password)
+      code = await Server.pupils.new_slip(pupil.id, pupil.has_password) catch refusal {
+        if refusal.code != "has_password" { fail refusal }
+        toasts.show(refusal.message)
+        continue
+      }
+
       @slips.push(Slip { name: pupil.name, username: pupil.username, code })
     }
   }
