@@ -171,3 +171,15 @@ test "the register explains the draw, and keeps its figures after a correction" 
     expect tab.texts(css(".figure")) == ["80.0%", "20.0%", "0.0%"] and tab.is_visible("{name} won")
   })
 }
+
+test "a week whose register was never finished is pointed out too" with test_tabs {
+  play(() => {
+    ms_okafor = friday_class([("Ann", "PPPP.")])
+    skip_days(3)
+    tab = ms_okafor.open_tab("/register")
+    expect tab.has_text(css(".alert"), "The week of Mar 1 hasn't been drawn.")
+    tab.click("Open that week")
+    tab.click("No school")
+    expect tab.is_visible("Go to the draw")
+  })
+}

@@ -140,3 +140,21 @@ test "winners are listed newest first, from the week in which a pupil joined" {
     expect ms_okafor.open_tab("/winners").texts(css(".stubs .name")) == ["Bo", "Ann"]
   })
 }
+
+test "on Friday morning, a pupil with no tickets sees what coming today would do" {
+  play(() => {
+    ms_okafor = friday_class([("Ann", "AAAA."), ("Bo", "PPPP."), ("Cy", "PPAE.")])
+    tab = as_pupil(ms_okafor, "Ann").open_tab("/week")
+    expect headline(tab) == "Your chance in Friday's draw is 0%"
+    expect tab.has_text(css(".deck"), "One day in school puts you back in the hat.")
+    expect tab.is_visible("Coming today lifts your chance to 10.7%")
+    expect tab.is_visible("Not marked. It counts once the register is taken.")
+    expect tab.count(css(".held")) == 0
+
+    // 12 of 112 tickets is 1 in 9.3, and 15 of 115 is 1 in 7.7.
+    mark_week(ms_okafor, [("Ann", "....P")])
+    expect becomes_true(10s, () => tab.has_text(css(".deck"), "about 1 chance in 9."))
+    mark_week(ms_okafor, [("Ann", "E....")])
+    expect becomes_true(10s, () => tab.has_text(css(".deck"), "about 1 chance in 8."))
+  })
+}

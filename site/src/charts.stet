@@ -78,11 +78,7 @@ pub view HundredDraws(chance: Chance) {
     </svg>
     <p class="note">
       "Each dot is one draw. If this one were held 100 times, you'd expect "
-      match (chance, @wins) {
-        (0, _) => "no wins. It takes a ticket."
-        (_, 0) => "less than one win."
-        else => "about {@wins.with_noun("win", "wins")}."
-      }
+      if @wins == 0 { "less than one win." } else { "about {@wins.with_noun("win", "wins")}." }
     </p>
   </section>
 }

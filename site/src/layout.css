@@ -28,4 +28,9 @@ nav a[aria-current] { font-weight: 700; box-shadow: inset 0 -3px var(--foregroun
 .account a { display: flex; align-items: center; gap: 0.35rem; padding-block: 0.5rem }
 .account a, .account button { color: var(--muted-foreground); font-size: inherit; font-weight: 400; text-decoration: none }
 
+@media (width < 24rem) {
+  .bar { column-gap: 0.5rem; font-size: 0.82rem }
+  nav, .account { gap: 0.7rem }
+}
+
 @media print { .masthead { display: none } }

@@ -72,7 +72,7 @@ view Story(shown: PupilWeek, address: Href) {
         <TicketGrid tickets={odds.tickets}/>
         <p class="note">{working(@standing, odds)}</p>
       </section>
-      <HundredDraws chance={odds.chance}/>
+      if odds.chance > 0 { <HundredDraws chance={odds.chance}/> }
     }
     if @standing.forecast is none { <FreshStart/> }
   </div>
@@ -98,8 +98,7 @@ fn headline(standing: Standing) -> Text {
 }
 
 fn deck(standing: Standing) -> Text {
-  verdict = standing.verdict
-    else return "{attendance(standing.marks)} {in_round_numbers(standing.odds.chance)}"
+  verdict = standing.verdict else return "{attendance(standing.marks)} {outlook(standing)}"
   odds = verdict.odds else return "You joined the class after this draw. You'll be in the next one."
   "You had {words.ticket_count(odds.tickets)} in the hat, for a chance of {words.percent(odds.chance)}."
 }
@@ -115,10 +114,14 @@ fn attendance(marks: Marks) -> Text {
   }
 }
 
-// "1 in N" is too coarse for a large chance, where it would turn 40% into 1 in 3.
-fn in_round_numbers(chance: weight.Chance) -> Text {
-  if chance == 0 or chance > 250 { return "" }
-  "That gives you about 1 chance in {(1_000 + chance / 2) / chance}."
+fn outlook(standing: Standing) -> Text {
+  match standing.odds.chance {
+    0 if standing.forecast is none => "Next week you start again with everyone else."
+    0 => "One day in school puts you back in the hat."
+    // "1 in N" is too coarse for a large chance, where it would turn 40% into 1 in 3.
+    chance if chance > 250 => ""
+    chance => "That gives you about 1 chance in {(1_000 + chance / 2) / chance}."
+  }
 }
 
 fn working(standing: Standing, odds: Odds) -> Text {
