@@ -13,7 +13,7 @@ No mail is sent. A teacher hands out the slips for choosing a password, so she c
 ## What's proved, and what's tested
 **Proved** by `stet prove`:
 - A week's tickets are exactly 60 times the share of days came, out of days present or absent. An excused day gives the same weight as a day with no mark, and a week of them gives full weight. Finding a pupil's marks for the week is only tested.
-- A draw takes one random number from all the tickets in its hat. Each pupil wins on as many numbers as they have tickets, so one with none never wins. That the numbers are equally likely is taken on trust from Stet.
+- A draw takes one random number from all the tickets in its hat. Each pupil wins on as many numbers as they have tickets, so one with none never wins. That the Draw button runs that code is only tested, and that the numbers are equally likely is taken on trust from Stet.
 - No mutation changes a draw, removes a real class's draw, or turns a real class into the sample.
 - No mutation draws a week before its Friday. Working out the school's date and each week's Friday is only tested.
 - Only staff change marks or draw, and only a teacher changes the class list or the settings.

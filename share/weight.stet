@@ -80,9 +80,8 @@ pub type Chance = Int where 0 <= it <= 1_000
 pub fn chance(own: Tickets, others: Size) -> Chance {
   claim (result == 0) == (own == 0)
   claim (result == 1_000) == (own > 0 and others == 0)
-  claim if 1 < result < 999 {
-    2 * (result * (own + others) - 1_000 * own).abs() <= own + others
-  }
+  claim if result > 1 { (2 * result - 1) * (own + others) <= 2_000 * own }
+  claim if result < 999 { 2_000 * own <= (2 * result + 1) * (own + others) }
 
   if own == 0 { return 0 }
   if others == 0 { return 1_000 }
