@@ -1,10 +1,9 @@
 // Drawing a week's winner, and listing those who have won.
 import calls { Seen }
 import server/backend { Staff, Tx, User }
-import server/private_rows { Private }
 import ../share/calendar { Week }
 import ../share/hat
-import ../share/hat { Draw, Entry }
+import ../share/hat { Entry }
 import ./access
 import ./state { State }
 
@@ -21,6 +20,14 @@ export mutation draw(
   week: Week,
   seen: Seen<List<Entry>>,
 ) {
+  // A new draw's ticket is the one random number that's pulled, from all the tickets in its hat.
+  claim Random.below.calls.size == if succeeds and (old db).draws.row(week) is none { 1 } else { 0 }
+  claim every Random.below(count) returned number {
+    db.saved_draw(week) is some(saved)
+      and saved.ticket == number
+      and count == hat.total(saved.entries)
+  }
+
   if db.draws.has(week) { return }
   sheet = access.sheet(db, staff, week)
   if hat.obstacle(sheet, db.today(tx.now)) is some(obstacle) {
@@ -32,18 +39,5 @@ export mutation draw(
     entries,
     message: "The register has just changed. Look it over, then draw again.",
   )
-  db.draws.insert(week, Private(state.staff_room, pull_ticket(entries, tx.now)))
-}
-
-pub fn pull_ticket(take entries: List<Entry>, now: Moment) -> Draw {
-  require hat.total(entries) > 0
-
-  // One number is drawn from all the tickets, and it's the one that's kept.
-  claim Random.below.calls.size == 1
-  claim before Random.below(count) { count == hat.total(entries) }
-  claim after Random.below(_) returned number { result.ticket == number }
-  claim result.entries == entries
-
-  ticket = Random.below(hat.total(entries))
-  Draw { entries, ticket, drawn_at: now }
+  db.pull_ticket(week, entries, tx.now)
 }

@@ -7,6 +7,7 @@ import ./colleagues { invited }
 import ./main { play }
 import ./pupils { as_pupil, listed }
 import ./register { Outcome, first_week, mark_week, skip_days, square }
+import ./pupil_week
 
 with scenarios
 
@@ -27,14 +28,33 @@ pub fn result_of(staff: TestClient, week: Week = first_week) -> Outcome? {
   staff.send(Server.register.of_week(week)).outcome
 }
 
-test "every ticket can come out, and about equally often" {
-  entries: List<Entry> = [
-    Entry { id: "ann", name: "Ann", tickets: 2 },
-    Entry { id: "bo", name: "Bo", tickets: 1 },
-  ]
-  var counts = [0; 3]
-  for _ in 0..3_000 { counts[pull_ticket(entries, Moment.epoch()).ticket] += 1 }
-  expect counts.all(count => 800 < count < 1_200)
+// Gives this number when asked for one of 117, which nothing but the hat below asks for.
+shared type KnownNumber { number: Int }
+
+KnownNumber is Random {
+  fn below(self, count: Int) -> Int {
+    if count == 117 { @number } else { Random.below(count) }
+  }
+
+  forward bytes
+}
+
+test "the number that's pulled decides who wins, and everyone is told that name" {
+  (number, name) = each((0, "Ann"), (59, "Ann"), (60, "Cy"), (71, "Cy"), (72, "Di"), (116, "Di"))
+  with Random = KnownNumber { number } {
+    play(() => {
+      ms_okafor =
+        friday_class([("Di", "PPAEP"), ("Cy", "PAAAA"), ("Bo", "AAAAA"), ("Ann", "EEEEE")])
+      ms_okafor.send(drawing(ms_okafor))
+      expect result_of(ms_okafor)?.ticket == number and result_of(ms_okafor)?.winner.name == name
+
+      cy = as_pupil(ms_okafor, "Cy")
+      verdict = cy.send(Server.pupil_week.mine(none)).standing.verdict
+      expect verdict?.winner_name == name and verdict?.is_mine == (name == "Cy")
+      expect cy.send(Server.draws.winners())
+        == [Win { week: first_week, name, is_mine: name == "Cy" }]
+    })
+  }
 }
 
 test "nothing that happens after a draw changes it" {

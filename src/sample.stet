@@ -10,7 +10,6 @@ import ../share/weight
 import ../share/weight { Marks }
 import ./access
 import ./classroom
-import ./draws
 import ./pupils
 import ./state { PupilName, State }
 
@@ -70,7 +69,7 @@ export mutation load(staff: Staff, edit db: State, edit tx: Tx) {
   for week in first_week..this_week - 1 {
     entries = hat.entries(access.sheet(db, staff, week))
     afternoon = db.start_of_day(calendar.date_of(week, :friday)) + 15h
-    db.draws.insert(week, Private(state.staff_room, draws.pull_ticket(entries, afternoon)))
+    db.pull_ticket(week, entries, afternoon)
   }
 }
 
@@ -90,7 +89,7 @@ export mutation clear(staff: Staff, edit db: State, edit tx: Tx) {
   }
 
   for id in db.pupils.all().keys() { pupils.withdraw(edit db, edit tx, staff, id) }
-  for week in db.draws.all().keys() { db.draws.remove(week) }
+  db.remove_draws()
   for week in db.closed_days.all().keys() { db.closed_days.remove(week) }
   db.is_sample = false
 }

@@ -1,4 +1,5 @@
 // What the server saves. rules.stet says how it may change.
+part meanings
 part rules
 
 import time
@@ -13,7 +14,7 @@ import server/store
 import ../share/calendar
 import ../share/calendar { Day, Week }
 import ../share/hat
-import ../share/hat { Draw }
+import ../share/hat { Draw, Entry }
 import ../share/roles { Role }
 import ../share/sheet
 import ../share/sheet { Line, Sheet }
@@ -47,8 +48,9 @@ pub type State {
   // By week and pupil. Each row is private to its pupil.
   pub marks: store.Table<(Week, Text), Private<Marks>> = store.Table(),
   pub closed_days: store.Table<Week, List<Day>> = store.Table(),
-  // A draw lists everyone's tickets, so its owner is `staff_room`.
-  pub draws: store.Table<Week, Private<Draw>> = store.Table(),
+  // A draw lists everyone's tickets, so its owner is `staff_room`. Other modules can't write here,
+  // so none of them can choose a winning ticket.
+  pub readonly draws: store.Table<Week, Private<Draw>> = store.Table(),
 }
 
 // An owner of private rows that isn't any account's id.
@@ -90,6 +92,27 @@ pub fn State.sheet(self, week: Week, reader_for: fn(Str) -> Reader) -> Sheet {
 pub fn State.draw(self, week: Week, reader: Reader) -> Draw? {
   stored = try @draws.get(week)
   stored.read(reader)
+}
+
+// This is the only way to save a draw.
+pub fn State.pull_ticket(edit self, week: Week, take entries: List<Entry>, now: Moment) {
+  require hat.total(entries) > 0
+
+  // One number is drawn from all the tickets, and it's the one that's saved.
+  claim Random.below.calls.size == 1
+  claim before Random.below(count) { count == hat.total(entries) }
+  claim every Random.below(_) returned number { @saved_draw(week)?.ticket == number }
+  claim @saved_draw(week)?.entries == entries
+  claim @draws.differs_only_at(old @draws, week)
+  claim old @draws.row(week) is none
+
+  ticket = Random.below(hat.total(entries))
+  @draws.insert(week, Private(staff_room, Draw { entries, ticket, drawn_at: now }))
+}
+
+// The rules only allow this while the sample is being cleared.
+pub fn State.remove_draws(edit self) {
+  for week in @draws.all().keys() { @draws.remove(week) }
 }
 
 pub fn opened(row: Private<Marks>?, reader: Reader) -> Marks {

@@ -74,3 +74,18 @@ test "a draw's tickets come from that week's finished register" {
   expect not is_allowed(:teacher, db => draw_for_ann(edit db, week - 1, 60))
   expect not is_allowed(:teacher, db => draw_for_ann(edit db, week - 3, 60))
 }
+
+test "every ticket can come out, and about equally often" {
+  entries: List<Entry> = [
+    Entry { id: "ann", name: "Ann", tickets: 2 },
+    Entry { id: "bo", name: "Bo", tickets: 1 },
+  ]
+  var counts = [0; 3], db = State {}
+  for nth in 0..3_000 {
+    db.pull_ticket(nth, entries, Moment.epoch())
+    draw = db.draw(nth, private_rows.read_as(staff_room)) else panic("it wasn't saved")
+    counts[draw.ticket] += 1
+  }
+
+  expect counts.all(count => 800 < count < 1_200)
+}
