@@ -8,7 +8,7 @@ import ./colleagues { colleague_id, invited }
 import ./draws { drawing, friday_class }
 import ./main { play }
 import ./pupils { as_pupil, listed }
-import ./register { square }
+import ./register { mark_week, skip_days, square }
 import ./sample
 
 // This fails if a pupil can see or change what's another's, or if anyone can use what's only for a
@@ -97,6 +97,51 @@ test "a pupil can't tell the winner's marks, or a classmate's name" with scenari
     )
 
     ms_okafor.send(drawing(ms_okafor))
+    try_staff_calls(outsiders, guess)
+  })
+}
+
+// The others have 1,245 tickets or 1,240. Either way, Ann's chance rounds to 4.6% with 60 tickets,
+// and to 3.7% with the 48 that she'd have if she missed Friday.
+test "a pupil can't tell the hat's total before the draw" with scenarios {
+  set_time_limit(5m)
+  two_worlds.run(play, worlds => {
+    ms_okafor = class_of(["Ann", "Bo"])
+    for n in 0..20 { ms_okafor.send(Server.pupils.add("Pupil {n}")) }
+    skip_days(4)
+    mark_week(ms_okafor, [("Ann", "PPPP."), ("Bo", "PPAE.")])
+    bos = square(ms_okafor, "Bo", :friday)
+    (outsiders, guess) = ([as_pupil(ms_okafor, "Ann"), anonymous()], drawing(ms_okafor))
+    _ = worlds.secretly_either(
+      owner: ms_okafor,
+      outsiders: outsiders,
+      () => ms_okafor.post_call(Server.register.set_mark(bos, :present)),
+      () => ms_okafor.post_call(Server.register.set_mark(bos, :excused)),
+    )
+
+    try_staff_calls(outsiders, guess)
+  })
+}
+
+// Al has no tickets, so he makes no difference to anyone's chance.
+test "a pupil can't tell the size of the class" with scenarios {
+  set_time_limit(5m)
+  is_drawn = each(false, true)
+  two_worlds.run(play, worlds => {
+    ms_okafor = friday_class([("Al", "AAAAA"), ("Ann", "PPAP."), ("Bo", "PPPPP")])
+    al_id = listed(ms_okafor, "Al").id
+    (outsiders, guess) = ([as_pupil(ms_okafor, "Ann"), anonymous()], drawing(ms_okafor))
+    _ = worlds.secretly(
+      owner: ms_okafor,
+      outsiders: outsiders,
+      () => ms_okafor.post_call(Server.pupils.remove(al_id)),
+    )
+
+    if is_drawn {
+      mark_week(ms_okafor, [("Ann", "....P")])
+      ms_okafor.send(drawing(ms_okafor))
+    }
+
     try_staff_calls(outsiders, guess)
   })
 }

@@ -1,3 +1,4 @@
+import json
 import server/scenarios { anonymous }
 import ../share/weight { from_letters }
 import ./draws { drawing, friday_class }
@@ -5,6 +6,8 @@ import ./main { play }
 import ./pupils { as_pupil, listed }
 import ./register { first_week, mark_week, skip_days }
 import ./standing { Odds, Verdict }
+import ./classroom
+import ./account
 
 with scenarios
 
@@ -21,6 +24,53 @@ test "a pupil gets their own week, and can't ask for a classmate's" {
     expect anonymous().send(Server.pupil_week.mine(none)) fails e and e.kind is :signed_out
     expect bo.send(Server.pupil_week.mine(first_week - 1)) fails e
       and e.message == "Bo wasn't in the class that week."
+  })
+}
+
+// A typed reply would let a new field by. Before you add one here, see NOTES.md for what a pupil
+// may know.
+test "these are all the fields that a pupil is sent" {
+  play(() => {
+    ms_okafor = friday_class([("Ann", "AEEE."), ("Bo", "PPPPP")])
+    ann = as_pupil(ms_okafor, "Ann")
+    before_the_draw = `
+      {
+        "name": "Ann", "first_week": 2983, "today": "2027-03-05",
+        "standing": {
+          "week": 2983,
+          "marks": ["absent", "excused", "excused", "excused", "unmarked"],
+          "closed_days": [],
+          "odds": {"tickets": 0, "chance": 0},
+          "forecast": {
+            "day": "friday",
+            "if_present": {"tickets": 30, "chance": 333},
+            "if_excused": {"tickets": 0, "chance": 0},
+            "if_absent": {"tickets": 0, "chance": 0}
+          }
+        }
+      }
+      `
+    expect json.equals(ann.post_call(Server.pupil_week.mine(none)).body, before_the_draw)
+
+    mark_week(ms_okafor, [("Ann", "....A")])
+    ms_okafor.send(drawing(ms_okafor))
+    after_the_draw = `
+      {
+        "name": "Ann", "first_week": 2983, "today": "2027-03-05",
+        "standing": {
+          "week": 2983,
+          "marks": ["absent", "excused", "excused", "excused", "absent"],
+          "closed_days": [],
+          "odds": {"tickets": 0, "chance": 0},
+          "verdict": {"winner_name": "Bo", "is_mine": false, "odds": {"tickets": 0, "chance": 0}}
+        }
+      }
+      `
+    expect json.equals(ann.post_call(Server.pupil_week.mine(none)).body, after_the_draw)
+    expect ann.post_call(Server.draws.winners()).body
+      == `[{"week":2983,"name":"Bo","is_mine":false}]`
+    expect ann.post_call(Server.classroom.settings()).body == `{"name":"Room 12","zone":"UTC"}`
+    expect ann.post_call(Server.account.me()).body == `{"username":"ann","role":"pupil"}`
   })
 }
 
