@@ -2,7 +2,67 @@
 // with the code, so that a slip there can't change a claim too.
 part of state
 
+pub spec fn State.is_in_class(self, week: Week, id: Text) -> Bool {
+  @pupils.row(id) is some(pupil) and pupil.first_week <= week
+}
+
+pub spec fn State.is_closed(self, week: Week, day: Day) -> Bool {
+  @closed_days.row(week) is some(days) and days.has(day)
+}
+
+pub spec fn State.saved_mark(self, week: Week, id: Text, day: Day) -> Mark {
+  row = @marks.row((week, id)) else return :unmarked
+  marks = row.read(private_rows.read_as(row.owner)) else return :unmarked
+  marks[Int(day)]
+}
+
+spec fn State.counted_mark(self, week: Week, id: Text, day: Day) -> Mark {
+  if @is_closed(week, day) { :unmarked } else { @saved_mark(week, id, day) }
+}
+
+// One pupil's five marks. No other pupil's row comes into them, and no other week's.
+pub spec fn State.marks_of(self, week: Week, id: Text) -> Marks {
+  [
+    @counted_mark(week, id, :monday),
+    @counted_mark(week, id, :tuesday),
+    @counted_mark(week, id, :wednesday),
+    @counted_mark(week, id, :thursday),
+    @counted_mark(week, id, :friday),
+  ]
+}
+
+// A line for each of these pupils who had joined by that week.
+spec fn State.lines_for(self, pupils: [(Text, Pupil)], week: Week) -> [Line] {
+  pupils
+    .filter(((_, pupil)) => pupil.first_week <= week)
+    .map(((id, pupil)) => Line { id, name: pupil.name, marks: @marks_of(week, id) })
+}
+
+pub spec fn State.register(self, week: Week) -> [Line] { @lines_for(@pupils.entries(), week) }
+
 pub spec fn State.saved_draw(self, week: Week) -> Draw? {
   row = try @draws.row(week)
   row.read(private_rows.read_as(staff_room))
+}
+
+pub proof fn each_pupil_has_one_line(db: State, week: Week, id: Text) {
+  claim db.register(week).count(line => line.id == id) == Int(db.is_in_class(week, id))
+  claim every line in db.register(week) { line.id != id or line.marks == db.marks_of(week, id) }
+}
+
+// Whatever happened in other weeks, a pupil who has no marks in this one has full weight.
+pub proof fn monday_starts_fresh(db: State, week: Week, id: Text) {
+  require db.marks.row((week, id)) is none
+  claim weight.tickets(db.marks_of(week, id)) == 60
+}
+
+// The two may differ in every draw, and in the marks and closed days of every other week.
+pub proof fn no_week_affects_another(one: State, other: State, week: Week) {
+  require identical(one.pupils, other.pupils)
+  require identical(one.closed_days.row(week), other.closed_days.row(week))
+  require every id: Text {
+    identical(one.marks.row((week, id)), other.marks.row((week, id)))
+  }
+
+  claim one.register(week) == other.register(week)
 }

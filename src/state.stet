@@ -18,7 +18,8 @@ import ../share/hat { Draw, Entry }
 import ../share/roles { Role }
 import ../share/sheet
 import ../share/sheet { Line, Sheet }
-import ../share/weight { Marks, no_marks }
+import ../share/weight
+import ../share/weight { Mark, Marks, no_marks }
 
 // A form shows the message that follows each `where`.
 pub type PupilName = Text
@@ -77,14 +78,22 @@ fn school_zone(classroom: Classroom?) -> zone.Zone {
 
 // Gathers a week's marks in order of name. The caller has to have the right to read them all.
 pub fn State.sheet(self, week: Week, reader_for: fn(Str) -> Reader) -> Sheet {
+  claim result.week == week and result.closed_days == (@closed_days.row(week) else [])
+  claim is_permutation(result.lines, @register(week))
+
   closed_days = @closed_days.get(week) else []
   var lines = List<Line>()
-  for (id, pupil) in @pupils.all().to_list() {
+  pupils = @pupils.all().to_list()
+  for done, (id, pupil) in pupils {
+    invariant identical(lines[..], @lines_for(pupils[..done], week))
+
     if pupil.first_week > week { continue }
     saved = opened(@marks.get((week, id)), reader_for(id))
     lines.push(Line { id, name: pupil.name, marks: sheet.counted(saved, closed_days) })
   }
 
+  prove identical(pupils[..], @pupils.entries())
+  prove identical(lines[..], @register(week))
   text_order.sort_by(edit lines, line => line.name)
   Sheet { week, lines, closed_days }
 }
