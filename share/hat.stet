@@ -54,9 +54,18 @@ pub data Draw { entries: List<Entry>, ticket: Int, drawn_at: Moment }
   where 0 <= ticket < total(entries)
 
 pub fn Draw.winner(self) -> Entry {
-  claim result.tickets > 0
+  claim result.tickets > 0 and @entries.has(result)
 
   @entries[holder(@entries, @ticket)]
+}
+
+// So the winner of a draw is whoever was dealt the ticket that it saved.
+pub proof fn a_draw_goes_to_its_holder(draw: Draw, at: Size, nth: Size) {
+  require at < draw.entries.size and nth < draw.entries[at].tickets
+  require draw.ticket == draw.entries[..at].sum(entry => Int(entry.tickets)) + nth
+  claim draw.winner() == draw.entries[at]
+
+  every_ticket_wins_for_its_holder(draw.entries, at, nth)
 }
 
 pub type Obstacle = no_pupils | no_school | too_early | unfinished(List<Day>) | no_tickets
@@ -64,13 +73,19 @@ pub type Obstacle = no_pupils | no_school | too_early | unfinished(List<Day>) | 
 // Returns why this week can't be drawn today, or none if it can.
 pub fn obstacle(sheet: Sheet, today: time.Date) -> Obstacle? {
   // A pupil who was never marked would have full weight, so a draw has to wait for every mark.
-  claim if result is none {
-    every line in sheet.lines {
-      every day: Day {
-        sheet.closed_days.has(day) or line.marks[Int(day)] != :unmarked
-      }
+  spec is_finished = every line in sheet.lines {
+    every day: Day {
+      sheet.closed_days.has(day) or line.marks[Int(day)] != :unmarked
     }
   }
+
+  spec had_school = any day: Day { not sheet.closed_days.has(day) }
+  spec has_tickets = any line in sheet.lines { weight.tickets(line.marks) > 0 }
+  claim (result is none)
+    == (is_finished
+      and had_school
+      and has_tickets
+      and calendar.has_come(sheet.week, :friday, today))
 
   if sheet.lines.is_empty() { return :no_pupils }
   if sheet.school_days().is_empty() { return :no_school }

@@ -13,9 +13,7 @@ pub fn Line.mark_on(self, day: Day) -> Mark { @marks[Int(day)] }
 pub fn Sheet.school_days(self) -> List<Day> { Day.all.filter(day => not @closed_days.has(day)) }
 
 pub fn Sheet.count(self, day: Day, mark: Mark) -> Size {
-  claim if result == 0 {
-    every line in @lines { line.marks[Int(day)] != mark }
-  }
+  claim result == @lines.count(line => line.marks[Int(day)] == mark)
 
   @lines.count(line => line.mark_on(day) == mark)
 }

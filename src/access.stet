@@ -68,13 +68,31 @@ pub data Win { key week: Week, name: Text, is_mine: Bool }
 
 // Newest first. A pupil gets none from before they joined.
 pub fn winners(db: State, user: User) -> List<Win> {
+  // Each is its own week's winner.
+  claim if succeeds {
+    every win in result {
+      db.saved_draw(win.week) is some(saved)
+        and win == Win {
+          week: win.week,
+          name: saved.winner().name,
+          is_mine: saved.winner().id == user.id,
+        }
+    }
+  }
+
+  claim if succeeds and user.role < Role.substitute.rank {
+    every win in result { db.is_in_class(win.week, user.id) }
+  }
+
   first_week = if user.role >= Role.substitute.rank {
     0
   } else {
     pupil_to_see(db, user, user.id).first_week
   }
 
-  db.draws.all().from(first_week).reversed().keys().filter_map(week => {
+  weeks = db.draws.all().from(first_week).reversed().keys()
+  prove every week in weeks { week >= first_week }
+  weeks.filter_map(week => {
     winner = (try db.draw(week, private_rows.read_as(state.staff_room))).winner()
     Win { week, name: winner.name, is_mine: winner.id == user.id }
   })

@@ -20,8 +20,21 @@ export mutation draw(
   week: Week,
   seen: Seen<List<Entry>>,
 ) {
-  // A new draw's ticket is the one random number that's pulled, from all the tickets in its hat.
-  claim Random.below.calls.size == if succeeds and (old db).draws.row(week) is none { 1 } else { 0 }
+  spec is_new = (old db).draws.row(week) is none
+  spec is_ready = (old db).is_ready_to_draw(week, (old db).today((old tx).now))
+
+  // A second click changes nothing, and a first draws just when the week is ready and is as seen.
+  claim if not is_new { succeeds and identical(db, old db) }
+  claim if is_new and succeeds { is_ready }
+  claim if is_new and is_ready and fails { Seen.check_unchanged failed _ }
+
+  // The hat has each pupil's tickets for that week, and nothing else.
+  claim if is_new and succeeds {
+    db.saved_draw(week) is some(saved) and is_permutation(saved.entries, (old db).hat(week))
+  }
+
+  // Its ticket is the one random number that's pulled, from all the tickets in the hat.
+  claim Random.below.calls.size == if is_new and succeeds { 1 } else { 0 }
   claim every Random.below(count) returned number {
     db.saved_draw(week) is some(saved)
       and saved.ticket == number
@@ -35,6 +48,7 @@ export mutation draw(
   }
 
   entries = hat.entries(sheet)
+  proof state.the_hat_follows_the_register(db, sheet)
   seen.check_unchanged(
     entries,
     message: "The register has just changed. Look it over, then draw again.",

@@ -40,6 +40,21 @@ spec fn State.lines_for(self, pupils: [(Text, Pupil)], week: Week) -> [Line] {
 
 pub spec fn State.register(self, week: Week) -> [Line] { @lines_for(@pupils.entries(), week) }
 
+pub spec fn State.hat(self, week: Week) -> [Entry] {
+  @register(week)
+    .map(line => Entry { id: line.id, name: line.name, tickets: weight.tickets(line.marks) })
+}
+
+// Friday has come, the week had school, its register is finished, and someone has a ticket.
+pub spec fn State.is_ready_to_draw(self, week: Week, today: time.Date) -> Bool {
+  calendar.has_come(week, :friday, today)
+    and (any day: Day { not @is_closed(week, day) })
+    and (every line in @register(week) {
+      every day: Day { @is_closed(week, day) or line.marks[Int(day)] != :unmarked }
+    })
+    and (any line in @register(week) { weight.tickets(line.marks) > 0 })
+}
+
 pub spec fn State.saved_draw(self, week: Week) -> Draw? {
   row = try @draws.row(week)
   row.read(private_rows.read_as(staff_room))
@@ -65,4 +80,15 @@ pub proof fn no_week_affects_another(one: State, other: State, week: Week) {
   }
 
   claim one.register(week) == other.register(week)
+}
+
+pub proof fn the_hat_follows_the_register(db: State, sheet: Sheet) {
+  require is_permutation(sheet.lines, db.register(sheet.week))
+  claim is_permutation(hat.entries(sheet), db.hat(sheet.week))
+
+  permutation_map(sheet.lines, db.register(sheet.week), line => Entry {
+    id: line.id,
+    name: line.name,
+    tickets: weight.tickets(line.marks),
+  })
 }

@@ -40,6 +40,14 @@ pub data Square { pupil_id: Text, week: Week, day: Day }
 
 // Gives the current week unless another is asked for.
 export query of_week(staff: Staff, db: State, now: Now, week: Week?) -> Register {
+  // Staff are shown the register and the draw that are saved for that week.
+  claim if succeeds {
+    shown_week = result.sheet.week
+    (week is none or week == shown_week)
+      and is_permutation(result.sheet.lines, db.register(shown_week))
+      and result.outcome?.winner == db.saved_draw(shown_week)?.winner()
+  }
+
   today = db.today(now)
   shown = week else calendar.week_of(today)
   check_is_near(shown, today)
