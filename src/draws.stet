@@ -1,6 +1,7 @@
 // Drawing a week's winner, and listing those who have won.
 import calls { Seen }
 import server/backend { Staff, Tx, User }
+import ../share/calendar
 import ../share/calendar { Week }
 import ../share/hat
 import ../share/hat { Entry }
@@ -21,7 +22,8 @@ export mutation draw(
   seen: Seen<List<Entry>>,
 ) {
   spec is_new = (old db).draws.row(week) is none
-  spec is_ready = (old db).is_ready_to_draw(week, (old db).today((old tx).now))
+  spec is_ready =
+    (old db).is_fit_to_draw(week) and calendar.has_come(week, :friday, (old db).today((old tx).now))
 
   // A second click changes nothing, and a first draws just when the week is ready and is as seen.
   claim if not is_new { succeeds and identical(db, old db) }

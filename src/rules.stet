@@ -69,7 +69,9 @@ pub State is saved_state.Stored {
       if row is none { return true }
       draw = after.draw(week, private_rows.read_as(staff_room)) else return false
       register = after.sheet(week, id => private_rows.read_as(id))
-      register.unfinished_days().is_empty() and draw.entries == hat.entries(register)
+      not register.school_days().is_empty()
+        and register.unfinished_days().is_empty()
+        and draw.entries == hat.entries(register)
     })
 
     tx.guard_rule("a draw's tickets come from that week's finished register", from_register)

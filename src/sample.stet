@@ -67,9 +67,11 @@ export mutation load(staff: Staff, edit db: State, edit tx: Tx) {
   }
 
   for week in first_week..this_week - 1 {
-    entries = hat.entries(access.sheet(db, staff, week))
+    sheet = access.sheet(db, staff, week)
+    if hat.obstacle(sheet, today) is not none { continue }  // The week may have had no school.
+    proof state.the_hat_follows_the_register(db, sheet)
     afternoon = db.start_of_day(calendar.date_of(week, :friday)) + 15h
-    db.pull_ticket(week, entries, afternoon)
+    db.pull_ticket(week, hat.entries(sheet), afternoon)
   }
 }
 

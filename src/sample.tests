@@ -50,3 +50,16 @@ test "the sample can't be used to erase a real draw" {
     expect result_of(ms_okafor)?.winner.name == "Ann"
   })
 }
+
+test "the sample has no draw for a week that had no school" {
+  play(() => {
+    ms_okafor = class_of([])
+    for day in Day.all {
+      ms_okafor.send(Server.register.set_closed(first_week - 3, day, true))
+    }
+
+    ms_okafor.send(Server.sample.load())
+    expect result_of(ms_okafor, week: first_week - 3) is none
+    expect result_of(ms_okafor, week: first_week - 2) is not none
+  })
+}

@@ -106,6 +106,7 @@ pub fn State.draw(self, week: Week, reader: Reader) -> Draw? {
 // This is the only way to save a draw.
 pub fn State.pull_ticket(edit self, week: Week, take entries: List<Entry>, now: Moment) {
   require hat.total(entries) > 0
+  proved require @is_fit_to_draw(week) and is_permutation(entries, @hat(week))
 
   // One number is drawn from all the tickets, and it's the one that's saved.
   claim Random.below.calls.size == 1

@@ -75,6 +75,13 @@ test "a draw's tickets come from that week's finished register" {
   expect not is_allowed(:teacher, db => draw_for_ann(edit db, week - 3, 60))
 }
 
+test "a week that had no school isn't drawn" {
+  expect not is_allowed(:teacher, db => {
+    db.closed_days.put(week - 1, Day.all.map(day => day))
+    draw_for_ann(edit db, week - 1, 60)
+  })
+}
+
 test "every ticket can come out, and about equally often" {
   entries: List<Entry> = [
     Entry { id: "ann", name: "Ann", tickets: 2 },
