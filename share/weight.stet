@@ -37,6 +37,10 @@ pub fn from_letters(letters: Str) -> Marks {
 }
 
 pub fn with_mark(marks: Marks, day: Day, mark: Mark) -> Marks {
+  claim every other: Day {
+    result[Int(other)] == if other == day { mark } else { marks[Int(other)] }
+  }
+
   var changed = marks
   changed[Int(day)] = mark
   changed

@@ -54,9 +54,19 @@ pub fn pupil_to_see(db: State, user: User, id: Str) -> Pupil {
   db.pupils.get(id) else fail no_such_pupil()
 }
 
+// Whether these are that pupil's own marks, odds and result, in the week that they're shown for.
+pub spec fn is_standing_of(db: State, id: Str, shown: Standing) -> Bool {
+  others = standing.tickets_of_classmates(db.register(shown.week), id)
+  shown.follows_from(db.marks_of(shown.week, id), others)
+    and shown.reports(db.saved_draw(shown.week), id)
+}
+
 // A chance depends on everyone's marks, so this reads them all, and returns just one pupil's part.
 pub fn standing_of(db: State, user: User, id: Str, week: Week, today: time.Date) -> Standing {
   claim if succeeds { id == user.id or user.role >= Role.substitute.rank }
+  claim succeeds
+    == ((id == user.id or user.role >= Role.substitute.rank) and db.is_in_class(week, id))
+  claim if succeeds { result.week == week and is_standing_of(db, id, result) }
 
   name = pupil_to_see(db, user, id).name
   whole_class = db.sheet(week, owner => private_rows.read_as(owner))

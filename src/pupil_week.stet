@@ -12,10 +12,18 @@ pub data PupilWeek { name: Text, first_week: Week, today: time.Date, standing: S
 
 // Gives the current week unless another is asked for.
 export query mine(user: User, db: State, now: Now, week: Week?) -> PupilWeek {
+  claim if succeeds { access.is_standing_of(db, user.id, result.standing) }
+  claim if week is some(asked) {
+    succeeds == (db.is_in_class(asked, user.id) and asked <= calendar.week_of(db.today(now)) + 1)
+      and (fails or result.standing.week == asked)
+  }
+
   pupil_week(db, user, user.id, week, db.today(now))
 }
 
 export query of_pupil(staff: Staff, db: State, now: Now, id: Text, week: Week?) -> PupilWeek {
+  claim if succeeds { access.is_standing_of(db, id, result.standing) }
+
   pupil_week(db, User.of_staff(staff), id, week, db.today(now))
 }
 

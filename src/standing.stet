@@ -5,7 +5,7 @@ import ../share/calendar
 import ../share/calendar { Day, Week }
 import ../share/hat
 import ../share/hat { Draw }
-import ../share/sheet { Sheet }
+import ../share/sheet { Line, Sheet }
 import ../share/weight
 import ../share/weight { Chance, Marks, Tickets }
 
@@ -26,14 +26,56 @@ pub data Standing {
   verdict: Verdict?,
 }
 
+pub spec fn tickets_of_classmates(lines: [Line], pupil_id: Str) -> Int {
+  lines.filter(line => line.id != pupil_id).sum(line => Int(weight.tickets(line.marks)))
+}
+
+// Whether these are the odds of a pupil with these marks, in a hat with `others` more tickets.
+pub spec fn Odds.follow_from(self, marks: Marks, others: Int) -> Bool {
+  @tickets == weight.tickets(marks) and @chance == weight.chance(@tickets, others)
+}
+
+pub spec fn Forecast.follows_from(self, marks: Marks, others: Int) -> Bool {
+  @if_present.follow_from(weight.with_mark(marks, @day, :present), others)
+    and @if_excused.follow_from(weight.with_mark(marks, @day, :excused), others)
+    and @if_absent.follow_from(weight.with_mark(marks, @day, :absent), others)
+}
+
+pub spec fn Standing.follows_from(self, marks: Marks, others: Int) -> Bool {
+  @marks == marks
+    and @odds.follow_from(marks, others)
+    and if @forecast is some(forecast) { forecast.follows_from(marks, others) }
+}
+
+// A verdict comes from the saved draw alone, so no later correction can reach it.
+pub spec fn Standing.reports(self, draw: Draw?, pupil_id: Str) -> Bool {
+  drawn = draw else return @verdict is none
+  told = @verdict else return false
+  others = drawn.entries.filter(entry => entry.id != pupil_id).sum(entry => Int(entry.tickets))
+  own = drawn.entries.first_where(entry => entry.id == pupil_id)
+  @forecast is none
+    and told.winner_name == drawn.winner().name
+    and told.is_mine == (drawn.winner().id == pupil_id)
+    and told.odds?.tickets == own?.tickets
+    and if told.odds is some(odds) { odds.chance == weight.chance(odds.tickets, others) }
+}
+
 // Returns none if the pupil wasn't in the class that week.
 pub fn of(sheet: Sheet, draw: Draw?, pupil_id: Str, today: time.Date) -> Standing? {
   claim if result is some(standing) {
     any line in sheet.lines { line.id == pupil_id and line.marks == standing.marks }
   }
 
+  claim (result is none) == every line in sheet.lines { line.id != pupil_id }
+  claim if result is some(standing) {
+    standing.week == sheet.week
+      and standing.reports(draw, pupil_id)
+      and standing.follows_from(standing.marks, tickets_of_classmates(sheet.lines, pupil_id))
+  }
+
   marks = try own_marks(sheet, pupil_id)
   others = hat.tickets_of_others(hat.entries(sheet), pupil_id)
+  proof classmates_are_the_others(sheet, pupil_id)
   next_day = if draw is none {
     day_to_forecast(sheet.week, sheet.closed_days, marks, today)
   } else {
@@ -48,6 +90,11 @@ pub fn of(sheet: Sheet, draw: Draw?, pupil_id: Str, today: time.Date) -> Standin
     forecast: next_day.map(day => forecast(marks, day, others)),
     verdict: draw.map(drawn => verdict(drawn, pupil_id)),
   }
+}
+
+proof fn classmates_are_the_others(sheet: Sheet, pupil_id: Str) {
+  claim hat.tickets_of_others(hat.entries(sheet), pupil_id)
+    == tickets_of_classmates(sheet.lines, pupil_id)
 }
 
 fn own_marks(sheet: Sheet, pupil_id: Str) -> Marks? {
@@ -68,6 +115,8 @@ fn day_to_forecast(week: Week, closed_days: [Day], marks: Marks, today: time.Dat
 }
 
 fn forecast(marks: Marks, day: Day, others: Size) -> Forecast {
+  claim result.day == day and result.follows_from(marks, others)
+
   // The chart never tells a child that staying away would pay.
   claim result.if_present.chance >= result.if_excused.chance >= result.if_absent.chance
 
