@@ -5,7 +5,7 @@ import time
 import extra/text_order
 import server/backend { Staff, User }
 import server/private_rows
-import ../share/calendar { Week }
+import ../share/calendar { Day, Week }
 import ../share/hat { Draw }
 import ../share/roles { Role }
 import ../share/sheet { Sheet }
@@ -37,6 +37,11 @@ pub fn sheet(db: State, _staff: Staff, week: Week) -> Sheet {
 
 // A pupil's marks as they're saved, including those on closed days.
 pub fn marks(db: State, _staff: Staff, week: Week, pupil_id: Str) -> Marks {
+  claim succeeds == db.is_in_class(week, pupil_id)
+  claim if succeeds {
+    every day: Day { result[Int(day)] == db.saved_mark(week, pupil_id, day) }
+  }
+
   pupil = db.pupils.get(pupil_id) else fail no_such_pupil()
   if week < pupil.first_week { fail not_in_class(pupil.name) }
 

@@ -59,6 +59,14 @@ pub spec fn State.saved_draw(self, week: Week) -> Draw? {
   row.read(private_rows.read_as(staff_room))
 }
 
+pub spec fn State.differs_only_in_marks(self, was: State) -> Bool {
+  identical(self, State { ..was, marks: @marks })
+}
+
+pub spec fn State.differs_only_in_closed_days(self, was: State) -> Bool {
+  identical(self, State { ..was, closed_days: @closed_days })
+}
+
 pub proof fn each_pupil_has_one_line(db: State, week: Week, id: Text) {
   claim db.register(week).count(line => line.id == id) == Int(db.is_in_class(week, id))
   claim every line in db.register(week) { line.id != id or line.marks == db.marks_of(week, id) }

@@ -9,7 +9,7 @@ import ../share/hat
 import ../share/hat { Draw, Entry }
 import ../share/sheet { Sheet }
 import ../share/weight
-import ../share/weight { Mark }
+import ../share/weight { Mark, Marks }
 import ./access
 import ./classroom
 import ./state { State }
@@ -37,6 +37,10 @@ fn Outcome.new(draw: Draw) -> Outcome {
 
 // One pupil's square on one day.
 pub data Square { pupil_id: Text, week: Week, day: Day }
+
+spec fn mark_in(db: State, square: Square) -> Mark {
+  db.saved_mark(square.week, square.pupil_id, square.day)
+}
 
 // Gives the current week unless another is asked for.
 export query of_week(staff: Staff, db: State, now: Now, week: Week?) -> Register {
@@ -72,19 +76,65 @@ fn forgotten_week(db: State, staff: Staff, today: time.Date) -> Week? {
 }
 
 export mutation set_mark(staff: Staff, edit db: State, now: Now, square: Square, mark: Mark) {
-  Square { pupil_id, week, day } = square
-  saved = access.marks(db, staff, week, pupil_id)
-  check_can_mark(db, week, day, mark, db.today(now))
-  db.marks.put((week, pupil_id), Private(pupil_id, weight.with_mark(saved, day, mark)))
+  claim succeeds
+    == ((old db).is_in_class(square.week, square.pupil_id)
+      and can_mark(old db, square.week, square.day, mark, (old db).today(now)))
+  claim if succeeds { has_one_new_mark(db, old db, square, mark) }
+
+  saved = access.marks(db, staff, square.week, square.pupil_id)
+  check_can_mark(db, square.week, square.day, mark, db.today(now))
+  save_mark(edit db, square, mark, saved)
 }
 
 // This fills only the blanks, so it can't undo a mark that the caller's screen hadn't shown yet.
 export mutation mark_rest_present(staff: Staff, edit db: State, now: Now, week: Week, day: Day) {
+  claim if succeeds {
+    every square: Square {
+      is_filled =
+        square.week == week and square.day == day and (old db).is_in_class(week, square.pupil_id)
+      mark_in(db, square)
+        == if is_filled { or_present(mark_in(old db, square)) } else { mark_in(old db, square) }
+    }
+  }
+
   check_can_mark(db, week, day, :present, db.today(now))
-  for line in access.sheet(db, staff, week).lines {
+  lines = access.sheet(db, staff, week).lines
+  prove every line in lines { line.mark_on(day) == db.saved_mark(week, line.id, day) }
+  for done, line in lines {
+    invariant db.differs_only_in_marks(old db)
+    invariant every square: Square {
+      is_filled = square.week == week
+        and square.day == day
+        and lines[..done].any(it => it.id == square.pupil_id)
+      mark_in(db, square)
+        == if is_filled { or_present(mark_in(old db, square)) } else { mark_in(old db, square) }
+    }
+
     if line.mark_on(day) is not :unmarked { continue }
     saved = access.marks(db, staff, week, line.id)
-    db.marks.put((week, line.id), Private(line.id, weight.with_mark(saved, day, :present)))
+    save_mark(edit db, Square { pupil_id: line.id, week, day }, :present, saved)
+  }
+}
+
+spec fn or_present(mark: Mark) -> Mark {
+  if mark is :unmarked { :present } else { mark }
+}
+
+fn save_mark(edit db: State, square: Square, mark: Mark, saved: Marks) {
+  proved require every day: Day {
+    saved[Int(day)] == db.saved_mark(square.week, square.pupil_id, day)
+  }
+
+  claim has_one_new_mark(db, old db, square, mark)
+
+  Square { pupil_id, week, day } = square
+  db.marks.put((week, pupil_id), Private(pupil_id, weight.with_mark(saved, day, mark)))
+}
+
+// That square has that mark, and nothing else has changed.
+pub spec fn has_one_new_mark(db: State, was: State, square: Square, mark: Mark) -> Bool {
+  db.differs_only_in_marks(was) and every other: Square {
+    mark_in(db, other) == if other == square { mark } else { mark_in(was, other) }
   }
 }
 
@@ -97,6 +147,22 @@ export mutation set_closed(
   day: Day,
   is_closed: Bool,
 ) {
+  // No mark is touched, so a day's marks come back when it's reopened.
+  claim db.differs_only_in_closed_days(old db)
+  claim succeeds == (week <= calendar.week_of((old db).today(now)) + 1)
+  claim if succeeds {
+    every other_week: Week {
+      every other_day: Day {
+        db.is_closed(other_week, other_day)
+          == if other_week == week and other_day == day {
+            is_closed
+          } else {
+            (old db).is_closed(other_week, other_day)
+          }
+      }
+    }
+  }
+
   check_is_near(week, db.today(now))
   was_closed = db.closed_days.get(week) else []
   db.closed_days.put(week, Day.all.filter(it => if it == day {
@@ -110,7 +176,15 @@ pub fn check_is_near(week: Week, today: time.Date) {
   if week > calendar.week_of(today) + 1 { fail calls.invalid("That week is too far ahead.") }
 }
 
+spec fn can_mark(db: State, week: Week, day: Day, mark: Mark, today: time.Date) -> Bool {
+  week <= calendar.week_of(today) + 1
+    and not db.is_closed(week, day)
+    and (mark is :excused | :unmarked or calendar.has_come(week, day, today))
+}
+
 fn check_can_mark(db: State, week: Week, day: Day, mark: Mark, today: time.Date) {
+  claim succeeds == can_mark(db, week, day, mark, today)
+
   check_is_near(week, today)
   if (db.closed_days.get(week) else []).has(day) {
     fail calls.invalid("{day.title} is marked as a day with no school.")
