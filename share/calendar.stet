@@ -20,12 +20,23 @@ pub table Day | title: Str  | short: Str {
 fn day_number(week: Week, day: Day) -> time.DayNumber { week * 7 + Int(day) - 3 }
 
 pub fn date_of(week: Week, day: Day) -> time.Date {
+  claim result.weekday() == Int(day) + 1 and week_of(result) == week
+
   time.Date.from_day_number(day_number(week, day))
 }
 
 pub fn week_of(date: time.Date) -> Week { (date.day_number() + 3).floor_div(7).clamp(0, last_week) }
 
+// The next week begins on a Monday, and on no other day.
+pub proof fn weeks_start_on_monday(today: time.Date, tomorrow: time.Date) {
+  require 0 <= today.day_number() and tomorrow.day_number() == today.day_number() + 1
+  require week_of(today) < last_week
+  claim week_of(tomorrow) == week_of(today) + Int(tomorrow.weekday() == 1)
+}
+
 pub fn has_come(week: Week, day: Day, today: time.Date) -> Bool {
+  claim result == (date_of(week, day) <= today)
+
   day_number(week, day) <= today.day_number()
 }
 

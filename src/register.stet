@@ -88,6 +88,7 @@ export mutation set_mark(staff: Staff, edit db: State, now: Now, square: Square,
 
 // This fills only the blanks, so it can't undo a mark that the caller's screen hadn't shown yet.
 export mutation mark_rest_present(staff: Staff, edit db: State, now: Now, week: Week, day: Day) {
+  claim succeeds == can_mark(old db, week, day, :present, (old db).today(now))
   claim if succeeds {
     every square: Square {
       is_filled =

@@ -109,6 +109,18 @@ fn odds_of(marks: Marks, others: Size) -> Odds {
 // Tomorrow, or the next day that's still open. If the week has none left, it's today until the
 // register is taken.
 fn day_to_forecast(week: Week, closed_days: [Day], marks: Marks, today: time.Date) -> Day? {
+  claim every day: Day {
+    date = calendar.date_of(week, day)
+    is_open = marks[Int(day)] == :unmarked and not closed_days.has(day)
+    if result == day {
+      is_open and date >= today
+    } else if is_open and date > today {
+      result is some(chosen) and today < calendar.date_of(week, chosen) < date
+    } else if is_open and date == today {
+      result is not none
+    }
+  }
+
   open = Day.all.filter(day => marks[Int(day)] is :unmarked and not closed_days.has(day))
   if open.first_where(day => not calendar.has_come(week, day, today)) is some(day) { return day }
   open.first_where(day => calendar.date_of(week, day) == today)
