@@ -32,7 +32,7 @@ pub spec fn State.marks_of(self, week: Week, id: Text) -> Marks {
 }
 
 // A line for each of these pupils who had joined by that week.
-spec fn State.lines_for(self, pupils: [(Text, Pupil)], week: Week) -> [Line] {
+pub spec fn State.lines_for(self, pupils: [(Text, Pupil)], week: Week) -> [Line] {
   pupils
     .filter(((_, pupil)) => pupil.first_week <= week)
     .map(((id, pupil)) => Line { id, name: pupil.name, marks: @marks_of(week, id) })
