@@ -82,6 +82,7 @@ pub type Chance = Int where 0 <= it <= 1_000
 // The chance that `own` tickets have in a hat with `others` more. It's rounded to the nearest
 // tenth of a percent, but never to "no chance" or to "certain".
 pub fn chance(own: Tickets, others: Size) -> Chance {
+  claim result == rounded_chance(own, others)
   claim (result == 0) == (own == 0)
   claim (result == 1_000) == (own > 0 and others == 0)
   claim if result > 1 { (2 * result - 1) * (own + others) <= 2_000 * own }
@@ -91,6 +92,14 @@ pub fn chance(own: Tickets, others: Size) -> Chance {
   if others == 0 { return 1_000 }
   total = own + others
   ((2_000 * own + total) / (2 * total)).clamp(1, 999)
+}
+
+// The same, for claims, whose totals have no limit.
+pub spec fn rounded_chance(own: Int, others: Int) -> Int {
+  opaque
+  if own <= 0 { return 0 }
+  if others <= 0 { return 1_000 }
+  max(1, min(999, (2_000 * own + own + others) / (2 * (own + others))))
 }
 
 pub proof fn more_tickets_never_hurt(fewer: Tickets, more: Tickets, others: Size) {

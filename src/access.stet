@@ -63,6 +63,7 @@ pub fn pupil_to_see(db: State, user: User, id: Str) -> Pupil {
 pub spec fn is_standing_of(db: State, id: Str, shown: Standing) -> Bool {
   others = standing.tickets_of_classmates(db.register(shown.week), id)
   shown.follows_from(db.marks_of(shown.week, id), others)
+    and shown.closed_days == (db.closed_days.row(shown.week) else [])
     and shown.reports(db.saved_draw(shown.week), id)
 }
 
@@ -72,6 +73,7 @@ pub fn standing_of(db: State, user: User, id: Str, week: Week, today: time.Date)
   claim succeeds
     == ((id == user.id or user.role >= Role.substitute.rank) and db.is_in_class(week, id))
   claim if succeeds { result.week == week and is_standing_of(db, id, result) }
+  claim if succeeds { result.looks_ahead_from(today) }
 
   name = pupil_to_see(db, user, id).name
   whole_class = db.sheet(week, owner => private_rows.read_as(owner))

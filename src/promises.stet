@@ -1,16 +1,22 @@
 // Promises to a pupil that compare two replies. Nothing calls these functions: `stet prove` proves
 // them, of the exports themselves.
+import time
 import server/backend { Now, Staff, User }
 import ../share/calendar
 import ../share/calendar { Day, Week }
+import ../share/hat { Draw }
 import ../share/weight
-import ../share/weight { Mark }
+import ../share/weight { Mark, Marks }
+import ./access
 import ./pupil_week
 import ./pupil_week { PupilWeek }
 import ./register
 import ./register { Square }
 import ./standing
+import ./standing { Standing }
 import ./state { Pupil, State }
+
+// ## The chart
 
 // Each of a chart's three figures is what the pupil will be sent once that day is marked so, if
 // nothing else has changed.
@@ -70,4 +76,104 @@ proof fn other_lines_agree(db: State, was: State, pupils: [(Text, Pupil)], week:
   if pupils.size > 0 {
     other_lines_agree(db, was, pupils[..pupils.size - 1], week, id)
   }
+}
+
+// ## Privacy
+
+// If two classes agree on what a pupil may know, that pupil gets the same reply from both, or the
+// same refusal. They may differ in all else, such as their size and their hat's total.
+pub fn a_pupil_learns_nothing_else(
+  one: State,
+  other: State,
+  pupil: User,
+  now: Now,
+  week: Week?,
+) -> ProofOnly<Bool> fails nothing {
+  claim result
+
+  own = one.pupils.get(pupil.id)
+  if one.classroom != other.classroom or own != other.pupils.get(pupil.id) {
+    return proof_only(true)
+  }
+
+  today = one.today(now)
+  shown = week else max(calendar.week_of(today), own?.first_week else 0)
+  first = reply_of(() => pupil_week.mine(pupil, one, now, week))
+  second = reply_of(() => pupil_week.mine(pupil, other, now, week))
+  spec alike = look_alike(one, other, pupil.id, shown)
+  if first is :sent(a) and second is :sent(b) {
+    prove a.standing.week == shown and b.standing.week == shown
+    prove if alike { identical(a.standing, b.standing) } by {
+      standings_agree(one, other, pupil.id, a.standing, b.standing, today)
+    }
+
+    prove if alike { identical(a, b) }
+  }
+
+  prove (first is :sent(_)) == (second is :sent(_))
+  prove if first is :refused(_) { identical(first, second) }
+  proof_only(not alike or identical(first, second))
+}
+
+proof fn standings_agree(
+  one: State,
+  other: State,
+  id: Text,
+  a: Standing,
+  b: Standing,
+  today: time.Date,
+) {
+  require a.week == b.week and look_alike(one, other, id, a.week)
+  require access.is_standing_of(one, id, a) and access.is_standing_of(other, id, b)
+  require a.looks_ahead_from(today) and b.looks_ahead_from(today)
+  claim identical(a, b)
+
+  prove a.marks == b.marks and a.closed_days == b.closed_days and a.odds == b.odds
+  prove a.verdict == b.verdict
+  prove a.forecast?.day == b.forecast?.day
+  prove if a.forecast is some(forecast) { a.marks[Int(forecast.day)] == :unmarked }
+  prove a.forecast == b.forecast
+}
+
+type Reply<T, E> = sent(T) | refused(E)
+
+fn reply_of<T, E>(query: fn() -> T fails E) -> Reply<T, E> {
+  :sent(query() catch refusal { return :refused(refusal) })
+}
+
+// This is all that a pupil may know about a week.
+spec fn look_alike(one: State, other: State, id: Text, week: Week) -> Bool {
+  marks = one.marks_of(week, id)
+  marks == other.marks_of(week, id)
+    and one.closed_days.row(week) == other.closed_days.row(week)
+    and chance_with(one, id, week, marks) == chance_with(other, id, week, marks)
+    and (every day: Day {
+      every mark: Mark {
+        marked = weight.with_mark(marks, day, mark)
+        marks[Int(day)] != :unmarked
+          or chance_with(one, id, week, marked) == chance_with(other, id, week, marked)
+      }
+    })
+    and draws_look_alike(one.saved_draw(week), other.saved_draw(week), id)
+}
+
+spec fn chance_with(db: State, id: Text, week: Week, marks: Marks) -> Int {
+  weight.rounded_chance(
+    weight.tickets(marks),
+    standing.tickets_of_classmates(db.register(week), id),
+  )
+}
+
+spec fn draws_look_alike(one: Draw?, other: Draw?, id: Text) -> Bool {
+  first = one else return other is none
+  second = other else return false
+  first.winner().name == second.winner().name
+    and (first.winner().id == id) == (second.winner().id == id)
+    and drawn_odds(first, id) == drawn_odds(second, id)
+}
+
+spec fn drawn_odds(draw: Draw, id: Text) -> (Int, Int)? {
+  own = try draw.entries.first_where(entry => entry.id == id)
+  others = draw.entries.filter(entry => entry.id != id).sum(entry => Int(entry.tickets))
+  (own.tickets, weight.rounded_chance(own.tickets, others))
 }

@@ -13,6 +13,15 @@ pub data PupilWeek { name: Text, first_week: Week, today: time.Date, standing: S
 // Gives the current week unless another is asked for.
 export query mine(user: User, db: State, now: Now, week: Week?) -> PupilWeek {
   claim if succeeds { access.is_standing_of(db, user.id, result.standing) }
+  claim if succeeds {
+    result.today == db.today(now) and result.standing.looks_ahead_from(result.today)
+  }
+
+  claim if succeeds and week is none {
+    db.pupils.row(user.id) is some(own)
+      and result.standing.week == max(calendar.week_of(result.today), own.first_week)
+  }
+
   claim if week is some(asked) {
     succeeds == (db.is_in_class(asked, user.id) and asked <= calendar.week_of(db.today(now)) + 1)
       and (fails or result.standing.week == asked)

@@ -32,7 +32,7 @@ pub spec fn tickets_of_classmates(lines: [Line], pupil_id: Str) -> Int {
 
 // Whether these are the odds of a pupil with these marks, in a hat with `others` more tickets.
 pub spec fn Odds.follow_from(self, marks: Marks, others: Int) -> Bool {
-  @tickets == weight.tickets(marks) and @chance == weight.chance(@tickets, others)
+  @tickets == weight.tickets(marks) and @chance == weight.rounded_chance(@tickets, others)
 }
 
 pub spec fn Forecast.follows_from(self, marks: Marks, others: Int) -> Bool {
@@ -47,6 +47,10 @@ pub spec fn Standing.follows_from(self, marks: Marks, others: Int) -> Bool {
     and if @forecast is some(forecast) { forecast.follows_from(marks, others) }
 }
 
+pub spec fn Standing.looks_ahead_from(self, today: time.Date) -> Bool {
+  @verdict is not none or @forecast?.day == day_to_forecast(@week, @closed_days, @marks, today)
+}
+
 // A verdict comes from the saved draw alone, so no later correction can reach it.
 pub spec fn Standing.reports(self, draw: Draw?, pupil_id: Str) -> Bool {
   drawn = draw else return @verdict is none
@@ -57,7 +61,7 @@ pub spec fn Standing.reports(self, draw: Draw?, pupil_id: Str) -> Bool {
     and told.winner_name == drawn.winner().name
     and told.is_mine == (drawn.winner().id == pupil_id)
     and told.odds?.tickets == own?.tickets
-    and if told.odds is some(odds) { odds.chance == weight.chance(odds.tickets, others) }
+    and if told.odds is some(odds) { odds.chance == weight.rounded_chance(odds.tickets, others) }
 }
 
 // Returns none if the pupil wasn't in the class that week.
@@ -71,6 +75,10 @@ pub fn of(sheet: Sheet, draw: Draw?, pupil_id: Str, today: time.Date) -> Standin
     standing.week == sheet.week
       and standing.reports(draw, pupil_id)
       and standing.follows_from(standing.marks, tickets_of_classmates(sheet.lines, pupil_id))
+  }
+
+  claim if result is some(standing) {
+    standing.closed_days == sheet.closed_days and standing.looks_ahead_from(today)
   }
 
   marks = try own_marks(sheet, pupil_id)
