@@ -1,0 +1,226 @@
+// Runs generated weeks on the real server and on a plain model of NOTES.md, and compares what the
+// teacher and every pupil are sent after each step. The model shares no code with the server.
+import calls
+import server/scenarios { TestClient, kill, start }
+import ../share/calendar { Day }
+import ../share/weight { Mark }
+import ./classroom { class_of }
+import ./draws { drawing }
+import ./main { play }
+import ./pupil_week
+import ./pupils { as_pupil, listed }
+import ./register { Square, first_week, skip_days }
+import ./standing { Odds }
+
+type Name = ann | bo | cy
+type Offset = Int where -1 <= it <= 2  // in weeks from the current one
+type Days = Int where 1 <= it <= 4
+
+type Step =
+  | join_or_leave(Name)
+  | mark(Name, Offset, Day, Mark)
+  | fill(Offset, Day)
+  | close(Offset, Day, Bool)
+  | draw(Offset)
+  | finish_and_draw(Offset)
+  | wait(Days)
+  | restart
+
+type Steps = List<Step> where it.size <= 12
+
+data Child { id: Text, client: TestClient, first_week: Int }
+data Drawn { tickets: List<(Text, Int)>, winner_id: Text, winner_name: Text }
+
+// Day 0 is the scene's first Monday.
+type Model {
+  today: Int,
+  children: Map<Name, Child> = Map(),
+  marks: Map<(Text, Int, Day), Mark> = Map(),
+  closed: Map<(Int, Day), Bool> = Map(),
+  draws: Map<Int, Drawn> = Map(),
+}
+
+fn Model.week(self, offset: Int) -> Int { first_week + @today / 7 + offset }
+
+fn Model.has_come(self, week: Int, day: Day) -> Bool {
+  (week - first_week) * 7 + Int(day) <= @today
+}
+
+fn Model.is_closed(self, week: Int, day: Day) -> Bool { @closed.get((week, day)) == true }
+
+fn Model.class(self, week: Int) -> List<Name> {
+  Name.all.filter(name => @children.get(name) is some(child) and child.first_week <= week)
+}
+
+fn Model.child(self, name: Name) -> Child { @children.get(name) else panic("not in the class") }
+
+fn Model.marks_of(self, name: Name, week: Int) -> List<Mark> {
+  Day.all.map(day => if @is_closed(week, day) {
+    Mark.unmarked
+  } else {
+    @marks.get((@child(name).id, week, day)) else :unmarked
+  })
+}
+
+fn Model.hat(self, week: Int) -> List<(Text, Int)> {
+  @class(week).map(name => {
+    marks = @marks_of(name, week)
+    (came, missed) = (marks.count(it => it is :present), marks.count(it => it is :absent))
+    (@child(name).id, if missed == 0 { 60 } else { 60 * came / (came + missed) })
+  })
+}
+
+fn Model.may_mark(self, week: Int, day: Day, mark: Mark) -> Bool {
+  week <= @week(1)
+    and not @is_closed(week, day)
+    and (@has_come(week, day) or mark is :excused | :unmarked)
+}
+
+fn Model.may_draw(self, week: Int) -> Bool {
+  open = Day.all.filter(day => not @is_closed(week, day))
+  is_finished =
+    @class(week).all(name => open.all(day => @marks_of(name, week)[Int(day)] != :unmarked))
+  @has_come(week, :friday)
+    and not open.is_empty()
+    and is_finished
+    and @hat(week).any(it => it.1 > 0)
+}
+
+// No chance in a class of three is near enough to 0% or 100% to be rounded to it.
+fn odds_in(hat: [(Text, Int)], id: Str) -> Odds? {
+  tickets = (try hat.first_where(it => it.0 == id)).1
+  share = if tickets == 0 { 0.0 } else { F64(tickets * 1_000) / F64(hat.sum(it => it.1)) }
+  Odds { tickets, chance: share.round().to_int_clamped(0, 1_000) }
+}
+
+fn is_accepted(client: TestClient, call: calls.ExportCall<()>) -> Bool {
+  client.send(call) catch refusal {
+    expect refusal.kind is :invalid
+    return false
+  }
+
+  true
+}
+
+fn Model.take_step(edit self, staff: TestClient, step: Step) {
+  match step {
+    :join_or_leave(name) => if @children.swap_remove(name) is some(child) {
+      staff.send(Server.pupils.remove(child.id))
+    } else {
+      staff.send(Server.pupils.add(name.name))
+      (id, client) = (listed(staff, name.name).id, as_pupil(staff, name.name))
+      @children[name] = Child { id, client, first_week: @week(Int(@today % 7 > 4)) }
+    }
+    :mark(name, offset, day, mark) => if @children.has(name) {
+      (week, pupil_id) = (@week(offset), @child(name).id)
+      is_allowed = @class(week).has(name) and @may_mark(week, day, mark)
+      expect is_accepted(staff, Server.register.set_mark(Square { pupil_id, week, day }, mark))
+        == is_allowed
+      if is_allowed { @marks[(pupil_id, week, day)] = mark }
+    }
+    :fill(offset, day) => @fill(staff, @week(offset), day)
+    :close(offset, day, is_closed) => {
+      expect is_accepted(staff, Server.register.set_closed(@week(offset), day, is_closed))
+        == (offset <= 1)
+      if offset <= 1 { @closed[(@week(offset), day)] = is_closed }
+    }
+    :draw(offset) => @draw(staff, @week(min(offset, 1)))
+    :finish_and_draw(offset) => {
+      for day in Day.all { @fill(staff, @week(offset), day) }
+      @draw(staff, @week(min(offset, 1)))
+    }
+    // A session lasts for 30 days.
+    :wait(days) => if @today + days < 30 {
+      skip_days(days)
+      @today += days
+    }
+    :restart => {
+      kill()
+      start([])
+    }
+  }
+}
+
+fn Model.fill(edit self, staff: TestClient, week: Int, day: Day) {
+  is_allowed = @may_mark(week, day, :present)
+  expect is_accepted(staff, Server.register.mark_rest_present(week, day)) == is_allowed
+  for name in @class(week) {
+    if is_allowed and @marks_of(name, week)[Int(day)] is :unmarked {
+      @marks[(@child(name).id, week, day)] = :present
+    }
+  }
+}
+
+// The server chooses a number, and the model looks that up among tickets that are laid in a row.
+fn Model.draw(edit self, staff: TestClient, week: Int) {
+  expect is_accepted(staff, drawing(staff, week: week)) == (@draws.has(week) or @may_draw(week))
+  if @draws.has(week) or not @may_draw(week) { return }
+  tickets = @hat(week)
+  var holders = List<Name>()
+  for at, name in @class(week) { holders.grow_by(tickets[at].1, name) }
+  winner =
+    holders[staff.send(Server.register.of_week(week)).outcome?.ticket else panic("not drawn")]
+  @draws[week] = Drawn { tickets, winner_id: @child(winner).id, winner_name: winner.name }
+}
+
+fn Model.compare(self, staff: TestClient, week: Int) {
+  drawn = @draws.get(week)
+  shown = staff.send(Server.register.of_week(week))
+  expect shown.sheet.lines.map(line => line.name) == @class(week).map(name => Text(name.name))
+  expect shown.outcome?.winner.id == drawn?.winner_id
+  expect shown.outcome?.entries.map(entry => (entry.id, Int(entry.tickets))) == drawn?.tickets
+
+  for at, name in @class(week) {
+    child = @child(name)
+    own = child.client.send(Server.pupil_week.mine(week)).standing
+    expect own.marks[..] == @marks_of(name, week) and own.marks == shown.sheet.lines[at].marks
+    expect own.odds == odds_in(@hat(week), child.id)
+    expect own.verdict?.winner_name == drawn?.winner_name
+    if drawn is some(result) {
+      expect own.verdict?.is_mine == (result.winner_id == child.id)
+      expect own.verdict?.odds == odds_in(result.tickets, child.id)
+    }
+  }
+}
+
+fn Model.compare_winners(self) {
+  for _, child in @children {
+    weeks = @draws.keys().filter(week => week >= child.first_week).sorted().reversed()
+    expect child.client.send(Server.draws.winners()).map(win => (Int(win.week), some(win.name)))
+      == weeks.map(week => (week, @draws.get(week)?.winner_name))
+  }
+}
+
+// Ann and Bo join on Monday, and the steps begin on Friday. Returns how many weeks were drawn.
+fn compare_with_model(steps: [Step]) -> Size {
+  var model = Model { today: 0 }
+  staff = class_of([])
+  opening: [Step] = [
+    :join_or_leave(:bo), :join_or_leave(:ann), :wait(4), :mark(:bo, 0, :monday, :absent),
+  ]
+  for step in opening { model.take_step(staff, step) }
+  for step in steps {
+    model.take_step(staff, step)
+    for offset in -1..=1 { model.compare(staff, model.week(offset)) }
+    model.compare_winners()
+  }
+
+  model.draws.size
+}
+
+test "the server agrees with a plain model" (steps: Steps) with scenarios {
+  set_time_limit(5m)
+  play(() => { _ = compare_with_model(steps) })
+}
+
+test "it agrees over three weeks with corrections, a leaver and a late draw" with scenarios {
+  play(() => {
+    expect compare_with_model([
+      :mark(:ann, 1, :tuesday, :excused), :draw(0), :close(0, :tuesday, true), :finish_and_draw(0),
+      :mark(:ann, 0, :friday, :absent), :join_or_leave(:cy), :draw(0), :wait(1),
+      :join_or_leave(:ann), :join_or_leave(:ann), :wait(2), :mark(:cy, 0, :monday, :absent),
+      :close(-1, :tuesday, false), :restart, :wait(4), :mark(:ann, 0, :wednesday, :excused),
+      :wait(3), :finish_and_draw(0), :finish_and_draw(-1), :wait(4), :finish_and_draw(0),
+    ]) == 3
+  })
+}
