@@ -63,6 +63,8 @@ pub fn State.is_empty(self) -> Bool {
     every week: Week { @draws.row(week) is none }
   }
 
+  claim result == (@pupils.entries().size == 0 and @draws.entries().size == 0)
+
   @pupils.size() == 0 and @draws.size() == 0
 }
 

@@ -6,14 +6,23 @@ import ../share/weight { from_letters }
 // The week of Monday 2027-03-01.
 const week = 2_983
 
-// Returns whether the rules let someone in this role make the edit, on that week's Wednesday. The
+// Returns whether the rules let someone in this role make the edit, on a day of that week. The
 // class has one pupil, Ann. She has marks for the two weeks before, and won the earlier one.
-fn is_allowed(role: Role, make_edit: fn(edit State)) -> Bool {
-  var before = State {}
+fn is_allowed(
+  role: Role,
+  today: Day = :wednesday,
+  is_sample: Bool = false,
+  make_edit: fn(edit State),
+) -> Bool {
+  var before = State { is_sample }
   before.pupils.insert("ann", Pupil { name: "Ann", first_week: 0 })
   for past in week - 2..week { mark_ann(edit before, "PPPPA", in_week: past) }
   draw_for_ann(edit before, week - 2, 48)
-  now = calendar.date_of(week, :wednesday).start_of_day()
+  may_change(role, before, today, make_edit)
+}
+
+fn may_change(role: Role, before: State, today: Day, make_edit: fn(edit State)) -> Bool {
+  now = calendar.date_of(week, today).start_of_day()
   var after = copy before, tx = saved_state.fake_tx("ann", now, role.rank)
   make_edit(edit after)
   saved_state.run_rules(before, after, edit tx)
@@ -59,6 +68,40 @@ test "a real draw is never changed or removed" {
 
 test "a real class never becomes the sample" {
   expect not is_allowed(:teacher, db => { db.is_sample = true })
+}
+
+test "only a teacher turns an empty class into the sample, and a pupil or a draw prevents it" {
+  expect may_change(:teacher, State {}, :monday, db => { db.is_sample = true })
+  expect not may_change(:substitute, State {}, :monday, db => { db.is_sample = true })
+
+  var with_pupil = State {}, with_draw = State {}
+  with_pupil.pupils.insert("ann", Pupil { name: "Ann", first_week: 0 })
+  draw_for_ann(edit with_draw, week - 1, 60)
+  expect not may_change(:teacher, with_pupil, :monday, db => { db.is_sample = true })
+  expect not may_change(:teacher, with_draw, :monday, db => { db.is_sample = true })
+}
+
+test "the sample's draws go only when it's cleared, and aren't drawn again even then" {
+  expect not is_allowed(:teacher, is_sample: true, db => db.draws.remove(week - 2))
+  expect is_allowed(:teacher, is_sample: true, db => {
+    db.is_sample = false
+    db.draws.remove(week - 2)
+  })
+
+  expect not is_allowed(:teacher, is_sample: true, db => {
+    db.is_sample = false
+    draw_for_ann(edit db, week - 2, 48, ticket: 1)
+  })
+}
+
+test "a finished week can be drawn on its Friday, and not on its Thursday" {
+  today = each(Day.thursday, Day.friday)
+  is_drawn = is_allowed(:teacher, today: today, db => {
+    mark_ann(edit db, "EEEEE")
+    draw_for_ann(edit db, week, 60)
+  })
+
+  expect is_drawn == (today is :friday)
 }
 
 test "only staff draw a week, and never before its Friday" {
