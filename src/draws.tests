@@ -1,12 +1,13 @@
 import calls { Edit, ExportCall }
 import tasks
 import test_tabs { css }
-import server/scenarios { TestClient, becomes_true, kill, start, wait }
+import server/scenarios { TestClient, becomes_true, kill, move_clock, start, wait }
+import ../share/calendar { Day }
 import ./classroom { class_of }
 import ./colleagues { invited }
 import ./main { play }
 import ./pupils { as_pupil, listed }
-import ./register { Outcome, first_week, mark_week, skip_days, square }
+import ./register { Outcome, all_marks, first_week, mark_week, skip_days, square }
 import ./pupil_week
 
 with scenarios
@@ -119,6 +120,29 @@ test "a week isn't drawn early, with marks missing, or by a pupil" {
   })
 }
 
+test "Friday, the weekend and Monday all begin at the school's midnight" {
+  play(() => {
+    ms_okafor = class_of(["Ann"], zone: "Asia/Tokyo")
+    (ann, ann_id) = (as_pupil(ms_okafor, "Ann"), listed(ms_okafor, "Ann").id)
+    mark_week(ms_okafor, [("Ann", "EEEEE")])
+    move_clock(24h * 3 + 5h)  // It's 23:00 on Thursday at the school, and 14:00 in UTC.
+    expect ms_okafor.send(drawing(ms_okafor)) fails e and e.message == "The draw opens on Friday."
+    move_clock(1h)
+    ms_okafor.send(drawing(ms_okafor))
+
+    skip_days(1)
+    ms_okafor.send(Server.pupils.add("Bo"))
+    expect all_marks(ms_okafor).size == 1
+
+    for (later, week) in [(47h, first_week), (1h, first_week + 1)] {
+      move_clock(later)
+      expect ms_okafor.send(Server.register.of_week(none)).sheet.week == week
+      expect ann.send(Server.pupil_week.mine(none)).standing.week == week
+      expect ms_okafor.send(Server.pupil_week.of_pupil(ann_id, none)).standing.week == week
+    }
+  })
+}
+
 test "a screen that's out of date can't draw" {
   play(() => {
     ms_okafor = friday_class([("Ann", "PPPPP"), ("Bo", "PPPPP")])
@@ -138,6 +162,20 @@ test "a forgotten week is pointed out on Monday, and can still be drawn" {
     expect ms_okafor.send(Server.register.of_week(none)).forgotten_week == first_week
     ms_okafor.send(drawing(ms_okafor))
     expect result_of(ms_okafor)?.winner.tickets == 60
+    expect ms_okafor.send(Server.register.of_week(none)).forgotten_week is none
+  })
+}
+
+test "a week that can't be drawn isn't pointed out, and nor is one before the last with marks" {
+  play(() => {
+    ms_okafor = friday_class([("Ann", "PPPPP")])
+    skip_days(10)
+    mark_week(ms_okafor, [("Ann", "AAAAA")], week: first_week + 1)
+    expect ms_okafor.send(Server.register.of_week(none)).forgotten_week is none
+    for day in Day.all {
+      ms_okafor.send(Server.register.set_closed(first_week + 1, day, true))
+    }
+
     expect ms_okafor.send(Server.register.of_week(none)).forgotten_week is none
   })
 }

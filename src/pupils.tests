@@ -3,7 +3,9 @@ import server/scenarios { TestClient, anonymous, becomes_true, wait }
 import ./account { fill_in_slip, signed_in, teacher, with_slip }
 import ./classroom { class_of }
 import ./colleagues { colleague_id, invited }
+import ./draws { friday_class }
 import ./main { play }
+import ./pupil_week { PupilWeek }
 
 with scenarios
 
@@ -47,6 +49,17 @@ test "a pupil can be renamed, but not to a classmate's name" {
     expect ms_okafor.send(Server.pupils.rename(id, Edit.of("ann", "bo"))) fails e
       and e.kind is :invalid
     expect ms_okafor.send(Server.pupils.rename(id, Edit.of("ann", "Ann"))) == "Ann"
+  })
+}
+
+test "a renamed pupil keeps their username, their marks and their first week" {
+  play(() => {
+    ms_okafor = friday_class([("Ann", "PAEPP")])
+    (ann, id) = (as_pupil(ms_okafor, "Ann"), listed(ms_okafor, "Ann").id)
+    before = ann.send(Server.pupil_week.mine(none))
+    _ = ms_okafor.send(Server.pupils.rename(id, Edit.of("Ann", "Di")))
+    expect ann.send(Server.pupil_week.mine(none)) == PupilWeek { ..before, name: "Di" }
+    expect listed(ms_okafor, "Di").username == "ann"
   })
 }
 
