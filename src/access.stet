@@ -17,6 +17,8 @@ import ./state { Pupil, State }
 // ## For staff
 
 pub fn check_teacher(staff: Staff) {
+  claim succeeds == (staff.role >= Role.teacher.rank)
+
   if staff.role < Role.teacher.rank { fail calls.forbidden("Only a teacher can do that.") }
 }
 

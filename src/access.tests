@@ -32,8 +32,9 @@ fn with_class(scene: fn()) {
 
 // A route that's added later is refused to these roles until it's listed after `except`.
 const not_for_pupils = """
-  /_calls/* except /_calls/account/* /_calls/session /_calls/sign_out /_calls/classroom/settings
-  /_calls/pupil_week/mine /_calls/draws/winners
+  /_calls/* except /_calls/session /_calls/sign_out /_calls/account/me /_calls/account/has_accounts
+  /_calls/account/sign_in /_calls/account/use_slip /_calls/account/change_password
+  /_calls/classroom/settings /_calls/pupil_week/mine /_calls/draws/winners
   """
 
 const not_for_substitutes = """

@@ -39,6 +39,8 @@ export mutation invite(
   username: Username,
   role: Role,
 ) -> ShownOnce {
+  claim if succeeds { staff.role >= Role.teacher.rank }
+
   access.check_teacher(staff)
   if role is :pupil { fail calls.invalid("Add pupils to the class list instead.") }
 
@@ -54,6 +56,8 @@ export mutation invite(
 }
 
 export mutation remove(staff: Staff, edit _db: State, edit tx: Tx, id: Text) {
+  claim if succeeds { staff.role >= Role.teacher.rank }
+
   access.check_teacher(staff)
   member = tx.members.get(id) else return
   if member.role == Role.pupil.rank {

@@ -93,6 +93,24 @@ test "two adults who draw at once get the same result" {
   })
 }
 
+test "a correction that races with the draw either stops it or misses it" {
+  play(() => {
+    ms_okafor = friday_class([("Ann", "PPPPP"), ("Bo", "EEEEP")])
+    correction = Server.register.set_mark(square(ms_okafor, "Bo", :friday), :absent)
+    at_once = [ms_okafor.new_call(drawing(ms_okafor)), invited("lee").new_call(correction)]
+    simulate(only: [], () => {
+      replies = tasks.map_index(2, i => at_once[i].send())
+      drawn_with = result_of(ms_okafor)?.entries.map(entry => Int(entry.tickets))
+      expect replies[1].status() == 200 and all_marks(ms_okafor)[1][4] is :absent
+      if replies[0].status() == 200 {
+        expect drawn_with == [60, 60]
+      } else {
+        expect replies[0].contains("The register has just changed.") and drawn_with is none
+      }
+    })
+  })
+}
+
 test "a draw that was announced stands, even if the server crashes or its disk fails" {
   play(() => {
     ms_okafor = friday_class([("Ann", "PPPPP"), ("Bo", "PPPPP")])
@@ -192,6 +210,22 @@ test "the teacher draws in front of the class, once, whatever the network does" 
     expect becomes_true(45s, () => tab.is_visible("The winner is"))
     expect tab.texts(css(".ticket")) == ["Bo"] and not tab.is_visible("Draw the winner")
     expect not tab.screen().contains("%") and not tab.screen().contains("45")
+  })
+}
+
+test "the class's screen looks the same whatever the marks, and rolls every name" with test_tabs {
+  play(() => {
+    ms_okafor = friday_class([("Ann", "PPPPP"), ("Bo", "PPPPP")])
+    tab = ms_okafor.open_tab("/register/draw/2027-03-01")
+    with_full_marks = tab.screen()
+    mark_week(ms_okafor, [("Ann", "AAAAA"), ("Bo", "PPAEP")])
+    tab.reload()
+    expect tab.screen() == with_full_marks
+
+    tab.click("Draw the winner")
+    expect becomes_true(5s, () => tab.has_text(css(".ticket"), "Ann"))
+    expect becomes_true(10s, () => tab.is_visible("The winner is"))
+    expect not tab.screen().contains("Ann")
   })
 }
 

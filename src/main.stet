@@ -10,11 +10,14 @@ import server/compression
 import server/config
 import server/earlier_pages
 import server/http
+import server/members
+import server/password_reset
 import server/private_rows
 import server/saved_state
 import ./access
 import ./colleagues
 import ./promises
+import ./pupils
 import ./routes
 import ./state { database }
 
@@ -27,6 +30,12 @@ claim never uses private_rows.read_as except [
   access.winners,
   state.State.rules,
 ]
+
+// Whoever makes a slip could use it. Each function here is proved to refuse anyone but a teacher.
+claim never uses password_reset.invite_by_hand except [pupils.new_slip, colleagues.invite]
+
+// Apart from the first teacher's, only an invitation gives anyone a role.
+claim never uses members.set_role except [colleagues.invite, colleagues.add_first_teacher]
 
 fn main() {
   system.private_file_modes()  // so that this machine's other users can't read what it saves

@@ -8,6 +8,7 @@ import server/members
 import server/password_reset
 import ../share/calendar
 import ../share/calendar { Week }
+import ../share/roles { Role }
 import ./access
 import ./classroom
 import ./state { database, Pupil, State }
@@ -86,6 +87,10 @@ export mutation new_slip(
   id: Text,
   is_reset: Bool,
 ) -> ShownOnce {
+  claim if succeeds {
+    staff.role >= Role.teacher.rank and (old db).pupils.row(id) is not none
+  }
+
   pupil = access.pupil_to_change(db, staff, id)
   member = tx.members.get(id) else panic("every pupil has an account")
   if not member.invited {

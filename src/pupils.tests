@@ -1,5 +1,5 @@
 import test_tabs { css, open_tab }
-import server/scenarios { TestClient, anonymous, becomes_true, wait }
+import server/scenarios { TestClient, anonymous, becomes_true, move_clock, wait }
 import ./account { fill_in_slip, signed_in, teacher, with_slip }
 import ./classroom { class_of }
 import ./colleagues { colleague_id, invited }
@@ -72,7 +72,24 @@ test "a new slip ends a password only when the teacher means it to" {
 
     code = ms_okafor.send(Server.pupils.new_slip(id, true))
     expect ann.send(Server.account.me()) fails e and e.kind is :signed_out
+    expect anonymous().send(Server.account.sign_in("ann", "a-password")) fails e
+      and e.message == "Those details don't match an account."
     expect with_slip("ann", code).send(Server.account.me()).username == "ann"
+  })
+}
+
+test "a slip works for a week, or until a new one is made" {
+  play(() => {
+    ms_okafor = class_of(["Ann", "Bo"])
+    (ann_id, bo_id) = (listed(ms_okafor, "Ann").id, listed(ms_okafor, "Bo").id)
+    replaced = ms_okafor.send(Server.pupils.new_slip(ann_id, false))
+    anns = ms_okafor.send(Server.pupils.new_slip(ann_id, false))
+    bos = ms_okafor.send(Server.pupils.new_slip(bo_id, false))
+    expect with_slip("ann", replaced) fails e and e.field == "code"
+    move_clock(24h * 7 - 1m)
+    expect with_slip("ann", anns).send(Server.account.me()).username == "ann"
+    move_clock(2m)
+    expect with_slip("bo", bos) fails e and e.field == "code"
   })
 }
 
@@ -89,6 +106,7 @@ test "pupils' accounts and adults' aren't mixed up" {
   play(() => {
     (ms_okafor, _) = (class_of(["Ann"]), invited("lee"))
     expect ms_okafor.send(Server.colleagues.invite("Ann", :teacher)) fails e and e.kind is :invalid
+    expect ms_okafor.send(Server.colleagues.invite("kim", :pupil)) fails e and e.kind is :invalid
     expect ms_okafor.send(Server.colleagues.remove(listed(ms_okafor, "Ann").id)) fails e
       and e.kind is :invalid
     expect ms_okafor.send(Server.pupils.new_slip(colleague_id("lee"), true)) fails e
