@@ -99,6 +99,14 @@ pub fn winners(db: State, user: User) -> List<Win> {
     }
   }
 
+  // None is left out.
+  claim if succeeds {
+    every week: Week {
+      may_see = user.role >= Role.substitute.rank or db.is_in_class(week, user.id)
+      not may_see or db.saved_draw(week) is none or any win in result { win.week == week }
+    }
+  }
+
   claim if succeeds and user.role < Role.substitute.rank {
     every win in result { db.is_in_class(win.week, user.id) }
   }

@@ -47,7 +47,7 @@ pub fn a_forecast_comes_true(
   pupil_week.mine(pupil, db, later, before.week).standing.odds == promised
 }
 
-// Marking one pupil, as by excusing them, changes nobody else's line.
+// Marking one pupil changes that day of their week, and leaves their classmates' total as it was.
 proof fn a_mark_is_one_pupils(db: State, was: State, square: Square, mark: Mark) {
   require register.has_one_new_mark(db, was, square, mark)
   require not was.is_closed(square.week, square.day)
