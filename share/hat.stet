@@ -87,12 +87,19 @@ pub fn obstacle(sheet: Sheet, today: time.Date) -> Obstacle? {
       and has_tickets
       and calendar.has_come(sheet.week, :friday, today))
 
+  proof an_unfinished_day_has_a_blank(sheet)
   if sheet.lines.is_empty() { return :no_pupils }
   if sheet.school_days().is_empty() { return :no_school }
   if not calendar.has_come(sheet.week, :friday, today) { return :too_early }
   if not sheet.unfinished_days().is_empty() { return :unfinished(sheet.unfinished_days()) }
   if total(entries(sheet)) == 0 { return :no_tickets }
   none
+}
+
+proof fn an_unfinished_day_has_a_blank(sheet: Sheet) {
+  claim if sheet.unfinished_days().first() is some(day) {
+    not sheet.closed_days.has(day) and any line in sheet.lines { line.marks[Int(day)] == :unmarked }
+  }
 }
 
 pub fn Obstacle.message(self) -> Text {
