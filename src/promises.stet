@@ -58,10 +58,6 @@ proof fn a_mark_is_one_pupils(db: State, was: State, square: Square, mark: Mark)
   claim standing.tickets_of_classmates(db.register(week), id)
     == standing.tickets_of_classmates(was.register(week), id)
 
-  prove every other: Text {
-    other == id or db.marks_of(week, other) == was.marks_of(week, other)
-  }
-
   other_lines_agree(db, was, db.pupils.entries(), week, id)
 }
 
@@ -128,10 +124,7 @@ proof fn standings_agree(
   require a.looks_ahead_from(today) and b.looks_ahead_from(today)
   claim identical(a, b)
 
-  prove a.marks == b.marks and a.closed_days == b.closed_days and a.odds == b.odds
-  prove a.verdict == b.verdict
   prove a.forecast?.day == b.forecast?.day
-  prove if a.forecast is some(forecast) { a.marks[Int(forecast.day)] == :unmarked }
   prove a.forecast == b.forecast
 }
 

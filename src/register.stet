@@ -100,9 +100,7 @@ export mutation mark_rest_present(staff: Staff, edit db: State, now: Now, week: 
 
   check_can_mark(db, week, day, :present, db.today(now))
   lines = access.sheet(db, staff, week).lines
-  prove every line in lines { line.mark_on(day) == db.saved_mark(week, line.id, day) }
   for done, line in lines {
-    invariant db.differs_only_in_marks(old db)
     invariant every square: Square {
       is_filled = square.week == week
         and square.day == day

@@ -143,6 +143,8 @@ fn forecast(marks: Marks, day: Day, others: Size) -> Forecast {
   spec came = weight.tickets(weight.with_mark(marks, day, :present))
   spec excused = weight.tickets(weight.with_mark(marks, day, :excused))
   spec missed = weight.tickets(weight.with_mark(marks, day, :absent))
+
+  // The tickets are in that order, and a chance follows the tickets.
   proof weight.coming_never_hurts(marks, day)
   proof weight.excused_days_cost_nothing(marks, day)
   proof weight.more_tickets_never_hurt(excused, came, others)

@@ -94,7 +94,6 @@ pub fn State.sheet(self, week: Week, reader_for: fn(Str) -> Reader) -> Sheet {
     lines.push(Line { id, name: pupil.name, marks: sheet.counted(saved, closed_days) })
   }
 
-  prove identical(pupils[..], @pupils.entries())
   prove identical(lines[..], @register(week))
   text_order.sort_by(edit lines, line => line.name)
   Sheet { week, lines, closed_days }
