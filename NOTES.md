@@ -3,7 +3,7 @@
 ## Open questions
 1. **Can excusing a day that was marked present lower a weight?** Today it can. The spec says that a weight is the share of days came out of days that could have been, and that an excused day never lowers it. A pupil who came on Monday and was absent on Tuesday has 1 of 2. If Monday is corrected to excused, they have 0 of 1, just as if Monday had never been marked. We read "never lowers" as "counts for nothing either way". Counting an excused day as a day in school would avoid this, but the weight would no longer be the share that the spec asks for.
 2. **May a forgotten week be drawn late?** Today it may, on any day from its Friday on.
-3. **May pupils' odds follow their classmates' marks?** A chance is a share of the whole hat, so it moves when anyone's weight does. We round it to a tenth of a percent and send neither the hat's total nor the size of the class. In a class of two or three, a pupil could still work out a good deal about the others from it.
+3. **May pupils' odds follow their classmates' marks?** A chance is a share of the whole hat, so it moves when anyone's weight does. We round it to a tenth of a percent and send neither the hat's total nor the size of the class. A pupil can still work out a good deal from it. Before anyone is marked, every chance is one in the size of the class. Later, their tickets and their chance give the total roughly, and in a class of two or three they give much about the others.
 
 ## Rules that always hold
 Who may see and do what:
@@ -39,4 +39,4 @@ The draw:
 - No two pupils share a name. A username comes from the first name, and stays if the pupil is renamed.
 - Removing a pupil deletes their account and marks. Past draws keep their name and tickets.
 - A slip's code works once, for a week. A new slip ends the old one, and any password that the pupil had.
-- The sample can be loaded only while there are no pupils or draws, and real pupils can't be added to it. Clearing it deletes its draws, which are the only ones that can ever be deleted.
+- The sample can be loaded only while there are no pupils or draws, and real pupils can't be added to it. Clearing it reopens every closed day and deletes its draws, which are the only ones that can ever be deleted.

@@ -11,22 +11,44 @@ No mail is sent. A teacher hands out the slips for choosing a password, so she c
 [NOTES.md](NOTES.md) has the rules and the open questions.
 
 ## What's proved, and what's tested
-**Proved** by `stet prove`:
-- A week's tickets are exactly 60 times the share of days came, out of days present or absent. An excused day gives the same weight as a day with no mark, and a week of them gives full weight. Finding a pupil's marks for the week is only tested.
-- A draw takes one random number from all the tickets in its hat. Each pupil wins on as many numbers as they have tickets, so one with none never wins. That the Draw button runs that code is only tested, and that the numbers are equally likely is taken on trust from Stet.
+**Proved** by `stet prove`, for calls that don't panic. The proofs are about the server's functions, so they stop short of sign-in, the JSON and the page. They take Stet's store on trust, and that its random numbers are equally likely.
+
+Tickets:
+- A week's tickets are exactly 60 times the share of days came, out of days present or absent. An excused day gives the same weight as a day with no mark, and a week of them gives full weight.
+- A week's register has each pupil who had joined by then, once, with their own marks for that week, less any closed days. No other week's marks or draw come into it, so every Monday starts fresh.
+- Marking a square changes that square alone, marking the rest present fills only blanks, and closing a day touches no mark. Each is accepted just when NOTES.md allows it, so neither way of marking can say present or absent ahead of the day.
+
+The draw:
+- Every draw's hat is that week's finished register, from a week that had school, and its ticket is one random number from all the tickets in that hat. That's proved of the only function that can save a draw, and again of the mutation that the Draw button calls.
+- Each pupil wins on as many numbers as they have tickets, so one with none never wins. The register, a pupil's week and the list of winners all name that ticket's holder.
+- A week that's ready is drawn, unless the caller's screen was out of date. A second click changes nothing.
 - No mutation changes a draw, removes a real class's draw, or turns a real class into the sample.
-- No mutation draws a week before its Friday. Working out the school's date and each week's Friday is only tested.
+- No mutation draws a week before its Friday, and weeks and their days fall on the right dates. Working out today's date in the school's time zone is only tested.
+
+A pupil's week:
+- It has their own marks, and the tickets and chance that follow from them. The odds that they were drawn with come from the saved draw alone.
+- A chance is rounded to the nearest tenth of a percent, except that it's 0% only with no tickets, and 100% only with all of them.
+- The chart is about the day that NOTES.md says. Each of its three figures is what the pupil will be sent once that day is marked so, if nothing else changes. Coming is never worse than being excused, nor that than being absent.
+- A pupil gets the same reply, or the same refusal, from any two classes that agree on what they may know. That's the settings, their own name, first week and marks, the closed days, their rounded chance now and with one more mark, their odds at the draw, and the winner's name and whether it's them. So the reply can't hold the hat's total or the size of the class, though a chance hints at both (question 3 in NOTES.md). This covers `pupil_week.mine`, and says nothing of timing.
+
+Roles:
 - Only staff change marks or draw, and only a teacher changes the class list or the settings.
-- A chance is rounded to the nearest tenth of a percent, except that it's 0% only with no tickets, and 100% only with all of them. In tomorrow's forecast, coming is never worse than being excused, nor that than being absent.
-- The function that gives out a pupil's week refuses any other pupil. Given the same draw, what it works out depends on classmates' marks only through their total of tickets.
+- Only a teacher makes a slip, or invites or removes an adult.
+- The function that gives out a pupil's week refuses any other pupil.
 
-**Checked on every change,** by src/rules.stet: nobody is marked present or absent ahead of the day, and a draw's hat is that week's finished register. The compiler checks that only the functions listed in src/main.stet can open saved marks and draws.
+**Checked on every change,** by src/rules.stet, so that a new mutation can't get round them: nobody is marked present or absent ahead of the day, and a draw's hat is the finished register as that change leaves it. Rows that another release saved aren't checked. The compiler checks that only the functions listed in src/main.stet can open saved marks and draws, make a slip or give a role.
 
-**Only tested:** that no reply tells a pupil more than their own marks and odds and the winner's name; accounts and slips; two people at once, stale screens, lost replies and crashes; and everything that the page shows.
+**Only tested:**
+- That a pupil's other replies tell them nothing more, and exactly which fields they're sent.
+- Signing in, how long a slip lasts, names and usernames, what removing a pupil deletes, pointing out a forgotten week, and the order of each list.
+- Two people at once, stale screens, lost replies and crashes. Each race is tried in only about a dozen orders.
+- Everything that the page shows, including that the draw's screen gives no marks away.
+
+src/model.tests also runs generated weeks through the whole server, and compares its answers with a plain model's.
 
 ## Where things are
 - share/ has the arithmetic that both sides use. Start at weight.stet and hat.stet.
-- src/ is the server. state.stet has the data, rules.stet says how it may change, and access.stet says who may see it.
+- src/ is the server. state.stet has the data, rules.stet says how it may change, and access.stet says who may see it. meanings.stet defines the words that its claims use, and promises.stet has the proofs about the chart and about privacy.
 - site/ is the page, which starts in site/src/app.stet.
 
 The page uses Stet's look, data table, tabs, menus, dialogs, toasts, combobox and icons. It leaves out tooltips, since every figure is labeled in place, and shortcuts, since a day's register takes only a few presses. Stet has no charts, so those are drawn here.
