@@ -10,7 +10,13 @@ import ./state { State }
 
 pub type Win = access.Win
 
-export query winners(user: User, db: State) -> List<Win> { access.winners(db, user) }
+export query winners(user: User, db: State) -> List<Win> {
+  claim if succeeds {
+    every win in result { win.name == db.saved_draw(win.week)?.winner().name }
+  }
+
+  access.winners(db, user)
+}
 
 // `seen` is the hat as the caller's screen had it. It's only compared, since a draw can't be taken
 // back. A second click finds the week drawn, and leaves it so.
