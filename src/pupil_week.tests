@@ -91,6 +91,23 @@ test "after the draw, a pupil has the winner's name and the odds that they were 
   })
 }
 
+test "once a week is drawn, a classmate's correction or leaving doesn't show in a pupil's reply" {
+  is_leaving = each(false, true)
+  play(() => {
+    ms_okafor = friday_class([("Ann", "PPPPP"), ("Bo", "AAPAP"), ("Cy", "PPPPP")])
+    ann = as_pupil(ms_okafor, "Ann")
+    ms_okafor.send(drawing(ms_okafor))
+    at_the_draw = ann.post_call(Server.pupil_week.mine(none)).body
+    if is_leaving {
+      ms_okafor.send(Server.pupils.remove(listed(ms_okafor, "Bo").id))
+    } else {
+      mark_week(ms_okafor, [("Bo", "EE...")])
+    }
+
+    expect ann.post_call(Server.pupil_week.mine(none)).body == at_the_draw
+  })
+}
+
 test "on Monday, last week's winner and last week's absentee have the same chance" {
   play(() => {
     ms_okafor = friday_class([("Ann", "PPPPP"), ("Bo", "AAAAA")])
