@@ -136,18 +136,22 @@ fn reply_of<T, E>(query: fn() -> T fails E) -> Reply<T, E> {
 
 // This is all that a pupil may know about a week.
 spec fn look_alike(one: State, other: State, id: Text, week: Week) -> Bool {
-  marks = one.marks_of(week, id)
-  marks == other.marks_of(week, id)
+  one.marks_of(week, id) == other.marks_of(week, id)
     and one.closed_days.row(week) == other.closed_days.row(week)
-    and chance_with(one, id, week, marks) == chance_with(other, id, week, marks)
-    and (every day: Day {
-      every mark: Mark {
-        marked = weight.with_mark(marks, day, mark)
-        marks[Int(day)] != :unmarked
-          or chance_with(one, id, week, marked) == chance_with(other, id, week, marked)
-      }
-    })
     and draws_look_alike(one.saved_draw(week), other.saved_draw(week), id)
+    // Once the week is drawn, its register as it stands is none of their business.
+    and (one.saved_draw(week) is not none or chances_look_alike(one, other, id, week))
+}
+
+spec fn chances_look_alike(one: State, other: State, id: Text, week: Week) -> Bool {
+  marks = one.marks_of(week, id)
+  chance_with(one, id, week, marks) == chance_with(other, id, week, marks) and every day: Day {
+    every mark: Mark {
+      marked = weight.with_mark(marks, day, mark)
+      marks[Int(day)] != :unmarked
+        or chance_with(one, id, week, marked) == chance_with(other, id, week, marked)
+    }
+  }
 }
 
 spec fn chance_with(db: State, id: Text, week: Week, marks: Marks) -> Int {
