@@ -174,11 +174,10 @@ fn Model.compare(self, staff: TestClient, week: Int) {
     child = @child(name)
     own = child.client.send(Server.pupil_week.mine(week)).standing
     expect own.marks[..] == @marks_of(name, week) and own.marks == shown.sheet.lines[at].marks
-    expect own.odds == odds_in(@hat(week), child.id)
+    expect own.odds == odds_in(drawn?.tickets else @hat(week), child.id)
     expect own.verdict?.winner_name == drawn?.winner_name
     if drawn is some(result) {
       expect own.verdict?.is_mine == (result.winner_id == child.id)
-      expect own.verdict?.odds == odds_in(result.tickets, child.id)
     }
   }
 }

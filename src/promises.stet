@@ -37,7 +37,7 @@ pub fn a_forecast_comes_true(
     :present => forecast.if_present
     :excused => forecast.if_excused
     :absent => forecast.if_absent
-    :unmarked => before.odds
+    :unmarked => before.odds else return false
   }
 
   spec was = db
@@ -125,6 +125,15 @@ proof fn standings_agree(
   claim identical(a, b)
 
   prove a.forecast?.day == b.forecast?.day
+
+  if a.forecast is some(forecast) {
+    prove chances_look_alike(one, other, id, a.week) and a.marks[Int(forecast.day)] == :unmarked
+    prove every mark: Mark {
+      marked = weight.with_mark(a.marks, forecast.day, mark)
+      chance_with(one, id, a.week, marked) == chance_with(other, id, a.week, marked)
+    }
+  }
+
   prove a.forecast == b.forecast
 }
 

@@ -62,7 +62,7 @@ test "these are all the fields that a pupil is sent" {
           "marks": ["absent", "excused", "excused", "excused", "absent"],
           "closed_days": [],
           "odds": {"tickets": 0, "chance": 0},
-          "verdict": {"winner_name": "Bo", "is_mine": false, "odds": {"tickets": 0, "chance": 0}}
+          "verdict": {"winner_name": "Bo", "is_mine": false}
         }
       }
       `
@@ -80,14 +80,13 @@ test "after the draw, a pupil has the winner's name and the odds that they were 
     ms_okafor.send(drawing(ms_okafor))
     mark_week(ms_okafor, [("Bo", "PPPPP")])
     ms_okafor.send(Server.pupils.add("Cy"))
-    verdicts = ["Ann", "Bo", "Cy"].map(
-      name => as_pupil(ms_okafor, name).send(Server.pupil_week.mine(none)).standing.verdict
+    weeks = ["Ann", "Bo", "Cy"].map(
+      name => as_pupil(ms_okafor, name).send(Server.pupil_week.mine(none)).standing
     )
-    expect verdicts[0]
-      == Verdict { winner_name: "Ann", is_mine: true, odds: Odds { tickets: 60, chance: 1_000 } }
-    expect verdicts[1]
-      == Verdict { winner_name: "Ann", is_mine: false, odds: Odds { tickets: 0, chance: 0 } }
-    expect verdicts[2] == Verdict { winner_name: "Ann", is_mine: false, odds: none }
+    expect weeks[0].verdict == Verdict { winner_name: "Ann", is_mine: true }
+    expect weeks[1..].all(it => it.verdict == Verdict { winner_name: "Ann", is_mine: false })
+    expect weeks[0].odds == Odds { tickets: 60, chance: 1_000 }
+    expect weeks[1].odds == Odds { tickets: 0, chance: 0 } and weeks[2].odds is none
   })
 }
 

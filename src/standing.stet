@@ -14,14 +14,14 @@ pub data Odds { tickets: Tickets, chance: Chance }
 // What one more day could do, if everyone else's tickets stayed as they are.
 pub data Forecast { day: Day, if_present: Odds, if_excused: Odds, if_absent: Odds }
 
-// `odds` are the pupil's own at the draw, and are none if they joined after it.
-pub data Verdict { winner_name: Text, is_mine: Bool, odds: Odds? }
+pub data Verdict { winner_name: Text, is_mine: Bool }
 
 pub data Standing {
   week: Week,
   marks: Marks,
   closed_days: List<Day>,
-  odds: Odds,
+  // Once the week is drawn, these are the odds that it was drawn with, or none for a later joiner.
+  odds: Odds?,
   forecast: Forecast?,
   verdict: Verdict?,
 }
@@ -43,7 +43,7 @@ pub spec fn Forecast.follows_from(self, marks: Marks, others: Int) -> Bool {
 
 pub spec fn Standing.follows_from(self, marks: Marks, others: Int) -> Bool {
   @marks == marks
-    and @odds.follow_from(marks, others)
+    and (@verdict is not none or (@odds is some(odds) and odds.follow_from(marks, others)))
     and if @forecast is some(forecast) { forecast.follows_from(marks, others) }
 }
 
@@ -51,7 +51,7 @@ pub spec fn Standing.looks_ahead_from(self, today: time.Date) -> Bool {
   @verdict is not none or @forecast?.day == day_to_forecast(@week, @closed_days, @marks, today)
 }
 
-// A verdict comes from the saved draw alone, so no later correction can reach it.
+// A verdict and its odds come from the saved draw alone, so no later correction can reach them.
 pub spec fn Standing.reports(self, draw: Draw?, pupil_id: Str) -> Bool {
   drawn = draw else return @verdict is none
   told = @verdict else return false
@@ -60,8 +60,8 @@ pub spec fn Standing.reports(self, draw: Draw?, pupil_id: Str) -> Bool {
   @forecast is none
     and told.winner_name == drawn.winner().name
     and told.is_mine == (drawn.winner().id == pupil_id)
-    and told.odds?.tickets == own?.tickets
-    and if told.odds is some(odds) { odds.chance == weight.rounded_chance(odds.tickets, others) }
+    and @odds?.tickets == own?.tickets
+    and if @odds is some(odds) { odds.chance == weight.rounded_chance(odds.tickets, others) }
 }
 
 // Returns none if the pupil wasn't in the class that week.
@@ -82,21 +82,19 @@ pub fn of(sheet: Sheet, draw: Draw?, pupil_id: Str, today: time.Date) -> Standin
   }
 
   marks = try own_marks(sheet, pupil_id)
-  others = hat.tickets_of_others(hat.entries(sheet), pupil_id)
-  proof classmates_are_the_others(sheet, pupil_id)
-  next_day = if draw is none {
-    day_to_forecast(sheet.week, sheet.closed_days, marks, today)
-  } else {
-    none
+  Sheet { week, closed_days, .. } = sheet
+  bare = Standing { week, marks, closed_days, odds: none, forecast: none, verdict: none }
+  if draw is some(drawn) {
+    return Standing { ..bare, odds: odds_in(drawn, pupil_id), verdict: verdict(drawn, pupil_id) }
   }
 
+  others = hat.tickets_of_others(hat.entries(sheet), pupil_id)
+  proof classmates_are_the_others(sheet, pupil_id)
+  next_day = day_to_forecast(week, closed_days, marks, today)
   Standing {
-    week: sheet.week,
-    marks,
-    closed_days: sheet.closed_days,
+    ..bare,
     odds: odds_of(marks, others),
     forecast: next_day.map(day => forecast(marks, day, others)),
-    verdict: draw.map(drawn => verdict(drawn, pupil_id)),
   }
 }
 
@@ -158,16 +156,13 @@ fn forecast(marks: Marks, day: Day, others: Size) -> Forecast {
   }
 }
 
+fn odds_in(draw: Draw, pupil_id: Str) -> Odds? {
+  own = try draw.entries.first_where(entry => entry.id == pupil_id)
+  Odds { tickets: own.tickets, chance: hat.chance_of(draw.entries, own) }
+}
+
 fn verdict(draw: Draw, pupil_id: Str) -> Verdict {
-  own = draw.entries.first_where(entry => entry.id == pupil_id)
-  Verdict {
-    winner_name: draw.winner().name,
-    is_mine: draw.winner().id == pupil_id,
-    odds: own.map(entry => Odds {
-      tickets: entry.tickets,
-      chance: hat.chance_of(draw.entries, entry),
-    }),
-  }
+  Verdict { winner_name: draw.winner().name, is_mine: draw.winner().id == pupil_id }
 }
 
 // Two classes look the same to a pupil if they differ only in who else is in them and what those

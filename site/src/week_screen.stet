@@ -40,9 +40,6 @@ view PreviewScreen(id: Text, week: time.Date? = none) at "/register/pupils/{id}"
 view Story(shown: PupilWeek, address: Href) {
   live standing = shown.standing
 
-  // Once the week is drawn, the odds that matter are the ones that it was drawn with.
-  live odds = if @standing.verdict is some(verdict) { verdict.odds } else { some(@standing.odds) }
-
   <div class="lead" class.winner={@standing.verdict?.is_mine == true}>
     <WeekNav
       address={address}
@@ -56,15 +53,10 @@ view Story(shown: PupilWeek, address: Href) {
   </div>
   <DaySquares standing={@standing} today={shown.today}/>
   <div class="halves">
-    if @standing.forecast is some(forecast) {
-      <ForecastChart
-        now={@standing.odds}
-        forecast={forecast}
-        week={@standing.week}
-        today={shown.today}
-      />
-    }
-    if @odds is some(odds) {
+    if @standing.odds is some(odds) {
+      if @standing.forecast is some(forecast) {
+        <ForecastChart now={odds} forecast={forecast} week={@standing.week} today={shown.today}/>
+      }
       <section class="held-tickets">
         <h2>
           "You {if @standing.verdict is none { "hold" } else { "held" }} {odds.tickets} of {full_weight} tickets"
@@ -94,12 +86,17 @@ fn headline(standing: Standing) -> Text {
   }
 
   if standing.closed_days.size == 5 { return "No school, so no draw this week" }
-  "Your chance in Friday's draw is {words.percent(standing.odds.chance)}"
+  odds = standing.odds else panic("a week that isn't drawn has odds")
+  "Your chance in Friday's draw is {words.percent(odds.chance)}"
 }
 
 fn deck(standing: Standing) -> Text {
-  verdict = standing.verdict else return "{attendance(standing.marks)} {outlook(standing)}"
-  odds = verdict.odds else return "You joined the class after this draw. You'll be in the next one."
+  odds =
+    standing.odds else return "You joined the class after this draw. You'll be in the next one."
+  if standing.verdict is none {
+    return "{attendance(standing.marks)} {outlook(standing, odds)}"
+  }
+
   "You had {words.ticket_count(odds.tickets)} in the hat, for a chance of {words.percent(odds.chance)}."
 }
 
@@ -114,8 +111,8 @@ fn attendance(marks: Marks) -> Text {
   }
 }
 
-fn outlook(standing: Standing) -> Text {
-  match standing.odds.chance {
+fn outlook(standing: Standing, odds: Odds) -> Text {
+  match odds.chance {
     0 if standing.forecast is none => "Next week you start again with everyone else."
     0 => "One day in school puts you back in the hat."
     // "1 in N" is too coarse for a large chance, where it would turn 40% into 1 in 3.
@@ -126,7 +123,7 @@ fn outlook(standing: Standing) -> Text {
 
 fn working(standing: Standing, odds: Odds) -> Text {
   (came, possible) = (weight.days_came(standing.marks), weight.days_possible(standing.marks))
-  if odds.tickets != standing.odds.tickets {
+  if odds.tickets != weight.tickets(standing.marks) {
     "Your marks were corrected after the draw. These are the tickets that were in the hat."
   } else if possible == 0 {
     "No day counts against you, so you have full weight."
