@@ -1,6 +1,7 @@
 // A pupil's week, through the page. Every figure here was worked out by hand.
 import test_tabs { BrowserTab, css }
 import server/scenarios { TestClient, becomes_true }
+import ../share/calendar { Day }
 import ./classroom { class_of }
 import ./draws { drawing, friday_class }
 import ./main { play }
@@ -156,5 +157,22 @@ test "on Friday morning, a pupil with no tickets sees what coming today would do
     expect becomes_true(10s, () => tab.has_text(css(".deck"), "about 1 chance in 9."))
     mark_week(ms_okafor, [("Ann", "E....")])
     expect becomes_true(10s, () => tab.has_text(css(".deck"), "about 1 chance in 8."))
+  })
+}
+
+test "a week with no school offers no chance, until a day is reopened" {
+  play(() => {
+    ms_okafor = class_of(["Ann", "Bo", "Cy", "Di"])
+    for day in Day.all {
+      ms_okafor.send(Server.register.set_closed(first_week, day, true))
+    }
+
+    tab = as_pupil(ms_okafor, "Ann").open_tab("/week")
+    expect headline(tab) == "No school, so no draw this week"
+    expect not tab.screen().contains("%") and not tab.screen().contains("chance")
+    expect tab.texts(css("h2")) == ["Monday starts fresh"]
+
+    ms_okafor.send(Server.register.set_closed(first_week, :friday, false))
+    expect becomes_true(10s, () => headline(tab) == "Your chance in Friday's draw is 25%")
   })
 }
