@@ -45,9 +45,13 @@ pub spec fn State.hat(self, week: Week) -> [Entry] {
     .map(line => Entry { id: line.id, name: line.name, tickets: weight.tickets(line.marks) })
 }
 
+pub spec fn State.has_school(self, week: Week) -> Bool {
+  any day: Day { not @is_closed(week, day) }
+}
+
 // The week had school, its register is finished, and someone has a ticket.
 pub spec fn State.is_fit_to_draw(self, week: Week) -> Bool {
-  (any day: Day { not @is_closed(week, day) })
+  @has_school(week)
     and (every line in @register(week) {
       every day: Day { @is_closed(week, day) or line.marks[Int(day)] != :unmarked }
     })

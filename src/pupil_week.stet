@@ -17,6 +17,16 @@ export query mine(user: User, db: State, now: Now, week: Week?) -> PupilWeek {
     result.today == db.today(now) and result.standing.looks_ahead_from(result.today)
   }
 
+  // A pupil is given odds just for a hat that they were in, or for a week that could yet be drawn.
+  claim if succeeds {
+    (result.standing.odds is not none)
+      == if db.saved_draw(result.standing.week) is some(saved) {
+        any entry in saved.entries { entry.id == user.id }
+      } else {
+        db.has_school(result.standing.week)
+      }
+  }
+
   claim if succeeds and week is none {
     db.pupils.row(user.id) is some(own)
       and result.standing.week == max(calendar.week_of(result.today), own.first_week)
