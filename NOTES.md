@@ -30,7 +30,7 @@ The draw:
 - A day with no mark counts for nothing, so everyone starts Monday with 60 tickets.
 - Staff can mark a day as having no school. It then counts for nobody, and its marks come back if it's reopened.
 - Staff can excuse a pupil, or close a day, as far ahead as next week.
-- A week in which nobody has a ticket, or which had no school, can't be drawn.
+- A week in which nobody has a ticket, or which had no school, can't be drawn. Pupils are shown no odds for a week with no school.
 - If the register changes while the draw's screen is open, the first press is refused and says so.
 - The register points out an undrawn week only if it's the last one that has marks.
 - Marks can be corrected after a draw. The squares then change, but the tickets and odds that are shown stay those that were drawn with.

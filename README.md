@@ -26,7 +26,7 @@ The draw:
 - No mutation draws a week before its Friday, and weeks and their days fall on the right dates. Working out today's date in the school's time zone is only tested.
 
 A pupil's week:
-- It has their own marks, and the tickets and chance that follow from them. Once the week is drawn, those odds come from the saved draw alone.
+- It has their own marks, and the tickets and chance that follow from them. Once the week is drawn, those odds come from the saved draw alone. An undrawn week with no school has none.
 - A chance is rounded to the nearest tenth of a percent, except that it's 0% only with no tickets, and 100% only with all of them.
 - The chart is about the day that NOTES.md says. Each of its three figures is what the pupil will be sent once that day is marked so, if nothing else changes. Coming is never worse than being excused, nor that than being absent.
 - A pupil gets the same reply, or the same refusal, from any two classes that agree on what they may know. That's the settings, their own name, first week and marks, the closed days, and before the draw their rounded chance now and with one more mark. After it, it's their odds at the draw, and the winner's name and whether it's them, so a classmate's later correction or leaving doesn't show. So the reply can't hold the hat's total or the size of the class, though a chance hints at both (question 3 in NOTES.md). This covers `pupil_week.mine`, and says nothing of timing.

@@ -174,7 +174,9 @@ fn Model.compare(self, staff: TestClient, week: Int) {
     child = @child(name)
     own = child.client.send(Server.pupil_week.mine(week)).standing
     expect own.marks[..] == @marks_of(name, week) and own.marks == shown.sheet.lines[at].marks
-    expect own.odds == odds_in(drawn?.tickets else @hat(week), child.id)
+    has_no_hat = drawn is none and Day.all.all(day => @is_closed(week, day))
+    expect own.odds
+      == if has_no_hat { none } else { odds_in(drawn?.tickets else @hat(week), child.id) }
     expect own.verdict?.winner_name == drawn?.winner_name
     if drawn is some(result) {
       expect own.verdict?.is_mine == (result.winner_id == child.id)

@@ -20,7 +20,8 @@ pub data Standing {
   week: Week,
   marks: Marks,
   closed_days: List<Day>,
-  // Once the week is drawn, these are the odds that it was drawn with, or none for a later joiner.
+  // Once the week is drawn, these are the odds that it was drawn with. There are none for a pupil
+  // who joined after that, or in a week with no school.
   odds: Odds?,
   forecast: Forecast?,
   verdict: Verdict?,
@@ -42,8 +43,15 @@ pub spec fn Forecast.follows_from(self, marks: Marks, others: Int) -> Bool {
 }
 
 pub spec fn Standing.follows_from(self, marks: Marks, others: Int) -> Bool {
+  has_school = any day: Day { not @closed_days.has(day) }
+  has_right_odds = if @odds is some(odds) {
+    has_school and odds.follow_from(marks, others)
+  } else {
+    not has_school
+  }
+
   @marks == marks
-    and (@verdict is not none or (@odds is some(odds) and odds.follow_from(marks, others)))
+    and (@verdict is not none or has_right_odds)
     and if @forecast is some(forecast) { forecast.follows_from(marks, others) }
 }
 
@@ -88,6 +96,7 @@ pub fn of(sheet: Sheet, draw: Draw?, pupil_id: Str, today: time.Date) -> Standin
     return Standing { ..bare, odds: odds_in(drawn, pupil_id), verdict: verdict(drawn, pupil_id) }
   }
 
+  if sheet.school_days().is_empty() { return bare }
   others = hat.tickets_of_others(hat.entries(sheet), pupil_id)
   proof classmates_are_the_others(sheet, pupil_id)
   next_day = day_to_forecast(week, closed_days, marks, today)

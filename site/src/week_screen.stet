@@ -85,18 +85,18 @@ fn headline(standing: Standing) -> Text {
     return if verdict.is_mine { "You won the draw!" } else { "{verdict.winner_name} won the draw" }
   }
 
-  if standing.closed_days.size == 5 { return "No school, so no draw this week" }
-  odds = standing.odds else panic("a week that isn't drawn has odds")
+  odds = standing.odds else return "No school, so no draw this week"
   "Your chance in Friday's draw is {words.percent(odds.chance)}"
 }
 
 fn deck(standing: Standing) -> Text {
-  odds =
-    standing.odds else return "You joined the class after this draw. You'll be in the next one."
   if standing.verdict is none {
+    odds = standing.odds else return "A day with no school counts for nobody."
     return "{attendance(standing.marks)} {outlook(standing, odds)}"
   }
 
+  odds =
+    standing.odds else return "You joined the class after this draw. You'll be in the next one."
   "You had {words.ticket_count(odds.tickets)} in the hat, for a chance of {words.percent(odds.chance)}."
 }
 
