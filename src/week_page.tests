@@ -105,6 +105,25 @@ test "pupils see the winner as it's drawn, and a correction doesn't change their
   })
 }
 
+test "after the draw, the squares' notes give no tickets that weren't in the hat" {
+  play(() => {
+    ms_okafor = friday_class([("Ann", "PPPPP"), ("Bo", "AAAAA")])
+    ms_okafor.send(drawing(ms_okafor))
+    ms_okafor.send(Server.pupils.add("Cy"))
+    mark_week(ms_okafor, [("Bo", "EP..."), ("Cy", "....P")])
+    bo = as_pupil(ms_okafor, "Bo").open_tab("/week")
+    expect bo.is_visible("You held 0 of 60 tickets")
+    expect bo.texts(css(".annotation"))[..3] == [
+      "Excused. It costs nothing.",
+      "Present. That makes 1 of 1 day.",
+      "Absent. That makes 1 of 2 days.",
+    ]
+
+    cy = as_pupil(ms_okafor, "Cy").open_tab("/week")
+    expect cy.texts(css(".annotation"))[3..] == ["Not marked.", "Present. That makes 1 of 1 day."]
+  })
+}
+
 test "the teacher can open a pupil's page from the register" {
   play(() => {
     tab = wednesday_class().open_tab("/register")
