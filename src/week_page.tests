@@ -2,11 +2,13 @@
 import test_tabs { BrowserTab, css }
 import server/scenarios { TestClient, becomes_true }
 import ../share/calendar { Day }
+import ../share/weight { Marks }
 import ./classroom { class_of }
 import ./draws { drawing, friday_class }
 import ./main { play }
 import ./pupils { as_pupil, listed }
-import ./register { first_week, mark_week, skip_days }
+import ./register { first_week, mark_week, skip_days, square }
+import ./pupil_week
 
 with scenarios, test_tabs
 
@@ -121,6 +123,38 @@ test "after the draw, the squares' notes give no tickets that weren't in the hat
 
     cy = as_pupil(ms_okafor, "Cy").open_tab("/week")
     expect cy.texts(css(".annotation"))[3..] == ["Not marked.", "Present. That makes 1 of 1 day."]
+  })
+}
+
+type Timing = before_the_draw | corrected_after_it | joined_after_it
+
+// The last count of tickets in these texts.
+fn last_count(texts: [Text]) -> Int? {
+  sentence = try texts.last_where(text => text.contains(" tickets"))
+  sentence.words().list().filter_map(word => word.to_int()).last()
+}
+
+test "the notes end on the tickets that count, whatever the marks" (timing: Timing, marks: Marks) {
+  set_time_limit(5m)
+  play(() => {
+    ms_okafor = friday_class([("Ann", "PPPPP"), ("Bo", "PPAPP")])
+    if timing is not :before_the_draw { ms_okafor.send(drawing(ms_okafor)) }
+    ms_okafor.send(Server.pupils.add("Cy"))
+    name = if timing is :joined_after_it { "Cy" } else { "Bo" }
+    for day in Day.all {
+      ms_okafor.send(Server.register.set_mark(square(ms_okafor, name, day), marks[Int(day)]))
+    }
+
+    pupil = as_pupil(ms_okafor, name)
+    held = pupil.send(Server.pupil_week.mine(none)).standing.odds.map(odds => Int(odds.tickets))
+    notes = pupil.open_tab("/week").texts(css(".annotation"))
+    expect last_count(notes) is none or last_count(notes) == held
+
+    // They're only left out if the marks no longer explain the tickets, or there are no marks.
+    expect (last_count(notes) is not none)
+      == (held == weight.tickets(marks) and marks != weight.no_marks)
+    expect notes.any(note => note.contains("It counts once"))
+      == (timing is :before_the_draw and marks.has(:unmarked))
   })
 }
 
