@@ -30,7 +30,7 @@ pub view DaySquares(standing: Standing, today: time.Date) {
           } else if mark is :unmarked and not has_come {
             <b>"Still to come."</b>
           } else {
-            <b class={mark.name}>"{mark.title}."</b> " {effect(standing.marks, day)}"
+            <b class={mark.name}>"{mark.title}."</b> " {effect(standing, day)}"
           }
         </p>
       </li>
@@ -38,17 +38,26 @@ pub view DaySquares(standing: Standing, today: time.Date) {
   </ol>
 }
 
-fn effect(marks: Marks, day: Day) -> Text {
+fn effect(standing: Standing, day: Day) -> Text {
+  marks = standing.marks
   so_far = first_days(marks, Int(day) + 1)
-  (before, after) = (weight.tickets(first_days(marks, Int(day))), weight.tickets(so_far))
   tally = "That makes {weight.days_came(so_far)} of {weight.days_possible(so_far).with_noun("day", "days")}"
+
+  // Marks that were changed or given after the draw may not add up to what was in the hat.
+  explains_tickets = standing.odds?.tickets == weight.tickets(marks)
+  ending = if explains_tickets { ", so you {movement(marks, day)} tickets." } else { "." }
   match marks[Int(day)] {
-    :unmarked => "It counts once the register is taken."
-    :excused => "It costs nothing, so you stay at {after} tickets."
-    _ if after > before => "{tally}, so you rise to {after} tickets."
-    _ if after < before => "{tally}, so you drop to {after} tickets."
-    else => "{tally}, so you stay at {after} tickets."
+    :unmarked => if standing.verdict is none { "It counts once the register is taken." } else { "" }
+    :excused => "It costs nothing{ending}"
+    :present | :absent => "{tally}{ending}"
   }
+}
+
+fn movement(marks: Marks, day: Day) -> Text {
+  before = weight.tickets(first_days(marks, Int(day)))
+  after = weight.tickets(first_days(marks, Int(day) + 1))
+  verb = if after > before { "rise to" } else if after < before { "drop to" } else { "stay at" }
+  "{verb} {after}"
 }
 
 fn first_days(marks: Marks, count: Int) -> Marks {
