@@ -264,6 +264,17 @@ test "the register explains the draw, and keeps its figures after a correction" 
   })
 }
 
+test "a drawn week keeps its result on the register after all its pupils have left" with test_tabs {
+  play(() => {
+    ms_okafor = friday_class([("Ann", "PPPPP")])
+    ms_okafor.send(drawing(ms_okafor))
+    ms_okafor.send(Server.pupils.remove(listed(ms_okafor, "Ann").id))
+    tab = ms_okafor.open_tab("/winners")
+    tab.click(css(".stubs a"))
+    expect tab.is_visible("Ann won") and tab.has_text(css(".draw-panel"), "The winner held 60")
+  })
+}
+
 test "a week whose register was never finished is pointed out too" with test_tabs {
   play(() => {
     ms_okafor = friday_class([("Ann", "PPPP.")])
