@@ -275,6 +275,29 @@ test "a drawn week keeps its result on the register after all its pupils have le
   })
 }
 
+test "every mix of later changes leaves the register's account of a draw as it was" with test_tabs {
+  set_time_limit(5m)
+  (leavers, closed_days) = (each(0..=2), each(0, 1, 5))
+  (is_corrected, has_joiner) = (each(false, true), each(false, true))
+  play(() => {
+    ms_okafor = friday_class([("Ann", "PPPPP"), ("Bo", "PAEPP")])
+    ms_okafor.send(drawing(ms_okafor))
+    at_the_draw = ms_okafor.open_tab("/register").texts(css(".draw-panel"))
+    if is_corrected { mark_week(ms_okafor, [("Ann", "AAAAA"), ("Bo", "AAAAA")]) }
+    for name in ["Ann", "Bo"][..leavers] {
+      ms_okafor.send(Server.pupils.remove(listed(ms_okafor, name).id))
+    }
+
+    for day in Day.all[..closed_days] {
+      ms_okafor.send(Server.register.set_closed(first_week, day, true))
+    }
+
+    if has_joiner { ms_okafor.send(Server.pupils.add("Cy")) }
+    expect at_the_draw.size == 1
+    expect ms_okafor.open_tab("/register").texts(css(".draw-panel")) == at_the_draw
+  })
+}
+
 test "a week whose register was never finished is pointed out too" with test_tabs {
   play(() => {
     ms_okafor = friday_class([("Ann", "PPPP.")])
