@@ -45,6 +45,9 @@ view RegisterWeek(register: Register) {
       <a href="/class">"class list"</a>
       ", or from Monday if that's on a weekend."
     </p>
+    if register.outcome is not none {
+      <div class="halves"><DrawPanel register={register}/></div>
+    }
   } else {
     <div class="spread">
       <div class="days">
