@@ -42,6 +42,14 @@ test "a list with a mistake in it adds nobody" {
   })
 }
 
+test "a stray or invisible space doesn't tell two names apart" {
+  twin = each("Ann  Lee", "Ann\u{a0}Lee", "Ann \tLee", "Ann Lee\u{200b}")
+  play(() => {
+    ms_okafor = class_of(["Ann Lee"])
+    expect ms_okafor.send(Server.pupils.add(twin)) fails e and e.message.contains("Add an initial")
+  })
+}
+
 test "a pupil can be renamed, but not to a classmate's name" {
   play(() => {
     ms_okafor = class_of(["ann", "Bo"])
