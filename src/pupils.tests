@@ -50,6 +50,70 @@ test "a stray or invisible space doesn't tell two names apart" {
   })
 }
 
+table Gap   | text: Str {
+  space     | " "
+  tab       | "\t"
+  no_break  | "\u{a0}"
+  thin      | "\u{2009}"
+  wide      | "\u{3000}"
+  next_line | "\u{2028}"
+}
+
+table Unseen    | text: Str {
+  nothing       | ""
+  zero_width    | "\u{200b}"
+  joiner        | "\u{200d}"
+  soft_hyphen   | "\u{ad}"
+  left_to_right | "\u{200e}"
+  byte_order    | "\u{feff}"
+  control       | "\u{1}"
+}
+
+table FirstName | text: Str    | reads_as: Str {
+  plain         | "Zoe"        | "zoe"
+  capitals      | "ZOE"        | "zoe"
+  accented      | "Zo\u{eb}"   | "zoë"
+  combined      | "Zoe\u{308}" | "zoë"
+}
+
+type Padding = List<(Unseen, Gap)> where it.size <= 2
+
+// A way of typing or pasting a name, of which only the first name and the initial can be seen.
+data Spelling {
+  start: Padding,
+  first_name: FirstName,
+  middle: Padding,
+  gap: Gap,
+  has_initial: Bool,
+  end: Padding,
+  last: Unseen,
+}
+
+fn Spelling.text(self) -> Text {
+  surname = if @has_initial { "Park B" } else { "Park" }
+  first = "{padded(@start)}{@first_name.text}{padded(@middle)}"
+  "{first}{@gap.text}{surname}{padded(@end)}{@last.text}"
+}
+
+fn padded(padding: Padding) -> Text {
+  padding.map(((unseen, gap)) => "{unseen.text}{gap.text}").join("")
+}
+
+test "a name is refused just when it reads as a classmate's" (one: Spelling, other: Spelling) {
+  set_time_limit(5m)
+  are_twins =
+    one.first_name.reads_as == other.first_name.reads_as and one.has_initial == other.has_initial
+  play(() => {
+    ms_okafor = class_of([one.text(), "Bo"])
+    id = listed(ms_okafor, "Bo").id
+    renaming = Server.pupils.rename(id, Edit.of("Bo", other.text()))
+    expect ms_okafor.post_call(renaming).status() == if are_twins { 400 } else { 200 }
+    ms_okafor.send(Server.pupils.remove(id))
+    adding = Server.pupils.add(other.text())
+    expect ms_okafor.post_call(adding).status() == if are_twins { 400 } else { 200 }
+  })
+}
+
 test "a pupil can be renamed, but not to a classmate's name" {
   play(() => {
     ms_okafor = class_of(["ann", "Bo"])
