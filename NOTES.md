@@ -36,7 +36,7 @@ The draw:
 - Marks can be corrected after a draw. The squares then change, but the tickets and odds that are shown stay those that were drawn with.
 - A pupil's chart is about the next day that has school and no mark. If the week has none left, it's about today until the register is taken.
 - A pupil is in the class for the whole week in which they're added, or from Monday if that's on a weekend. They see no winners from before then.
-- No two pupils share a name. A username comes from the first name, and stays if the pupil is renamed.
+- No two pupils share a name, and case, spacing and invisible characters don't tell two apart. A username comes from the first name, and stays if the pupil is renamed.
 - Removing a pupil deletes their account and marks. Past draws keep their name and tickets.
 - A slip's code works once, for a week. A new slip ends the old one, and any password that the pupil had.
 - The sample can be loaded only while there are no pupils or draws, and real pupils can't be added to it. Clearing it reopens every closed day and deletes its draws, which are the only ones that can ever be deleted.

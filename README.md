@@ -36,7 +36,7 @@ Roles:
 - Only a teacher makes a slip, or invites or removes an adult.
 - The function that gives out a pupil's week refuses any other pupil.
 
-**Checked on every change,** by src/rules.stet, so that a new mutation can't get round them: nobody is marked present or absent ahead of the day, and a draw's hat is the finished register as that change leaves it. Rows that another release saved aren't checked. The compiler checks that only the functions listed in src/main.stet can open saved marks and draws, make a slip or give a role.
+**Checked on every change,** by src/rules.stet, so that a new mutation can't get round them: no pupil is given a classmate's name, nobody is marked present or absent ahead of the day, and a draw's hat is the finished register as that change leaves it. Rows that another release saved aren't checked. The compiler checks that only the functions listed in src/main.stet can open saved marks and draws, make a slip or give a role.
 
 **Only tested:**
 - That a pupil's other replies tell them nothing more, and exactly which fields they're sent.

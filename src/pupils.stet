@@ -34,7 +34,7 @@ export mutation add(staff: Staff, edit db: State, edit tx: Tx, names: Text) {
     fail calls.invalid("Clear the sample class before you add your own pupils.")
   }
 
-  lines = names.lines().filter(line => not unicode.trim(line).is_empty())
+  lines = names.lines().filter(line => not state.as_read(line).is_empty())
   if lines.is_empty() {
     fail calls.invalid("Enter at least one name.", field: "names")
   }
@@ -106,12 +106,14 @@ export mutation new_slip(
 }
 
 fn tidied(typed: Str) -> PupilName {
-  name = unicode.trim(typed).replace("\t", " ")
+  name = unicode.words(typed).join(" ")
+  if state.as_read(name).is_empty() { fail calls.invalid("Enter a name that can be seen.") }
   PupilName.of(name) else fail calls.invalid("Put one name on each line, of up to 40 characters.")
 }
 
 fn check_name_is_free(db: State, name: Str, except: Str = "") {
-  if db.pupils.find(it => it.name, unicode.name_key(name)) is some((id, _)) and id != except {
+  namesakes = db.pupils.all_with_key(it => it.name, state.as_read(name)).keys()
+  if namesakes.any(id => id != except) {
     fail calls.invalid("Two pupils would be called {name}. Add an initial to tell them apart.")
   }
 }

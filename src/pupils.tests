@@ -114,6 +114,16 @@ test "a name is refused just when it reads as a classmate's" (one: Spelling, oth
   })
 }
 
+test "a name's spacing is tidied, and one with nothing to see isn't a name" {
+  play(() => {
+    ms_okafor = class_of(["Kim\u{a0} Park", "\u{200e}"])
+    expect ms_okafor.send(Server.pupils.list()).map(it => "{it.name}: {it.username}")
+      == ["Kim Park: kim"]
+    unseen = Server.pupils.rename(listed(ms_okafor, "Kim Park").id, Edit.of("Kim Park", "\u{ad}"))
+    expect ms_okafor.send(unseen) fails e and e.message == "Enter a name that can be seen."
+  })
+}
+
 test "a pupil can be renamed, but not to a classmate's name" {
   play(() => {
     ms_okafor = class_of(["ann", "Bo"])

@@ -26,6 +26,16 @@ pub State is saved_state.Stored {
     kept_register = tx.keeps_rule("only staff take the register or draw", is_staff or same_register)
     proved require kept_register
 
+    // ## Pupils
+
+    names_differ = pupils.all_new_values(
+      before.pupils,
+      pupil => as_read(pupil.name),
+      name => pupils.count_by(it => it.name, name) == 1,
+    )
+
+    tx.guard_rule("a pupil isn't given a name that reads as a classmate's", names_differ)
+
     // ## Marks
 
     well_filed =

@@ -33,11 +33,23 @@ pub data Classroom { name: ClassName, zone: Text }
 
 pub data Pupil { name: PupilName, first_week: Week }
 
-// A winner is announced by name, so no two pupils may share one.
+// A winner is announced by name, so a rule keeps a pupil from being given a classmate's. The index
+// isn't unique, since two such names that were already saved would then stop the server starting.
 pub data PupilIndexes { name: store.Index<Text> }
 
 pub PupilIndexes is store.Indexes<Text, Pupil> {
-  fn add_keys(edit self, _id: Text, pupil: Pupil) { @name.add_unique(unicode.name_key(pupil.name)) }
+  fn add_keys(edit self, _id: Text, pupil: Pupil) { @name.add(as_read(pupil.name)) }
+}
+
+// A name without its case, its spacing, or anything in it that can't be seen.
+pub fn as_read(name: Str) -> Text {
+  var seen = ""
+  for letter in name.chars {
+    is_unseen = unicode.is_default_ignorable(letter) or unicode.category(letter) is :control
+    if letter.is_space() or not is_unseen { seen.push_char(letter) }
+  }
+
+  unicode.name_key(unicode.words(seen).join(" "))
 }
 
 pub type State {

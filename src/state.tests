@@ -45,6 +45,21 @@ test "only a teacher changes the class" {
   expect not is_allowed(lower, db => { db.classroom = Classroom { name: "Mine", zone: "UTC" } })
 }
 
+test "a pupil isn't given a name that reads as a classmate's" {
+  expect is_allowed(:teacher, db => db.pupils.insert("bo", Pupil { name: "Anne", first_week: 0 }))
+  name = each("Ann", "ANN", "Ann\u{200b} ")
+  expect not is_allowed(:teacher, db => db.pupils.insert("bo", Pupil { name, first_week: 0 }))
+}
+
+test "two such names that are already saved can stay, or be told apart" {
+  var twins = State {}
+  twins.pupils.insert("ann", Pupil { name: "Ann Lee", first_week: 0 })
+  twins.pupils.insert("ann2", Pupil { name: "Ann  Lee", first_week: 0 })
+  expect may_change(:teacher, twins, :monday, db => mark_ann(edit db, "P...."))
+  renamed = Pupil { name: "Ann Lee B", first_week: 0 }
+  expect may_change(:teacher, twins, :monday, db => db.pupils.put("ann2", renamed))
+}
+
 test "only staff take the register" {
   expect is_allowed(:substitute, db => mark_ann(edit db, "P...."))
   expect not is_allowed(:pupil, db => mark_ann(edit db, "P...."))
