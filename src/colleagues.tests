@@ -32,6 +32,14 @@ test "a teacher can remove another, even the first, but not themselves" with sce
   })
 }
 
+test "a teacher who has been removed can't come back with a slip that they made" with scenarios {
+  play(() => {
+    code = invited("kim", :teacher).send(Server.colleagues.invite("spare", :teacher))
+    teacher().send(Server.colleagues.remove(colleague_id("kim")))
+    expect with_slip("spare", code) fails e and e.field == "code"
+  })
+}
+
 test "a teacher gives a substitute a slip, and later removes them" with scenarios, test_tabs {
   play(() => {
     tab = teacher().open_tab("/class/settings")
