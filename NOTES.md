@@ -38,5 +38,5 @@ The draw:
 - A pupil is in the class for the whole week in which they're added, or from Monday if that's on a weekend. They see no winners from before then.
 - No two pupils share a name, and case, spacing and invisible characters don't tell two apart. A username comes from the first name, and stays if the pupil is renamed.
 - Removing a pupil deletes their account and marks. Past draws keep their name and tickets.
-- A slip's code works once, for a week. A new slip ends the old one, and any password that the pupil had.
+- A slip's code works once, for a week, and stops working if the teacher who made it is removed. A new slip ends the old one, and any password that the pupil had.
 - The sample can be loaded only while there are no pupils or draws, and real pupils can't be added to it. Clearing it reopens every closed day and deletes its draws, which are the only ones that can ever be deleted.

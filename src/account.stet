@@ -6,6 +6,7 @@ import server/backend { Password, Session, User }
 import server/backend_password_reset
 import ../share/roles
 import ../share/roles { Role }
+import ./slips
 import ./state { database }
 
 pub data Me { username: Text, role: Role }
@@ -34,11 +35,20 @@ export mutation use_slip(
   code: Text,
   password: Password,
 ) by anyone {
-  backend_password_reset.finish(session, code, password, database, (_, member) => {
+  backend_password_reset.finish(session, code, password, database, (draft, member) => {
+    if slips.has_lost_its_maker(draft.state, draft.tx, member.id) {
+      fail error.bad_request(code: "bad-link")
+    }
+
     is_theirs = unicode.equals_no_case(member.name, username.trim())
     error.check(is_theirs, "That isn't the username on your slip.")
-  }) catch calls.CallError(refusal) {
-    if refusal.code != "bad-link" { fail refusal }
+  }) catch failure {
+    is_bad_code = match failure {
+      calls.CallError(refusal) => refusal.code == "bad-link"
+      error.Error(refusal) => refusal.client_code() == "bad-link"
+    }
+
+    if not is_bad_code { fail failure }
     fail calls.invalid(
       "That code is mistyped, used or out of date. Check it, or ask for a new slip.",
       field: "code",

@@ -3,10 +3,10 @@
 import calls
 import server/backend { ShownOnce, Staff, Tx }
 import server/members
-import server/password_reset
 import ../share/roles
 import ../share/roles { Role }
 import ./access
+import ./slips
 import ./state { database, State }
 
 pub type Username = Text
@@ -34,7 +34,7 @@ export query list(staff: Staff) -> List<Colleague> {
 // Returns the code with which they choose a password.
 export mutation invite(
   staff: Staff,
-  edit _db: State,
+  edit db: State,
   edit tx: Tx,
   username: Username,
   role: Role,
@@ -49,13 +49,12 @@ export mutation invite(
     fail calls.invalid("Someone already has that username.", field: "username")
   }
 
-  (member, code) =
-    password_reset.invite_by_hand(edit tx, username, members.as_staff(staff), database)
-  members.set_role(edit tx, member.id, role.rank, members.as_staff(staff), database)
-  backend.show_once(code)
+  (id, code) = slips.make(staff, edit db, edit tx, username)
+  members.set_role(edit tx, id, role.rank, members.as_staff(staff), database)
+  code
 }
 
-export mutation remove(staff: Staff, edit _db: State, edit tx: Tx, id: Text) {
+export mutation remove(staff: Staff, edit db: State, edit tx: Tx, id: Text) {
   claim if succeeds { staff.role >= Role.teacher.rank }
 
   access.check_teacher(staff)
@@ -66,4 +65,5 @@ export mutation remove(staff: Staff, edit _db: State, edit tx: Tx, id: Text) {
 
   if id == staff.id { fail calls.forbidden("You can't remove your own account.") }
   members.remove_account(edit tx, id, members.as_staff(staff), database)
+  db.slip_makers.remove(id)
 }

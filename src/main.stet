@@ -19,6 +19,7 @@ import ./colleagues
 import ./promises
 import ./pupils
 import ./routes
+import ./slips
 import ./state { database }
 
 // Only these functions can look inside a pupil's marks or a draw.
@@ -31,8 +32,9 @@ claim never uses private_rows.read_as except [
   state.State.rules,
 ]
 
-// Whoever makes a slip could use it. Each function here is proved to refuse anyone but a teacher.
-claim never uses password_reset.invite_by_hand except [pupils.new_slip, colleagues.invite]
+// Whoever makes a slip could use it. This function is proved to refuse anyone but a teacher, and to
+// record who it was.
+claim never uses password_reset.invite_by_hand except [slips.make]
 
 // Apart from the first teacher's, only an invitation gives anyone a role.
 claim never uses members.set_role except [colleagues.invite, colleagues.add_first_teacher]

@@ -5,12 +5,12 @@ import text_search
 import unicode
 import server/backend { ShownOnce, Staff, Tx }
 import server/members
-import server/password_reset
 import ../share/calendar
 import ../share/calendar { Week }
 import ../share/roles { Role }
 import ./access
 import ./classroom
+import ./slips
 import ./state { database, Pupil, State }
 
 pub type PupilName = state.PupilName
@@ -73,6 +73,7 @@ export mutation remove(staff: Staff, edit db: State, edit tx: Tx, id: Text) {
 pub fn withdraw(edit db: State, edit tx: Tx, staff: Staff, id: Str) {
   members.remove_account(edit tx, id, members.as_staff(staff), database)
   db.pupils.remove(id)
+  db.slip_makers.remove(id)
   for key in db.marks.all().keys() {
     if key.1 == id { db.marks.remove(key) }
   }
@@ -101,8 +102,8 @@ export mutation new_slip(
     members.set_password(edit tx, id, members.no_password(), members.as_staff(staff), database)
   }
 
-  (_, code) = password_reset.invite_by_hand(edit tx, member.name, members.as_staff(staff), database)
-  backend.show_once(code)
+  (_, code) = slips.make(staff, edit db, edit tx, member.name)
+  code
 }
 
 fn tidied(typed: Str) -> PupilName {

@@ -8,7 +8,7 @@ pub State is saved_state.Stored {
   staff_role = Role.substitute.rank
 
   fn rules(before: State, after: State, edit tx: saved_state.Tx) {
-    State { classroom, is_sample, pupils, marks, closed_days, draws } = after
+    State { classroom, is_sample, pupils, marks, closed_days, draws, slip_makers } = after
     is_staff = tx.role >= Role.substitute.rank
     is_teacher = tx.role >= Role.teacher.rank
 
@@ -17,6 +17,7 @@ pub State is saved_state.Stored {
     same_class = classroom == before.classroom
       and is_sample == before.is_sample
       and pupils.all_changes(before.pupils, (_, _, _) => false)
+      and slip_makers.all_changes(before.slip_makers, (_, _, _) => false)
     kept_class = tx.keeps_rule("only a teacher changes the class", is_teacher or same_class)
     proved require kept_class
 

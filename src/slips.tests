@@ -1,5 +1,5 @@
 // Makes, replaces and uses slips in generated orders, while the teachers who made them leave.
-import server/scenarios { TestClient, anonymous, kill, start }
+import server/scenarios { TestClient, anonymous, kill, start, stored_rows }
 import ./account { teacher }
 import ./classroom { class_of }
 import ./colleagues { colleague_id, invited }
@@ -71,4 +71,14 @@ test "a leaver's slip ends, but not one that a colleague made in its place" with
     :make(:kim, holder), :make(:lee, holder), :leave(:kim), :use(holder),
     :make(:lee, holder), :leave(:lee), :restart,
   ]))
+}
+
+test "the record of who made a slip goes with its holder's account" with scenarios {
+  play(() => {
+    ms_okafor = class_of(["Pupil"])
+    for holder in Holder.all { _ = make_slip(ms_okafor, holder) }
+    ms_okafor.send(Server.pupils.remove(listed(ms_okafor, "Pupil").id))
+    ms_okafor.send(Server.colleagues.remove(colleague_id("substitute")))
+    expect stored_rows("slip_makers").size == 1
+  })
 }

@@ -64,6 +64,8 @@ pub type State {
   // A draw lists everyone's tickets, so its owner is `staff_room`. Other modules can't write here,
   // so none of them can choose a winning ticket.
   pub readonly draws: store.Table<Week, Private<Draw>> = store.Table(),
+  // By account id, the id of the teacher who made its latest sign-in slip.
+  pub slip_makers: store.Table<Text, Text> = store.Table(),
 }
 
 // An owner of private rows that isn't any account's id.

@@ -42,6 +42,7 @@ test "only a teacher changes the class" {
   lower = each(Role.pupil, Role.substitute)
   expect is_allowed(:teacher, db => db.pupils.remove("ann"))
   expect not is_allowed(lower, db => db.pupils.remove("ann"))
+  expect not is_allowed(lower, db => db.slip_makers.put("ann", "ann"))
   expect not is_allowed(lower, db => { db.classroom = Classroom { name: "Mine", zone: "UTC" } })
 }
 

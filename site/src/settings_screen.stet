@@ -38,7 +38,14 @@ view ColleagueRow(adult: Colleague) {
   action remove() {
     skip if running
 
-    if await dialog.confirm("Remove {adult.username}?", accept: "Remove", is_destructive: true) {
+    question = "Remove {adult.username}?"
+    detail = if adult.role is :teacher {
+      "Any unused slips that they made will stop working."
+    } else {
+      ""
+    }
+
+    if await dialog.confirm(question, detail: detail, accept: "Remove", is_destructive: true) {
       await Server.colleagues.remove(adult.id)
     }
   }
