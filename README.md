@@ -33,10 +33,10 @@ A pupil's week:
 
 Roles:
 - Only staff change marks or draw, and only a teacher changes the class list or the settings.
-- Only a teacher makes a slip, or invites or removes an adult.
+- Only a teacher makes a slip, invites an adult, resets a pupil's password or removes an account. Each slip's maker is recorded. That it stops working once they're removed is only tested.
 - The function that gives out a pupil's week refuses any other pupil.
 
-**Checked on every change,** by src/rules.stet, so that a new mutation can't get round them: no pupil is given a classmate's name, nobody is marked present or absent ahead of the day, and a draw's hat is the finished register as that change leaves it. Rows that another release saved aren't checked. The compiler checks that only the functions listed in src/main.stet can open saved marks and draws, make a slip or give a role.
+**Checked on every change,** by src/rules.stet, so that a new mutation can't get round them: no pupil is given a classmate's name, nobody is marked present or absent ahead of the day, and a draw's hat is the finished register as that change leaves it. Rows that another release saved aren't checked. The compiler checks that only the functions listed in src/main.stet can open saved marks and draws, make a slip, give a role, reset a password or remove an account.
 
 **Only tested:**
 - That a pupil's other replies tell them nothing more, and exactly which fields they're sent.

@@ -65,12 +65,16 @@ export mutation rename(
 }
 
 export mutation remove(staff: Staff, edit db: State, edit tx: Tx, id: Text) {
-  _ = access.pupil_to_change(db, staff, id)
   withdraw(edit db, edit tx, staff, id)
 }
 
 // Deletes a pupil, their account and their marks.
 pub fn withdraw(edit db: State, edit tx: Tx, staff: Staff, id: Str) {
+  claim if succeeds {
+    staff.role >= Role.teacher.rank and (old db).pupils.row(id) is not none
+  }
+
+  _ = access.pupil_to_change(db, staff, id)
   members.remove_account(edit tx, id, members.as_staff(staff), database)
   db.pupils.remove(id)
   db.slip_makers.remove(id)
