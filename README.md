@@ -20,8 +20,8 @@ Tickets:
 
 The draw:
 - Every draw's hat is that week's finished register, from a week that had school, and its ticket is one random number from all the tickets in that hat. That's proved of the only function that can save a draw, and again of the mutation that the Draw button calls.
-- Each pupil wins on as many numbers as they have tickets, so one with none never wins. The register, a pupil's week and the list of winners all name that ticket's holder.
-- A second click changes nothing. A week that's ready is drawn, unless the check for an out-of-date screen refuses it. That check is only tested.
+- Each pupil wins on as many numbers as they have tickets, so one with none never wins. The register, a pupil's week and the list of winners all name that ticket's holder. The list has every draw since the pupil joined.
+- A draw touches no mark, and a second click changes nothing. A week that's ready is drawn, unless the check for an out-of-date screen refuses it. That check is only tested.
 - No mutation changes a draw, removes a real class's draw, or turns a real class into the sample.
 - No mutation draws a week before its Friday, and weeks and their days fall on the right dates. Working out today's date in the school's time zone is only tested.
 

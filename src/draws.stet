@@ -5,6 +5,7 @@ import ../share/calendar
 import ../share/calendar { Week }
 import ../share/hat
 import ../share/hat { Entry }
+import ../share/roles { Role }
 import ./access
 import ./state { State }
 
@@ -13,6 +14,16 @@ pub type Win = access.Win
 export query winners(user: User, db: State) -> List<Win> {
   claim if succeeds {
     every win in result { win.name == db.saved_draw(win.week)?.winner().name }
+  }
+
+  // Staff and pupils always get the list, with every draw since the pupil joined.
+  spec is_staff = user.role >= Role.substitute.rank
+  claim succeeds == (is_staff or db.pupils.row(user.id) is not none)
+  claim if succeeds {
+    every week: Week {
+      is_listed = any win in result { win.week == week }
+      is_listed == (db.saved_draw(week) is not none and (is_staff or db.is_in_class(week, user.id)))
+    }
   }
 
   access.winners(db, user)
@@ -35,6 +46,9 @@ export mutation draw(
   claim if not is_new { succeeds and identical(db, old db) }
   claim if is_new and succeeds { is_ready }
   claim if is_new and is_ready and fails { Seen.check_unchanged failed _ }
+
+  // It touches no mark, and no other week's draw.
+  claim db.differs_only_in_draws(old db) and db.draws.differs_only_at((old db).draws, week)
 
   // The hat has each pupil's tickets for that week, and nothing else.
   claim if is_new and succeeds {

@@ -67,6 +67,10 @@ pub spec fn State.differs_only_in_marks(self, was: State) -> Bool {
   identical(self, State { ..was, marks: @marks })
 }
 
+pub spec fn State.differs_only_in_draws(self, was: State) -> Bool {
+  identical(self, State { ..was, draws: @draws })
+}
+
 pub spec fn State.differs_only_in_closed_days(self, was: State) -> Bool {
   identical(self, State { ..was, closed_days: @closed_days })
 }

@@ -27,6 +27,12 @@ export query mine(user: User, db: State, now: Now, week: Week?) -> PupilWeek {
       }
   }
 
+  claim if succeeds { result.name == db.pupils.row(user.id)?.name }
+  claim if week is none {
+    this_week = calendar.week_of(db.today(now))
+    succeeds == db.is_in_class(min(this_week + 1, calendar.last_week), user.id)
+  }
+
   claim if succeeds and week is none {
     db.pupils.row(user.id) is some(own)
       and result.standing.week == max(calendar.week_of(result.today), own.first_week)
@@ -42,6 +48,9 @@ export query mine(user: User, db: State, now: Now, week: Week?) -> PupilWeek {
 
 export query of_pupil(staff: Staff, db: State, now: Now, id: Text, week: Week?) -> PupilWeek {
   claim if succeeds { access.is_standing_of(db, id, result.standing) }
+  claim if succeeds {
+    result.name == db.pupils.row(id)?.name and (week is none or week == result.standing.week)
+  }
 
   pupil_week(db, User.of_staff(staff), id, week, db.today(now))
 }

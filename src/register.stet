@@ -50,7 +50,13 @@ export query of_week(staff: Staff, db: State, now: Now, week: Week?) -> Register
     (week is none or week == shown_week)
       and is_permutation(result.sheet.lines, db.register(shown_week))
       and result.outcome?.winner == db.saved_draw(shown_week)?.winner()
+      and result.outcome?.entries == db.saved_draw(shown_week)?.entries
+      and result.outcome?.ticket == db.saved_draw(shown_week)?.ticket
   }
+
+  spec this_week = calendar.week_of(db.today(now))
+  claim succeeds == (db.classroom is not none and (week else this_week) <= this_week + 1)
+  claim if succeeds and week is none { result.sheet.week == this_week }
 
   today = db.today(now)
   shown = week else calendar.week_of(today)
@@ -89,6 +95,7 @@ export mutation set_mark(staff: Staff, edit db: State, now: Now, square: Square,
 // This fills only the blanks, so it can't undo a mark that the caller's screen hadn't shown yet.
 export mutation mark_rest_present(staff: Staff, edit db: State, now: Now, week: Week, day: Day) {
   claim succeeds == can_mark(old db, week, day, :present, (old db).today(now))
+  claim db.differs_only_in_marks(old db)
   claim if succeeds {
     every square: Square {
       is_filled =
