@@ -16,7 +16,7 @@ No mail is sent. A teacher hands out the slips for choosing a password, so she c
 Tickets:
 - A week's tickets are exactly 60 times the share of days came, out of days present or absent. An excused day gives the same weight as a day with no mark, and a week of them gives full weight.
 - A week's register has each pupil who had joined by then, once, with their own marks for that week, less any closed days. No other week's marks or draw come into it, so every Monday starts fresh.
-- Marking a square changes that square alone, marking the rest present fills only blanks, and closing a day touches no mark. Each is accepted just when NOTES.md allows it, so neither way of marking can say present or absent ahead of the day.
+- Marking a square changes that square alone, marking the rest present fills only blanks, and closing a day touches no mark. Each is accepted just when NOTES.md allows it. No mutation marks anyone present or absent ahead of the day.
 
 The draw:
 - Every draw's hat is that week's finished register, from a week that had school, and its ticket is one random number from all the tickets in that hat. That's proved of the only function that can save a draw, and again of the mutation that the Draw button calls.
@@ -36,7 +36,7 @@ Roles:
 - Only a teacher makes a slip, invites an adult, resets a pupil's password or removes an account. Each slip's maker is recorded. That it stops working once they're removed is only tested.
 - The function that gives out a pupil's week refuses any other pupil.
 
-**Checked on every change,** by src/rules.stet, so that a new mutation can't get round them: no pupil is given a classmate's name, nobody is marked present or absent ahead of the day, and a draw's hat is the finished register as that change leaves it. Rows that another release saved aren't checked. The compiler checks that only the functions listed in src/main.stet can open saved marks and draws, make a slip, give a role, reset a password or remove an account.
+**Checked on every change,** by src/rules.stet, so that a new mutation can't get round them: no pupil is given a classmate's name, and a draw's hat is the finished register as that change leaves it. Rows that another release saved aren't checked. The compiler checks that only the functions listed in src/main.stet can open saved marks and draws, make a slip, give a role, reset a password or remove an account.
 
 **Only tested:**
 - That a pupil's other replies tell them nothing more, and exactly which fields they're sent.

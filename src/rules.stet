@@ -52,7 +52,8 @@ pub State is saved_state.Stored {
       not marks_ahead(week, opened(old_row, reader), opened(new_row, reader), after.today(tx.now))
     })
 
-    tx.guard_rule("nobody is marked present or absent ahead of the day", none_early)
+    kept_days = tx.keeps_rule("nobody is marked present or absent ahead of the day", none_early)
+    proved require kept_days
 
     // ## Draws
 

@@ -54,6 +54,8 @@ export mutation load(staff: Staff, edit db: State, edit tx: Tx) {
   this_week = calendar.week_of(today)
   first_week = this_week - earlier_weeks
   for row, (name, _) in sample_class {
+    invariant marks_nobody_ahead(db, old db, today)
+
     id = pupils.enroll(
       edit db,
       edit tx,
@@ -61,8 +63,10 @@ export mutation load(staff: Staff, edit db: State, edit tx: Tx) {
       first_week,
     )
     for week in first_week..=this_week {
+      invariant marks_nobody_ahead(db, old db, today)
+
       letters = sample_class[(row + 5 * (this_week - week)) % sample_class.size].1
-      db.marks.put((week, id), Private(id, marks_before(today, week, weight.from_letters(letters))))
+      save_past_days(edit db, week, id, weight.from_letters(letters), today)
     }
   }
 
@@ -73,9 +77,38 @@ export mutation load(staff: Staff, edit db: State, edit tx: Tx) {
     afternoon = db.start_of_day(calendar.date_of(week, :friday)) + 15h
     db.pull_ticket(week, hat.entries(sheet), afternoon)
   }
+
+  // This is why the sample keeps the rule against marking ahead of the day.
+  prove marks_nobody_ahead(db, old db, today) and db.today(tx.now) == today
+}
+
+// Saves the days of this week that are over.
+fn save_past_days(edit db: State, week: Week, id: Text, whole_week: Marks, today: time.Date) {
+  claim db.differs_only_in_marks(old db) and db.marks.differs_only_at((old db).marks, (week, id))
+  claim db.marks.row((week, id)) is some(row) and is_on_time(row, week, id, today)
+
+  db.marks.put((week, id), Private(id, marks_before(today, week, whole_week)))
+}
+
+spec fn is_on_time(row: Private<Marks>, week: Week, id: Text, today: time.Date) -> Bool {
+  marks = row.read(private_rows.read_as(id)) else return false
+  row.owner == id and every day: Day {
+    marks[Int(day)] == :unmarked or calendar.has_come(week, day, today)
+  }
+}
+
+spec fn marks_nobody_ahead(db: State, was: State, today: time.Date) -> Bool {
+  every key: (Week, Text) {
+    identical(db.marks.row(key), was.marks.row(key))
+      or (db.marks.row(key) is some(row) and is_on_time(row, key.0, key.1, today))
+  }
 }
 
 fn marks_before(today: time.Date, week: Week, whole_week: Marks) -> Marks {
+  claim every day: Day {
+    result[Int(day)] == :unmarked or calendar.has_come(week, day, today)
+  }
+
   var marks = weight.no_marks
   for day in Day.all {
     if calendar.date_of(week, day) < today { marks[Int(day)] = whole_week[Int(day)] }
