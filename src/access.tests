@@ -46,7 +46,7 @@ const not_for_substitutes = """
 fn set_up_users(name: Str) -> Customer {
   ms_okafor = teacher()
   ms_okafor.send(Server.pupils.add("{name}\nnew {name}"))
-  (substitute, leaver) = (invited("sub-{name}"), invited("left-{name}"))
+  (substitute, leaver) = (invited("sub-{name}"), invited("left-{name}", :teacher))
   pupil = as_pupil(ms_okafor, name)
   _ = ms_okafor.send(Server.pupils.new_slip(listed(ms_okafor, "new {name}").id, false))
   Customer {

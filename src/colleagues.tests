@@ -1,7 +1,10 @@
+import tasks
 import test_tabs { css }
-import server/scenarios { TestClient }
+import server/scenarios { TestClient, wait }
 import ./account { teacher, with_slip }
+import ./classroom { class_of }
 import ./main { play }
+import ./pupils
 
 pub fn invited(username: Str, role: Role = :substitute) -> TestClient {
   with_slip(username, teacher().send(Server.colleagues.invite(username, role)))
@@ -29,6 +32,32 @@ test "a teacher can remove another, even the first, but not themselves" with sce
     kim.send(Server.colleagues.remove(first_id))
     expect first.send(Server.colleagues.list()) fails e and e.kind is :signed_out
     expect kim.send(Server.colleagues.remove(kim_id)) fails e and e.kind is :forbidden
+  })
+}
+
+test "if two teachers remove each other at once, one is left" with scenarios {
+  play(() => {
+    both = [teacher(), invited("kim", :teacher)]
+    ids = [colleague_id("kim"), colleague_id("teacher@example.com")]
+    simulate(only: [], () => {
+      _ = tasks.map_index(2, i => both[i].post_call(Server.colleagues.remove(ids[i])).status())
+      expect both.count(it => it.post_call(Server.colleagues.list()).status() == 200) == 1
+    })
+  })
+}
+
+test "a removed adult's open register is sent nothing more" with scenarios, test_tabs {
+  role = each(Role.substitute, Role.teacher)
+  play(() => {
+    ms_okafor = class_of(["Ann"])
+    tab = invited("lee", role).open_tab("/register")
+    ms_okafor.send(Server.pupils.add("Quentin"))
+    wait(10s)
+    ms_okafor.send(Server.colleagues.remove(colleague_id("lee")))
+    ms_okafor.send(Server.pupils.add("Ximena"))
+    wait(10s)
+    expect tab.received_text().contains("Quentin") and not tab.received_text().contains("Ximena")
+    expect tab.is_visible("Your session has ended.")
   })
 }
 

@@ -155,3 +155,18 @@ test "every ticket can come out, and about equally often" {
 
   expect counts.all(count => 800 < count < 1_200)
 }
+
+test "the school's day turns at its midnight, on both sides of a change of clocks" {
+  (zone, midnight, date) = each(
+    ("America/New_York", "2027-03-12T05:00:00Z", "2027-03-12"),
+    ("America/New_York", "2027-03-15T04:00:00Z", "2027-03-15"),
+    ("Europe/London", "2027-10-28T23:00:00Z", "2027-10-29"),
+    ("Europe/London", "2027-11-01T00:00:00Z", "2027-11-01"),
+    ("Africa/Cairo", "2027-04-29T22:00:00Z", "2027-04-30"),  // That Friday begins at 01:00.
+    ("Asia/Katmandu", "2027-03-04T18:15:00Z", "2027-03-05"),
+    ("Pacific/Kiritimati", "2027-03-04T10:00:00Z", "2027-03-05"),
+  )
+  db = State { classroom: Classroom { name: "5B", zone } }
+  moment = time.parse(midnight) else panic("not a time")
+  expect "{db.today(moment)}" == date and db.today(moment - 1ms).plus_days(1) == db.today(moment)
+}
