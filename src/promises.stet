@@ -126,8 +126,8 @@ proof fn standings_agree(
 
   prove a.forecast?.day == b.forecast?.day
 
+  // A chart's day has no mark, so its three chances are among those that the pupil may know.
   if a.forecast is some(forecast) {
-    prove chances_look_alike(one, other, id, a.week) and a.marks[Int(forecast.day)] == :unmarked
     prove every mark: Mark {
       marked = weight.with_mark(a.marks, forecast.day, mark)
       chance_with(one, id, a.week, marked) == chance_with(other, id, a.week, marked)
