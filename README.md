@@ -20,7 +20,7 @@ Tickets:
 
 The draw:
 - Every draw's hat is that week's finished register, from a week that had school, and its ticket is one random number from all the tickets in that hat. That's proved of the only function that can save a draw, and again of the mutation that the Draw button calls.
-- Each pupil wins on as many numbers as they have tickets, so one with none never wins. The register, a pupil's week and the list of winners all name that ticket's holder. The list has every draw since the pupil joined.
+- Each pupil wins on as many numbers as they have tickets, so one with none never wins. The register, a pupil's week and the list of winners all name that ticket's holder. A pupil's list has every draw from their first week on.
 - A draw touches no mark, and a second click changes nothing. A week that's ready is drawn, unless the check for an out-of-date screen refuses it. That check is only tested.
 - No mutation changes a draw, removes a real class's draw, or turns a real class into the sample.
 - No mutation draws a week before its Friday, and weeks and their days fall on the right dates. Working out today's date in the school's time zone is only tested.
@@ -29,7 +29,7 @@ A pupil's week:
 - It has their own marks, and the tickets and chance that follow from them. Once the week is drawn, those odds come from the saved draw alone. An undrawn week with no school has none.
 - A chance is rounded to the nearest tenth of a percent, except that it's 0% only with no tickets, and 100% only with all of them.
 - The chart is about the day that NOTES.md says. Each of its three figures is what the pupil will be sent once that day is marked so, if nothing else changes. Coming is never worse than being excused, nor that than being absent.
-- A pupil gets the same reply, or the same refusal, from any two classes that agree on what they may know. That's the settings, their own name, first week and marks, the closed days, and before the draw their rounded chance now and with one more mark. After it, it's their odds at the draw, and the winner's name and whether it's them, so a classmate's later correction or leaving doesn't show. So the reply can't hold the hat's total or the size of the class, though a chance hints at both (question 3 in NOTES.md). This covers `pupil_week.mine`, and says nothing of timing.
+- A pupil gets the same reply, or the same refusal, from any two classes that agree on what they may know. That's the settings, the closed days, and their own name, first week and marks. Before the draw, it's also their rounded chance now and with one more mark. After it, it's their odds at the draw, the winner's name and whether it's them, so a classmate's later correction or leaving doesn't show. The reply can't hold the hat's total or the size of the class, but a chance hints at both, and can give away a classmate's mark (question 3 in NOTES.md). This covers `pupil_week.mine`, and says nothing of timing.
 
 Roles:
 - Only staff change marks or draw, and only a teacher changes the class list or the settings.
@@ -41,7 +41,7 @@ Roles:
 **Only tested:**
 - That a pupil's other replies tell them nothing more, and exactly which fields they're sent.
 - Signing in, how long a slip lasts, names and usernames, what removing a pupil deletes, pointing out a forgotten week, and the order of each list.
-- Two people at once, stale screens, lost replies and crashes. Each race is tried in only about a dozen orders.
+- Two people at once, stale screens, lost replies and crashes. The gate tries each race in only about a dozen orders.
 - Everything that the page shows, including that the draw's screen gives no marks away.
 
 src/model.tests also runs generated weeks through the whole server, and compares its answers with a plain model's.
