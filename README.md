@@ -8,7 +8,13 @@ Open http://127.0.0.1:8081 and sign in with those. Name the class, and then past
 
 No mail is sent. A teacher hands out the slips for choosing a password, so she could sign in as a pupil. Any teacher can remove another.
 
-[NOTES.md](NOTES.md) has the rules and the open questions.
+[NOTES.md](NOTES.md) has the rules.
+
+## Limits
+- A chance can give away a classmate's mark and the size of the class.
+- A teacher can bring Friday forward by changing the time zone.
+- A removed teacher keeps any other account that she opened with a slip, until that pupil gets a new slip or that adult is removed.
+- Someone guessing a teacher's password on the school's network can delay her signing in there.
 
 ## What's proved, and what's tested
 **Proved** by `stet prove`, for calls that don't panic. The proofs are about the server's functions, so they stop short of sign-in, the JSON and the page. They take Stet's store on trust, and that its random numbers are equally likely.
@@ -29,7 +35,7 @@ A pupil's week:
 - It has their own marks, and the tickets and chance that follow from them. Once the week is drawn, those odds come from the saved draw alone. An undrawn week with no school has none.
 - A chance is rounded to the nearest tenth of a percent, except that it's 0% only with no tickets, and 100% only with all of them.
 - The chart is about the day that NOTES.md says. Each of its three figures is what the pupil will be sent once that day is marked so, if nothing else changes. Coming is never worse than being excused, nor that than being absent.
-- A pupil gets the same reply, or the same refusal, from any two classes that agree on what they may know. That's the settings, the closed days, and their own name, first week and marks. Before the draw, it's also their rounded chance now and with one more mark. After it, it's their odds at the draw, the winner's name and whether it's them, so a classmate's later correction or leaving doesn't show. The reply can't hold the hat's total or the size of the class, but a chance hints at both, and can give away a classmate's mark (question 3 in NOTES.md). This covers `pupil_week.mine`, and says nothing of timing.
+- A pupil gets the same reply, or the same refusal, from any two classes that agree on what they may know. That's the settings, the closed days, and their own name, first week and marks. Before the draw, it's also their rounded chance now and with one more mark. After it, it's their odds at the draw, the winner's name and whether it's them, so a classmate's later correction or leaving doesn't show. The reply can't hold the hat's total or the size of the class, but a chance hints at both, and can give away a classmate's mark. This covers `pupil_week.mine`, and says nothing of timing.
 
 Roles:
 - Only staff change marks or draw, and only a teacher changes the class list or the settings.

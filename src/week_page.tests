@@ -90,6 +90,35 @@ test "a pupil's page follows the register, and is never sent a classmate's name 
   })
 }
 
+test "a chance follows a classmate's mark, and the Rules page says so" {
+  (letters, chance) = each(("E....", "4.5%"), ("A....", "4.8%"))
+  play(() => {
+    ms_okafor = class_of(["Ann", "Bo"])
+    for n in 0..20 { ms_okafor.send(Server.pupils.add("Pupil {n}")) }
+    mark_week(ms_okafor, [("Bo", letters)])
+    ms_okafor.send(Server.register.mark_rest_present(first_week, :monday))
+    tab = as_pupil(ms_okafor, "Ann").open_tab("/week")
+    expect headline(tab) == "Your chance in Friday's draw is {chance}"
+
+    tab.click("Rules")
+    expect tab.is_visible("Your week is yours")
+    expect tab.is_visible(
+      "Only you and your teachers are shown your marks and your chance. The class is told just the winner's name. Everyone shares one hat, so your chance moves when a classmate's tickets do, and someone watching closely could work out a mark from that."
+    )
+  })
+}
+
+test "a day that's corrected to excused counts as if it had been excused from the start" {
+  (correction, tickets) = each((".....", 30), (".E...", 60), ("E....", 0))
+  play(() => {
+    ms_okafor = class_of(["Ann"])
+    skip_days(1)
+    mark_week(ms_okafor, [("Ann", "PA..."), ("Ann", correction)])
+    tab = as_pupil(ms_okafor, "Ann").open_tab("/week")
+    expect tab.is_visible("You hold {tickets} of 60 tickets")
+  })
+}
+
 test "pupils see the winner as it's drawn, and a correction doesn't change their odds" {
   play(() => {
     ms_okafor = friday_class([("Ann", "PPAPP"), ("Bo", "AAAAA")])

@@ -27,7 +27,7 @@ view RulesScreen() at "/rules" in MemberLayout {
     <section>
       <h2>"Your week is yours"</h2>
       <p>
-        "Only you and your teachers can see your marks and your chance. The class is told just the winner's name."
+        "Only you and your teachers are shown your marks and your chance. The class is told just the winner's name. Everyone shares one hat, so your chance moves when a classmate's tickets do, and someone watching closely could work out a mark from that."
       </p>
     </section>
   </div>
