@@ -58,6 +58,12 @@ export mutation rename(
   change: Edit<PupilName>,
 ) -> PupilName {
   pupil = access.pupil_to_change(db, staff, id)
+  if db.is_sample {
+    fail calls.invalid(
+      "The sample's pupils can't be renamed. Clear the sample class, then add your own."
+    )
+  }
+
   name = tidied(change.over(pupil.name))
   check_name_is_free(db, name, except: id)
   db.pupils.put(id, Pupil { ..pupil, name })

@@ -37,6 +37,14 @@ pub State is saved_state.Stored {
 
     tx.guard_rule("a pupil isn't given a name that reads as a classmate's", names_differ)
 
+    stays_made_up = not before.is_sample
+      or pupils.all_changes(before.pupils, (_, old_row, new_row) => {
+        old_row is none or new_row is none or old_row?.name == new_row?.name
+      })
+
+    kept_sample = tx.keeps_rule("a sample pupil's name never changes", stays_made_up)
+    proved require kept_sample
+
     // ## Marks
 
     well_filed =

@@ -1,3 +1,4 @@
+import calls { Edit }
 import test_tabs { css }
 import server/scenarios { stored_rows }
 import ./classroom { class_of }
@@ -39,6 +40,34 @@ test "the sample takes no real pupils, and leaves nothing behind" with test_tabs
     expect stored_rows("closed_days").is_empty()
     ms_okafor.send(Server.pupils.add("Maya Stone"))
     expect listed(ms_okafor, "Maya Stone").username == "maya"
+  })
+}
+
+test "the sample's pupils can't be renamed, but a real pupil of the same name can" with test_tabs {
+  play(() => {
+    ms_okafor = class_of([])
+    tab = ms_okafor.open_tab("/class")
+    tab.click("Load a sample class")
+    tab.click("Actions for Amara Okoye")
+    expect tab.is_visible("New sign-in slip") and tab.is_visible("Remove from class")
+    expect not tab.is_visible("Rename")
+    tab.press("escape")
+
+    made_up = stored_rows("pupils")
+    change: Edit<PupilName> = Edit.of("Amara Okoye", "Ann Lee")
+    expect ms_okafor.send(Server.pupils.rename(listed(ms_okafor, "Amara Okoye").id, change)) fails e
+      and e.message
+        == "The sample's pupils can't be renamed. Clear the sample class, then add your own."
+    expect stored_rows("pupils") == made_up
+
+    tab.click("Clear the sample class")
+    tab.click("Clear it")
+    tab.type("Names, one on each line", "Amara Okoye")
+    tab.click("Add to the class")
+    tab.click("Actions for Amara Okoye")
+    expect tab.is_visible("Rename")
+    expect ms_okafor.send(Server.pupils.rename(listed(ms_okafor, "Amara Okoye").id, change))
+      == "Ann Lee"
   })
 }
 

@@ -61,6 +61,16 @@ test "two such names that are already saved can stay, or be told apart" {
   expect may_change(:teacher, twins, :monday, db => db.pupils.put("ann2", renamed))
 }
 
+test "a sample pupil's name never changes" {
+  renamed = Pupil { name: each("Di", "ANN"), first_week: 0 }
+  expect is_allowed(:teacher, db => db.pupils.put("ann", renamed))
+  expect not is_allowed(:teacher, is_sample: true, db => db.pupils.put("ann", renamed))
+  expect not is_allowed(:teacher, is_sample: true, db => {
+    db.is_sample = false
+    db.pupils.put("ann", renamed)
+  })
+}
+
 test "only staff take the register" {
   expect is_allowed(:substitute, db => mark_ann(edit db, "P...."))
   expect not is_allowed(:pupil, db => mark_ann(edit db, "P...."))

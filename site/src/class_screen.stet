@@ -37,7 +37,11 @@ view ClassScreen() at "/class" in MemberLayout {
     }
   </Headline>
   <div class="spread">
-    <Roster everyone={@everyone} on.slip={make_slips([value])}/>
+    <Roster
+      everyone={@everyone}
+      can_rename={@sample_status is not :loaded}
+      on.slip={make_slips([value])}
+    />
     <aside>
       if @sample_status is not :loaded { <AddForm/> }
       <SampleSection status={@sample_status}/>

@@ -7,7 +7,7 @@ import widgets/menus
 import ../../src/pupils { ListedPupil }
 import ./layout { Field }
 
-pub view Roster(everyone: List<ListedPupil>, on.slip: ListedPupil) {
+pub view Roster(everyone: List<ListedPupil>, can_rename: Bool, on.slip: ListedPupil) {
   live columns = [
     data_table.column("name", "Pupil"),
     data_table.column("username", "Username"),
@@ -33,13 +33,13 @@ pub view Roster(everyone: List<ListedPupil>, on.slip: ListedPupil) {
         } else {
           <span class="muted">"Needs a slip"</span>
         }
-        else => <PupilMenu pupil={pupil} on.slip={on.slip(pupil)}/>
+        else => <PupilMenu pupil={pupil} can_rename={can_rename} on.slip={on.slip(pupil)}/>
       }
     }
   </data_table.Table>
 }
 
-view PupilMenu(pupil: ListedPupil, on.slip) {
+view PupilMenu(pupil: ListedPupil, can_rename: Bool, on.slip) {
   var is_renaming = false
 
   action offer_slip() {
@@ -70,7 +70,9 @@ view PupilMenu(pupil: ListedPupil, on.slip) {
   <menus.Menu class="ghost icon small" aria-label="Actions for {pupil.name}">
     view label() { <Icon name={icons.ellipsis}/> }
     <menus.MenuItem on.click={offer_slip()}>"New sign-in slip"</menus.MenuItem>
-    <menus.MenuItem on.click={@is_renaming = true}>"Rename"</menus.MenuItem>
+    if can_rename {
+      <menus.MenuItem on.click={@is_renaming = true}>"Rename"</menus.MenuItem>
+    }
     <menus.MenuItem on.click={remove()}>"Remove from class"</menus.MenuItem>
   </menus.Menu>
   if @is_renaming {
