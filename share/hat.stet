@@ -49,7 +49,8 @@ pub proof fn every_ticket_wins_for_its_holder(entries: [Entry], at: Size, nth: S
   claim holder(entries, total(entries[..at]) + nth) == at
 }
 
-// A result keeps its own copy of the hat, so that nothing that's changed later can alter it.
+// A result keeps its own copy of the hat, so that nothing that's changed later can alter it. The
+// names that it's saved with may go out of date.
 pub data Draw { entries: List<Entry>, ticket: Int, drawn_at: Moment }
   where 0 <= ticket < total(entries)
 

@@ -51,7 +51,7 @@ pub fn marks(db: State, _staff: Staff, week: Week, pupil_id: Str) -> Marks {
 }
 
 pub fn draw(db: State, _staff: Staff, week: Week) -> Draw? {
-  db.draw(week, private_rows.read_as(state.staff_room))
+  db.with_current_names(try db.draw(week, private_rows.read_as(state.staff_room)))
 }
 
 // ## For pupils too
@@ -67,6 +67,7 @@ pub spec fn is_standing_of(db: State, id: Str, shown: Standing) -> Bool {
   shown.follows_from(db.marks_of(shown.week, id), others)
     and shown.closed_days == (db.closed_days.row(shown.week) else [])
     and shown.reports(db.saved_draw(shown.week), id)
+    and shown.verdict?.winner_name == db.shown_winner(shown.week)?.name
 }
 
 // A chance depends on everyone's marks, so this reads them all, and returns just one pupil's part.
@@ -79,7 +80,8 @@ pub fn standing_of(db: State, user: User, id: Str, week: Week, today: time.Date)
 
   name = pupil_to_see(db, user, id).name
   whole_class = db.sheet(week, owner => private_rows.read_as(owner))
-  drawn = db.draw(week, private_rows.read_as(state.staff_room))
+  saved = db.draw(week, private_rows.read_as(state.staff_room))
+  drawn = saved.map(it => db.with_current_names(it))
   standing.of(whole_class, drawn, id, today) else fail not_in_class(name)
 }
 
@@ -93,7 +95,7 @@ pub fn winners(db: State, user: User) -> List<Win> {
       db.saved_draw(win.week) is some(saved)
         and win == Win {
           week: win.week,
-          name: saved.winner().name,
+          name: db.as_shown(saved.winner()).name,
           is_mine: saved.winner().id == user.id,
         }
     }
@@ -121,7 +123,7 @@ pub fn winners(db: State, user: User) -> List<Win> {
   prove every week in weeks { week >= first_week }
   weeks.filter_map(week => {
     winner = (try db.draw(week, private_rows.read_as(state.staff_room))).winner()
-    Win { week, name: winner.name, is_mine: winner.id == user.id }
+    Win { week, name: db.current_name(winner), is_mine: winner.id == user.id }
   })
 }
 

@@ -13,7 +13,7 @@ pub type Win = access.Win
 
 export query winners(user: User, db: State) -> List<Win> {
   claim if succeeds {
-    every win in result { win.name == db.saved_draw(win.week)?.winner().name }
+    every win in result { win.name == db.shown_winner(win.week)?.name }
   }
 
   // Staff and pupils always get the list, with every draw since the pupil joined.

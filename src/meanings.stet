@@ -63,6 +63,16 @@ pub spec fn State.saved_draw(self, week: Week) -> Draw? {
   row.read(private_rows.read_as(staff_room))
 }
 
+// A pupil's place in a saved draw, as it's to be shown. Only the name can differ.
+pub spec fn State.as_shown(self, entry: Entry) -> Entry {
+  if @pupils.row(entry.id) is some(pupil) { return Entry { ..entry, name: pupil.name } }
+  entry
+}
+
+pub spec fn State.shown_winner(self, week: Week) -> Entry? {
+  @as_shown((try @saved_draw(week)).winner())
+}
+
 pub spec fn State.differs_only_in_marks(self, was: State) -> Bool {
   identical(self, State { ..was, marks: @marks })
 }

@@ -148,6 +148,7 @@ spec fn look_alike(one: State, other: State, id: Text, week: Week) -> Bool {
   one.marks_of(week, id) == other.marks_of(week, id)
     and one.closed_days.row(week) == other.closed_days.row(week)
     and draws_look_alike(one.saved_draw(week), other.saved_draw(week), id)
+    and one.shown_winner(week)?.name == other.shown_winner(week)?.name
     // Once the week is drawn, its register as it stands is none of their business.
     and (one.saved_draw(week) is not none or chances_look_alike(one, other, id, week))
 }
@@ -173,8 +174,7 @@ spec fn chance_with(db: State, id: Text, week: Week, marks: Marks) -> Int {
 spec fn draws_look_alike(one: Draw?, other: Draw?, id: Text) -> Bool {
   first = one else return other is none
   second = other else return false
-  first.winner().name == second.winner().name
-    and (first.winner().id == id) == (second.winner().id == id)
+  (first.winner().id == id) == (second.winner().id == id)
     and drawn_odds(first, id) == drawn_odds(second, id)
 }
 

@@ -44,13 +44,13 @@ spec fn mark_in(db: State, square: Square) -> Mark {
 
 // Gives the current week unless another is asked for.
 export query of_week(staff: Staff, db: State, now: Now, week: Week?) -> Register {
-  // Staff are shown the register and the draw that are saved for that week.
+  // Staff are shown the register and the draw that are saved for that week, under current names.
   claim if succeeds {
     shown_week = result.sheet.week
     (week is none or week == shown_week)
       and is_permutation(result.sheet.lines, db.register(shown_week))
-      and result.outcome?.winner == db.saved_draw(shown_week)?.winner()
-      and result.outcome?.entries == db.saved_draw(shown_week)?.entries
+      and result.outcome?.winner == db.shown_winner(shown_week)
+      and result.outcome?.entries == db.saved_draw(shown_week)?.entries.map(it => db.as_shown(it))
       and result.outcome?.ticket == db.saved_draw(shown_week)?.ticket
   }
 

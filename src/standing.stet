@@ -59,14 +59,13 @@ pub spec fn Standing.looks_ahead_from(self, today: time.Date) -> Bool {
   @verdict is not none or @forecast?.day == day_to_forecast(@week, @closed_days, @marks, today)
 }
 
-// A verdict and its odds come from the saved draw alone, so no later correction can reach them.
+// Whether they won, and their odds, come from the draw alone, so no later change can reach them.
 pub spec fn Standing.reports(self, draw: Draw?, pupil_id: Str) -> Bool {
   drawn = draw else return @verdict is none
   told = @verdict else return false
   others = drawn.entries.filter(entry => entry.id != pupil_id).sum(entry => Int(entry.tickets))
   own = drawn.entries.first_where(entry => entry.id == pupil_id)
   @forecast is none
-    and told.winner_name == drawn.winner().name
     and told.is_mine == (drawn.winner().id == pupil_id)
     and @odds?.tickets == own?.tickets
     and if @odds is some(odds) { odds.chance == weight.rounded_chance(odds.tickets, others) }
@@ -82,6 +81,7 @@ pub fn of(sheet: Sheet, draw: Draw?, pupil_id: Str, today: time.Date) -> Standin
   claim if result is some(standing) {
     standing.week == sheet.week
       and standing.reports(draw, pupil_id)
+      and standing.verdict?.winner_name == draw?.winner().name
       and standing.follows_from(standing.marks, tickets_of_classmates(sheet.lines, pupil_id))
   }
 

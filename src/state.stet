@@ -118,6 +118,17 @@ pub fn State.draw(self, week: Week, reader: Reader) -> Draw? {
   stored.read(reader)
 }
 
+// The name to show for a pupil in a saved draw.
+pub fn State.current_name(self, entry: Entry) -> Text {
+  if @pupils.get(entry.id) is some(pupil) { return pupil.name }
+  entry.name
+}
+
+// The hat isn't sorted again, since its order says who holds each ticket.
+pub fn State.with_current_names(self, draw: Draw) -> Draw {
+  Draw { ..draw, entries: draw.entries.map(entry => Entry { ..entry, name: @current_name(entry) }) }
+}
+
 // This is the only way to save a draw.
 pub fn State.pull_ticket(edit self, week: Week, take entries: List<Entry>, now: Moment) {
   require hat.total(entries) > 0

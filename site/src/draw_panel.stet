@@ -55,7 +55,10 @@ view HatChart(entries: List<Entry>, outcome: read Outcome?) {
           <i style.left="{words.share(2 * drawn.ticket + 1, 2 * @total)}%"></i>
         }
       </div>
-      <figcaption class="note">"Each block is one pupil's tickets, from A to Z."</figcaption>
+      <figcaption class="note">
+        "Each block is one pupil's tickets, from A to Z"
+        if outcome is none { "." } else { " by their names at the draw." }
+      </figcaption>
     </figure>
   }
 }

@@ -1,0 +1,89 @@
+// The names that past draws show, as pupils are renamed and removed.
+import calls { Edit }
+import test_tabs { css }
+import server/scenarios { TestClient, becomes_true }
+import ./account { signed_in }
+import ./draws { Win, drawing, friday_class, result_of }
+import ./main { play }
+import ./pupil_week
+import ./pupils { PupilName, as_pupil, listed }
+import ./register { first_week, skip_days }
+import ./standing { Odds, Standing, Verdict }
+
+with scenarios, test_tabs
+
+// It's Friday, and Ann Lee has won with all 60 tickets in the hat. Returns her teacher.
+fn class_that_ann_won() -> TestClient {
+  ms_okafor = friday_class([("Ann Lee", "PPPPP"), ("Bo Chen", "AAAAA"), ("Cy Diaz", "AAAAA")])
+  ms_okafor.send(drawing(ms_okafor))
+  ms_okafor
+}
+
+fn rename(staff: TestClient, from: PupilName, to: PupilName) {
+  _ = staff.send(Server.pupils.rename(listed(staff, from).id, Edit.of(from, to)))
+}
+
+fn drawn_week(pupil: TestClient) -> Standing {
+  pupil.send(Server.pupil_week.mine(first_week)).standing
+}
+
+fn names_in_hat(staff: TestClient) -> List<Text>? {
+  result_of(staff)?.entries.map(entry => entry.name)
+}
+
+test "every screen shows a renamed winner's new name, and none is sent the old one" {
+  play(() => {
+    ms_okafor = class_that_ann_won()
+    bo = as_pupil(ms_okafor, "Bo Chen")
+    rename(ms_okafor, "Ann Lee", "Zoe Park")
+    bo_id = listed(ms_okafor, "Bo Chen").id
+
+    expect_renamed(bo, "/winners", "Zoe Park won the latest draw")
+    expect_renamed(bo, "/week", "Zoe Park won the draw")
+    expect_renamed(ms_okafor, "/winners", "Zoe Park won the latest draw")
+    expect_renamed(ms_okafor, "/register", "Zoe Park won")
+    expect_renamed(ms_okafor, "/register/draw/2027-03-01", "Zoe Park")
+    expect_renamed(ms_okafor, "/register/pupils/{bo_id}", "Zoe Park won the draw")
+    skip_days(3)
+    expect_renamed(bo, "/week", "Latest winner: Zoe Park, in the week of Mar 1. All winners")
+  })
+}
+
+fn expect_renamed(reader: TestClient, address: Str, shown: Str) {
+  tab = reader.open_tab(address)
+  expect tab.is_visible(shown) and not tab.received_text().contains("Ann Lee")
+  tab.close()
+}
+
+test "a winner who now sorts last keeps her ticket, her odds and her username" {
+  play(() => {
+    ms_okafor = class_that_ann_won()
+    _ = as_pupil(ms_okafor, "Ann Lee")
+    ticket = result_of(ms_okafor)?.ticket
+    rename(ms_okafor, "Ann Lee", "Zoe Park")
+    expect result_of(ms_okafor)?.ticket == ticket
+    expect names_in_hat(ms_okafor) == ["Zoe Park", "Bo Chen", "Cy Diaz"]
+    expect ms_okafor.open_tab("/register").texts(css(".draw-panel figcaption"))
+      == ["Each block is one pupil's tickets, from A to Z by their names at the draw."]
+
+    tab = signed_in("ann").open_tab("/week")
+    expect tab.is_visible("You won the draw!")
+    expect tab.is_visible("You had 60 tickets in the hat, for a chance of 100%.")
+  })
+}
+
+test "a classmate who takes the winner's old name gains nothing" {
+  play(() => {
+    ms_okafor = class_that_ann_won()
+    bo = as_pupil(ms_okafor, "Bo Chen")
+    left_open = bo.open_tab("/week")
+    rename(ms_okafor, "Ann Lee", "Ann Park")
+    rename(ms_okafor, "Bo Chen", "Ann Lee")
+    expect result_of(ms_okafor)?.winner.name == "Ann Park"
+    expect drawn_week(bo).verdict == Verdict { winner_name: "Ann Park", is_mine: false }
+    expect drawn_week(bo).odds == Odds { tickets: 0, chance: 0 }
+    expect bo.send(Server.draws.winners())
+      == [Win { week: first_week, name: "Ann Park", is_mine: false }]
+    expect becomes_true(10s, () => left_open.is_visible("Ann Park won the draw"))
+  })
+}
