@@ -58,12 +58,12 @@ test "the number that's pulled decides who wins, and everyone is told that name"
   }
 }
 
-test "nothing that happens after a draw changes it" {
+test "nothing that happens after a draw changes more of it than a name" {
   play(() => {
     ms_okafor = friday_class([("Ann", "AAAAA"), ("Bo", "PPAEP")])
     ms_okafor.send(drawing(ms_okafor))
-    first = result_of(ms_okafor)
-    expect first?.winner.name == "Bo" and first?.winner.tickets == 45
+    var drawn = result_of(ms_okafor) else panic("it wasn't drawn")
+    expect drawn.winner.name == "Bo" and drawn.winner.tickets == 45
 
     mark_week(ms_okafor, [("Ann", "PPPPP"), ("Bo", "AAAAA")])
     ms_okafor.send(Server.register.set_closed(first_week, :monday, true))
@@ -74,7 +74,9 @@ test "nothing that happens after a draw changes it" {
     kill()
     start([])
     ms_okafor.send(drawing(ms_okafor))
-    expect result_of(ms_okafor) == first
+    drawn.winner.name = "Cy"
+    drawn.entries[1].name = "Cy"
+    expect result_of(ms_okafor) == drawn
   })
 }
 
@@ -181,6 +183,16 @@ test "a forgotten week is pointed out on Monday, and can still be drawn" {
     ms_okafor.send(drawing(ms_okafor))
     expect result_of(ms_okafor)?.winner.tickets == 60
     expect ms_okafor.send(Server.register.of_week(none)).forgotten_week is none
+  })
+}
+
+test "a week that's drawn weeks late leaves out a pupil who has since been removed" {
+  play(() => {
+    ms_okafor = friday_class([("Ann", "PPPPP"), ("Bo", "PAAAA")])
+    skip_days(24)
+    ms_okafor.send(Server.pupils.remove(listed(ms_okafor, "Ann").id))
+    ms_okafor.send(drawing(ms_okafor))
+    expect result_of(ms_okafor)?.entries.map(entry => entry.name) == ["Bo"]
   })
 }
 

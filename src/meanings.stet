@@ -66,6 +66,7 @@ pub spec fn State.saved_draw(self, week: Week) -> Draw? {
 // A pupil's place in a saved draw, as it's to be shown. Only the name can differ.
 pub spec fn State.as_shown(self, entry: Entry) -> Entry {
   if @pupils.row(entry.id) is some(pupil) { return Entry { ..entry, name: pupil.name } }
+  if @leavers.row(entry.id) is some(name) { return Entry { ..entry, name } }
   entry
 }
 

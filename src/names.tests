@@ -1,7 +1,7 @@
 // The names that past draws show, as pupils are renamed and removed.
 import calls { Edit }
 import test_tabs { css }
-import server/scenarios { TestClient, becomes_true }
+import server/scenarios { TestClient, becomes_true, kill, start, stored_rows }
 import ./account { signed_in }
 import ./draws { Win, drawing, friday_class, result_of }
 import ./main { play }
@@ -22,6 +22,8 @@ fn class_that_ann_won() -> TestClient {
 fn rename(staff: TestClient, from: PupilName, to: PupilName) {
   _ = staff.send(Server.pupils.rename(listed(staff, from).id, Edit.of(from, to)))
 }
+
+fn remove(staff: TestClient, name: Str) { staff.send(Server.pupils.remove(listed(staff, name).id)) }
 
 fn drawn_week(pupil: TestClient) -> Standing {
   pupil.send(Server.pupil_week.mine(first_week)).standing
@@ -85,5 +87,55 @@ test "a classmate who takes the winner's old name gains nothing" {
     expect bo.send(Server.draws.winners())
       == [Win { week: first_week, name: "Ann Park", is_mine: false }]
     expect becomes_true(10s, () => left_open.is_visible("Ann Park won the draw"))
+  })
+}
+
+test "a removed winner keeps the name that she left with, and a namesake isn't her" {
+  play(() => {
+    ms_okafor = class_that_ann_won()
+    rename(ms_okafor, "Ann Lee", "Ann Park")
+    remove(ms_okafor, "Ann Park")
+    kill()
+    start([])
+    expect result_of(ms_okafor)?.winner.name == "Ann Park"
+
+    ms_okafor.send(Server.pupils.add("Ann Park"))
+    newcomer = as_pupil(ms_okafor, "Ann Park")
+    for is_renamed in [false, true] {
+      if is_renamed { rename(ms_okafor, "Ann Park", "Di Ross") }
+      expect names_in_hat(ms_okafor) == ["Ann Park", "Bo Chen", "Cy Diaz"]
+      expect drawn_week(newcomer).verdict == Verdict { winner_name: "Ann Park", is_mine: false }
+      expect newcomer.send(Server.draws.winners())
+        == [Win { week: first_week, name: "Ann Park", is_mine: false }]
+    }
+  })
+}
+
+test "a pupil can't tell that a classmate who didn't win was renamed or removed" {
+  play(() => {
+    ms_okafor = class_that_ann_won()
+    bo = as_pupil(ms_okafor, "Bo Chen")
+    at_the_draw = replies_to(bo)
+    rename(ms_okafor, "Cy Diaz", "Cy Ford")
+    expect replies_to(bo) == at_the_draw
+    remove(ms_okafor, "Cy Ford")
+    expect replies_to(bo) == at_the_draw
+    expect names_in_hat(ms_okafor) == ["Ann Lee", "Bo Chen", "Cy Ford"]
+  })
+}
+
+fn replies_to(pupil: TestClient) -> (Text, Text) {
+  (
+    pupil.post_call(Server.pupil_week.mine(first_week)).body,
+    pupil.post_call(Server.draws.winners()).body,
+  )
+}
+
+test "the name of a pupil who was in no draw isn't kept" {
+  play(() => {
+    ms_okafor = class_that_ann_won()
+    ms_okafor.send(Server.pupils.add("Di Ross"))
+    remove(ms_okafor, "Di Ross")
+    expect stored_rows("leavers").is_empty()
   })
 }

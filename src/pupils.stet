@@ -74,19 +74,26 @@ export mutation remove(staff: Staff, edit db: State, edit tx: Tx, id: Text) {
   withdraw(edit db, edit tx, staff, id)
 }
 
-// Deletes a pupil, their account and their marks.
+// Deletes a pupil, their account and their marks. Their name is kept only if a draw shows it.
 pub fn withdraw(edit db: State, edit tx: Tx, staff: Staff, id: Str) {
   claim if succeeds {
     staff.role >= Role.teacher.rank and (old db).pupils.row(id) is not none
   }
 
-  _ = access.pupil_to_change(db, staff, id)
+  pupil = access.pupil_to_change(db, staff, id)
+  if is_in_a_draw(db, staff, id) { db.leavers.put(id, pupil.name) }
   members.remove_account(edit tx, id, members.as_staff(staff), database)
   db.pupils.remove(id)
   db.slip_makers.remove(id)
   for key in db.marks.all().keys() {
     if key.1 == id { db.marks.remove(key) }
   }
+}
+
+fn is_in_a_draw(db: State, staff: Staff, id: Str) -> Bool {
+  db.draws.all().keys().any(week => {
+    access.draw(db, staff, week) is some(draw) and draw.entries.any(entry => entry.id == id)
+  })
 }
 
 // Returns the code for a new sign-in slip. Any earlier code stops working. So does their password,

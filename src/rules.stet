@@ -8,7 +8,7 @@ pub State is saved_state.Stored {
   staff_role = Role.substitute.rank
 
   fn rules(before: State, after: State, edit tx: saved_state.Tx) {
-    State { classroom, is_sample, pupils, marks, closed_days, draws, slip_makers } = after
+    State { classroom, is_sample, pupils, marks, closed_days, draws, slip_makers, leavers } = after
     is_staff = tx.role >= Role.substitute.rank
     is_teacher = tx.role >= Role.teacher.rank
 
@@ -18,6 +18,7 @@ pub State is saved_state.Stored {
       and is_sample == before.is_sample
       and pupils.all_changes(before.pupils, (_, _, _) => false)
       and slip_makers.all_changes(before.slip_makers, (_, _, _) => false)
+      and leavers.all_changes(before.leavers, (_, _, _) => false)
     kept_class = tx.keeps_rule("only a teacher changes the class", is_teacher or same_class)
     proved require kept_class
 
@@ -73,6 +74,13 @@ pub State is saved_state.Stored {
     kept_draws =
       tx.keeps_rule("a draw is never changed, and only the sample's are removed", draws_stand)
     proved require kept_draws
+
+    leavers_stand = leavers.all_changes(before.leavers, (id, _, name) => {
+      if name is none { is_clearing_sample } else { name == before.pupils.get(id)?.name }
+    })
+
+    kept_leavers = tx.keeps_rule("a leaver keeps the name that they left with", leavers_stand)
+    proved require kept_leavers
 
     stays_real = before.is_sample or not is_sample or before.is_empty()
     kept_real = tx.keeps_rule("a real class never becomes the sample", stays_real)

@@ -125,6 +125,7 @@ export mutation clear(staff: Staff, edit db: State, edit tx: Tx) {
 
   for id in db.pupils.all().keys() { pupils.withdraw(edit db, edit tx, staff, id) }
   db.remove_draws()
+  for id in db.leavers.all().keys() { db.leavers.remove(id) }
   for week in db.closed_days.all().keys() { db.closed_days.remove(week) }
   db.is_sample = false
 }

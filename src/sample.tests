@@ -33,11 +33,12 @@ test "the sample takes no real pupils, and leaves nothing behind" with test_tabs
       and e.message.contains("Clear the sample")
 
     ms_okafor.send(Server.register.set_closed(first_week, :tuesday, true))
+    ms_okafor.send(Server.pupils.remove(listed(ms_okafor, "Dev Patel").id))
     tab.click("Clear the sample class")
     tab.click("Clear it")
     expect tab.count(css("td .name")) == 0
     expect stored_rows("marks").is_empty() and stored_rows("draws").is_empty()
-    expect stored_rows("closed_days").is_empty()
+    expect stored_rows("closed_days").is_empty() and stored_rows("leavers").is_empty()
     ms_okafor.send(Server.pupils.add("Maya Stone"))
     expect listed(ms_okafor, "Maya Stone").username == "maya"
   })

@@ -66,6 +66,8 @@ pub type State {
   pub readonly draws: store.Table<Week, Private<Draw>> = store.Table(),
   // By account id, the id of the teacher who made its latest sign-in slip.
   pub slip_makers: store.Table<Text, Text> = store.Table(),
+  // By account id, the name that a pupil had when they were removed, if they're in a draw's hat.
+  pub leavers: store.Table<Text, PupilName> = store.Table(),
 }
 
 // An owner of private rows that isn't any account's id.
@@ -121,7 +123,8 @@ pub fn State.draw(self, week: Week, reader: Reader) -> Draw? {
 // The name to show for a pupil in a saved draw.
 pub fn State.current_name(self, entry: Entry) -> Text {
   if @pupils.get(entry.id) is some(pupil) { return pupil.name }
-  entry.name
+  if @leavers.get(entry.id) is some(name) { return name }
+  entry.name  // They were removed before leavers' names were kept.
 }
 
 // The hat isn't sorted again, since its order says who holds each ticket.

@@ -38,11 +38,17 @@ fn draw_for_ann(edit db: State, in_week: Week, tickets: weight.Tickets, ticket: 
   db.draws.put(in_week, Private(staff_room, Draw { entries, ticket, drawn_at: Moment.epoch() }))
 }
 
+fn remove_ann(edit db: State, kept_name: PupilName) {
+  db.pupils.remove("ann")
+  db.leavers.put("ann", kept_name)
+}
+
 test "only a teacher changes the class" {
   lower = each(Role.pupil, Role.substitute)
   expect is_allowed(:teacher, db => db.pupils.remove("ann"))
   expect not is_allowed(lower, db => db.pupils.remove("ann"))
   expect not is_allowed(lower, db => db.slip_makers.put("ann", "ann"))
+  expect not is_allowed(lower, db => db.leavers.put("ann", "Ann"))
   expect not is_allowed(lower, db => { db.classroom = Classroom { name: "Mine", zone: "UTC" } })
 }
 
@@ -90,6 +96,30 @@ test "nobody is marked present or absent ahead of the day" {
 test "a real draw is never changed or removed" {
   expect not is_allowed(:teacher, db => db.draws.remove(week - 2))
   expect not is_allowed(:teacher, db => draw_for_ann(edit db, week - 2, 48, ticket: 1))
+}
+
+test "a leaver keeps the name that they left with, until the sample is cleared" {
+  expect is_allowed(:teacher, db => remove_ann(edit db, "Ann"))
+  expect not is_allowed(:teacher, db => remove_ann(edit db, "Di"))
+
+  var left = State { is_sample: each(false, true) }
+  remove_ann(edit left, "Ann")
+  expect not may_change(:teacher, left, :monday, db => db.leavers.put("ann", "Di"))
+  expect not may_change(:teacher, left, :monday, db => db.leavers.remove("ann"))
+  expect left.is_sample == may_change(:teacher, left, :monday, db => {
+    db.is_sample = false
+    db.leavers.remove("ann")
+  })
+}
+
+test "pupils whom an earlier release renamed have their new names, unless it removed them too" {
+  var db = State {}
+  draw_for_ann(edit db, week, 60)
+  saved = db.draw(week, private_rows.read_as(staff_room)) else panic("it wasn't saved")
+  db.pupils.insert("ann", Pupil { name: "Ann Park", first_week: 0 })
+  expect db.with_current_names(saved).winner().name == "Ann Park"
+  db.pupils.remove("ann")
+  expect db.with_current_names(saved).winner().name == "Ann"
 }
 
 test "a real class never becomes the sample" {
