@@ -1,13 +1,13 @@
 import calls { Edit, ExportCall }
 import server/access_test { Customer }
-import server/scenarios { TestClient, anonymous }
+import server/scenarios { Reply, TestClient, anonymous }
 import server/two_worlds
 import ./account { teacher }
 import ./classroom { class_of }
 import ./colleagues { colleague_id, invited }
 import ./draws { drawing, friday_class }
 import ./main { play }
-import ./pupils { as_pupil, listed }
+import ./pupils { PupilName, as_pupil, listed }
 import ./register { mark_week, skip_days, square }
 import ./sample
 
@@ -100,6 +100,32 @@ test "a pupil can't tell the winner's marks, or a classmate's name" with scenari
     ms_okafor.send(drawing(ms_okafor))
     try_staff_calls(outsiders, guess)
   })
+}
+
+test "a pupil can't tell the name that a renamed winner was drawn under" with scenarios {
+  set_time_limit(5m)
+  has_left = each(false, true)
+  two_worlds.run(play, worlds => {
+    ms_okafor = friday_class([("Ann", "AAAAA"), ("Bo", "PPPPP")])
+    bo_id = listed(ms_okafor, "Bo").id
+    (outsiders, guess) = ([as_pupil(ms_okafor, "Ann"), anonymous()], drawing(ms_okafor))
+    _ = worlds.secretly_either(
+      owner: ms_okafor,
+      outsiders: outsiders,
+      () => draw_as(ms_okafor, bo_id, "Al"),
+      () => draw_as(ms_okafor, bo_id, "Di"),
+    )
+
+    if has_left { ms_okafor.send(Server.pupils.remove(bo_id)) }
+    try_staff_calls(outsiders, guess)
+  })
+}
+
+// Bo has this name just for the draw.
+fn draw_as(staff: TestClient, bo_id: Str, name: PupilName) -> Reply {
+  _ = staff.send(Server.pupils.rename(bo_id, Edit.of("Bo", name)))
+  staff.send(drawing(staff))
+  staff.post_call(Server.pupils.rename(bo_id, Edit.of(name, "Bo")))
 }
 
 // The others have 1,245 tickets or 1,240. Either way, Ann's chance rounds to 4.6% with 60 tickets,

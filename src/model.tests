@@ -12,12 +12,14 @@ import ./pupils { as_pupil, listed }
 import ./register { Square, first_week, skip_days }
 import ./standing { Odds }
 
-type Name = ann | bo | cy
+type Name = ann | bo | cy  // The steps know each child by the name that they joined with.
+type NewName = al | ann | bo | cy | zoe
 type Offset = Int where -1 <= it <= 2  // in weeks from the current one
 type Days = Int where 1 <= it <= 4
 
 type Step =
   | join_or_leave(Name)
+  | rename(Name, NewName)
   | mark(Name, Offset, Day, Mark)
   | fill(Offset, Day)
   | close(Offset, Day, Bool)
@@ -29,12 +31,13 @@ type Step =
 type Steps = List<Step> where it.size <= 12
 
 data Child { id: Text, client: TestClient, first_week: Int }
-data Drawn { tickets: List<(Text, Int)>, winner_id: Text, winner_name: Text }
+data Drawn { tickets: List<(Text, Int)>, winner_id: Text }
 
 // Day 0 is the scene's first Monday.
 type Model {
   today: Int,
   children: Map<Name, Child> = Map(),
+  names: Map<Text, Text> = Map(),  // by id, for everyone who has ever been in the class
   marks: Map<(Text, Int, Day), Mark> = Map(),
   closed: Map<(Int, Day), Bool> = Map(),
   draws: Map<Int, Drawn> = Map(),
@@ -49,8 +52,12 @@ fn Model.has_come(self, week: Int, day: Day) -> Bool {
 fn Model.is_closed(self, week: Int, day: Day) -> Bool { @closed.get((week, day)) == true }
 
 fn Model.class(self, week: Int) -> List<Name> {
-  Name.all.filter(name => @children.get(name) is some(child) and child.first_week <= week)
+  Name.all
+    .filter(name => @children.get(name) is some(child) and child.first_week <= week)
+    .sorted_by(name => @called(@child(name).id))
 }
+
+fn Model.called(self, id: Str) -> Text { @names.get(id) else panic("never in the class") }
 
 fn Model.child(self, name: Name) -> Child { @children.get(name) else panic("not in the class") }
 
@@ -93,8 +100,8 @@ fn odds_in(hat: [(Text, Int)], id: Str) -> Odds? {
   Odds { tickets, chance: share.round().to_int_clamped(0, 1_000) }
 }
 
-fn is_accepted(client: TestClient, call: calls.ExportCall<()>) -> Bool {
-  client.send(call) catch refusal {
+fn is_accepted<T: Owned>(client: TestClient, call: calls.ExportCall<T>) -> Bool {
+  _ = client.send(call) catch refusal {
     expect refusal.kind is :invalid
     return false
   }
@@ -106,10 +113,20 @@ fn Model.take_step(edit self, staff: TestClient, step: Step) {
   match step {
     :join_or_leave(name) => if @children.swap_remove(name) is some(child) {
       staff.send(Server.pupils.remove(child.id))
+    } else if @children.any((_, other) => @called(other.id) == name.name) {
+      expect not is_accepted(staff, Server.pupils.add(name.name))
     } else {
       staff.send(Server.pupils.add(name.name))
       (id, client) = (listed(staff, name.name).id, as_pupil(staff, name.name))
       @children[name] = Child { id, client, first_week: @week(Int(@today % 7 > 4)) }
+      @names[id] = name.name
+    }
+    :rename(name, new_name) => if @children.has(name) {
+      id = @child(name).id
+      is_free = @children.all((_, other) => other.id == id or @called(other.id) != new_name.name)
+      expect is_accepted(staff, Server.pupils.rename(id, calls.Edit.of(@called(id), new_name.name)))
+        == is_free
+      if is_free { @names[id] = new_name.name }
     }
     :mark(name, offset, day, mark) => if @children.has(name) {
       (week, pupil_id) = (@week(offset), @child(name).id)
@@ -160,15 +177,19 @@ fn Model.draw(edit self, staff: TestClient, week: Int) {
   for at, name in @class(week) { holders.grow_by(tickets[at].1, name) }
   winner =
     holders[staff.send(Server.register.of_week(week)).outcome?.ticket else panic("not drawn")]
-  @draws[week] = Drawn { tickets, winner_id: @child(winner).id, winner_name: winner.name }
+  @draws[week] = Drawn { tickets, winner_id: @child(winner).id }
 }
 
 fn Model.compare(self, staff: TestClient, week: Int) {
   drawn = @draws.get(week)
   shown = staff.send(Server.register.of_week(week))
-  expect shown.sheet.lines.map(line => line.name) == @class(week).map(name => Text(name.name))
+  expect shown.sheet.lines.map(line => line.name)
+    == @class(week).map(name => @called(@child(name).id))
   expect shown.outcome?.winner.id == drawn?.winner_id
   expect shown.outcome?.entries.map(entry => (entry.id, Int(entry.tickets))) == drawn?.tickets
+  expect shown.outcome?.entries.map(entry => entry.name) == drawn?.tickets.map(it => @called(it.0))
+  winner_name = drawn.map(it => @called(it.winner_id))
+  expect shown.outcome?.winner.name == winner_name
 
   for at, name in @class(week) {
     child = @child(name)
@@ -177,7 +198,7 @@ fn Model.compare(self, staff: TestClient, week: Int) {
     has_no_hat = drawn is none and Day.all.all(day => @is_closed(week, day))
     expect own.odds
       == if has_no_hat { none } else { odds_in(drawn?.tickets else @hat(week), child.id) }
-    expect own.verdict?.winner_name == drawn?.winner_name
+    expect own.verdict?.winner_name == winner_name
     if drawn is some(result) {
       expect own.verdict?.is_mine == (result.winner_id == child.id)
     }
@@ -188,7 +209,7 @@ fn Model.compare_winners(self) {
   for _, child in @children {
     weeks = @draws.keys().filter(week => week >= child.first_week).sorted().reversed()
     expect child.client.send(Server.draws.winners()).map(win => (Int(win.week), some(win.name)))
-      == weeks.map(week => (week, @draws.get(week)?.winner_name))
+      == weeks.map(week => (week, @draws.get(week).map(it => @called(it.winner_id))))
   }
 }
 
@@ -212,6 +233,25 @@ fn compare_with_model(steps: [Step]) -> Size {
 test "the server agrees with a plain model" (steps: Steps) with scenarios {
   set_time_limit(5m)
   play(() => { _ = compare_with_model(steps) })
+}
+
+type Change = join_or_leave(Name) | rename(Name, NewName) | draw_next_week | restart
+type Changes = List<Change> where it.size <= 12
+
+// Few lists of steps draw a week and then rename or remove its winner, so these do little else.
+test "it agrees as pupils are renamed and removed between draws" (changes: Changes) with scenarios {
+  set_time_limit(5m)
+  var steps: List<Step> = [:finish_and_draw(0)]
+  for change in changes {
+    match change {
+      :join_or_leave(name) => steps.push(:join_or_leave(name))
+      :rename(name, new_name) => steps.push(:rename(name, new_name))
+      :draw_next_week => steps.extend([:wait(3), :wait(4), :finish_and_draw(0)])
+      :restart => steps.push(:restart)
+    }
+  }
+
+  play(() => { expect compare_with_model(steps) >= 1 })
 }
 
 test "it agrees over three weeks with corrections, a leaver and a late draw" with scenarios {

@@ -1,8 +1,10 @@
 // The names that past draws show, as pupils are renamed and removed.
 import calls { Edit }
+import tasks
 import test_tabs { css }
 import server/scenarios { TestClient, becomes_true, kill, start, stored_rows }
 import ./account { signed_in }
+import ./colleagues { invited }
 import ./draws { Win, drawing, friday_class, result_of }
 import ./main { play }
 import ./pupil_week
@@ -10,7 +12,7 @@ import ./pupils { PupilName, as_pupil, listed }
 import ./register { first_week, skip_days }
 import ./standing { Odds, Standing, Verdict }
 
-with scenarios, test_tabs
+with scenarios
 
 // It's Friday, and Ann Lee has won with all 60 tickets in the hat. Returns her teacher.
 fn class_that_ann_won() -> TestClient {
@@ -33,7 +35,7 @@ fn names_in_hat(staff: TestClient) -> List<Text>? {
   result_of(staff)?.entries.map(entry => entry.name)
 }
 
-test "every screen shows a renamed winner's new name, and none is sent the old one" {
+test "every screen shows a renamed winner's new name, and none is sent the old one" with test_tabs {
   play(() => {
     ms_okafor = class_that_ann_won()
     bo = as_pupil(ms_okafor, "Bo Chen")
@@ -57,7 +59,7 @@ fn expect_renamed(reader: TestClient, address: Str, shown: Str) {
   tab.close()
 }
 
-test "a winner who now sorts last keeps her ticket, her odds and her username" {
+test "a winner who now sorts last keeps her ticket, her odds and her username" with test_tabs {
   play(() => {
     ms_okafor = class_that_ann_won()
     _ = as_pupil(ms_okafor, "Ann Lee")
@@ -74,7 +76,7 @@ test "a winner who now sorts last keeps her ticket, her odds and her username" {
   })
 }
 
-test "a classmate who takes the winner's old name gains nothing" {
+test "a classmate who takes the winner's old name gains nothing" with test_tabs {
   play(() => {
     ms_okafor = class_that_ann_won()
     bo = as_pupil(ms_okafor, "Bo Chen")
@@ -137,5 +139,23 @@ test "the name of a pupil who was in no draw isn't kept" {
     ms_okafor.send(Server.pupils.add("Di Ross"))
     remove(ms_okafor, "Di Ross")
     expect stored_rows("leavers").is_empty()
+  })
+}
+
+test "a rename that races with a removal is either shown or refused" {
+  play(() => {
+    ms_okafor = class_that_ann_won()
+    id = listed(ms_okafor, "Ann Lee").id
+    at_once = [
+      ms_okafor.new_call(Server.pupils.rename(id, Edit.of("Ann Lee", "Ann Park"))),
+      invited("lee", :teacher).new_call(Server.pupils.remove(id)),
+    ]
+
+    simulate(only: [], () => {
+      statuses = tasks.map_index(2, i => at_once[i].send().status())
+      shown = result_of(ms_okafor)?.winner.name
+      expect (statuses == [200, 200] and shown == "Ann Park")
+        or (statuses == [404, 200] and shown == "Ann Lee")
+    })
   })
 }
