@@ -69,6 +69,38 @@ pub proof fn a_draw_goes_to_its_holder(draw: Draw, at: Size, nth: Size) {
   every_ticket_wins_for_its_holder(draw.entries, at, nth)
 }
 
+spec fn are_same_but_for_names(one: [Entry], other: [Entry]) -> Bool {
+  one.size == other.size and every at in 0..one.size {
+    one[at].id == other[at].id and one[at].tickets == other[at].tickets
+  }
+}
+
+pub spec fn Draw.differs_only_in_names(self, other: Draw) -> Bool {
+  @ticket == other.ticket
+    and @drawn_at == other.drawn_at
+    and are_same_but_for_names(@entries, other.entries)
+}
+
+// Whatever anyone is called, even if two swap names, the same child has won.
+pub proof fn names_decide_nothing(one: Draw, other: Draw) {
+  require one.differs_only_in_names(other)
+  claim holder(one.entries, one.ticket) == holder(other.entries, other.ticket)
+  claim one.winner().id == other.winner().id
+
+  at = holder(one.entries, one.ticket)
+  totals_ignore_names(one.entries[..at], other.entries[..at], "")
+  every_ticket_wins_for_its_holder(other.entries, at, one.ticket - total(one.entries[..at]))
+}
+
+pub proof fn totals_ignore_names(one: [Entry], other: [Entry], id: Str) {
+  require are_same_but_for_names(one, other)
+  claim total(one) == total(other) and tickets_of_others(one, id) == tickets_of_others(other, id)
+
+  if one.size > 0 {
+    totals_ignore_names(one[..one.size - 1], other[..one.size - 1], id)
+  }
+}
+
 pub type Obstacle = no_pupils | no_school | too_early | unfinished(List<Day>) | no_tickets
 
 // Returns why this week can't be drawn today, or none if it can.

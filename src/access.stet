@@ -82,6 +82,10 @@ pub fn standing_of(db: State, user: User, id: Str, week: Week, today: time.Date)
   whole_class = db.sheet(week, owner => private_rows.read_as(owner))
   saved = db.draw(week, private_rows.read_as(state.staff_room))
   drawn = saved.map(it => db.with_current_names(it))
+  if saved is some(as_saved) and drawn is some(renamed) {
+    proof standing.reports_ignore_names(renamed, as_saved, id)
+  }
+
   standing.of(whole_class, drawn, id, today) else fail not_in_class(name)
 }
 

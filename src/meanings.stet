@@ -74,6 +74,21 @@ pub spec fn State.shown_winner(self, week: Week) -> Entry? {
   @as_shown((try @saved_draw(week)).winner())
 }
 
+pub spec fn State.shows_the_same_draws(self, was: State) -> Bool {
+  identical(@draws, was.draws) and every week: Week {
+    if was.saved_draw(week) is some(saved) {
+      every entry in saved.entries { @as_shown(entry) == was.as_shown(entry) }
+    }
+  }
+}
+
+pub spec fn State.differs_only_in_name(self, was: State, id: Text, name: PupilName) -> Bool {
+  identical(self, State { ..was, pupils: @pupils })
+    and @pupils.differs_only_at(was.pupils, id)
+    and was.pupils.row(id) is some(pupil)
+    and @pupils.row(id) == Pupil { ..pupil, name }
+}
+
 pub spec fn State.differs_only_in_marks(self, was: State) -> Bool {
   identical(self, State { ..was, marks: @marks })
 }

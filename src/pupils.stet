@@ -57,6 +57,11 @@ export mutation rename(
   id: Text,
   change: Edit<PupilName>,
 ) -> PupilName {
+  claim if (old db).is_sample { fails and identical(db, old db) }
+
+  // It changes that pupil's name, and nothing else.
+  claim if succeeds { db.differs_only_in_name(old db, id, result) }
+
   pupil = access.pupil_to_change(db, staff, id)
   if db.is_sample {
     fail calls.invalid(
@@ -71,6 +76,8 @@ export mutation rename(
 }
 
 export mutation remove(staff: Staff, edit db: State, edit tx: Tx, id: Text) {
+  claim if succeeds { db.shows_the_same_draws(old db) }
+
   withdraw(edit db, edit tx, staff, id)
 }
 
@@ -79,6 +86,9 @@ pub fn withdraw(edit db: State, edit tx: Tx, staff: Staff, id: Str) {
   claim if succeeds {
     staff.role >= Role.teacher.rank and (old db).pupils.row(id) is not none
   }
+
+  // No result changes, and no earlier name comes back.
+  claim if succeeds { db.shows_the_same_draws(old db) }
 
   pupil = access.pupil_to_change(db, staff, id)
   if is_in_a_draw(db, staff, id) { db.leavers.put(id, pupil.name) }

@@ -118,12 +118,23 @@ fn marks_before(today: time.Date, week: Week, whole_week: Marks) -> Marks {
 }
 
 export mutation clear(staff: Staff, edit db: State, edit tx: Tx) {
+  // None of them stays on as a real pupil, who could be renamed.
+  claim if succeeds {
+    every id: Text { db.pupils.row(id) is none }
+  }
+
   access.check_teacher(staff)
   if not db.is_sample {
     fail calls.invalid("The sample class has already been cleared.")
   }
 
-  for id in db.pupils.all().keys() { pupils.withdraw(edit db, edit tx, staff, id) }
+  ids = db.pupils.all().keys()
+  for done, id in ids {
+    invariant every left: Text { db.pupils.row(left) is none or ids[done..].has(left) }
+
+    pupils.withdraw(edit db, edit tx, staff, id)
+  }
+
   db.remove_draws()
   for id in db.leavers.all().keys() { db.leavers.remove(id) }
   for week in db.closed_days.all().keys() { db.closed_days.remove(week) }

@@ -71,6 +71,16 @@ pub spec fn Standing.reports(self, draw: Draw?, pupil_id: Str) -> Bool {
     and if @odds is some(odds) { odds.chance == weight.rounded_chance(odds.tickets, others) }
 }
 
+pub proof fn reports_ignore_names(one: Draw, other: Draw, pupil_id: Str) {
+  require one.differs_only_in_names(other)
+  claim every shown: Standing {
+    shown.reports(one, pupil_id) == shown.reports(other, pupil_id)
+  }
+
+  hat.names_decide_nothing(one, other)
+  hat.totals_ignore_names(one.entries, other.entries, pupil_id)
+}
+
 // Returns none if the pupil wasn't in the class that week.
 pub fn of(sheet: Sheet, draw: Draw?, pupil_id: Str, today: time.Date) -> Standing? {
   claim if result is some(standing) {

@@ -129,7 +129,14 @@ pub fn State.current_name(self, entry: Entry) -> Text {
 
 // The hat isn't sorted again, since its order says who holds each ticket.
 pub fn State.with_current_names(self, draw: Draw) -> Draw {
-  Draw { ..draw, entries: draw.entries.map(entry => Entry { ..entry, name: @current_name(entry) }) }
+  claim result.differs_only_in_names(draw)
+  claim result.entries == draw.entries.map(entry => @as_shown(entry))
+  claim result.winner() == @as_shown(draw.winner())
+
+  entries = draw.entries.map(entry => Entry { ..entry, name: @current_name(entry) })
+  renamed = Draw { ..draw, entries }
+  proof hat.names_decide_nothing(renamed, draw)
+  renamed
 }
 
 // This is the only way to save a draw.
