@@ -20,7 +20,7 @@ No mail is sent. A teacher hands out the slips for choosing a password, so she c
 **Proved** by `stet prove`, for calls that don't panic. The proofs are about the server's functions, so they stop short of sign-in, the JSON and the page. They take Stet's store on trust, and that its random numbers are equally likely.
 
 Tickets:
-- A week's tickets are exactly 60 times the share of days came, out of days present or absent. An excused day gives the same weight as a day with no mark, and a week of them gives full weight.
+- A week's tickets are exactly 60 times the share of days came, out of days present or absent. An excused day gives the same weight as a day with no mark, and no less than an absence, and a week of them gives full weight.
 - A week's register has each pupil who had joined by then, once, with their own marks for that week, less any closed days. No other week's marks or draw come into it, so every Monday starts fresh.
 - Marking a square changes that square alone, marking the rest present fills only blanks, and closing a day touches no mark. Each is accepted just when NOTES.md allows it. No mutation marks anyone present or absent ahead of the day.
 
@@ -31,11 +31,17 @@ The draw:
 - No mutation changes a draw, removes a real class's draw, or turns a real class into the sample.
 - No mutation draws a week before its Friday, and weeks and their days fall on the right dates. Working out today's date in the school's time zone is only tested.
 
+Names:
+- The register, a pupil's week and the list of winners give a past draw's pupils their current names. A leaver has the name that was kept for them, or else the one that they were drawn with.
+- A rename changes that pupil's name and nothing else. Showing a draw under other names changes neither its ticket, nor who holds it, nor anyone's tickets or odds.
+- Removing a pupil changes no draw, and no name that a draw shows. No mutation changes a leaver's kept name, or deletes it except in clearing the sample.
+- No mutation changes a sample pupil's name, and clearing the sample leaves none of its pupils behind.
+
 A pupil's week:
 - It has their own marks, and the tickets and chance that follow from them. Once the week is drawn, those odds come from the saved draw alone. An undrawn week with no school has none.
 - A chance is rounded to the nearest tenth of a percent, except that it's 0% only with no tickets, and 100% only with all of them.
 - The chart is about the day that NOTES.md says. Each of its three figures is what the pupil will be sent once that day is marked so, if nothing else changes. Coming is never worse than being excused, nor that than being absent.
-- A pupil gets the same reply, or the same refusal, from any two classes that agree on what they may know. That's the settings, the closed days, and their own name, first week and marks. Before the draw, it's also their rounded chance now and with one more mark. After it, it's their odds at the draw, the winner's name and whether it's them, so a classmate's later correction or leaving doesn't show. The reply can't hold the hat's total or the size of the class, but a chance hints at both, and can give away a classmate's mark. This covers `pupil_week.mine`, and says nothing of timing.
+- A pupil gets the same reply, or the same refusal, from any two classes that agree on what they may know. That's the settings, the closed days, and their own name, first week and marks. Before the draw, it's also their rounded chance now and with one more mark. After it, it's their odds at the draw, the winner's name as it's now shown, and whether it's them. So the winner's earlier names don't show, and nor does another classmate's name, or any classmate's later correction or leaving. The reply can't hold the hat's total or the size of the class, but a chance hints at both, and can give away a classmate's mark. This covers `pupil_week.mine`, and says nothing of timing.
 
 Roles:
 - Only staff change marks or draw, and only a teacher changes the class list or the settings.
@@ -46,7 +52,7 @@ Roles:
 
 **Only tested:**
 - That a pupil's other replies tell them nothing more, and exactly which fields they're sent.
-- Signing in, how long a slip lasts, names and usernames, what removing a pupil deletes, pointing out a forgotten week, and the order of each list.
+- Signing in, how long a slip lasts, which names are accepted, usernames, what removing a pupil deletes, pointing out a forgotten week, and the order of each list.
 - Two people at once, stale screens, lost replies and crashes. The gate tries each race in only about a dozen orders.
 - Everything that the page shows, including that the draw's screen gives no marks away.
 
@@ -62,7 +68,7 @@ The page uses Stet's look, data table, tabs, menus, dialogs, toasts, combobox an
 ## Putting it online
 Stet's pages are experimental. A server holds one class.
 
-For a hosting service, run `stet release --verify --target x86_64-linux-gnu` and then `stet deploy docker`, which adds a Dockerfile and out/backup. Ship everything in out/, and give it these settings. `stet doc DEPLOY BACKUPS` has the rest. Run `stet accept` whenever a saved type changes.
+For a hosting service, run `stet release --verify --target x86_64-linux-gnu` and then `stet deploy docker`, which adds a Dockerfile and out/backup. Ship everything in out/, and give it these settings. `stet doc DEPLOY BACKUPS` has the rest. Run `stet accept` whenever a saved type changes. Back up before you upgrade, since a release won't open data that has a later one's tables.
 - HOST=0.0.0.0 serves other machines, and PORT is 8080 by default. HOSTS lists the names that people call it by, separated by commas, such as draw.example.com. The server refuses any other, apart from an address or a local name such as localhost.
 - STET_BEHIND_PROXY=https says that a proxy in front of it handles TLS. With no proxy, as on a local network, set it to `none`. Passwords and cookies then travel unencrypted.
 - DATA is the folder that it saves in, which has to be on a disk that lasts. After the first start, set DATA_THERE=1, so that it won't start empty if that disk is missing. Back it up with `out/backup --from FOLDER --to NEW_FOLDER`, and never with cp.
