@@ -3,8 +3,11 @@ import ./weight { from_letters }
 
 // Makes a sheet for the first week of 1970, whose pupils' ids and names are "0", "1" and so on.
 pub fn sheet_of(weeks: [Str], closed_days: List<Day> = []) -> Sheet {
-  lines =
-    List.filled_by(weeks.size, i => Line { id: "{i}", name: "{i}", marks: from_letters(weeks[i]) })
+  lines = List.filled_by(weeks.size, i => {
+    marks = from_letters(weeks[i])
+    Line { id: "{i}", name: "{i}", marks, by_hand: marks }
+  })
+
   Sheet { week: 1, lines, closed_days }
 }
 

@@ -3,8 +3,9 @@ import ./calendar { Day, Week }
 import ./weight
 import ./weight { Mark, Marks }
 
-// `marks` are the ones that count, so a day with no school has none.
-pub data Line { key id: Text, name: Text, marks: Marks }
+// `marks` are the ones that count, and `by_hand` the ones that staff made. They differ on the days
+// that a note excuses. A day with no school has neither.
+pub data Line { key id: Text, name: Text, marks: Marks, by_hand: Marks }
 
 pub data Sheet { week: Week, lines: List<Line>, closed_days: List<Day> }
 
@@ -35,5 +36,20 @@ pub fn counted(saved: Marks, closed_days: [Day]) -> Marks {
 
   var marks = saved
   for day in closed_days { marks[Int(day)] = :unmarked }
+  marks
+}
+
+// Present stays present, since children come back early.
+pub fn with_notes(saved: Marks, covered_days: [Day]) -> Marks {
+  claim every day: Day {
+    is_excused = covered_days.has(day) and saved[Int(day)] is :unmarked | :absent
+    result[Int(day)] == if is_excused { Mark.excused } else { saved[Int(day)] }
+  }
+
+  var marks = saved
+  for day in covered_days {
+    if saved[Int(day)] is not :present { marks[Int(day)] = :excused }
+  }
+
   marks
 }

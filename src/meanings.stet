@@ -16,11 +16,41 @@ pub spec fn State.saved_mark(self, week: Week, id: Text, day: Day) -> Mark {
   marks[Int(day)]
 }
 
-spec fn State.counted_mark(self, week: Week, id: Text, day: Day) -> Mark {
+pub spec fn State.saved_note(self, id: Text, note_id: Text) -> Note? {
+  row = try @notes.row((id, note_id))
+  row.read(private_rows.read_as(row.owner))
+}
+
+// Whether any of that pupil's notes covers that day.
+pub spec fn State.is_covered(self, week: Week, id: Text, day: Day) -> Bool {
+  date = calendar.date_of(week, day)
+  any note_id: Text {
+    @saved_note(id, note_id) is some(note) and note.first <= date <= note.last
+  }
+}
+
+spec fn State.mark_by_hand(self, week: Week, id: Text, day: Day) -> Mark {
   if @is_closed(week, day) { :unmarked } else { @saved_mark(week, id, day) }
 }
 
-// One pupil's five marks. No other pupil's row comes into them, and no other week's.
+spec fn State.counted_mark(self, week: Week, id: Text, day: Day) -> Mark {
+  if @is_closed(week, day) { return :unmarked }
+  mark = @saved_mark(week, id, day)
+  if mark is :unmarked | :absent and @is_covered(week, id, day) { :excused } else { mark }
+}
+
+pub spec fn State.marks_by_hand(self, week: Week, id: Text) -> Marks {
+  [
+    @mark_by_hand(week, id, :monday),
+    @mark_by_hand(week, id, :tuesday),
+    @mark_by_hand(week, id, :wednesday),
+    @mark_by_hand(week, id, :thursday),
+    @mark_by_hand(week, id, :friday),
+  ]
+}
+
+// The five marks that count for one pupil. No other pupil's marks or notes come into them, and no
+// other week's marks.
 pub spec fn State.marks_of(self, week: Week, id: Text) -> Marks {
   [
     @counted_mark(week, id, :monday),
@@ -33,9 +63,12 @@ pub spec fn State.marks_of(self, week: Week, id: Text) -> Marks {
 
 // A line for each of these pupils who had joined by that week.
 pub spec fn State.lines_for(self, pupils: [(Text, Pupil)], week: Week) -> [Line] {
-  pupils
-    .filter(((_, pupil)) => pupil.first_week <= week)
-    .map(((id, pupil)) => Line { id, name: pupil.name, marks: @marks_of(week, id) })
+  pupils.filter(((_, pupil)) => pupil.first_week <= week).map(((id, pupil)) => Line {
+    id,
+    name: pupil.name,
+    marks: @marks_of(week, id),
+    by_hand: @marks_by_hand(week, id),
+  })
 }
 
 pub spec fn State.register(self, week: Week) -> [Line] { @lines_for(@pupils.entries(), week) }
@@ -114,7 +147,7 @@ pub proof fn monday_starts_fresh(db: State, week: Week, id: Text) {
 
 // The two may differ in every draw, and in the marks and closed days of every other week.
 pub proof fn no_week_affects_another(one: State, other: State, week: Week) {
-  require identical(one.pupils, other.pupils)
+  require identical(one.pupils, other.pupils) and identical(one.notes, other.notes)
   require identical(one.closed_days.row(week), other.closed_days.row(week))
   require every id: Text {
     identical(one.marks.row((week, id)), other.marks.row((week, id)))

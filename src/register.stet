@@ -93,13 +93,16 @@ export mutation set_mark(staff: Staff, edit db: State, now: Now, square: Square,
 }
 
 // This fills only the blanks, so it can't undo a mark that the caller's screen hadn't shown yet.
+// A day that a note excuses isn't a blank.
 export mutation mark_rest_present(staff: Staff, edit db: State, now: Now, week: Week, day: Day) {
   claim succeeds == can_mark(old db, week, day, :present, (old db).today(now))
   claim db.differs_only_in_marks(old db)
   claim if succeeds {
     every square: Square {
-      is_filled =
-        square.week == week and square.day == day and (old db).is_in_class(week, square.pupil_id)
+      is_filled = square.week == week
+        and square.day == day
+        and (old db).is_in_class(week, square.pupil_id)
+        and not (old db).is_covered(week, square.pupil_id, day)
       mark_in(db, square)
         == if is_filled { or_present(mark_in(old db, square)) } else { mark_in(old db, square) }
     }
@@ -112,6 +115,7 @@ export mutation mark_rest_present(staff: Staff, edit db: State, now: Now, week: 
       is_filled = square.week == week
         and square.day == day
         and lines[..done].any(it => it.id == square.pupil_id)
+        and not (old db).is_covered(week, square.pupil_id, day)
       mark_in(db, square)
         == if is_filled { or_present(mark_in(old db, square)) } else { mark_in(old db, square) }
     }

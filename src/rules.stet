@@ -8,7 +8,8 @@ pub State is saved_state.Stored {
   staff_role = Role.substitute.rank
 
   fn rules(before: State, after: State, edit tx: saved_state.Tx) {
-    State { classroom, is_sample, pupils, marks, closed_days, draws, slip_makers, leavers } = after
+    State { classroom, is_sample, pupils, marks, closed_days, draws, slip_makers, leavers, notes } =
+      after
     is_staff = tx.role >= Role.substitute.rank
     is_teacher = tx.role >= Role.teacher.rank
 
@@ -28,6 +29,10 @@ pub State is saved_state.Stored {
     kept_register = tx.keeps_rule("only staff take the register or draw", is_staff or same_register)
     proved require kept_register
 
+    same_notes = notes.all_changes(before.notes, (_, _, _) => false)
+    kept_notes = tx.keeps_rule("only a teacher changes the notes", is_teacher or same_notes)
+    proved require kept_notes
+
     // ## Pupils
 
     names_differ = pupils.all_new_values(
@@ -46,15 +51,20 @@ pub State is saved_state.Stored {
     kept_sample = tx.keeps_rule("a sample pupil's name never changes", stays_made_up)
     proved require kept_sample
 
-    // ## Marks
+    // ## Marks and notes
 
     well_filed =
       marks.all_changes(before.marks, ((_, id), _, row) => row is none or row?.owner == id)
     kept_private = tx.keeps_rule("marks are private to their own pupil", well_filed)
     proved require kept_private
 
-    // The remaining rules read marks as their owners, so they depend on that one.
-    if not well_filed { return }
+    for_staff =
+      notes.all_changes(before.notes, (_, _, row) => row is none or row?.owner == staff_room)
+    kept_for_staff = tx.keeps_rule("notes are private to the staff", for_staff)
+    proved require kept_for_staff
+
+    // The remaining rules read marks and notes as their owners, so they depend on those two.
+    if not well_filed or not for_staff { return }
 
     none_early = marks.all_changes(before.marks, ((week, id), old_row, new_row) => {
       reader = private_rows.read_as(id)

@@ -33,6 +33,11 @@ pub data Classroom { name: ClassName, zone: Text }
 
 pub data Pupil { name: PupilName, first_week: Week }
 
+pub type Reason = Text where it.char_count() <= 200, "Keep the reason to 200 characters."
+
+// An absence note. Both dates are included, and the reason may be empty.
+pub data Note { first: time.Date, last: time.Date, reason: Reason }
+
 // A winner is announced by name, so a rule keeps a pupil from being given a classmate's. The index
 // isn't unique, since two such names that were already saved would then stop the server starting.
 pub data PupilIndexes { name: store.Index<Text> }
@@ -68,6 +73,8 @@ pub type State {
   pub slip_makers: store.Table<Text, Text> = store.Table(),
   // By account id, the name that a pupil had when they were removed, if they're in a draw's hat.
   pub leavers: store.Table<Text, PupilName> = store.Table(),
+  // By pupil and the note's own id. Not even that pupil may see one, so its owner is `staff_room`.
+  pub notes: store.Table<(Text, Text), Private<Note>> = store.Table(),
 }
 
 // An owner of private rows that isn't any account's id.
@@ -99,20 +106,43 @@ pub fn State.sheet(self, week: Week, reader_for: fn(Str) -> Reader) -> Sheet {
   claim result.week == week and result.closed_days == (@closed_days.row(week) else [])
   claim is_permutation(result.lines, @register(week))
 
-  closed_days = @closed_days.get(week) else []
   var lines = List<Line>()
   pupils = @pupils.all().to_list()
   for done, (id, pupil) in pupils {
     invariant identical(lines[..], @lines_for(pupils[..done], week))
 
     if pupil.first_week > week { continue }
-    saved = opened(@marks.get((week, id)), reader_for(id))
-    lines.push(Line { id, name: pupil.name, marks: sheet.counted(saved, closed_days) })
+    lines.push(@line(week, id, pupil.name, reader_for(id), reader_for(staff_room)))
   }
 
   prove identical(lines[..], @register(week))
   text_order.sort_by(edit lines, line => line.name)
-  Sheet { week, lines, closed_days }
+  Sheet { week, lines, closed_days: @closed_days.get(week) else [] }
+}
+
+// Notes are laid over the marks as they're read, so that no note ever changes a saved mark.
+pub fn State.line(
+  self,
+  week: Week,
+  id: Str,
+  name: Str,
+  as_pupil: Reader,
+  as_staff: Reader,
+) -> Line {
+  closed_days = @closed_days.get(week) else []
+  saved = opened(@marks.get((week, id)), as_pupil)
+  marks = sheet.with_notes(saved, @covered_days(week, id, as_staff))
+  Line {
+    id,
+    name,
+    marks: sheet.counted(marks, closed_days),
+    by_hand: sheet.counted(saved, closed_days),
+  }
+}
+
+fn State.covered_days(self, week: Week, id: Str, reader: Reader) -> List<Day> {
+  notes = @notes.all().under(id).values().map(row => opened_note(row, reader))
+  Day.all.filter(day => notes.any(note => note.first <= calendar.date_of(week, day) <= note.last))
 }
 
 pub fn State.draw(self, week: Week, reader: Reader) -> Draw? {
@@ -164,6 +194,10 @@ pub fn State.remove_draws(edit self) {
 pub fn opened(row: Private<Marks>?, reader: Reader) -> Marks {
   stored = row else return no_marks
   stored.read(reader) else panic("marks are filed under their own pupil")
+}
+
+pub fn opened_note(row: Private<Note>, reader: Reader) -> Note {
+  row.read(reader) else panic("notes are filed under the staff room")
 }
 
 pub State is store.Tables

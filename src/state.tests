@@ -87,6 +87,39 @@ test "marks are private to their own pupil" {
   expect not is_allowed(:teacher, db => db.marks.put((week, "ann"), Private("bo", no_marks)))
 }
 
+// A note for Ann, for the whole of that week.
+fn excuse_ann(edit db: State, in_week: Week, owner: Str = staff_room) {
+  (first, last) = (calendar.date_of(in_week, :monday), calendar.date_of(in_week, :friday))
+  db.notes.put(("ann", "flu"), Private(owner, Note { first, last, reason: "" }))
+}
+
+test "only a teacher changes the notes, which are private to the staff" {
+  lower = each(Role.pupil, Role.substitute)
+  expect is_allowed(:teacher, db => excuse_ann(edit db, week))
+  expect not is_allowed(lower, db => excuse_ann(edit db, week))
+  expect not is_allowed(:teacher, db => excuse_ann(edit db, week, owner: "ann"))
+
+  var ill = State {}
+  excuse_ann(edit ill, week)
+  expect may_change(:teacher, ill, :monday, db => db.notes.remove(("ann", "flu")))
+  expect not may_change(lower, ill, :monday, db => db.notes.remove(("ann", "flu")))
+  expect not may_change(lower, ill, :monday, db => excuse_ann(edit db, week + 1))
+}
+
+test "a note excuses its pupil's blank and absent school days, and nothing else" {
+  var db = State {}
+  db.pupils.insert("ann", Pupil { name: "Ann", first_week: 0 })
+  db.pupils.insert("anna", Pupil { name: "Anna", first_week: 0 })
+  mark_ann(edit db, "PAE.A")
+  db.closed_days.put(week, [:friday])
+  excuse_ann(edit db, week)
+  lines = db.sheet(week, id => private_rows.read_as(id)).lines
+  expect lines.map(line => line.marks) == ["PEEE.", "....."].map(from_letters)
+  expect lines.map(line => line.by_hand) == ["PAE..", "....."].map(from_letters)
+  expect db.sheet(each(week - 1, week + 1), id => private_rows.read_as(id)).lines[0].marks
+    == no_marks
+}
+
 test "nobody is marked present or absent ahead of the day" {
   expect is_allowed(:teacher, db => mark_ann(edit db, "PAPEE"))
   letters = each("...P.", "....A")
@@ -172,6 +205,14 @@ test "only staff draw a week, and never before its Friday" {
 test "a draw's tickets come from that week's finished register" {
   expect not is_allowed(:teacher, db => draw_for_ann(edit db, week - 1, 60))
   expect not is_allowed(:teacher, db => draw_for_ann(edit db, week - 3, 60))
+}
+
+test "a draw's tickets count the days that a note excuses" {
+  tickets = each(48, 60)
+  expect (tickets == 60) == is_allowed(:teacher, db => {
+    excuse_ann(edit db, week - 1)
+    draw_for_ann(edit db, week - 1, tickets)
+  })
 }
 
 test "a week that had no school isn't drawn" {
