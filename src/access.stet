@@ -12,7 +12,7 @@ import ../share/sheet { Sheet }
 import ../share/weight { Marks }
 import ./standing
 import ./standing { Standing }
-import ./state { Pupil, State }
+import ./state { Pupil, Reason, State }
 
 // ## For staff
 
@@ -48,6 +48,22 @@ pub fn marks(db: State, _staff: Staff, week: Week, pupil_id: Str) -> Marks {
   if week < pupil.first_week { fail not_in_class(pupil.name) }
 
   state.opened(db.marks.get((week, pupil_id)), private_rows.read_as(pupil_id))
+}
+
+// A pupil's marks as they count, once notes and closed days are laid over them.
+pub fn squares(db: State, _staff: Staff, week: Week, pupil_id: Str) -> Marks {
+  (as_pupil, as_staff) = (private_rows.read_as(pupil_id), private_rows.read_as(state.staff_room))
+  db.line(week, pupil_id, "", as_pupil, as_staff).marks
+}
+
+// Only a teacher is given the reason.
+pub data ShownNote { id: Text, pupil_id: Text, first: time.Date, last: time.Date, reason: Reason? }
+
+pub fn note(db: State, staff: Staff, pupil_id: Str, id: Str) -> ShownNote? {
+  saved =
+    state.opened_note(try db.notes.get((pupil_id, id)), private_rows.read_as(state.staff_room))
+  reason = if staff.role >= Role.teacher.rank { some(saved.reason) } else { none }
+  ShownNote { id, pupil_id, first: saved.first, last: saved.last, reason }
 }
 
 pub fn draw(db: State, _staff: Staff, week: Week) -> Draw? {

@@ -40,6 +40,7 @@ const not_for_pupils = """
 const not_for_substitutes = """
   /_calls/* except /_calls/account/* /_calls/session /_calls/sign_out /_calls/classroom/settings
   /_calls/classroom/zones /_calls/register/* /_calls/draws/* /_calls/pupil_week/*
+  /_calls/absences/*
   """
 
 // This is called for each of two pupils, on one server.

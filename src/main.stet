@@ -22,10 +22,12 @@ import ./routes
 import ./slips
 import ./state { database }
 
-// Only these functions can look inside a pupil's marks or a draw.
+// Only these functions can look inside a pupil's marks, a note or a draw.
 claim never uses private_rows.read_as except [
   access.sheet,
   access.marks,
+  access.squares,
+  access.note,
   access.draw,
   access.standing_of,
   access.winners,

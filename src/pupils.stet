@@ -81,7 +81,7 @@ export mutation remove(staff: Staff, edit db: State, edit tx: Tx, id: Text) {
   withdraw(edit db, edit tx, staff, id)
 }
 
-// Deletes a pupil, their account and their marks. Their name is kept only if a draw shows it.
+// Deletes a pupil, their account, marks and notes. Their name is kept only if a draw shows it.
 pub fn withdraw(edit db: State, edit tx: Tx, staff: Staff, id: Str) {
   claim if succeeds {
     staff.role >= Role.teacher.rank and (old db).pupils.row(id) is not none
@@ -95,6 +95,7 @@ pub fn withdraw(edit db: State, edit tx: Tx, staff: Staff, id: Str) {
   members.remove_account(edit tx, id, members.as_staff(staff), database)
   db.pupils.remove(id)
   db.slip_makers.remove(id)
+  _ = db.notes.remove_range(:under(id))
   for key in db.marks.all().keys() {
     if key.1 == id { db.marks.remove(key) }
   }

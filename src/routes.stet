@@ -1,10 +1,12 @@
 // The server's routes.
 import server/backend
 import server/http
+import ./absences
 import ./account
 import ./classroom
 import ./colleagues
 import ./draws
+import ./notes
 import ./pupil_week
 import ./pupils
 import ./register
@@ -19,10 +21,12 @@ pub fn config() -> http.Config {
 
 // A file's add_routes serves its queries and mutations.
 pub fn add(edit router: backend.Router) {
+  absences.add_routes(edit router)
   account.add_routes(edit router)
   classroom.add_routes(edit router)
   colleagues.add_routes(edit router)
   draws.add_routes(edit router)
+  notes.add_routes(edit router)
   pupil_week.add_routes(edit router)
   pupils.add_routes(edit router)
   register.add_routes(edit router)

@@ -92,7 +92,7 @@ view SampleSection(status: sample.Status) {
   action clear() {
     skip if running
 
-    detail = "Its pupils, marks and draws will be deleted."
+    detail = "Its pupils, marks, notes and draws will be deleted."
     if await dialog.confirm(
       "Clear the sample class?",
       detail: detail,

@@ -55,8 +55,7 @@ view PupilMenu(pupil: ListedPupil, can_rename: Bool, on.slip) {
   action remove() {
     skip if running
 
-    detail =
-      "Their account and marks will be deleted. Weeks that have been drawn keep their result."
+    detail = "Their account, marks and notes will be deleted. Weeks that have been drawn keep their result."
     if await dialog.confirm(
       "Remove {pupil.name}?",
       detail: detail,

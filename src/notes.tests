@@ -1,0 +1,257 @@
+// The ticket's cases, through the server. Every figure here was worked out by hand.
+import calls { Edit, ExportCall }
+import tasks
+import server/scenarios { TestClient, anonymous, kill, start, stored_rows }
+import ../share/weight { from_letters }
+import ./absences
+import ./classroom { class_of }
+import ./colleagues { invited }
+import ./draws { drawing, result_of }
+import ./main { play }
+import ./pupil_week
+import ./pupils { as_pupil, listed }
+import ./register { all_marks, first_week, mark_week, skip_days }
+import ./sample
+import ./standing { Forecast, Odds, Standing }
+
+with scenarios
+
+pub fn march(day: Int) -> time.Date {
+  calendar.date_of(first_week, :monday).plus_days(day - 1) else panic("not a date")
+}
+
+// Dates are days of March 2027, and may run past either end of it.
+pub fn dates(first: Int, last: Int, reason: Reason = "") -> Details {
+  Details { first: march(first), last: march(last), reason }
+}
+
+pub fn recording(staff: TestClient, name: Str, details: Details) -> ExportCall<List<Week>> {
+  Server.notes.record(listed(staff, name).id, details)
+}
+
+pub fn excuse(staff: TestClient, name: Str, details: Details) -> List<Week> {
+  staff.send(recording(staff, name, details))
+}
+
+pub fn notes_of(staff: TestClient) -> List<ShownNote> {
+  staff.send(Server.absences.all_notes()).map(it => it.note)
+}
+
+// Ann has these marks, up to today. Bo and Cy have come every day.
+pub fn class_with_ann(letters: Str) -> TestClient {
+  ms_okafor = class_of(["Ann", "Bo", "Cy"])
+  skip_days(letters.size - 1)
+  (anns, others) = (letters.pad_end(5), "P".repeat(letters.size).pad_end(5))
+  mark_week(ms_okafor, [("Ann", anns), ("Bo", others), ("Cy", others)])
+  ms_okafor
+}
+
+fn week_of(staff: TestClient, name: Str, week: Week = first_week) -> Standing {
+  staff.send(Server.pupil_week.of_pupil(listed(staff, name).id, week)).standing
+}
+
+fn ann_has(
+  staff: TestClient,
+  letters: Str,
+  tickets: Int,
+  chance: Int,
+  week: Week = first_week,
+) -> Bool {
+  own = week_of(staff, "Ann", week: week)
+  own.marks == from_letters(letters)
+    and all_marks(staff, week: week)[0] == own.marks
+    and own.odds == Odds { tickets, chance }
+}
+
+test "a note excuses absent and blank days, and the chart moves past it" {
+  play(() => {
+    ms_okafor = class_with_ann("PAA")
+    expect ann_has(ms_okafor, "PAA..", 20, 143)
+    expect excuse(ms_okafor, "Ann", dates(1, 4, reason: "Influenza")).is_empty()
+    expect ann_has(ms_okafor, "PEEE.", 60, 333)
+    expect week_of(ms_okafor, "Ann").forecast == Forecast {
+      day: :friday,
+      if_present: Odds { tickets: 60, chance: 333 },
+      if_excused: Odds { tickets: 60, chance: 333 },
+      if_absent: Odds { tickets: 30, chance: 200 },
+    }
+  })
+}
+
+test "notes overlap, and a day's own mark counts again once none covers it" {
+  play(() => {
+    ms_okafor = class_with_ann("PAA")
+    (before, marks) = (week_of(ms_okafor, "Ann"), stored_rows("marks"))
+    _ = excuse(ms_okafor, "Ann", dates(1, 4))
+    _ = excuse(ms_okafor, "Ann", dates(3, 5))
+    _ = ms_okafor.send(Server.notes.withdraw(Seen.of(notes_of(ms_okafor)[0])))
+    expect ann_has(ms_okafor, "PAEEE", 30, 200)
+    _ = ms_okafor.send(Server.notes.change(Seen.of(notes_of(ms_okafor)[0]), dates(4, 5)))
+    expect ann_has(ms_okafor, "PAAEE", 20, 143)
+    _ = ms_okafor.send(Server.notes.withdraw(Seen.of(notes_of(ms_okafor)[0])))
+    expect week_of(ms_okafor, "Ann") == before and stored_rows("marks") == marks
+  })
+}
+
+test "a long note holds up no draw, and marking the rest present leaves it alone" {
+  play(() => {
+    ms_okafor = class_of(["Ann", "Bo", "Cy"])
+    _ = excuse(ms_okafor, "Ann", dates(1, 24))
+    for week in first_week..first_week + 3 {
+      for day in calendar.Day.all {
+        ms_okafor.send(Server.register.mark_rest_present(week, day))
+        if day is not :friday { skip_days(1) }
+      }
+
+      ms_okafor.send(drawing(ms_okafor, week: week))
+      expect result_of(ms_okafor, week: week) is not none
+      expect ann_has(ms_okafor, "EEEEE", 60, 333, week: week)
+      skip_days(3)
+    }
+
+    fourth = first_week + 3
+    skip_days(4)
+    ms_okafor.send(Server.register.set_closed(fourth, :monday, true))
+    mark_week(ms_okafor, [("Ann", ".PAAP"), ("Bo", ".PPPP"), ("Cy", ".PPPP")], week: fourth)
+    expect ann_has(ms_okafor, ".PEAP", 40, 250, week: fourth)
+  })
+}
+
+test "in a drawn week a note changes the squares alone, and the teacher is told" {
+  play(() => {
+    ms_okafor = class_with_ann("PAAAA")
+    ms_okafor.send(drawing(ms_okafor))
+    drawn = result_of(ms_okafor)
+    skip_days(3)
+    mark_week(ms_okafor, [("Ann", "A...."), ("Bo", "P...."), ("Cy", "P....")], week: first_week + 1)
+    expect ann_has(ms_okafor, "A....", 0, 0, week: first_week + 1)
+
+    expect excuse(ms_okafor, "Ann", dates(2, 9)) == [first_week]
+    expect ann_has(ms_okafor, "PEEEE", 12, 91) and result_of(ms_okafor) == drawn
+    expect ann_has(ms_okafor, "EE...", 60, 333, week: first_week + 1)
+  })
+}
+
+test "a drawn week is only named if one of its squares changes" {
+  play(() => {
+    ms_okafor = class_with_ann("PAAAA")
+    ms_okafor.send(drawing(ms_okafor))
+    expect excuse(ms_okafor, "Bo", dates(6, 9)).is_empty()
+    expect excuse(ms_okafor, "Cy", dates(4, 5)).is_empty()  // He came.
+    expect excuse(ms_okafor, "Ann", dates(2, 3)) == [first_week]
+    for (details, weeks) in [(dates(1, 3, reason: "Flu"), 0), (dates(1, 4), 1), (dates(1, 2), 1)] {
+      anns = notes_of(ms_okafor)[2]  // It has ended, so it's listed last.
+      expect ms_okafor.send(Server.notes.change(Seen.of(anns), details)).size == weeks
+    }
+
+    expect excuse(ms_okafor, "Ann", dates(2, 2)).is_empty()  // Her other note covers it.
+  })
+}
+
+test "a note may run from Monday of the pupil's first week to 365 days after today" {
+  play(() => {
+    ms_okafor = class_of(["Ann"])
+    expect "{march(366)}" == "2028-02-29"
+    _ = excuse(ms_okafor, "Ann", dates(6, 7, reason: "é".repeat(200)))
+    expect all_marks(ms_okafor) == [from_letters(".....")]
+    expect all_marks(ms_okafor, week: first_week + 1) == [from_letters(".....")]
+    _ = excuse(ms_okafor, "Ann", dates(1, 366))
+    expect notes_of(ms_okafor).size == 2
+    expect all_marks(ms_okafor, week: first_week + 2) fails e
+      and e.message.contains("too far ahead")
+  })
+}
+
+test "other dates are refused, whether a note is recorded or changed" {
+  (details, message) = each(
+    (dates(1, 367), "A note can't end more than 365 days after today."),
+    (dates(0, 1), "A note can't start before March 1, 2027, the Monday of Ann's first week."),
+    (dates(4, 3), "A note can't end before it starts."),
+  )
+  play(() => {
+    ms_okafor = class_of(["Ann"])
+    _ = excuse(ms_okafor, "Ann", dates(2, 2))
+    saved = notes_of(ms_okafor)
+    expect excuse(ms_okafor, "Ann", details) fails e and e.message == message
+    expect ms_okafor.send(Server.notes.change(Seen.of(saved[0]), details)) fails e
+      and e.message == message
+    expect notes_of(ms_okafor) == saved
+  })
+}
+
+test "a note that someone else has changed or withdrawn isn't changed or withdrawn again" {
+  is_withdrawn = each(false, true)
+  play(() => {
+    (ms_okafor, kim) = (class_of(["Ann"]), invited("kim", :teacher))
+    _ = excuse(ms_okafor, "Ann", dates(1, 4))
+    seen = Seen.of(notes_of(ms_okafor)[0])
+    _ = kim.send(
+      if is_withdrawn {
+        Server.notes.withdraw(seen)
+      } else {
+        Server.notes.change(seen, dates(1, 4, reason: "Flu"))
+      }
+    )
+
+    kims = notes_of(kim)
+    for late in [Server.notes.change(seen, dates(1, 5)), Server.notes.withdraw(seen)] {
+      expect ms_okafor.send(late) fails e
+        and e.message.contains(if is_withdrawn { "been withdrawn" } else { "has changed" })
+    }
+
+    expect notes_of(kim) == kims
+  })
+}
+
+test "notes that haven't ended are listed by their start, and then the others by their end" {
+  play(() => {
+    ms_okafor = class_of(["Zoe", "Émile", "bo"])
+    for (name, first, last) in [
+      ("Zoe", 1, 2), ("Zoe", 8, 10), ("Zoe", 2, 9), ("Émile", 8, 30), ("Émile", 5, 9),
+      ("bo", 20, 21), ("bo", 8, 12), ("bo", 3, 4), ("Zoe", 1, 11),
+    ] {
+      _ = excuse(ms_okafor, name, dates(first, last))
+    }
+
+    skip_days(9)
+    expect ms_okafor.send(Server.absences.all_notes()).map(it => {
+      "{it.name} {it.note.first.day}-{it.note.last.day}{if it.has_ended { " ended" } else { "" }}"
+    })
+      == [
+        "Zoe 1-11", "bo 8-12", "Émile 8-30", "Zoe 8-10", "bo 20-21", "Émile 5-9 ended",
+        "Zoe 2-9 ended", "bo 3-4 ended", "Zoe 1-2 ended",
+      ]
+  })
+}
+
+test "a note follows a rename and a restart, and goes when its pupil is removed" {
+  play(() => {
+    ms_okafor = class_with_ann("PAA")
+    _ = excuse(ms_okafor, "Ann", dates(1, 4, reason: "Influenza"))
+    _ = excuse(ms_okafor, "Ann", dates(8, 9))
+    _ = excuse(ms_okafor, "Bo", dates(5, 5))
+    id = listed(ms_okafor, "Ann").id
+    _ = ms_okafor.send(Server.pupils.rename(id, Edit.of("Ann", "Zoe")))
+    kill()
+    start([])
+    expect ms_okafor.send(Server.absences.all_notes()).map(it => it.name) == ["Zoe", "Bo", "Zoe"]
+    expect week_of(ms_okafor, "Zoe").odds?.tickets == 60
+
+    ms_okafor.send(Server.pupils.remove(id))
+    ms_okafor.send(Server.pupils.add("Zoe"))
+    expect ms_okafor.send(Server.absences.all_notes()).map(it => it.name) == ["Bo"]
+    expect stored_rows("notes").size == 1
+      and week_of(ms_okafor, "Zoe").marks == from_letters(".....")
+    expect ms_okafor.send(Server.notes.record(id, dates(1, 4))) fails e and e.kind is :not_found
+  })
+}
+
+test "clearing the sample deletes its notes" {
+  play(() => {
+    ms_okafor = class_of([])
+    ms_okafor.send(Server.sample.load())
+    _ = excuse(ms_okafor, "Dev Patel", dates(1, 4))
+    ms_okafor.send(Server.sample.clear())
+    expect stored_rows("notes").is_empty()
+  })
+}
