@@ -1,6 +1,9 @@
 // What the Absences page lists.
+import time
 import extra/text_order
 import server/backend { Now, Staff }
+import ../share/calendar
+import ../share/calendar { Day }
 import ./access
 import ./notes { ShownNote }
 import ./state { State }
@@ -26,4 +29,29 @@ export query all_notes(staff: Staff, db: State, now: Now) -> List<ListedNote> {
   })
 
   listed
+}
+
+pub data AbsentDay { date: time.Date, pupil_id: Text, name: Text }
+
+// Every day that still counts as absent in an undrawn week, by date and then name.
+export query absent_days(staff: Staff, db: State) -> List<AbsentDay> {
+  (first_week, _) = db.marks.all().limit(1).keys().first() else return []
+  (last_week, _) = db.marks.all().reversed().limit(1).keys().first() else return []
+  var found = List<AbsentDay>()
+  for week in first_week..=last_week {
+    if db.draws.has(week) { continue }
+    lines = access.sheet(db, staff, week).lines
+    for day in Day.all {
+      for line in lines {
+        if line.mark_on(day) is not :absent { continue }
+        found.push(AbsentDay {
+          date: calendar.date_of(week, day),
+          pupil_id: line.id,
+          name: line.name,
+        })
+      }
+    }
+  }
+
+  found
 }

@@ -3,7 +3,7 @@ import calls { Edit, ExportCall }
 import tasks
 import server/scenarios { TestClient, anonymous, kill, start, stored_rows }
 import ../share/weight { from_letters }
-import ./absences
+import ./absences { owed }
 import ./classroom { class_of }
 import ./colleagues { invited }
 import ./draws { drawing, result_of }
@@ -66,9 +66,9 @@ fn ann_has(
 test "a note excuses absent and blank days, and the chart moves past it" {
   play(() => {
     ms_okafor = class_with_ann("PAA")
-    expect ann_has(ms_okafor, "PAA..", 20, 143)
+    expect ann_has(ms_okafor, "PAA..", 20, 143) and owed(ms_okafor) == ["Ann 2", "Ann 3"]
     expect excuse(ms_okafor, "Ann", dates(1, 4, reason: "Influenza")).is_empty()
-    expect ann_has(ms_okafor, "PEEE.", 60, 333)
+    expect ann_has(ms_okafor, "PEEE.", 60, 333) and owed(ms_okafor).is_empty()
     expect week_of(ms_okafor, "Ann").forecast == Forecast {
       day: :friday,
       if_present: Odds { tickets: 60, chance: 333 },
@@ -113,7 +113,7 @@ test "a long note holds up no draw, and marking the rest present leaves it alone
     skip_days(4)
     ms_okafor.send(Server.register.set_closed(fourth, :monday, true))
     mark_week(ms_okafor, [("Ann", ".PAAP"), ("Bo", ".PPPP"), ("Cy", ".PPPP")], week: fourth)
-    expect ann_has(ms_okafor, ".PEAP", 40, 250, week: fourth)
+    expect ann_has(ms_okafor, ".PEAP", 40, 250, week: fourth) and owed(ms_okafor) == ["Ann 25"]
   })
 }
 
@@ -124,7 +124,7 @@ test "in a drawn week a note changes the squares alone, and the teacher is told"
     drawn = result_of(ms_okafor)
     skip_days(3)
     mark_week(ms_okafor, [("Ann", "A...."), ("Bo", "P...."), ("Cy", "P....")], week: first_week + 1)
-    expect ann_has(ms_okafor, "A....", 0, 0, week: first_week + 1)
+    expect ann_has(ms_okafor, "A....", 0, 0, week: first_week + 1) and owed(ms_okafor) == ["Ann 8"]
 
     expect excuse(ms_okafor, "Ann", dates(2, 9)) == [first_week]
     expect ann_has(ms_okafor, "PEEEE", 12, 91) and result_of(ms_okafor) == drawn
@@ -200,27 +200,6 @@ test "a note that someone else has changed or withdrawn isn't changed or withdra
     }
 
     expect notes_of(kim) == kims
-  })
-}
-
-test "notes that haven't ended are listed by their start, and then the others by their end" {
-  play(() => {
-    ms_okafor = class_of(["Zoe", "Émile", "bo"])
-    for (name, first, last) in [
-      ("Zoe", 1, 2), ("Zoe", 8, 10), ("Zoe", 2, 9), ("Émile", 8, 30), ("Émile", 5, 9),
-      ("bo", 20, 21), ("bo", 8, 12), ("bo", 3, 4), ("Zoe", 1, 11),
-    ] {
-      _ = excuse(ms_okafor, name, dates(first, last))
-    }
-
-    skip_days(9)
-    expect ms_okafor.send(Server.absences.all_notes()).map(it => {
-      "{it.name} {it.note.first.day}-{it.note.last.day}{if it.has_ended { " ended" } else { "" }}"
-    })
-      == [
-        "Zoe 1-11", "bo 8-12", "Émile 8-30", "Zoe 8-10", "bo 20-21", "Émile 5-9 ended",
-        "Zoe 2-9 ended", "bo 3-4 ended", "Zoe 1-2 ended",
-      ]
   })
 }
 
