@@ -1,4 +1,4 @@
-import calls { Edit, ExportCall }
+import calls { Edit, ExportCall, Seen }
 import server/access_test { Customer }
 import server/scenarios { Reply, TestClient, anonymous }
 import server/two_worlds
@@ -7,6 +7,7 @@ import ./classroom { class_of }
 import ./colleagues { colleague_id, invited }
 import ./draws { drawing, friday_class }
 import ./main { play }
+import ./notes { ShownNote, class_with_ann, dates, excuse, notes_of, recording }
 import ./pupils { PupilName, as_pupil, listed }
 import ./register { mark_week, skip_days, square }
 import ./sample
@@ -49,6 +50,7 @@ fn set_up_users(name: Str) -> Customer {
   ms_okafor.send(Server.pupils.add("{name}\nnew {name}"))
   (substitute, leaver) = (invited("sub-{name}"), invited("left-{name}", :teacher))
   pupil = as_pupil(ms_okafor, name)
+  _ = excuse(ms_okafor, name, dates(8, 9, reason: "{name}'s reason"))
   _ = ms_okafor.send(Server.pupils.new_slip(listed(ms_okafor, "new {name}").id, false))
   Customer {
     people: [pupil],
@@ -171,6 +173,46 @@ test "a pupil can't tell the size of the class" with scenarios {
     }
 
     try_staff_calls(outsiders, guess)
+  })
+}
+
+test "a pupil can't tell a note from days that were excused by hand" with scenarios {
+  set_time_limit(5m)
+  two_worlds.run(play, worlds => {
+    ms_okafor = class_with_ann("PAA")
+    outsiders = [as_pupil(ms_okafor, "Ann"), as_pupil(ms_okafor, "Bo"), anonymous()]
+    (thursday, guess) = (square(ms_okafor, "Ann", :thursday), drawing(ms_okafor))
+    _ = worlds.secretly_either(
+      owner: ms_okafor,
+      outsiders: outsiders,
+      () => ms_okafor.post_call(recording(ms_okafor, "Ann", dates(1, 4, reason: "Influenza"))),
+      () => {
+        mark_week(ms_okafor, [("Ann", ".EE..")])
+        ms_okafor.post_call(Server.register.set_mark(thursday, :excused))
+      },
+    )
+
+    try_staff_calls(outsiders, guess)
+  })
+}
+
+test "a substitute can't tell a note's reason, or whether it has one" with scenarios {
+  set_time_limit(5m)
+  two_worlds.run(play, worlds => {
+    ms_okafor = class_with_ann("PAAAA")
+    lee = invited("lee")
+    _ = worlds.secretly_either(
+      owner: ms_okafor,
+      outsiders: [lee],
+      () => ms_okafor.post_call(recording(ms_okafor, "Ann", dates(1, 4, reason: "Influenza"))),
+      () => ms_okafor.post_call(recording(ms_okafor, "Ann", dates(1, 4))),
+    )
+
+    guess = Seen.of(ShownNote { ..notes_of(lee)[0], reason: "Influenza" })
+    expect lee.send(Server.notes.withdraw(guess)) fails _
+    expect lee.send(Server.sample.load()) fails _
+    expect lee.send(Server.sample.clear()) fails _
+    lee.send(drawing(lee))
   })
 }
 

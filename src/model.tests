@@ -4,9 +4,11 @@ import calls
 import server/scenarios { TestClient, kill, start }
 import ../share/calendar { Day }
 import ../share/weight { Mark }
+import ./absences
 import ./classroom { class_of }
 import ./draws { drawing }
 import ./main { play }
+import ./notes { dates, march, notes_of }
 import ./pupil_week
 import ./pupils { as_pupil, listed }
 import ./register { Square, first_week, skip_days }
@@ -16,6 +18,8 @@ type Name = ann | bo | cy  // The steps know each child by the name that they jo
 type NewName = al | ann | bo | cy | zoe
 type Offset = Int where -1 <= it <= 2  // in weeks from the current one
 type Days = Int where 1 <= it <= 4
+type Start = Int where -12 <= it <= 6  // in days from today
+type Length = Int where 0 <= it <= 12  // A note of no days ends before it starts.
 
 type Step =
   | join_or_leave(Name)
@@ -23,6 +27,9 @@ type Step =
   | mark(Name, Offset, Day, Mark)
   | fill(Offset, Day)
   | close(Offset, Day, Bool)
+  | record_note(Name, Start, Length)
+  | change_note(u8, Start, Length)
+  | withdraw_note(u8)
   | draw(Offset)
   | finish_and_draw(Offset)
   | wait(Days)
@@ -32,6 +39,7 @@ type Steps = List<Step> where it.size <= 12
 
 data Child { id: Text, client: TestClient, first_week: Int }
 data Drawn { tickets: List<(Text, Int)>, winner_id: Text }
+data Letter { child: Name, first: Int, last: Int, reason: Text }  // No two have the same reason.
 
 // Day 0 is the scene's first Monday.
 type Model {
@@ -41,6 +49,8 @@ type Model {
   marks: Map<(Text, Int, Day), Mark> = Map(),
   closed: Map<(Int, Day), Bool> = Map(),
   draws: Map<Int, Drawn> = Map(),
+  letters: List<Letter> = [],  // the absence notes
+  letter_count: Int = 0,
 }
 
 fn Model.week(self, offset: Int) -> Int { first_week + @today / 7 + offset }
@@ -61,12 +71,25 @@ fn Model.called(self, id: Str) -> Text { @names.get(id) else panic("never in the
 
 fn Model.child(self, name: Name) -> Child { @children.get(name) else panic("not in the class") }
 
-fn Model.marks_of(self, name: Name, week: Int) -> List<Mark> {
+fn Model.marks_by_hand(self, name: Name, week: Int) -> List<Mark> {
   Day.all.map(day => if @is_closed(week, day) {
     Mark.unmarked
   } else {
     @marks.get((@child(name).id, week, day)) else :unmarked
   })
+}
+
+fn Model.marks_of(self, name: Name, week: Int) -> List<Mark> {
+  var marks = @marks_by_hand(name, week)
+  for letter in @letters {
+    for number in letter.first..=letter.last {
+      day = Day.all.get(number % 7) else continue
+      if letter.child != name or first_week + number / 7 != week { continue }
+      if marks[Int(day)] != :present and not @is_closed(week, day) { marks[Int(day)] = :excused }
+    }
+  }
+
+  marks
 }
 
 fn Model.hat(self, week: Int) -> List<(Text, Int)> {
@@ -113,6 +136,7 @@ fn Model.take_step(edit self, staff: TestClient, step: Step) {
   match step {
     :join_or_leave(name) => if @children.swap_remove(name) is some(child) {
       staff.send(Server.pupils.remove(child.id))
+      @letters.retain(letter => letter.child != name)
     } else if @children.any((_, other) => @called(other.id) == name.name) {
       expect not is_accepted(staff, Server.pupils.add(name.name))
     } else {
@@ -141,6 +165,17 @@ fn Model.take_step(edit self, staff: TestClient, step: Step) {
         == (offset <= 1)
       if offset <= 1 { @closed[(@week(offset), day)] = is_closed }
     }
+    :record_note(name, from, length) => if @children.has(name) {
+      @write_note(staff, name, none, some((from, length)))
+    }
+    :change_note(nth, from, length) => if not @letters.is_empty() {
+      letter = copy @letters[Int(nth) % @letters.size]
+      @write_note(staff, letter.child, letter.reason, some((from, length)))
+    }
+    :withdraw_note(nth) => if not @letters.is_empty() {
+      letter = copy @letters[Int(nth) % @letters.size]
+      @write_note(staff, letter.child, letter.reason, none)
+    }
     :draw(offset) => @draw(staff, @week(min(offset, 1)))
     :finish_and_draw(offset) => {
       for day in Day.all { @fill(staff, @week(offset), day) }
@@ -156,6 +191,37 @@ fn Model.take_step(edit self, staff: TestClient, step: Step) {
       start([])
     }
   }
+}
+
+// Puts a note with this span, if any, in place of the one with this reason, if any.
+fn Model.write_note(edit self, staff: TestClient, name: Name, replaced: Text?, span: (Int, Int)?) {
+  @letter_count += 1
+  (from, length) = span else (0, 1)
+  letter = Letter {
+    child: name,
+    first: @today + from,
+    last: @today + from + length - 1,
+    reason: "Note {@letter_count}",
+  }
+
+  details = dates(letter.first + 1, letter.last + 1, reason: letter.reason)
+  call = match notes_of(staff).first_where(it => it.reason == replaced) {
+    none => Server.notes.record(@child(name).id, details)
+    some(saved) if span is none => Server.notes.withdraw(calls.Seen.of(saved))
+    some(saved) => Server.notes.change(calls.Seen.of(saved), details)
+  }
+
+  is_early = letter.first < (@child(name).first_week - first_week) * 7
+  if span is not none and (is_early or length == 0) {
+    expect not is_accepted(staff, call)
+    return
+  }
+
+  was = copy self
+  @letters.retain(it => it.reason != replaced)
+  if span is not none { @letters.push(letter) }
+  expect staff.send(call).map(week => Int(week))
+    == @draws.keys().sorted().filter(week => @marks_of(name, week) != was.marks_of(name, week))
 }
 
 fn Model.fill(edit self, staff: TestClient, week: Int, day: Day) {
@@ -195,6 +261,7 @@ fn Model.compare(self, staff: TestClient, week: Int) {
     child = @child(name)
     own = child.client.send(Server.pupil_week.mine(week)).standing
     expect own.marks[..] == @marks_of(name, week) and own.marks == shown.sheet.lines[at].marks
+    expect shown.sheet.lines[at].by_hand[..] == @marks_by_hand(name, week)
     has_no_hat = drawn is none and Day.all.all(day => @is_closed(week, day))
     expect own.odds
       == if has_no_hat { none } else { odds_in(drawn?.tickets else @hat(week), child.id) }
@@ -213,6 +280,36 @@ fn Model.compare_winners(self) {
   }
 }
 
+fn Model.compare_absences(self, staff: TestClient) {
+  var owed = List<(Text, Text)>()
+  for number in 0..=@today {
+    (week, day) = (first_week + number / 7, Day.all.get(number % 7) else continue)
+    for name in @class(week) {
+      if @draws.has(week) or @marks_of(name, week)[Int(day)] != :absent { continue }
+      owed.push(("{march(number + 1)}", @called(@child(name).id)))
+    }
+  }
+
+  expect staff.send(Server.absences.absent_days()).map(it => ("{it.date}", it.name)) == owed
+
+  // Two of one child's notes may tie, so the order is compared apart from which note is which.
+  shown = staff.send(Server.absences.all_notes())
+  expect shown
+      .map(it => "{it.name} {it.note.first} {it.note.last} {it.note.reason else ""}")
+      .sorted()
+    == @letters
+      .map(it => {
+        "{@called(@child(it.child).id)} {march(it.first + 1)} {march(it.last + 1)} {it.reason}"
+      })
+      .sorted()
+  places = shown.map(it => {
+    letter = @letters.first_where(own => own.reason == it.note.reason) else panic("not recorded")
+    if letter.last < @today { (1, -letter.last, it.name) } else { (0, letter.first, it.name) }
+  })
+
+  expect places == places.sorted()
+}
+
 // Ann and Bo join on Monday, and the steps begin on Friday. Returns how many weeks were drawn.
 fn compare_with_model(steps: [Step]) -> Size {
   var model = Model { today: 0 }
@@ -225,6 +322,7 @@ fn compare_with_model(steps: [Step]) -> Size {
     model.take_step(staff, step)
     for offset in -1..=1 { model.compare(staff, model.week(offset)) }
     model.compare_winners()
+    model.compare_absences(staff)
   }
 
   model.draws.size
@@ -251,6 +349,37 @@ test "it agrees as pupils are renamed and removed between draws" (changes: Chang
     }
   }
 
+  play(() => { expect compare_with_model(steps) >= 1 })
+}
+
+type Overlap =
+  | record(Name, Start, Length)
+  | change(u8, Start, Length)
+  | withdraw(u8)
+  | mark(Name, Day, Mark)
+  | close(Day)
+
+type Overlaps = List<Overlap> where it.size <= 10
+
+// Few lists of steps lay one note over another, or over a drawn week, so these do little else.
+test "it agrees as notes come and go over a drawn week and an open one" (overlaps: Overlaps)
+    with scenarios {
+  set_time_limit(5m)
+  var steps: List<Step> = [
+    :mark(:ann, 0, :thursday, :absent), :finish_and_draw(0), :wait(3), :wait(2),
+    :mark(:ann, 0, :monday, :absent), :record_note(:ann, -6, 7),
+  ]
+  for overlap in overlaps {
+    steps.push(match overlap {
+      :record(name, from, length) => :record_note(name, from, length)
+      :change(nth, from, length) => :change_note(nth, from, length)
+      :withdraw(nth) => :withdraw_note(nth)
+      :mark(name, day, mark) => :mark(name, 0, day, mark)
+      :close(day) => :close(-1, day, true)
+    })
+  }
+
+  steps.extend([:wait(2), :finish_and_draw(0)])
   play(() => { expect compare_with_model(steps) >= 1 })
 }
 

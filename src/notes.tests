@@ -234,3 +234,96 @@ test "clearing the sample deletes its notes" {
     expect stored_rows("notes").is_empty()
   })
 }
+
+test "only a teacher keeps notes or is sent a reason, and only staff list them" {
+  play(() => {
+    ms_okafor = class_with_ann("PAA")
+    _ = excuse(ms_okafor, "Ann", dates(1, 4, reason: "Influenza"))
+    (lee, ann, saved) = (invited("lee"), as_pupil(ms_okafor, "Ann"), notes_of(ms_okafor))
+    expect saved[0].reason == "Influenza"
+      and notes_of(lee) == [ShownNote { ..saved[0], reason: none }]
+
+    // A right guess at the reason is refused in the same words as a wrong one.
+    for seen in [Seen.of(saved[0]), Seen.of(notes_of(lee)[0])] {
+      for call in [
+        recording(ms_okafor, "Bo", dates(1, 4)),
+        Server.notes.change(seen, dates(1, 5)),
+        Server.notes.withdraw(seen),
+      ] {
+        expect lee.send(call) fails e and e.message == "Only a teacher can do that."
+        expect ann.send(call) fails e and e.kind is :forbidden
+        expect anonymous().send(call) fails e and e.kind is :signed_out
+      }
+    }
+
+    expect notes_of(ms_okafor) == saved
+    expect notes_of(ann) fails e and e.kind is :forbidden
+    expect owed(ann) fails e and e.kind is :forbidden
+    expect notes_of(anonymous()) fails e and e.kind is :signed_out
+    expect owed(anonymous()) fails e and e.kind is :signed_out
+  })
+}
+
+test "the server itself refuses a reason of 201 characters" {
+  (length, count) = each((200, 1), (201, 0))
+  play(() => {
+    ms_okafor = class_of(["Ann"])
+    call = ms_okafor.new_call(recording(ms_okafor, "Ann", dates(1, 4, reason: "REASON")))
+    reply = ms_okafor.post("/_calls/notes/record", call.body.replace("REASON", "x".repeat(length)))
+    expect notes_of(ms_okafor).size == count
+    expect reply.contains("Keep the reason to 200 characters.") == (count == 0)
+  })
+}
+
+test "of two teachers who change a note at once, just one is heard" {
+  play(() => {
+    (ms_okafor, kim) = (class_of(["Ann"]), invited("kim", :teacher))
+    _ = excuse(ms_okafor, "Ann", dates(1, 1))
+    seen = Seen.of(notes_of(ms_okafor)[0])
+    at_once = [
+      ms_okafor.new_call(Server.notes.change(seen, dates(1, 2))),
+      kim.new_call(Server.notes.change(seen, dates(1, 3))),
+      kim.new_call(Server.notes.withdraw(seen)),
+    ]
+
+    simulate(only: [], () => {
+      were_heard = tasks.map_index(3, i => at_once[i].send().status() == 200)
+      expect were_heard.count(it => it) == 1
+      left = ["EE...", "EEE..", "....."][were_heard.find(true) else panic("none was heard")]
+      expect all_marks(kim) == [from_letters(left)]
+    })
+  })
+}
+
+test "a note that races a draw is in its hat, or else the teacher is told that it came too late" {
+  play(() => {
+    (ms_okafor, lee) = (class_with_ann("PAAAA"), invited("lee"))
+    at_once = [
+      ms_okafor.new_call(recording(ms_okafor, "Ann", dates(2, 5))),
+      lee.new_call(drawing(lee)),
+    ]
+
+    simulate(only: [], () => {
+      replies = tasks.map_index(2, i => at_once[i].send())
+      was_late = replies[1].status() == 200
+      expect replies[0].status() == 200 and replies[0].contains("{first_week}") == was_late
+      lee.send(drawing(lee))
+      expect result_of(lee)?.entries[0].tickets == if was_late { 12 } else { 60 }
+    })
+  })
+}
+
+test "a note that races its pupil's removal isn't left behind" {
+  play(() => {
+    (ms_okafor, kim) = (class_of(["Ann"]), invited("kim", :teacher))
+    at_once = [
+      ms_okafor.new_call(recording(ms_okafor, "Ann", dates(2, 5))),
+      kim.new_call(Server.pupils.remove(listed(kim, "Ann").id)),
+    ]
+
+    simulate(only: [], () => {
+      expect tasks.map_index(2, i => at_once[i].send().status())[1] == 200
+      expect stored_rows("notes").is_empty()
+    })
+  })
+}
