@@ -1,4 +1,5 @@
 // What the Absences page lists.
+import fields
 import time
 import extra/text_order
 import server/backend { Now, Staff }
@@ -9,6 +10,8 @@ import ./notes { ShownNote }
 import ./state { State }
 
 pub data ListedNote { name: Text, note: ShownNote, has_ended: Bool }
+
+pub ListedNote is fields.Fields
 
 // Those that haven't ended, earliest start first, and then the others, latest end first.
 export query all_notes(staff: Staff, db: State, now: Now) -> List<ListedNote> {
@@ -32,6 +35,8 @@ export query all_notes(staff: Staff, db: State, now: Now) -> List<ListedNote> {
 }
 
 pub data AbsentDay { date: time.Date, pupil_id: Text, name: Text }
+
+pub AbsentDay is fields.Fields
 
 // Every day that still counts as absent in an undrawn week, by date and then name.
 export query absent_days(staff: Staff, db: State) -> List<AbsentDay> {

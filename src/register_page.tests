@@ -90,7 +90,7 @@ test "a substitute takes the register, and isn't offered the class list" {
   play(() => {
     ms_okafor = class_of(["Ann", "Bo"])
     (hers, lees) = (ms_okafor.open_tab("/"), invited("lee").open_tab("/"))
-    expect lees.texts(css(".masthead nav a")) == ["Register", "Winners", "Rules"]
+    expect lees.texts(css(".masthead nav a")) == ["Register", "Absences", "Winners", "Rules"]
     lees.click("Mark everyone present")
     expect becomes_true(10s, () => headline(hers) == "Everyone came on Monday")
     lees.visit("/class")

@@ -2,6 +2,7 @@
 import calls { CallError }
 import site
 import ./layout { Layout, Masthead }
+import ./absences_screen
 import ./account_screen
 import ./class_screen
 import ./draw_screen

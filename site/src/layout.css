@@ -33,4 +33,10 @@ nav a[aria-current] { font-weight: 700; box-shadow: inset 0 -3px var(--foregroun
   nav, .account { gap: 0.7rem }
 }
 
+/* Staff have more sections, which still fit on one line of a phone. */
+@media (width < 28rem) {
+  .bar:has(nav > :nth-child(4)) { column-gap: 0.5rem; font-size: 0.82rem }
+  .bar:has(nav > :nth-child(4)) :is(nav, .account) { gap: 2.5vw }
+}
+
 @media print { .masthead { display: none } }

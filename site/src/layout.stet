@@ -32,6 +32,10 @@ pub view MemberLayout(children: view()) in Layout {
         <SectionLink section="week">"My week"</SectionLink>
       } else {
         <SectionLink section="register">"Register"</SectionLink>
+        // The class watches the draw's screen.
+        if router.segments().get(1) != "draw" {
+          <SectionLink section="absences">"Absences"</SectionLink>
+        }
       }
       <SectionLink section="winners">"Winners"</SectionLink>
       <SectionLink section="rules">"Rules"</SectionLink>

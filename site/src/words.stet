@@ -1,5 +1,6 @@
 // Figures as the screens write them.
 import locale
+import time
 import ../../share/calendar
 import ../../share/calendar { Day, Week }
 import ../../share/weight { Chance }
@@ -20,6 +21,17 @@ pub fn share(part: Int, whole: Int) -> F64 {
 
 pub fn short_date(week: Week, day: Day) -> Text {
   locale.date(calendar.date_of(week, day), :month_and_day)
+}
+
+pub fn date_span(first: time.Date, last: time.Date) -> Text {
+  if first == last { return locale.date(last) }
+  start = if first.year == last.year {
+    locale.date(first, :month_and_day)
+  } else {
+    locale.date(first)
+  }
+
+  "{start} to {locale.date(last)}"
 }
 
 pub fn week_title(week: Week) -> Text { "Week of {locale.date(calendar.date_of(week, :monday))}" }
