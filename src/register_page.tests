@@ -4,7 +4,10 @@ import server/scenarios { becomes_true, wait }
 import ../share/weight { from_letters }
 import ./classroom { class_of }
 import ./colleagues { invited }
+import ./draws { drawing }
 import ./main { play }
+import ./notes { class_with_ann, dates, excuse }
+import ./pupils { as_pupil }
 import ./register { all_marks, first_week, mark_week, skip_days }
 
 with scenarios, test_tabs
@@ -104,5 +107,96 @@ test "a week from before the class began has an empty register" {
     expect headline(tab) == "Nobody is on this week's register"
     tab.visit("/register?week=9999-12-31")
     expect headline(tab) == "That week is too far ahead."
+  })
+}
+
+test "the register shows which days a note excuses, and the marks underneath" {
+  play(() => {
+    ms_okafor = class_with_ann("PAA")
+    mark_week(ms_okafor, [("Bo", "...E.")])
+    _ = excuse(ms_okafor, "Ann", dates(1, 4))
+    tab = ms_okafor.open_tab("/register")
+    over_absence = "Marked absent, but excused by a note"
+    expect tab.is_visible(
+      role(
+        :img,
+        "Mon Present, Tue {over_absence}, Wed {over_absence}, Thu Excused by a note, Fri Not marked",
+      )
+    )
+    expect tab.is_visible(
+      role(:img, "Mon Present, Tue Present, Wed Present, Thu Excused, Fri Not marked")
+    )
+    expect tab.count(css("td .over-absence")) == 2
+    expect tab.texts(css(".legend li"))[4..] == ["Excused by a note", over_absence]
+    expect tab.texts(css(".tickets")) == ["60", "60", "60"]
+    expect tab.texts(css(".tally")) == ["3 came", "2 came", "2 came", "1 to mark", "3 to mark"]
+
+    tab.resize(390, 800)
+    expect tab.texts(css("tr:first-child .by-note")) == ["Excused by a note"]
+    expect tab.attribute("Ann: Absent", "aria-pressed") == "true"
+    tab.click("Ann: Present")
+    expect tab.count(css(".by-note")) == 0 and headline(tab) == "Everyone came on Wednesday"
+  })
+}
+
+test "a day ahead that a note excuses can also be excused by hand, and that taken back" {
+  play(() => {
+    ms_okafor = class_of(["Ann"])
+    _ = excuse(ms_okafor, "Ann", dates(8, 8))
+    tab = ms_okafor.open_tab("/register?week=2027-03-08")
+    expect tab.attribute("Ann: Excused", "aria-pressed") == "false"
+      and tab.count(css(".by-note")) == 1
+    tab.click("Ann: Excused")
+    wait(1s)
+    expect tab.attribute("Ann: Excused", "aria-pressed") == "true"
+      and tab.count(css(".by-note")) == 0
+    tab.click("Ann: Excused")
+    expect tab.count(css(".by-note")) == 1
+  })
+}
+
+test "an undrawn week counts its own absent days beside the way to the draw" {
+  play(() => {
+    ms_okafor = class_with_ann("PAA")
+    tab = ms_okafor.open_tab("/register")
+    expect tab.texts(css(".draw-panel a")) == ["2 days still absent"]
+    tab.click("Week after")
+    expect tab.count(css(".still-absent")) == 0
+
+    skip_days(2)
+    mark_week(ms_okafor, [("Ann", "...AP"), ("Bo", "...PA"), ("Cy", "...PP")])
+    _ = excuse(ms_okafor, "Ann", dates(2, 4))
+    tab.visit("/register")
+    expect tab.texts(css(".actions a")) == ["Go to the draw", "1 day still absent"]
+    tab.click("1 day still absent")
+    expect tab.texts(css("#owed .name")) == ["Bo"]
+
+    ms_okafor.send(drawing(ms_okafor))
+    tab.visit("/register")
+    expect tab.count(css(".still-absent")) == 0
+  })
+}
+
+test "on a phone, that count's link lands on the list, below the notes" {
+  play(() => {
+    ms_okafor = class_with_ann("PAAAA")
+    for day in 8..20 { _ = excuse(ms_okafor, "Bo", dates(day, day)) }
+    tab = ms_okafor.open_tab("/register")
+    tab.resize(390, 800)
+    tab.click("4 days still absent")
+    expect 0.0 <= tab.bounding_box(css("#owed h2")).y < 700.0
+  })
+}
+
+test "a pupil sees an ordinary excused square, and only the Rules page speaks of notes" {
+  play(() => {
+    ms_okafor = class_with_ann("PAA")
+    _ = excuse(ms_okafor, "Ann", dates(1, 4, reason: "Influenza"))
+    tab = as_pupil(ms_okafor, "Ann").open_tab("/week")
+    expect tab.count(css(".days .square.excused")) == 3 and tab.count(css(".over-absence")) == 0
+    expect not tab.screen().contains("note") and not tab.received_text().contains("Influenza")
+    expect tab.is_visible("Coming on Friday keeps your chance at 33.3%")
+    tab.click("Rules")
+    expect tab.has_text(css("main"), "Once your teacher records an absence note")
   })
 }

@@ -1,14 +1,16 @@
 // What the register says about its week's draw.
 import locale
 import ../../share/calendar
-import ../../share/calendar { Week }
+import ../../share/calendar { Day, Week }
 import ../../share/hat
 import ../../share/hat { Entry }
+import ../../share/sheet { Sheet }
 import ../../src/register { Outcome, Register }
 import ./words
 
 pub view DrawPanel(register: Register) {
   live entries = hat.entries(register.sheet)
+  live obstacle = hat.obstacle(register.sheet, register.today)
   live monday = calendar.date_of(register.sheet.week, :monday)
 
   <section class="draw-panel">
@@ -21,14 +23,26 @@ pub view DrawPanel(register: Register) {
       <h2>"{words.ticket_count(hat.total(@entries))} in the hat"</h2>
       <HatChart entries={@entries} outcome={none}/>
       <p class="note">
-        if hat.obstacle(register.sheet, register.today) is some(obstacle) {
+        if @obstacle is some(obstacle) {
           "{obstacle.message()}"
         } else {
           "The register is finished. The draw's screen shows nobody's marks, so you can put it up for the class."
         }
       </p>
+      // Once the week can be drawn, this is beside the button that leads there.
+      if @obstacle is not none { <StillAbsent sheet={register.sheet}/> }
     }
   </section>
+}
+
+pub view StillAbsent(sheet: Sheet) {
+  live count = Day.all.sum(day => sheet.count(day, :absent))
+
+  if @count > 0 {
+    <a class="still-absent" href="/absences#owed">
+      "{@count.with_noun("day", "days")} still absent"
+    </a>
+  }
 }
 
 fn account_of(outcome: Outcome) -> Text {

@@ -19,6 +19,14 @@ view RulesScreen() at "/rules" in MemberLayout {
       </p>
     </section>
     <section>
+      <h2>"One note covers an illness"</h2>
+      <p>
+        "Once your teacher records an absence note, every school day that you miss from its first date to its last is excused, and a day on which you come still counts as present."
+      </p>
+    </section>
+  </div>
+  <div class="halves">
+    <section>
       <h2>"The result is final"</h2>
       <p>
         "A week is drawn once. Marks can be corrected afterward, but the winner stays the winner."

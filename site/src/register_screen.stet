@@ -7,7 +7,7 @@ import ../../share/hat
 import ../../share/sheet { Sheet }
 import ../../share/weight { Mark }
 import ../../src/register { Register }
-import ./draw_panel { DrawPanel, ForgottenWeek }
+import ./draw_panel { DrawPanel, ForgottenWeek, StillAbsent }
 import ./layout { MemberLayout }
 import ./register_table { RegisterTable }
 import ./squares { Legend }
@@ -69,7 +69,10 @@ view RegisterWeek(register: Register) {
         <DrawPanel register={register}/>
         <section>
           <h2>"Reading the table"</h2>
-          <Legend/>
+          <Legend has_notes={true}/>
+          <p class="note">
+            "A note excuses each day in it that's blank or marked absent. The buttons still show the day's own mark, which counts again if the note is withdrawn."
+          </p>
           <p class="note">
             "Tickets are 60 times the share of days that a pupil came, out of the days they could have come. Excused days aren't counted. Choose a name to see that pupil's own page."
           </p>
@@ -125,6 +128,7 @@ view DayActions(sheet: Sheet, day: Day, has_come: Bool, can_draw: Bool) {
       <a class="button primary" href="/register/draw/{calendar.date_of(sheet.week, :monday)}">
         "Go to the draw"
       </a>
+      <StillAbsent sheet={sheet}/>
     } else if @is_closed {
       <p class="note">"This day doesn't count for anyone."</p>
     } else if not has_come {

@@ -8,6 +8,7 @@
 
 .name { color: inherit; text-decoration: none; white-space: normal }
 .name:hover { text-decoration: underline }
+.by-note { display: block; color: var(--excused-ink); font-size: 0.72rem; line-height: 1.1 }
 .chance { display: inline-flex; align-items: center; gap: 0.5rem }
 .track { width: 3.5rem; height: 0.55rem }
 .track > span { display: block; height: 100%; background: var(--foreground); print-color-adjust: exact }

@@ -4,14 +4,15 @@ import extra/data_table
 import ../../share/calendar
 import ../../share/calendar { Day }
 import ../../share/hat
+import ../../share/sheet { Line }
 import ../../share/weight
 import ../../share/weight { Chance, Mark, Marks }
 import ../../src/register { Register, Square }
-import ./squares { Strip }
+import ./squares { Strip, under_note }
 import ./words
 
 // A pupil who joined after the draw has no tickets or chance.
-data Row { id: Text, name: Text, marks: Marks, tickets: Int?, chance: Chance? }
+data Row { id: Text, name: Text, marks: Marks, by_hand: Marks, tickets: Int?, chance: Chance? }
 
 Row is fields.Fields
 
@@ -21,7 +22,8 @@ fn rows_of(register: Register) -> List<Row> {
   register.sheet.lines.map(line => {
     entry = entries.first_where(it => it.id == line.id)
     chance = entry.map(it => hat.chance_of(entries, it))
-    Row { id: line.id, name: line.name, marks: line.marks, tickets: entry?.tickets, chance }
+    Line { id, name, marks, by_hand } = line
+    Row { id, name, marks, by_hand, tickets: entry?.tickets, chance }
   })
 }
 
@@ -46,14 +48,20 @@ pub view RegisterTable(register: Register, day: Day) {
   <data_table.Table table={@table} label="Register" class="register" cards={false}>
     view cell(row, field) {
       match field {
-        "name" => <a
-          class="name"
-          href="/register/pupils/{row.id}?week={calendar.date_of(@sheet.week, :monday)}"
-        >
-          {row.name}
-        </a>
+        "name" => {
+          <a
+            class="name"
+            href="/register/pupils/{row.id}?week={calendar.date_of(@sheet.week, :monday)}"
+          >
+            {row.name}
+          </a>
+          // A phone has no room for the week's squares, so this says it for the chosen day.
+          if under_note(row.marks, row.by_hand, day) is not none {
+            <span class="by-note">"Excused by a note"</span>
+          }
+        }
         "mark" => <MarkButtons register={register} row={row} day={day}/>
-        "week" => <Strip marks={row.marks} closed_days={@sheet.closed_days}/>
+        "week" => <Strip marks={row.marks} closed_days={@sheet.closed_days} by_hand={row.by_hand}/>
         "tickets" => <span class="tickets">
           if row.tickets is some(tickets) { "{tickets}" } else { "–" }
           if row.is_corrected() { "*" }
@@ -74,11 +82,12 @@ view ChanceBar(chance: Chance, best: Int) {
   </span>
 }
 
-// A press shows at once, and goes back with a notice if it isn't saved.
+// These show the mark that staff made, even under a note. A press shows at once, and goes back with
+// a notice if it isn't saved.
 view MarkButtons(register: Register, row: Row, day: Day) {
   live week = register.sheet.week
   live square = Square { pupil_id: row.id, week: @week, day }
-  live chosen = Server.register.set_mark.pending_for(@square)?.mark else row.marks[Int(day)]
+  live chosen = Server.register.set_mark.pending_for(@square)?.mark else row.by_hand[Int(day)]
   live has_come = calendar.has_come(@week, day, register.today)
 
   fn press(mark: Mark) {

@@ -3,6 +3,7 @@
 .present { background: var(--present); color: var(--background) }
 .absent { background: var(--absent); color: var(--background) }
 .excused { background: var(--hatching); color: var(--excused-ink) }
+.over-absence { background: linear-gradient(to bottom left, var(--absent) 27%, transparent 0), var(--hatching); box-shadow: inset 0 0 0 1px var(--absent) }
 .unmarked { border: 1px dashed var(--input) }
 .closed { border: 0; background: linear-gradient(to top right, transparent calc(50% - 1px), var(--input) 50%, transparent calc(50% + 1px)), var(--faint) }
 
