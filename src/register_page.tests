@@ -4,7 +4,7 @@ import server/scenarios { becomes_true, wait }
 import ../share/weight { from_letters }
 import ./classroom { class_of }
 import ./colleagues { invited }
-import ./draws { drawing }
+import ./draws { drawing, friday_class }
 import ./main { play }
 import ./notes { class_with_ann, dates, excuse }
 import ./pupils { as_pupil }
@@ -198,5 +198,21 @@ test "a pupil sees an ordinary excused square, and only the Rules page speaks of
     expect tab.is_visible("Coming on Friday keeps your chance at 33.3%")
     tab.click("Rules")
     expect tab.has_text(css("main"), "Once your teacher records an absence note")
+  })
+}
+
+test "on a phone, a drawn week names its winner above the list, with no scrolling" {
+  play(() => {
+    name = "Wolfeschlegelsteinhausen Bergerdorff Jr."
+    ms_okafor = friday_class([("Ann", "AAAAA"), (name, "PPPPP")])
+    tab = ms_okafor.open_tab("/register")
+    tab.resize(390, 800)
+    expect tab.count(css("main .deck")) == 0
+    ms_okafor.send(drawing(ms_okafor))
+    tab.reload()
+    expect tab.texts(css("main .deck")) == ["{name} won the draw."]
+    (line, list) = (tab.bounding_box(css("main .deck")), tab.bounding_box(css("table")))
+    expect 0.0 < line.y and line.y + line.height <= list.y < 800.0
+    expect not tab.overflows_horizontally(css("html"))
   })
 }

@@ -258,3 +258,24 @@ test "a week with no school offers no chance, until a day is reopened" {
     expect becomes_true(10s, () => headline(tab) == "Your chance in Friday's draw is 25%")
   })
 }
+
+// These marks give the longest sentences under the headline and under the squares.
+test "at 1280 by 800, the headline, the squares and the chart's three bars are all in view" {
+  set_time_limit(2m)
+  (letters, is_preview) = (each("PAE..", "EEE..", "AAA..", "PP..."), each(false, true))
+  play(() => {
+    ms_okafor = wednesday_class()
+    name = "Maximiliana Wolfeschlegelsteinhausen Jr."
+    ms_okafor.send(Server.pupils.add(name))
+    mark_week(ms_okafor, [(name, letters)])
+    tab = if is_preview {
+      ms_okafor.open_tab("/register/pupils/{listed(ms_okafor, name).id}")
+    } else {
+      as_pupil(ms_okafor, name).open_tab("/week")
+    }
+
+    tab.resize(1280, 800)
+    boxes = tab.bounding_boxes(css("h1, .days .square, .forecast .bar"))
+    expect boxes.size == 9 and boxes.all(box => 0.0 <= box.y and box.y + box.height <= 800.0)
+  })
+}

@@ -1,4 +1,4 @@
-.days { display: grid; grid-template-columns: repeat(5, minmax(0, 1fr)); gap: clamp(0.75rem, 2.5vw, 2rem); margin: 0; padding: 0; list-style: none; --square: min(100%, 8.5rem); --sign: 42%; --stroke: 2 }
+.days { display: grid; grid-template-columns: repeat(5, minmax(0, 1fr)); gap: clamp(0.75rem, 2.5vw, 2rem); margin: 0; padding: 0; list-style: none; --square: min(100%, var(--day-square, 8.5rem)); --sign: 42%; --stroke: 2 }
 li { display: grid; align-content: start; margin: 0 }
 .date { margin-bottom: 0.5rem; font-size: 0.9rem }
 .date span { color: var(--muted-foreground); font-size: 0.8rem; white-space: nowrap }

@@ -13,6 +13,13 @@
 .actions { flex-wrap: nowrap; min-height: 2.5rem }
 .actions button { flex: none }
 
+.winner b { color: var(--present); overflow-wrap: anywhere }
+
+/* With room for two columns, the draw's panel names the winner beside the list. */
+@media (width >= 60rem) {
+  .winner { display: none }
+}
+
 @media (width < 40rem) {
   .date { display: none }
   .tally { font-size: 0.68rem }

@@ -37,6 +37,9 @@ view RegisterWeek(register: Register) {
       today={register.today}
     />
     <h1>{headline(@sheet, @day, @has_come)}</h1>
+    if register.outcome is some(outcome) and not @sheet.lines.is_empty() {
+      <p class="deck winner"><b>{outcome.winner.name}</b> " won the draw."</p>
+    }
   </div>
   if register.forgotten_week is some(week) and week != @sheet.week { <ForgottenWeek week={week}/> }
   if @sheet.lines.is_empty() {

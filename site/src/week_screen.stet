@@ -29,7 +29,7 @@ view PreviewScreen(id: Text, week: time.Date? = none) at "/register/pupils/{id}"
   live shown = await Server.pupil_week.of_pupil(id, week.map(calendar.week_of))
 
   <title>"{@shown.name}'s week"</title>
-  <p class="alert">
+  <p class="alert preview">
     <span>
       "This is the page that {@shown.name} sees. " <a href="/register">"Back to the register"</a>
     </span>
@@ -40,33 +40,35 @@ view PreviewScreen(id: Text, week: time.Date? = none) at "/register/pupils/{id}"
 view Story(shown: PupilWeek, address: Href) {
   live standing = shown.standing
 
-  <div class="lead" class.winner={@standing.verdict?.is_mine == true}>
-    <WeekNav
-      address={address}
-      label={shown.name}
-      week={@standing.week}
-      today={shown.today}
-      first_week={shown.first_week}
-    />
-    <h1>{headline(@standing)}</h1>
-    <p class="deck">{deck(@standing)}</p>
-  </div>
-  <DaySquares standing={@standing} today={shown.today}/>
-  <div class="halves">
-    if @standing.odds is some(odds) {
-      if @standing.forecast is some(forecast) {
-        <ForecastChart now={odds} forecast={forecast} week={@standing.week} today={shown.today}/>
+  <div class="story">
+    <div class="lead" class.winner={@standing.verdict?.is_mine == true}>
+      <WeekNav
+        address={address}
+        label={shown.name}
+        week={@standing.week}
+        today={shown.today}
+        first_week={shown.first_week}
+      />
+      <h1>{headline(@standing)}</h1>
+      <p class="deck">{deck(@standing)}</p>
+    </div>
+    <DaySquares standing={@standing} today={shown.today}/>
+    <div class="halves">
+      if @standing.odds is some(odds) {
+        if @standing.forecast is some(forecast) {
+          <ForecastChart now={odds} forecast={forecast} week={@standing.week} today={shown.today}/>
+        }
+        <section class="held-tickets">
+          <h2>
+            "You {if @standing.verdict is none { "hold" } else { "held" }} {odds.tickets} of {full_weight} tickets"
+          </h2>
+          <TicketGrid tickets={odds.tickets}/>
+          <p class="note">{working(@standing, odds)}</p>
+        </section>
+        if odds.chance > 0 { <HundredDraws chance={odds.chance}/> }
       }
-      <section class="held-tickets">
-        <h2>
-          "You {if @standing.verdict is none { "hold" } else { "held" }} {odds.tickets} of {full_weight} tickets"
-        </h2>
-        <TicketGrid tickets={odds.tickets}/>
-        <p class="note">{working(@standing, odds)}</p>
-      </section>
-      if odds.chance > 0 { <HundredDraws chance={odds.chance}/> }
-    }
-    if @standing.forecast is none { <FreshStart/> }
+      if @standing.forecast is none { <FreshStart/> }
+    </div>
   </div>
 }
 
