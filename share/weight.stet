@@ -71,6 +71,15 @@ pub proof fn excused_days_cost_nothing(marks: Marks, day: Day) {
   claim tickets([Mark.excused; 5]) == full_weight
 }
 
+// The same, for any number of absent or unmarked days at once.
+pub proof fn excusing_never_hurts(was: Marks, now: Marks) {
+  require every day: Day {
+    now[Int(day)] == was[Int(day)] or (now[Int(day)] == :excused and was[Int(day)] != :present)
+  }
+
+  claim tickets(now) >= tickets(was)
+}
+
 pub proof fn coming_never_hurts(marks: Marks, day: Day) {
   claim tickets(with_mark(marks, day, :present)) >= tickets(marks)
   claim tickets(with_mark(marks, day, :present)) >= tickets(with_mark(marks, day, :excused))

@@ -5,6 +5,7 @@ import extra/text_order
 import server/backend { Now, Staff }
 import ../share/calendar
 import ../share/calendar { Day }
+import ../share/roles { Role }
 import ./access
 import ./notes { ShownNote }
 import ./state { State }
@@ -15,6 +16,10 @@ pub ListedNote is fields.Fields
 
 // Those that haven't ended, earliest start first, and then the others, latest end first.
 export query all_notes(staff: Staff, db: State, now: Now) -> List<ListedNote> {
+  claim if succeeds and staff.role < Role.teacher.rank {
+    every listed in result { listed.note.reason is none }
+  }
+
   today = db.today(now)
   var listed = db.notes.all().keys().filter_map(((pupil_id, id)) => {
     note = try access.note(db, staff, pupil_id, id)

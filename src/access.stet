@@ -60,6 +60,8 @@ pub fn squares(db: State, _staff: Staff, week: Week, pupil_id: Str) -> Marks {
 pub data ShownNote { id: Text, pupil_id: Text, first: time.Date, last: time.Date, reason: Reason? }
 
 pub fn note(db: State, staff: Staff, pupil_id: Str, id: Str) -> ShownNote? {
+  claim if staff.role < Role.teacher.rank { result?.reason is none }
+
   saved =
     state.opened_note(try db.notes.get((pupil_id, id)), private_rows.read_as(state.staff_room))
   reason = if staff.role >= Role.teacher.rank { some(saved.reason) } else { none }

@@ -126,6 +126,23 @@ pub spec fn State.differs_only_in_marks(self, was: State) -> Bool {
   identical(self, State { ..was, marks: @marks })
 }
 
+pub spec fn State.differs_only_in_notes(self, was: State) -> Bool {
+  identical(self, State { ..was, notes: @notes })
+}
+
+// That note is now this one, or is gone, and nothing else has changed.
+pub spec fn State.differs_only_in_note(
+  self,
+  was: State,
+  id: Text,
+  note_id: Text,
+  note: Note?,
+) -> Bool {
+  @differs_only_in_notes(was)
+    and @notes.differs_only_at(was.notes, (id, note_id))
+    and @saved_note(id, note_id) == note
+}
+
 pub spec fn State.differs_only_in_draws(self, was: State) -> Bool {
   identical(self, State { ..was, draws: @draws })
 }
@@ -134,12 +151,26 @@ pub spec fn State.differs_only_in_closed_days(self, was: State) -> Bool {
   identical(self, State { ..was, closed_days: @closed_days })
 }
 
+// A day stays covered if each of the pupil's notes is still there, and no shorter.
+pub proof fn more_notes_cover_more(db: State, was: State, week: Week, id: Text, day: Day) {
+  require every note_id: Text {
+    if was.saved_note(id, note_id) is some(earlier) {
+      db.saved_note(id, note_id) is some(note)
+        and note.first <= earlier.first
+        and earlier.last <= note.last
+    }
+  }
+
+  claim if was.is_covered(week, id, day) { db.is_covered(week, id, day) }
+}
+
 pub proof fn each_pupil_has_one_line(db: State, week: Week, id: Text) {
   claim db.register(week).count(line => line.id == id) == Int(db.is_in_class(week, id))
   claim every line in db.register(week) { line.id != id or line.marks == db.marks_of(week, id) }
 }
 
 // Whatever happened in other weeks, a pupil who has no marks in this one has full weight.
+// That's so with or without notes.
 pub proof fn monday_starts_fresh(db: State, week: Week, id: Text) {
   require db.marks.row((week, id)) is none
   claim weight.tickets(db.marks_of(week, id)) == 60
@@ -154,6 +185,11 @@ pub proof fn no_week_affects_another(one: State, other: State, week: Week) {
   }
 
   claim one.register(week) == other.register(week)
+
+  prove every id: Text {
+    one.marks_of(week, id) == other.marks_of(week, id)
+      and one.marks_by_hand(week, id) == other.marks_by_hand(week, id)
+  }
 }
 
 pub proof fn the_hat_follows_the_register(db: State, sheet: Sheet) {

@@ -51,6 +51,7 @@ pub fn a_forecast_comes_true(
 proof fn a_mark_is_one_pupils(db: State, was: State, square: Square, mark: Mark) {
   require register.has_one_new_mark(db, was, square, mark)
   require not was.is_closed(square.week, square.day)
+  require not was.is_covered(square.week, square.pupil_id, square.day)
 
   spec week = square.week
   spec id = square.pupil_id

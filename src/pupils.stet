@@ -90,6 +90,17 @@ pub fn withdraw(edit db: State, edit tx: Tx, staff: Staff, id: Str) {
   // No result changes, and no earlier name comes back.
   claim if succeeds { db.shows_the_same_draws(old db) }
 
+  // Their notes go, and nobody else's.
+  claim if succeeds {
+    every key: (Text, Text) {
+      if key.0 == id {
+        db.notes.row(key) is none
+      } else {
+        identical(db.notes.row(key), (old db).notes.row(key))
+      }
+    }
+  }
+
   pupil = access.pupil_to_change(db, staff, id)
   if is_in_a_draw(db, staff, id) { db.leavers.put(id, pupil.name) }
   members.remove_account(edit tx, id, members.as_staff(staff), database)

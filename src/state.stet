@@ -129,6 +129,9 @@ pub fn State.line(
   as_pupil: Reader,
   as_staff: Reader,
 ) -> Line {
+  claim result.id == id and result.name == name
+  claim result.marks == @marks_of(week, id) and result.by_hand == @marks_by_hand(week, id)
+
   closed_days = @closed_days.get(week) else []
   saved = opened(@marks.get((week, id)), as_pupil)
   marks = sheet.with_notes(saved, @covered_days(week, id, as_staff))
@@ -141,9 +144,36 @@ pub fn State.line(
 }
 
 fn State.covered_days(self, week: Week, id: Str, reader: Reader) -> List<Day> {
-  notes = @notes.all().under(id).values().map(row => opened_note(row, reader))
-  Day.all.filter(day => notes.any(note => note.first <= calendar.date_of(week, day) <= note.last))
+  claim every day: Day { result.has(day) == @is_covered(week, id, day) }
+
+  rows = @notes.all().under(id).to_list()
+  prove every (key, row) in rows { key.0 == id and identical(@notes.row(key), some(row)) }
+  prove every note_id: Text {
+    @notes.row((id, note_id)) is none or any (key, _) in rows { key == (id, note_id) }
+  }
+
+  var covered = List<Day>()
+  for done, day in Day.all {
+    invariant every other: Day {
+      covered.has(other) == (Int(other) < done and @is_covered(week, id, other))
+    }
+
+    date = calendar.date_of(week, day)
+    is_covered = rows.any(((_, row)) => opened_note(row, reader).covers(date))
+    prove if is_covered { @is_covered(week, id, day) }
+    prove if not is_covered {
+      every note_id: Text {
+        not (@saved_note(id, note_id) is some(note) and note.first <= date <= note.last)
+      }
+    }
+
+    if is_covered { covered.push(day) }
+  }
+
+  covered
 }
+
+fn Note.covers(self, date: time.Date) -> Bool { @first <= date <= @last }
 
 pub fn State.draw(self, week: Week, reader: Reader) -> Draw? {
   stored = try @draws.get(week)
@@ -196,7 +226,9 @@ pub fn opened(row: Private<Marks>?, reader: Reader) -> Marks {
   stored.read(reader) else panic("marks are filed under their own pupil")
 }
 
-pub fn opened_note(row: Private<Note>, reader: Reader) -> Note {
+pub fn opened_note(row: Private<Note>, reader: Reader) -> read Note {
+  from row
+
   row.read(reader) else panic("notes are filed under the staff room")
 }
 
