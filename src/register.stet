@@ -110,6 +110,9 @@ export mutation mark_rest_present(staff: Staff, edit db: State, now: Now, week: 
 
   check_can_mark(db, week, day, :present, db.today(now))
   lines = access.sheet(db, staff, week).lines
+
+  // So reading their marks below can't be refused.
+  prove every line in lines { db.is_in_class(week, line.id) }
   for done, line in lines {
     invariant every square: Square {
       is_filled = square.week == week

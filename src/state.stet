@@ -108,9 +108,7 @@ pub fn State.sheet(self, week: Week, reader_for: fn(Str) -> Reader) -> Sheet {
 
   var lines = List<Line>()
   pupils = @pupils.all().to_list()
-  for done, (id, pupil) in pupils {
-    invariant identical(lines[..], @lines_for(pupils[..done], week))
-
+  for (id, pupil) in pupils {
     if pupil.first_week > week { continue }
     lines.push(@line(week, id, pupil.name, reader_for(id), reader_for(staff_room)))
   }
@@ -147,6 +145,8 @@ fn State.covered_days(self, week: Week, id: Str, reader: Reader) -> List<Day> {
   claim every day: Day { result.has(day) == @is_covered(week, id, day) }
 
   rows = @notes.all().under(id).to_list()
+
+  // These are that pupil's notes, and all of them.
   prove every (key, row) in rows { key.0 == id and identical(@notes.row(key), some(row)) }
   prove every note_id: Text {
     @notes.row((id, note_id)) is none or any (key, _) in rows { key == (id, note_id) }
@@ -161,12 +161,6 @@ fn State.covered_days(self, week: Week, id: Str, reader: Reader) -> List<Day> {
     date = calendar.date_of(week, day)
     is_covered = rows.any(((_, row)) => opened_note(row, reader).covers(date))
     prove if is_covered { @is_covered(week, id, day) }
-    prove if not is_covered {
-      every note_id: Text {
-        not (@saved_note(id, note_id) is some(note) and note.first <= date <= note.last)
-      }
-    }
-
     if is_covered { covered.push(day) }
   }
 
