@@ -23,7 +23,7 @@ Absence notes:
 - Recording or lengthening a note never lowers that pupil's tickets, and never changes a classmate's.
 - No note, however it's recorded, changed or withdrawn, alters a mark that staff made, or a draw's winner, tickets or odds.
 - A note's reason is sent only to teachers. A pupil is sent an ordinary excused day, and nothing else about notes.
-- The draw's screen shows nothing of notes or absences.
+- The draw's screen shows nothing of notes or absences, not even the link to their page.
 
 The draw:
 - A week is drawn once, on the server, and not before its Friday.
@@ -43,7 +43,7 @@ Names:
 - Staff can mark a day as having no school. It then counts for nobody, and its marks come back if it's reopened.
 - Staff can excuse a pupil, or close a day, as far ahead as next week. The register opens no further, even if a note does.
 - A note is for one pupil, from a first date to a last, both included. It may start as early as Monday of their first week, and end up to 365 days after today. Its reason is optional, and up to 200 characters. Notes may overlap, or cover no school day.
-- Changing or withdrawing a note is refused if someone else has meanwhile changed or withdrawn it.
+- Changing or withdrawing a note is refused if someone else has meanwhile changed or withdrawn it. After a change she's shown the note as it's now saved, and may press again.
 - Notes that haven't ended are listed first, by earliest start, and then ended ones, by latest end. Ties go by name. A note has ended once its last date is before today.
 - Marking everyone or the rest present leaves alone a day that a note excuses. The register's buttons show the mark that staff made, and the note is shown beside it.
 - When recording, changing or withdrawing a note changes squares in drawn weeks, the teacher is told which weeks, and that their results stand.

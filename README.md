@@ -1,6 +1,6 @@
 # The Friday Draw
 
-A weekly class lottery in which turning up improves a pupil's chances and excused days cost nothing. The teacher takes the register each morning and draws on Friday, on a screen that the class can watch. Each pupil signs in to their own week: five annotated squares, their chance, and a chart of what tomorrow could do to it.
+A weekly class lottery in which turning up improves a pupil's chances and excused days cost nothing. The teacher takes the register each morning and draws on Friday, on a screen that the class can watch. On **Absences** she excuses a whole illness with one note, and sees who still owes one. Each pupil signs in to their own week: five annotated squares, their chance, and a chart of what tomorrow could do to it.
 
     ADMIN_EMAIL=you@example.com ADMIN_PASSWORD='three long words' stet run --watch
 
@@ -21,8 +21,15 @@ No mail is sent. A teacher hands out the slips for choosing a password, so she c
 
 Tickets:
 - A week's tickets are exactly 60 times the share of days came, out of days present or absent. An excused day gives the same weight as a day with no mark, and no less than an absence, and a week of them gives full weight.
-- A week's register has each pupil who had joined by then, once, with their own marks for that week, less any closed days. No other week's marks or draw come into it, so every Monday starts fresh.
-- Marking a square changes that square alone, marking the rest present fills only blanks, and closing a day touches no mark. Each is accepted just when NOTES.md allows it. No mutation marks anyone present or absent ahead of the day.
+- A week's register has each pupil who had joined by then, once, with their own marks for that week, less any closed days. A blank or absent day counts as excused just when one of that pupil's notes covers it, and the mark that staff made is given beside it. No other week's marks or draw come into it, so every Monday starts fresh.
+- Marking a square changes that square alone, marking the rest present fills only blanks that no note covers, and closing a day touches no mark. Each is accepted just when NOTES.md allows it. No mutation marks anyone present or absent ahead of the day.
+
+Absence notes:
+- Recording, changing or withdrawing a note changes that note and nothing else that's in the class's data, so no mark and no draw. Each is accepted just when NOTES.md allows it, which for a change or a withdrawal includes that the note is as the teacher saw it. Refusing a long reason is only tested.
+- Recording or lengthening a note never lowers that pupil's tickets in any week. No note changes what a classmate's days count as, and so nor their tickets.
+- Each of the three replies with just the drawn weeks in which that pupil's squares changed.
+- Removing a pupil deletes their notes, and nobody else's.
+- The list of notes has no reasons unless it's for a teacher. That a substitute's other replies have none is only tested, and so is what's on the two lists of the Absences page.
 
 The draw:
 - Every draw's hat is that week's finished register, from a week that had school, and its ticket is one random number from all the tickets in that hat. That's proved of the only function that can save a draw, and again of the mutation that the Draw button calls.
@@ -41,29 +48,29 @@ A pupil's week:
 - It has their own marks, and the tickets and chance that follow from them. Once the week is drawn, those odds come from the saved draw alone. An undrawn week with no school has none.
 - A chance is rounded to the nearest tenth of a percent, except that it's 0% only with no tickets, and 100% only with all of them.
 - The chart is about the day that NOTES.md says. Each of its three figures is what the pupil will be sent once that day is marked so, if nothing else changes. Coming is never worse than being excused, nor that than being absent.
-- A pupil gets the same reply, or the same refusal, from any two classes that agree on what they may know. That's the settings, the closed days, and their own name, first week and marks. Before the draw, it's also their rounded chance now and with one more mark. After it, it's their odds at the draw, the winner's name as it's now shown, and whether it's them. So the winner's earlier names don't show, and nor does another classmate's name, or any classmate's later correction or leaving. The reply can't hold the hat's total or the size of the class, but a chance hints at both, and can give away a classmate's mark. This covers `pupil_week.mine`, and says nothing of timing.
+- A pupil gets the same reply, or the same refusal, from any two classes that agree on what they may know. That's the settings, the closed days, and their own name, first week and marks as they count, so not whether a note excused a day, or why. Before the draw, it's also their rounded chance now and with one more mark. After it, it's their odds at the draw, the winner's name as it's now shown, and whether it's them. So the winner's earlier names don't show, and nor does another classmate's name, or any classmate's later correction or leaving. The reply can't hold the hat's total or the size of the class, but a chance hints at both, and can give away a classmate's mark. This covers `pupil_week.mine`, and says nothing of timing.
 
 Roles:
-- Only staff change marks or draw, and only a teacher changes the class list or the settings.
+- Only staff change marks or draw, and only a teacher changes the class list, the notes or the settings.
 - Only a teacher makes a slip, invites an adult, resets a pupil's password or removes an account. Each slip's maker is recorded. That it stops working once they're removed is only tested.
 - The function that gives out a pupil's week refuses any other pupil.
 
-**Checked on every change,** by src/rules.stet, so that a new mutation can't get round them: no pupil is given a classmate's name, and a draw's hat is the finished register as that change leaves it. Rows that another release saved aren't checked. The compiler checks that only the functions listed in src/main.stet can open saved marks and draws, make a slip, give a role, reset a password or remove an account.
+**Checked on every change,** by src/rules.stet, so that a new mutation can't get round them: no pupil is given a classmate's name, and a draw's hat is the finished register as that change leaves it. Rows that another release saved aren't checked. The compiler checks that only the functions listed in src/main.stet can open saved marks, notes and draws, make a slip, give a role, reset a password or remove an account.
 
 **Only tested:**
 - That a pupil's other replies tell them nothing more, and exactly which fields they're sent.
-- Signing in, how long a slip lasts, which names are accepted, usernames, what removing a pupil deletes, pointing out a forgotten week, and the order of each list.
+- Signing in, how long a slip lasts, which names are accepted, usernames, what else removing a pupil deletes, pointing out a forgotten week, and the order of each list.
 - Two people at once, stale screens, lost replies and crashes. The gate tries each race in only about a dozen orders.
-- Everything that the page shows, including that the draw's screen gives no marks away.
+- Everything that the page shows, including that the draw's screen gives no marks or notes away, and what can be seen without scrolling.
 
-src/model.tests also runs generated weeks through the whole server, and compares its answers with a plain model's.
+src/model.tests also runs generated weeks and notes through the whole server, and compares its answers with a plain model's.
 
 ## Where things are
 - share/ has the arithmetic that both sides use. Start at weight.stet and hat.stet.
 - src/ is the server. state.stet has the data, rules.stet says how it may change, and access.stet says who may see it. meanings.stet defines the words that its claims use, and promises.stet has the proofs about the chart and about privacy.
 - site/ is the page, which starts in site/src/app.stet.
 
-The page uses Stet's look, data table, tabs, menus, dialogs, toasts, combobox and icons. It leaves out tooltips, since every figure is labeled in place, and shortcuts, since a day's register takes only a few presses. Stet has no charts, so those are drawn here.
+The page uses Stet's look, data table, tabs, menus, dialogs, toasts, combobox and icons. It leaves out tooltips, since every figure is labeled in place, and shortcuts, since a day's register takes only a few presses. A note's pupil is chosen from a plain select, since the combobox is for more options than a class has. The word about a drawn week isn't a toast, which could still be showing on the draw's screen. Stet has no charts, so those are drawn here.
 
 ## Putting it online
 Stet's pages are experimental. A server holds one class.
