@@ -26,7 +26,7 @@ Tickets:
 
 Absence notes:
 - Recording, changing or withdrawing a note changes that note and nothing else that's in the class's data, so no mark and no draw. Each is accepted just when NOTES.md allows it, which for a change or a withdrawal includes that the note is as the teacher saw it. Refusing a long reason is only tested.
-- Recording or lengthening a note never lowers that pupil's tickets in any week. No note changes what a classmate's days count as, and so nor their tickets.
+- Recording or lengthening a note never lowers that pupil's tickets in any week. No note changes a classmate's squares, so none changes their tickets.
 - Each of the three replies with just the drawn weeks in which that pupil's squares changed.
 - Removing a pupil deletes their notes, and nobody else's.
 - The list of notes has no reasons unless it's for a teacher. That a substitute's other replies have none is only tested, and so is what's on the two lists of the Absences page.
