@@ -152,6 +152,7 @@ fn State.covered_days(self, week: Week, id: Str, reader: Reader) -> List<Day> {
     @notes.row((id, note_id)) is none or any (key, _) in rows { key == (id, note_id) }
   }
 
+  if rows.is_empty() { return [] }  // Most pupils have none, and dates take time to work out.
   var covered = List<Day>()
   for done, day in Day.all {
     invariant every other: Day {
