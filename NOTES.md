@@ -1,7 +1,7 @@
 # Notes
 
 ## Open questions
-None.
+- **Should a pupil see the odds on a classmate's stub?** The ticket for the Winners page asks for the line on each stub. But SPEC.md gives pupils "only their own marks and odds, plus the winner's name", the Rules page promises them so, and 48 tickets would tell the class that the winner had an unexcused absence. So staff see the line on every stub, and a pupil only on their own. If a teacher shows her Winners page to the class, they'll see every line.
 
 ## Rules that always hold
 Who may see and do what:
@@ -30,6 +30,7 @@ The draw:
 - Every ticket is as likely as any other, and a pupil with no tickets never wins.
 - Neither a second click nor a later correction changes a result.
 - No rename or removal changes which child won a week, the winning ticket's number, or anyone's tickets or odds in that draw.
+- The tickets and chance on a winner's stub are the ones that they had in that draw. No later mark, note, closed day, rename, removal or new pupil changes them.
 - A week isn't drawn until every pupil has a mark or a note for every school day in it.
 
 Names:
@@ -45,14 +46,16 @@ Names:
 - A note is for one pupil, from a first date to a last, both included. It may start as early as Monday of their first week, and end up to 365 days after today. Its reason is optional, and up to 200 characters. Notes may overlap, or cover no school day.
 - Changing or withdrawing a note is refused if someone else has meanwhile changed or withdrawn it. After a change she's shown the note as it's now saved, and may press again.
 - Notes that haven't ended are listed first, by earliest start, and then ended ones, by latest end. Ties go by name. A note has ended once its last date is before today.
+- On a phone, a note with no reason has no "Reason" label.
 - Marking everyone or the rest present leaves alone a day that a note excuses. The register's buttons show the mark that staff made, and the note is shown beside it.
 - When recording, changing or withdrawing a note changes squares in drawn weeks, the teacher is told which weeks, and that their results stand.
-- Absences lists every day that still counts as absent in an undrawn week, by date and then name. An undrawn week's register gives its own number of them. They never block the draw.
+- Absences lists every day that still counts as absent in an undrawn week, by date and then name, and with its weekday, as in "Tue, Mar 2, 2027". An undrawn week's register gives its own number of them. They never block the draw.
 - A week in which nobody has a ticket, or which had no school, can't be drawn. Pupils are shown no odds for a week with no school.
 - If the hat's names or tickets change while the draw's screen is open, the first press is refused and says so.
 - A forgotten week may be drawn at any later time, without pupils who have since been removed.
 - The register points out an undrawn week only if it's the last one that has marks. A note isn't a mark, so one that runs through a vacation brings no reminder.
 - Marks can be corrected after a draw. The squares then change, but the tickets and odds that are shown stay those that were drawn with.
+- A stub on Winners says "Won with 48 tickets, a 3.9% chance" under the name, to staff and to that winner. The chance is written as in a pupil's headline, after "an" where English has it.
 - A pupil's chart is about the next day that has school, and no mark or note. If the week has none left, it's about today until the register is taken.
 - A pupil is in the class for the whole week in which they're added, or from Monday if that's on a weekend. They see no winners from before then.
 - No two pupils share a name, and case, spacing and invisible characters don't tell two apart. A username comes from the first name, and stays if the pupil is renamed.
