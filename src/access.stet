@@ -6,12 +6,13 @@ import extra/text_order
 import server/backend { Staff, User }
 import server/private_rows
 import ../share/calendar { Day, Week }
+import ../share/hat
 import ../share/hat { Draw }
 import ../share/roles { Role }
 import ../share/sheet { Sheet }
 import ../share/weight { Marks }
 import ./standing
-import ./standing { Standing }
+import ./standing { Odds, Standing }
 import ./state { Pupil, Reason, State }
 
 // ## For staff
@@ -107,7 +108,9 @@ pub fn standing_of(db: State, user: User, id: Str, week: Week, today: time.Date)
   standing.of(whole_class, drawn, id, today) else fail not_in_class(name)
 }
 
-pub data Win { key week: Week, name: Text, is_mine: Bool }
+// `odds` are those that the winner was drawn with. A classmate isn't given them, since the tickets
+// would tell of an absence.
+pub data Win { key week: Week, name: Text, is_mine: Bool, odds: Odds? }
 
 // Newest first. A pupil gets none from before they joined.
 pub fn winners(db: State, user: User) -> List<Win> {
@@ -119,6 +122,7 @@ pub fn winners(db: State, user: User) -> List<Win> {
           week: win.week,
           name: db.as_shown(saved.winner()).name,
           is_mine: saved.winner().id == user.id,
+          odds: win.odds,
         }
     }
   }
@@ -135,17 +139,21 @@ pub fn winners(db: State, user: User) -> List<Win> {
     every win in result { db.is_in_class(win.week, user.id) }
   }
 
-  first_week = if user.role >= Role.substitute.rank {
-    0
-  } else {
-    pupil_to_see(db, user, user.id).first_week
-  }
-
+  is_staff = user.role >= Role.substitute.rank
+  first_week = if is_staff { 0 } else { pupil_to_see(db, user, user.id).first_week }
   weeks = db.draws.all().from(first_week).reversed().keys()
   prove every week in weeks { week >= first_week }
   weeks.filter_map(week => {
-    winner = (try db.draw(week, private_rows.read_as(state.staff_room))).winner()
-    Win { week, name: db.current_name(winner), is_mine: winner.id == user.id }
+    saved = try db.draw(week, private_rows.read_as(state.staff_room))
+    winner = saved.winner()
+    is_mine = winner.id == user.id
+    odds = if is_staff or is_mine {
+      some(Odds { tickets: winner.tickets, chance: hat.chance_of(saved.entries, winner) })
+    } else {
+      none
+    }
+
+    Win { week, name: db.current_name(winner), is_mine, odds }
   })
 }
 

@@ -9,6 +9,7 @@ import ./main { play }
 import ./pupils { as_pupil, listed }
 import ./register { Outcome, all_marks, first_week, mark_week, skip_days, square }
 import ./pupil_week
+import ./standing { Odds }
 
 with scenarios
 
@@ -52,8 +53,11 @@ test "the number that's pulled decides who wins, and everyone is told that name"
       cy = as_pupil(ms_okafor, "Cy")
       verdict = cy.send(Server.pupil_week.mine(none)).standing.verdict
       expect verdict?.winner_name == name and verdict?.is_mine == (name == "Cy")
+
+      // 12 of 117 tickets is 10.3%. Cy isn't given a classmate's odds.
+      odds = if name == "Cy" { some(Odds { tickets: 12, chance: 103 }) } else { none }
       expect cy.send(Server.draws.winners())
-        == [Win { week: first_week, name, is_mine: name == "Cy" }]
+        == [Win { week: first_week, name, is_mine: name == "Cy", odds }]
     })
   }
 }

@@ -272,12 +272,23 @@ fn Model.compare(self, staff: TestClient, week: Int) {
   }
 }
 
-fn Model.compare_winners(self) {
+fn Model.compare_winners(self, staff: TestClient) {
+  newest_first = @draws.keys().sorted().reversed()
+  expect wins_sent_to(staff) == newest_first.map(week => @win(week, _ => true))
   for _, child in @children {
-    weeks = @draws.keys().filter(week => week >= child.first_week).sorted().reversed()
-    expect child.client.send(Server.draws.winners()).map(win => (Int(win.week), some(win.name)))
-      == weeks.map(week => (week, @draws.get(week).map(it => @called(it.winner_id))))
+    weeks = newest_first.filter(week => week >= child.first_week)
+    expect wins_sent_to(child.client) == weeks.map(week => @win(week, id => id == child.id))
   }
+}
+
+fn wins_sent_to(reader: TestClient) -> List<(Int, Text, Odds?)> {
+  reader.send(Server.draws.winners()).map(win => (Int(win.week), win.name, win.odds))
+}
+
+fn Model.win(self, week: Int, may_see_odds_of: fn(Str) -> Bool) -> (Int, Text, Odds?) {
+  drawn = @draws.get(week) else panic("not drawn")
+  id = drawn.winner_id
+  (week, @called(id), if may_see_odds_of(id) { odds_in(drawn.tickets, id) } else { none })
 }
 
 fn Model.compare_absences(self, staff: TestClient) {
@@ -321,7 +332,7 @@ fn compare_with_model(steps: [Step]) -> Size {
   for step in steps {
     model.take_step(staff, step)
     for offset in -1..=1 { model.compare(staff, model.week(offset)) }
-    model.compare_winners()
+    model.compare_winners(staff)
     model.compare_absences(staff)
   }
 

@@ -87,7 +87,7 @@ test "a classmate who takes the winner's old name gains nothing" with test_tabs 
     expect drawn_week(bo).verdict == Verdict { winner_name: "Ann Park", is_mine: false }
     expect drawn_week(bo).odds == Odds { tickets: 0, chance: 0 }
     expect bo.send(Server.draws.winners())
-      == [Win { week: first_week, name: "Ann Park", is_mine: false }]
+      == [Win { week: first_week, name: "Ann Park", is_mine: false, odds: none }]
     expect becomes_true(10s, () => left_open.is_visible("Ann Park won the draw"))
   })
 }
@@ -108,7 +108,7 @@ test "a removed winner keeps the name that she left with, and a namesake isn't h
       expect names_in_hat(ms_okafor) == ["Ann Park", "Bo Chen", "Cy Diaz"]
       expect drawn_week(newcomer).verdict == Verdict { winner_name: "Ann Park", is_mine: false }
       expect newcomer.send(Server.draws.winners())
-        == [Win { week: first_week, name: "Ann Park", is_mine: false }]
+        == [Win { week: first_week, name: "Ann Park", is_mine: false, odds: none }]
     }
   })
 }
