@@ -1,3 +1,4 @@
+.news { overflow-wrap: anywhere }
 .stubs { display: grid; grid-template-columns: repeat(auto-fill, minmax(min(15.5rem, 100%), 1fr)); gap: 1rem; margin: 0; padding: 0; list-style: none }
 .stubs li { display: grid; margin: 0 }
 
@@ -18,4 +19,5 @@
 .stubs .mine { background: var(--present); color: var(--background) }
 .week { font-size: 0.8rem; opacity: 0.8 }
 .stubs .name { font-size: 1.45rem; line-height: 1.15; overflow-wrap: anywhere }
+.odds { font-size: 0.9rem; line-height: 1.3; text-wrap: balance }
 .latest { padding-top: 0.7rem; border-top: 1px solid var(--border); font-family: var(--font-serif) }

@@ -16,7 +16,7 @@ view WinnersScreen() at "/winners" in MemberLayout {
       kicker="Winners"
       deck="The hat has no memory. Winning one week makes the next no more or less likely."
     >
-      "{latest.name} won the latest draw"
+      <span class="news">"{latest.name} won the latest draw"</span>
     </Headline>
   } else {
     <Headline kicker="Winners" deck="The first name will appear here on Friday.">
@@ -35,6 +35,11 @@ view WinnersScreen() at "/winners" in MemberLayout {
           <span class="name">
             {win.name} if win.is_mine { " (you!)" }
           </span>
+          if win.odds is some(odds) {
+            <span class="odds">
+              "Won with {words.ticket_count(odds.tickets)}, {words.a_chance(odds.chance)}"
+            </span>
+          }
         </a>
       </li>
     }

@@ -9,6 +9,12 @@ pub fn percent(chance: Chance) -> Text {
   if chance % 10 == 0 { "{chance / 10}%" } else { column_percent(chance) }
 }
 
+// Eight, eleven, eighteen and the eighties begin with a vowel.
+pub fn a_chance(chance: Chance) -> Text {
+  article = if chance / 10 is 8 | 11 | 18 | 80..=89 { "an" } else { "a" }
+  "{article} {percent(chance)} chance"
+}
+
 // Figures in a column line up if each has its tenths.
 pub fn column_percent(chance: Chance) -> Text { "{chance / 10}.{chance % 10}%" }
 
