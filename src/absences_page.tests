@@ -1,10 +1,10 @@
 // The Absences page.
-import test_tabs { BrowserTab, css, role }
+import test_tabs { BrowserTab, css, open_blank_tab, role }
 import server/scenarios { becomes_true, wait }
 import ../share/weight { from_letters }
 import ./classroom { class_of }
 import ./colleagues { invited }
-import ./draws { drawing, result_of }
+import ./draws { drawing, friday_class, result_of }
 import ./main { play }
 import ./notes { class_with_ann, dates, excuse, notes_of }
 import ./pupils { as_pupil }
@@ -44,7 +44,8 @@ test "one press on an absent day opens a note for it, which can be changed and w
     tab = ms_okafor.open_tab("/")
     tab.click("Absences")
     expect tab.is_visible("3 days still count as absent") and tab.is_visible("No notes yet.")
-    expect listed_days(tab) == ["Mar 2, 2027", "Ann", "Mar 2, 2027", "Cy", "Mar 3, 2027", "Ann"]
+    expect listed_days(tab)
+      == ["Tue, Mar 2, 2027", "Ann", "Tue, Mar 2, 2027", "Cy", "Wed, Mar 3, 2027", "Ann"]
 
     tab.click("Add note for Cy on Mar 2, 2027")
     expect tab.value("First day") == "2027-03-02" and tab.value("Last day") == "2027-03-02"
@@ -59,11 +60,36 @@ test "one press on an absent day opens a note for it, which can be changed and w
     tab.click("Save")
     expect listed_notes(tab)[..3] == ["Ann", "Mar 3 to Mar 4, 2027", "Influenza"]
     expect tab.is_visible("1 day still counts as absent")
-      and listed_days(tab) == ["Mar 2, 2027", "Ann"]
+      and listed_days(tab) == ["Tue, Mar 2, 2027", "Ann"]
 
     withdraw(tab, "Ann's note for Mar 3 to Mar 4, 2027")
     expect all_marks(ms_okafor) == ["PAA..", "PPP..", "PEP.."].map(from_letters)
     expect warnings(tab).is_empty()
+  })
+}
+
+test "each absent day has its weekday, in any time zone" {
+  zone = each("Pacific/Honolulu", "Pacific/Kiritimati")
+  play(() => {
+    class_with_ann("PAAAA").open_tab("/", browser: "laptop").close()  // This signs that browser in.
+    tab = open_blank_tab(browser: "laptop")
+    tab.set_time_zone(zone)
+    tab.visit("/absences")
+    expect tab.texts(css("#owed .dates"))
+      == ["Tue, Mar 2, 2027", "Wed, Mar 3, 2027", "Thu, Mar 4, 2027", "Fri, Mar 5, 2027"]
+  })
+}
+
+test "a weekday and a long name leave room for the button, on a phone or a laptop" {
+  set_time_limit(2m)
+  play(() => {
+    tab = friday_class([("Wolfeschlegelsteinhausen Bergerdorff Jr.", "PPAPP")])
+      .open_tab("/absences")
+    for width in [390, 1280] {
+      tab.resize(width, 800)
+      (list, button) = (tab.bounding_box(css("#owed")), tab.bounding_box(css("#owed td button")))
+      expect button.x + button.width <= list.x + list.width
+    }
   })
 }
 
@@ -203,7 +229,7 @@ test "a substitute sees the lists with no reasons or buttons, and a pupil doesn'
     lees = invited("lee").open_tab("/")
     lees.click("Absences")
     expect listed_notes(lees) == ["Ann", "Mar 3 to Mar 4, 2027"]
-    expect listed_days(lees) == ["Mar 2, 2027", "Ann"]
+    expect listed_days(lees) == ["Tue, Mar 2, 2027", "Ann"]
     expect lees.count(css("main td button, main .primary")) == 0
     expect not lees.received_text().contains("Influenza")
 
@@ -222,6 +248,7 @@ test "every absent day can be reached, even if there are too many for one page" 
     tab = ms_okafor.open_tab("/absences")
     expect tab.is_visible("505 days still count as absent")
     tab.click("Next page")
-    expect listed_days(tab).size == 10 and listed_days(tab)[8..] == ["Mar 5, 2027", "Pupil 100"]
+    expect listed_days(tab).size == 10
+      and listed_days(tab)[8..] == ["Fri, Mar 5, 2027", "Pupil 100"]
   })
 }

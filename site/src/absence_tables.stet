@@ -94,12 +94,13 @@ pub view AbsentDaysTable(days: List<AbsentDay>, can_edit: Bool, on.excuse: Absen
   <data_table.Table
     table={@table}
     label="Days that count as absent"
+    class="absent-days"
     cards={false}
     empty="No day counts as absent in an undrawn week."
   >
     view cell(day, field) {
       match field {
-        "date" => <span class="dates">{locale.date(day.date)}</span>
+        "date" => <span class="dates">{words.with_weekday(day.date)}</span>
         "name" => <span class="name">{day.name}</span>
         else => <button
           class="small"

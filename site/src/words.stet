@@ -29,6 +29,10 @@ pub fn short_date(week: Week, day: Day) -> Text {
   locale.date(calendar.date_of(week, day), :month_and_day)
 }
 
+pub fn with_weekday(date: time.Date) -> Text {
+  "{locale.date(date, :short_weekday)}, {locale.date(date)}"
+}
+
 pub fn date_span(first: time.Date, last: time.Date) -> Text {
   if first == last { return locale.date(last) }
   start = if first.year == last.year {
