@@ -51,7 +51,7 @@ test "one press on an absent day opens a note for it, which can be changed and w
     expect tab.value("First day") == "2027-03-02" and tab.value("Last day") == "2027-03-02"
     tab.click("Save")
     record(tab, "Ann", "2027-03-01", "2027-03-04", reason: "Influenza")
-    expect listed_notes(tab).filter(it => it != "")
+    expect listed_notes(tab)
       == ["Ann", "Mar 1 to Mar 4, 2027", "Influenza", "Cy", "Mar 2, 2027", "Ended"]
     expect tab.is_visible("Nobody owes a note") and listed_days(tab).is_empty()
 
@@ -90,6 +90,27 @@ test "a weekday and a long name leave room for the button, on a phone or a lapto
       (list, button) = (tab.bounding_box(css("#owed")), tab.bounding_box(css("#owed td button")))
       expect button.x + button.width <= list.x + list.width
     }
+  })
+}
+
+test "on a phone, a note has a labeled cell for its reason only while it has one" {
+  set_time_limit(2m)
+  play(() => {
+    ms_okafor = class_of(["Ann"])
+    _ = excuse(ms_okafor, "Ann", dates(1, 4))
+    (tab, cell) = (ms_okafor.open_tab("/absences"), css(".notes td:nth-child(3)"))
+    tab.resize(390, 800)
+    expect not tab.is_visible(cell)
+    for (reason, is_shown) in [("Flu", true), ("  ", false)] {
+      tab.click("Change Ann's note for Mar 1 to Mar 4, 2027")
+      fill_in(tab, "2027-03-01", "2027-03-04", reason: reason)
+      tab.click("Save")
+      expect tab.is_visible(cell) == is_shown
+    }
+
+    // A wide table keeps the cell, so that its columns line up.
+    tab.resize(1280, 800)
+    expect tab.bounding_box(cell).x == tab.bounding_box(css(".notes th:nth-child(3)")).x
   })
 }
 

@@ -38,7 +38,10 @@ pub view NotesTable(
           <span class="dates">{words.date_span(listed.note.first, listed.note.last)}</span>
           if listed.has_ended { <span class="ended">"Ended"</span> }
         </span>
-        "reason" => <span class="reason">{listed.note.reason else ""}</span>
+        // On a phone, the table leaves out an empty cell's label.
+        "reason" => if listed.note.reason is some(reason) and not reason.is_blank() {
+          <span class="reason">{reason}</span>
+        }
         else => <NoteButtons
           listed={listed}
           on.change={on.change(listed)}
