@@ -127,6 +127,15 @@ pub fn winners(db: State, user: User) -> List<Win> {
     }
   }
 
+  // Staff and that winner are given the odds, which come from the saved draw alone.
+  claim if succeeds {
+    every win in result {
+      db.saved_draw(win.week) is some(saved)
+        and (win.odds is not none) == (user.role >= Role.substitute.rank or win.is_mine)
+        and if win.odds is some(odds) { odds.are_winners_in(saved) }
+    }
+  }
+
   // None is left out.
   claim if succeeds {
     every week: Week {

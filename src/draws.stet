@@ -26,6 +26,28 @@ export query winners(user: User, db: State) -> List<Win> {
     }
   }
 
+  // Staff and that winner are given the odds that the week was drawn with.
+  claim if succeeds {
+    every win in result {
+      db.saved_draw(win.week) is some(saved)
+        and if is_staff or saved.winner().id == user.id {
+          win.odds is some(odds) and odds.are_winners_in(saved)
+        }
+    }
+  }
+
+  // A pupil is never sent a classmate's tickets or chance.
+  claim if succeeds and not is_staff {
+    every win in result {
+      win.odds is none or db.saved_draw(win.week)?.winner().id == user.id
+    }
+  }
+
+  // Nobody is said to have won with no tickets, or with no chance.
+  claim if succeeds {
+    every win in result { win.odds?.tickets != 0 and win.odds?.chance != 0 }
+  }
+
   access.winners(db, user)
 }
 

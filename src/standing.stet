@@ -36,6 +36,13 @@ pub spec fn Odds.follow_from(self, marks: Marks, others: Int) -> Bool {
   @tickets == weight.tickets(marks) and @chance == weight.rounded_chance(@tickets, others)
 }
 
+// Whether these are the odds that its winner had in this draw.
+pub spec fn Odds.are_winners_in(self, draw: Draw) -> Bool {
+  winner = draw.winner()
+  others = draw.entries.filter(entry => entry.id != winner.id).sum(entry => Int(entry.tickets))
+  @tickets == winner.tickets and @chance == weight.rounded_chance(@tickets, others)
+}
+
 pub spec fn Forecast.follows_from(self, marks: Marks, others: Int) -> Bool {
   @if_present.follow_from(weight.with_mark(marks, @day, :present), others)
     and @if_excused.follow_from(weight.with_mark(marks, @day, :excused), others)
