@@ -1,6 +1,6 @@
 # The Friday Draw
 
-A weekly class lottery in which turning up improves a pupil's chances and excused days cost nothing. The teacher takes the register each morning and draws on Friday, on a screen that the class can watch. On **Absences** she excuses a whole illness with one note, and sees who still owes one. Each pupil signs in to their own week: five annotated squares, their chance, and a chart of what tomorrow could do to it.
+A weekly class lottery in which turning up improves a pupil's chances and excused days cost nothing. The teacher takes the register each morning and draws on Friday, on a screen that the class can watch. On **Absences** she excuses a whole illness with one note, and sees who still owes one. Each pupil signs in to their own week: five annotated squares, their chance, and a chart of what tomorrow could do to it. **Winners** has a stub for each week, on which staff and that winner also see the tickets and chance that it was won with.
 
     ADMIN_EMAIL=you@example.com ADMIN_PASSWORD='three long words' stet run --watch
 
@@ -12,6 +12,7 @@ No mail is sent. A teacher hands out the slips for choosing a password, so she c
 
 ## Limits
 - A chance can give away a classmate's mark and the size of the class.
+- Staff's Winners page has every winner's tickets, so showing it to the class tells them who had an unexcused absence.
 - A teacher can bring Friday forward by changing the time zone.
 - A removed teacher keeps any other account that she opened with a slip, until that pupil gets a new slip or that adult is removed.
 - Someone guessing a teacher's password on the school's network can delay her signing in there.
@@ -34,6 +35,7 @@ Absence notes:
 The draw:
 - Every draw's hat is that week's finished register, from a week that had school, and its ticket is one random number from all the tickets in that hat. That's proved of the only function that can save a draw, and again of the mutation that the Draw button calls.
 - Each pupil wins on as many numbers as they have tickets, so one with none never wins. The register, a pupil's week and the list of winners all name that ticket's holder. A pupil's list has every draw from their first week on.
+- The list of winners gives staff each winner's tickets and chance, and gives a pupil those of their own wins and of no other. They come from the saved draw alone, so nothing later changes them, and neither is ever zero. Their wording on the stub is only tested.
 - A draw touches no mark, and a second click changes nothing. A week that's ready is drawn, unless the check for an out-of-date screen refuses it. That check is only tested.
 - No mutation changes a draw, removes a real class's draw, or turns a real class into the sample.
 - No mutation draws a week before its Friday, and weeks and their days fall on the right dates. Working out today's date in the school's time zone is only tested.
