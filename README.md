@@ -18,52 +18,59 @@ No mail is sent. A teacher hands out the slips for choosing a password, so she c
 - Someone guessing a teacher's password on the school's network can delay her signing in there.
 
 ## What's proved, and what's tested
-**Proved** by `stet prove`, for calls that don't panic. The proofs are about the server's functions, so they stop short of sign-in, the JSON and the page. They take Stet's store on trust, and that its random numbers are equally likely.
+**Proved** by `stet prove`, for calls that don't panic. The proofs are about the server's functions, so they stop short of sign-in, the JSON and the page. They take Stet's store on trust, and that its random numbers are equally likely. Two dates that they rely on are only tested: today's date in the school's time zone, and the week in which a new pupil starts.
 
 Tickets:
-- A week's tickets are exactly 60 times the share of days came, out of days present or absent. An excused day gives the same weight as a day with no mark, and no less than an absence, and a week of them gives full weight.
-- A week's register has each pupil who had joined by then, once, with their own marks for that week, less any closed days. A blank or absent day counts as excused just when one of that pupil's notes covers it, and the mark that staff made is given beside it. No other week's marks or draw come into it, so every Monday starts fresh.
-- Marking a square changes that square alone, marking the rest present fills only blanks that no note covers, and closing a day touches no mark. Each is accepted just when NOTES.md allows it. No mutation marks anyone present or absent ahead of the day.
+- A pupil's tickets for a week are exactly 60 times their days present, divided by their days present or absent. An excused day gives the same weight as a day with no mark, and no less than an absence, and a week of them gives full weight.
+- A week's register has each pupil who had joined by then, once, with their own marks for that week, less any closed days. No other week's marks or draw come into it, so every Monday starts fresh.
+- A blank or absent day counts as excused just when one of that pupil's notes covers it. The register also gives the mark that staff made.
+- Marking a square changes that square alone, marking the rest present fills only blanks that no note covers, and closing a day touches no mark. Each is accepted just when NOTES.md allows it. Nobody can be marked present or absent ahead of the day.
 
 Absence notes:
-- Recording, changing or withdrawing a note changes that note and nothing else that's in the class's data, so no mark and no draw. Each is accepted just when NOTES.md allows it, which for a change or a withdrawal includes that the note is as the teacher saw it. Refusing a long reason is only tested.
+- Recording, changing or withdrawing a note changes only that note, and never a mark or a draw. Each is accepted just when NOTES.md allows it, so a note that has changed since the teacher saw it can't be changed or withdrawn. Refusing a long reason is only tested.
 - Recording or lengthening a note never lowers that pupil's tickets in any week. No note changes a classmate's squares, so none changes their tickets.
-- Each of the three replies with just the drawn weeks in which that pupil's squares changed.
+- When she records, changes or withdraws a note, the teacher is sent just the drawn weeks in which that pupil's squares changed.
 - Removing a pupil deletes their notes, and nobody else's.
 - The list of notes has no reasons unless it's for a teacher. That a substitute's other replies have none is only tested, and so is what's on the two lists of the Absences page.
 
 The draw:
-- Every draw's hat is that week's finished register, from a week that had school, and its ticket is one random number from all the tickets in that hat. That's proved of the only function that can save a draw, and again of the mutation that the Draw button calls.
+- Only a week that had school, and whose register is finished, is drawn. Its hat holds the tickets from that register, and one random number picks among all of them.
 - Each pupil wins on as many numbers as they have tickets, so one with none never wins. The register, a pupil's week and the list of winners all name that ticket's holder. A pupil's list has every draw from their first week on.
 - The list of winners gives staff each winner's tickets and chance, and gives a pupil those of their own wins and of no other. They come from the saved draw alone, so nothing later changes them, and neither is ever zero. Their wording on the stub is only tested.
 - A draw touches no mark, and a second click changes nothing. A week that's ready is drawn, unless the check for an out-of-date screen refuses it. That check is only tested.
-- No mutation changes a draw, removes a real class's draw, or turns a real class into the sample.
-- No mutation draws a week before its Friday, and weeks and their days fall on the right dates. Working out today's date in the school's time zone is only tested.
+- Nothing changes a draw, and only clearing the sample removes one. A class that has pupils or draws never becomes the sample. That real pupils can't be added to the sample, where clearing it would delete their draws, is only tested.
+- No week is drawn before its Friday, and weeks and their days fall on the right dates.
 
 Names:
 - The register, a pupil's week and the list of winners give a past draw's pupils their current names. A leaver has the name that was kept for them, or else the one that they were drawn with.
-- A rename changes that pupil's name and nothing else. Showing a draw under other names changes neither its ticket, nor who holds it, nor anyone's tickets or odds.
-- Removing a pupil changes no draw, and no name that a draw shows. No mutation changes a leaver's kept name, or deletes it except in clearing the sample.
-- No mutation changes a sample pupil's name, and clearing the sample leaves none of its pupils behind.
+- A rename changes that pupil's name and nothing else, so every past draw has the same winner, tickets and odds. That it saves the name that was typed is only tested.
+- Removing a pupil changes no draw, and no name that a draw shows. A leaver's kept name never changes, and only clearing the sample deletes it.
+- A sample pupil's name never changes, and clearing the sample leaves none of its pupils behind.
 
 A pupil's week:
 - It has their own marks, and the tickets and chance that follow from them. Once the week is drawn, those odds come from the saved draw alone. An undrawn week with no school has none.
 - A chance is rounded to the nearest tenth of a percent, except that it's 0% only with no tickets, and 100% only with all of them.
 - The chart is about the day that NOTES.md says. Each of its three figures is what the pupil will be sent once that day is marked so, if nothing else changes. Coming is never worse than being excused, nor that than being absent.
-- A pupil gets the same reply, or the same refusal, from any two classes that agree on what they may know. That's the settings, the closed days, and their own name, first week and marks as they count, so not whether a note excused a day, or why. Before the draw, it's also their rounded chance now and with one more mark. After it, it's their odds at the draw, the winner's name as it's now shown, and whether it's them. So the winner's earlier names don't show, and nor does another classmate's name, or any classmate's later correction or leaving. The reply can't hold the hat's total or the size of the class, but a chance hints at both, and can give away a classmate's mark. This covers `pupil_week.mine`, and says nothing of timing.
+
+What a pupil can learn from their week:
+- What they're sent, or why it's refused, depends only on the facts below. This covers their week (`pupil_week.mine`) and no other reply, and says nothing of timing.
+  - Always: today's date, the class's settings and closed days, and their own name, first week and squares. A square doesn't say whether a note excused it, or why.
+  - Before the draw: their rounded chance, now and with one more day marked.
+  - After the draw: their tickets and chance in it, the winner's current name, and whether it's them.
+- So they aren't sent a winner's earlier name, another classmate's name, the hat's total or the size of the class. Once a week is drawn, a classmate's correction or leaving doesn't show in it. But a chance still gives hints, as Limits says.
 
 Roles:
 - Only staff change marks or draw, and only a teacher changes the class list, the notes or the settings.
 - Only a teacher makes a slip, invites an adult, resets a pupil's password or removes an account. Each slip's maker is recorded. That it stops working once they're removed is only tested.
-- The function that gives out a pupil's week refuses any other pupil.
+- A pupil is refused a classmate's week. That they're refused the register, the class list and Absences is only tested.
 
-**Checked on every change,** by src/rules.stet, so that a new mutation can't get round them: no pupil is given a classmate's name, and a draw's hat is the finished register as that change leaves it. Rows that another release saved aren't checked. The compiler checks that only the functions listed in src/main.stet can open saved marks, notes and draws, make a slip, give a role, reset a password or remove an account.
+**Checked on every change,** by src/rules.stet, so that new code can't get round them: no pupil is given a classmate's name, and a draw's hat is the finished register as that change leaves it. Rows that another release saved aren't checked. The compiler checks that only the functions listed in src/main.stet can open saved marks, notes and draws, make a slip, give a role, reset a password or remove an account.
 
 **Only tested:**
 - That a pupil's other replies tell them nothing more, and exactly which fields they're sent.
 - Signing in, how long a slip lasts, which names are accepted, usernames, what else removing a pupil deletes, pointing out a forgotten week, and the order of each list.
 - Two people at once, stale screens, lost replies and crashes. The gate tries each race in only about a dozen orders.
-- Everything that the page shows, including that the draw's screen gives no marks or notes away, and what can be seen without scrolling.
+- Everything that the page shows, including that the draw's screen gives no marks or notes away, and what can be seen without scrolling. The tests miss one case, in which a note's unsaved reason does reach the draw's screen. [REVIEWS.md](REVIEWS.md) has it.
 
 src/model.tests also runs generated weeks and notes through the whole server, and compares its answers with a plain model's.
 
