@@ -1,0 +1,131 @@
+// What the class can read on the draw's screen, after the teacher has been busy with notes.
+import calls
+import test_tabs { BrowserTab, role }
+import server/scenarios { TestClient, wait }
+import ./colleagues { invited }
+import ./draws { friday_class }
+import ./main { play }
+import ./notes { dates, excuse, notes_of }
+
+with scenarios, test_tabs
+
+const anns_note = "Ann's note for Mar 2 to Mar 3, 2027"
+
+fn class_with_a_note() -> TestClient {
+  ms_okafor = friday_class([("Ann", "PAAPP"), ("Bo", "PPPPP")])
+  _ = excuse(ms_okafor, "Ann", dates(2, 3))
+  ms_okafor
+}
+
+fn open_absences(staff: TestClient) -> BrowserTab {
+  tab = staff.open_tab("/register")
+  tab.click("Absences")
+  tab
+}
+
+fn withdraw_notes(staff: TestClient) {
+  for note in notes_of(staff) { _ = staff.send(Server.notes.withdraw(calls.Seen.of(note))) }
+}
+
+// Draws, and compares the screen with that of a browser in which nothing else has been done.
+fn expect_a_clean_draw(tab: BrowserTab, staff: TestClient) {
+  tab.click("Register")
+  tab.click("Go to the draw")
+  untouched = staff.open_tab("/register/draw/2027-03-01", browser: "projector")
+  expect tab.screen() == untouched.screen()
+  tab.click("Draw the winner")
+  expect tab.is_disabled("Draw the winner")
+  expect not tab.screen().contains("lice") and not tab.screen().contains("note")
+  wait(10s)
+  expect tab.is_visible("The winner is") and tab.screen() == untouched.screen()
+
+  // She may well show this next.
+  tab.click("Winners")
+  expect not tab.screen().contains("lice") and not tab.screen().contains("note")
+}
+
+test "an unsaved reason doesn't reach the draw's screen" {
+  set_time_limit(2m)
+  (is_change, way) = (each(false, true), each("reload", "back", "close"))
+  play(() => {
+    ms_okafor = class_with_a_note()
+    var tab = open_absences(ms_okafor)
+    tab.click(if is_change { "Change {anns_note}" } else { "Record a note" })
+    if not is_change { tab.type("Pupil", "Ann") }
+    tab.type("Reason", "Ann has head lice")
+    match way {
+      "reload" => tab.reload()
+      "back" => {
+        tab.back()
+        tab.click("Absences")
+      }
+      else => {
+        tab.close()
+        tab = ms_okafor.open_tab("/absences")
+      }
+    }
+
+    expect_a_clean_draw(tab, ms_okafor)
+  })
+}
+
+test "nor does a question about withdrawing a note, if she leaves it by Back" {
+  play(() => {
+    ms_okafor = class_with_a_note()
+    tab = open_absences(ms_okafor)
+    tab.click("Withdraw {anns_note}")
+    expect tab.is_visible("Withdraw {anns_note}?")
+    tab.back()
+    expect_a_clean_draw(tab, ms_okafor)
+    expect notes_of(ms_okafor).size == 1
+  })
+}
+
+test "nor does that question if a colleague withdraws the note first" {
+  play(() => {
+    (ms_okafor, kim) = (class_with_a_note(), invited("kim", :teacher))
+    tab = open_absences(ms_okafor)
+    tab.click("Withdraw {anns_note}")
+    withdraw_notes(kim)
+    wait(10s)
+    expect_a_clean_draw(tab, ms_okafor)
+  })
+}
+
+test "nor does a note's refusal that comes late, which waits for her on the register" {
+  play(() => {
+    tab = class_with_a_note().open_tab("/register/draw/2027-03-01")
+    tab.click("Back to the register")
+    tab.click("Absences")
+    tab.click("Change {anns_note}")
+    tab.type("First day", "2027-02-01")
+    tab.set_network(:late_reply(1s))
+    tab.click("Save")
+    tab.back()
+    tab.back()
+    wait(10s)
+    expect tab.is_visible("Draw the winner") and not tab.screen().contains("Ann")
+    expect tab.is_visible("A message from another page is waiting on the register.")
+    tab.click("Back to the register")
+    expect tab.screen().contains("A note can't start before March 1, 2027")
+  })
+}
+
+test "the draw's own refusals and delays are shown" {
+  play(() => {
+    ms_okafor = friday_class([("Ann", "PAAPP"), ("Bo", "PPPPP")])
+    tab = ms_okafor.open_tab("/register/draw/2027-03-01")
+    _ = excuse(ms_okafor, "Ann", dates(2, 3))
+    wait(10s)
+    tab.click("Draw the winner")
+    expect tab.has_text(role(:alert), "changed")
+
+    wait(1s)
+    tab.set_network(:offline)
+    tab.click("Draw the winner")
+    wait(6s)
+    expect tab.screen().contains("Waiting for the server.") and tab.count(role(:alert)) == 0
+    wait(1m)
+    expect tab.has_text(role(:alert), "The server can't be reached.")
+  })
+}
