@@ -1,11 +1,13 @@
 // What the class can read on the draw's screen, after the teacher has been busy with notes.
 import calls
-import test_tabs { BrowserTab, role }
+import test_tabs { BrowserTab, css, role }
 import server/scenarios { TestClient, wait }
 import ./colleagues { invited }
 import ./draws { friday_class }
 import ./main { play }
 import ./notes { dates, excuse, notes_of }
+import ./pupils { listed }
+import ./register { mark_week }
 
 with scenarios, test_tabs
 
@@ -127,5 +129,138 @@ test "the draw's own refusals and delays are shown" {
     expect tab.screen().contains("Waiting for the server.") and tab.count(role(:alert)) == 0
     wait(1m)
     expect tab.has_text(role(:alert), "The server can't be reached.")
+  })
+}
+
+// ## Whatever she did before
+
+type Business = record | change | refused_save | save | ask | withdraw | mark | remove_pupil
+type Network = ok | late_reply | lost_reply | offline
+type Meddling = nothing | withdraws_note | removes_pupil
+type Exit = back | back_and_forward | reload | close
+data Detour { business: Business, network: Network, meddling: Meddling, exit: Exit }
+type Detours = List<Detour> where 1 <= it.size <= 2
+
+// Every line that the screen may have.
+const fit_for_the_class: [Str] = [
+  "at /register/draw/2027-03-01",
+  "[The Friday Draw] [Register] [Winners] [Rules] [Class] [Your account: teacher@example.com] [Sign out]",
+  "Room 12 · Week of Mar 1, 2027",
+  "Whose ticket will it be?",
+  "?",
+  "Ann",
+  "Bo",
+  "[Draw the winner]",
+  "[Draw the winner, disabled]",
+  "A week is drawn once, and the result is final.",
+  "The winner is",
+  "Everyone starts fresh on Monday.",
+  "[Back to the register]",
+  "A message from another page is waiting on the register.",
+  "Waiting for the server. Please keep this page open. [Dismiss]",
+  "The change that this page was checking on was saved after all. [Dismiss]",
+]
+
+fn unfit_lines(tab: BrowserTab) -> List<Text> {
+  tab.screen().lines().filter(line => not fit_for_the_class.has(line)).map(line => Text(line))
+}
+
+// She starts on something, and the network or a colleague may get in her way.
+fn begin(tab: BrowserTab, detour: Detour, kim: TestClient) {
+  tab.click(match detour.business {
+    :mark => "Register"
+    :remove_pupil => "Class"
+    else => "Absences"
+  })
+
+  match detour.business {
+    :record => {
+      tab.click("Record a note")
+      tab.type("Reason", "Ann has head lice")
+    }
+    :change | :refused_save | :save => {
+      tab.click("Change {anns_note}")
+      tab.type("Reason", "Ann has head lice")
+      if detour.business is :refused_save { tab.type("First day", "2027-02-01") }
+    }
+    :ask | :withdraw => tab.click("Withdraw {anns_note}")
+    :mark => {}
+    :remove_pupil => {
+      tab.click("Actions for Ann")
+      tab.click("Remove from class")
+    }
+  }
+
+  tab.set_network(
+    match detour.network {
+      :ok => :ok
+      :late_reply => :late_reply(1s)
+      :lost_reply => :lost_reply(100)
+      :offline => :offline
+    },
+    optional: true,
+  )
+
+  match detour.business {
+    :refused_save | :save => tab.click("Save")
+    :withdraw => tab.click(css("dialog button", text: "Withdraw"))
+    :mark => tab.click("Ann: Absent")
+    else => {}
+  }
+
+  match detour.meddling {
+    :nothing => {}
+    :withdraws_note => withdraw_notes(kim)
+    :removes_pupil => kim.send(Server.pupils.remove(listed(kim, "Ann").id))
+  }
+
+  if detour.network is not :late_reply { wait(1m) }
+  tab.set_network(:ok)
+}
+
+// Puts Ann and her note back as they were.
+fn restore(kim: TestClient) {
+  if kim.send(Server.pupils.list()).size == 1 { kim.send(Server.pupils.add("Ann")) }
+  mark_week(kim, [("Ann", "PAAPP")])
+  withdraw_notes(kim)
+  _ = excuse(kim, "Ann", dates(2, 3))
+}
+
+test "the draw's screen has only its own words, whatever she did before" (detours: Detours) {
+  set_time_limit(5m)
+  play(() => {
+    (ms_okafor, kim) = (class_with_a_note(), invited("kim", :teacher))
+    var tab = ms_okafor.open_tab("/register/draw/2027-03-01")
+    for detour in detours {
+      tab.click("Back to the register")
+      tab.click("Rules")
+      begin(tab, detour, kim)
+      match detour.exit {
+        :back => tab.back()
+        :back_and_forward => {
+          tab.back()
+          tab.forward()
+          tab.back()
+        }
+        :reload => tab.reload()
+        :close => {
+          address = tab.address()
+          tab.close()
+          tab = ms_okafor.open_tab(address)
+        }
+      }
+
+      wait(20s)
+      restore(kim)
+      wait(10s)
+      tab.click("Register")
+      tab.click("Go to the draw")
+      expect unfit_lines(tab) == []
+    }
+
+    tab.click("Draw the winner")
+    expect unfit_lines(tab) == []
+    wait(10s)
+    expect unfit_lines(tab) == [] and tab.is_visible("The winner is")
   })
 }
