@@ -23,7 +23,7 @@ Absence notes:
 - Recording or lengthening a note never lowers that pupil's tickets, and never changes a classmate's.
 - No note, however it's recorded, changed or withdrawn, alters a mark that staff made, or a draw's winner, tickets or odds.
 - A note's reason is sent only to teachers. A pupil is sent an ordinary excused day, and nothing else about notes.
-- The draw's screen shows nothing of notes or absences, not even the link to their page.
+- The draw's screen shows nothing of notes or absences, saved or unsaved, whatever was done before it was opened. It doesn't even have the link to their page.
 
 The draw:
 - A week is drawn once, on the server, and not before its Friday.
@@ -52,6 +52,7 @@ Names:
 - Absences lists every day that still counts as absent in an undrawn week, by date and then name, and with its weekday, as in "Tue, Mar 2, 2027". An undrawn week's register gives its own number of them. They never block the draw.
 - A week in which nobody has a ticket, or which had no school, can't be drawn. Pupils are shown no odds for a week with no school.
 - If the hat's names or tickets change while the draw's screen is open, the first press is refused and says so.
+- The draw's screen shows its own refusals, and word of a slow or lost connection. Of any other page's message, such as a late refusal, it only says that one is waiting, and that shows again on the next page. A message that quotes unsaved typing is dropped there.
 - A forgotten week may be drawn at any later time, without pupils who have since been removed.
 - The register points out an undrawn week only if it's the last one that has marks. A note isn't a mark, so one that runs through a vacation brings no reminder.
 - Marks can be corrected after a draw. The squares then change, but the tickets and odds that are shown stay those that were drawn with.

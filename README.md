@@ -70,7 +70,7 @@ Roles:
 - That a pupil's other replies tell them nothing more, and exactly which fields they're sent.
 - Signing in, how long a slip lasts, which names are accepted, usernames, what else removing a pupil deletes, pointing out a forgotten week, and the order of each list.
 - Two people at once, stale screens, lost replies and crashes. The gate tries each race in only about a dozen orders.
-- Everything that the page shows, including that the draw's screen gives no marks or notes away, and what can be seen without scrolling. The tests miss one case, in which a note's unsaved reason does reach the draw's screen. [REVIEWS.md](REVIEWS.md) has it.
+- Everything that the page shows, including that the draw's screen gives no marks or notes away, and what can be seen without scrolling. src/draw_page.tests generates unfinished business, bad networks and ways of leaving a page, and checks every line of that screen afterward.
 
 src/model.tests also runs generated weeks and notes through the whole server, and compares its answers with a plain model's.
 
@@ -79,7 +79,7 @@ src/model.tests also runs generated weeks and notes through the whole server, an
 - src/ is the server. state.stet has the data, rules.stet says how it may change, and access.stet says who may see it. meanings.stet defines the words that its claims use, and promises.stet has the proofs about the chart and about privacy.
 - site/ is the page, which starts in site/src/app.stet.
 
-The page uses Stet's look, data table, tabs, menus, dialogs, toasts, combobox and icons. It leaves out tooltips, since every figure is labeled in place, and shortcuts, since a day's register takes only a few presses. A note's pupil is chosen from a plain select, since the combobox is for more options than a class has. The word about a drawn week isn't a toast, which could still be showing on the draw's screen. Stet has no charts, so those are drawn here.
+The page uses Stet's look, data table, tabs, menus, dialogs, toasts, combobox and icons. It leaves out tooltips, since every figure is labeled in place, and shortcuts, since a day's register takes only a few presses. A note's pupil is chosen from a plain select, since the combobox is for more options than a class has. The word about a drawn week isn't a toast, which could still be showing on the draw's screen. The question before withdrawing a note isn't `dialog.confirm`, which quotes an unanswered one on later screens. Stet has no charts, so those are drawn here.
 
 ## Putting it online
 Stet's pages are experimental. A server holds one class.

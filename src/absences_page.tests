@@ -1,4 +1,5 @@
 // The Absences page.
+import calls
 import test_tabs { BrowserTab, css, open_blank_tab, role }
 import server/scenarios { becomes_true, wait }
 import ../share/weight { from_letters }
@@ -192,6 +193,23 @@ test "a change to a note that someone else has withdrawn is refused" {
     hers.click("Save")
     expect hers.is_visible("That note has been withdrawn.") and hers.value("Reason") == "Flu"
     expect notes_of(kim).is_empty()
+  })
+}
+
+test "a note stays if she cancels its withdrawal, or if it changes while she's being asked" {
+  play(() => {
+    (ms_okafor, kim) = (class_of(["Ann"]), invited("kim", :teacher))
+    _ = excuse(ms_okafor, "Ann", dates(1, 4))
+    hers = ms_okafor.open_tab("/absences")
+    hers.click("Withdraw Ann's note for Mar 1 to Mar 4, 2027")
+    hers.click("Cancel")
+    expect hers.count(css("dialog")) == 0 and notes_of(kim).size == 1
+
+    hers.click("Withdraw Ann's note for Mar 1 to Mar 4, 2027")
+    _ = kim.send(Server.notes.change(calls.Seen.of(notes_of(kim)[0]), dates(1, 9)))
+    wait(10s)
+    hers.click(css("dialog button", text: "Withdraw"))
+    expect hers.has_text(role(:alert), "changed") and notes_of(kim).size == 1
   })
 }
 

@@ -56,27 +56,38 @@ pub view NotesTable(
 view NoteButtons(listed: ListedNote, on.change, on.withdrawn: List<Week>) {
   live decision = calls.deciding_on(listed.note)
   live title = "{listed.name}'s note for {words.date_span(listed.note.first, listed.note.last)}"
+  var is_asking = false
 
   action withdraw() {
     skip if running
 
-    if await dialog.confirm(
-      "Withdraw {@title}?",
-      detail: "Each day's own mark, or its blank, will count again unless another note covers it.",
-      accept: "Withdraw",
-      is_destructive: true,
-    ) {
-      drawn_weeks = await Server.notes.withdraw(@decision.seen)
-      await on.withdrawn(drawn_weeks)
-    }
+    @is_asking = false
+    drawn_weeks = await Server.notes.withdraw(@decision.seen)
+    await on.withdrawn(drawn_weeks)
   }
 
   <span class="buttons">
     <button class="small" aria-label="Change {@title}" on.click={on.change()}>"Change"</button>
-    <button class="small ghost" aria-label="Withdraw {@title}" on.click={withdraw()}>
+    <button class="small ghost" aria-label="Withdraw {@title}" on.click={@is_asking = true}>
       "Withdraw"
     </button>
   </span>
+
+  // If she left it unanswered, dialog.confirm would quote this question on the next screens.
+  if @is_asking {
+    <dialog.AlertDialog
+      class="question"
+      aria-label="Withdraw {@title}?"
+      on.close={@is_asking = false}
+    >
+      <h2>"Withdraw {@title}?"</h2>
+      <p>"Each day's own mark, or its blank, will count again unless another note covers it."</p>
+      <footer>
+        <button autofocus on.click={@is_asking = false}>"Cancel"</button>
+        <button class="danger" on.click={withdraw()}>"Withdraw"</button>
+      </footer>
+    </dialog.AlertDialog>
+  }
 }
 
 pub view AbsentDaysTable(days: List<AbsentDay>, can_edit: Bool, on.excuse: AbsentDay) {

@@ -1,5 +1,6 @@
 // The draw, for the whole class to watch. So this screen shows nobody's marks or odds.
 import calls
+import notices { Notices }
 import time
 import ../../share/calendar
 import ../../share/hat
@@ -13,16 +14,49 @@ view DrawScreen(week: time.Date) at "/register/draw/{week}" in MemberLayout {
 
   <title>"The draw"</title>
   <div class="stage">
+    <DiscreetNotices/>
     <p class="kicker">"{@shown.class_name} · {words.week_title(@shown.sheet.week)}"</p>
     <Ceremony register={@shown}/>
     <a class="note" href="/register?week={week}">"Back to the register"</a>
   </div>
 }
 
+// Stet's notices follow her from screen to screen, and may quote a note or name its pupil. So only
+// those about the connection are shown here, and the others wait until she leaves.
+view DiscreetNotices() {
+  // Quoted typing may be a note's reason, which mustn't come back on Winners either.
+  task drop_typing {
+    restart on notices.all
+
+    for notice in notices.all {
+      if notice.kind is :text_removed { notice.choose(:dismiss) }
+    }
+  }
+
+  <Notices>
+    view show(_notice) { <Withheld/> }
+  </Notices>
+  <Notices status>
+    view show(notice) {
+      if notice.kind is :waiting | :out_of_date | :saved | :saved_but_out_of_date {
+        <p class="alert">{notice.text} <notices.Buttons notice={notice}/></p>
+      } else {
+        <Withheld/>
+      }
+    }
+  </Notices>
+}
+
+// A draw is final, so she has to know if there's word of a change that wasn't saved.
+view Withheld() {
+  <p class="alert">"A message from another page is waiting on the register."</p>
+}
+
 view Ceremony(register: Register) {
   live entries = hat.entries(register.sheet)
   live decision = calls.deciding_on(@entries)
   var passing_name = ""
+  var refusal = ""  // As a notice, it would be withheld.
 
   // The server has already chosen by the time the names roll. They're only for suspense, and
   // everyone's is among them, so they don't give away who has no tickets.
@@ -30,7 +64,12 @@ view Ceremony(register: Register) {
     skip if running
 
     @passing_name = ""
-    await Server.draws.draw(register.sheet.week, @decision.seen)
+    @refusal = ""
+    await Server.draws.draw(register.sheet.week, @decision.seen) catch error {
+      @refusal = error.message
+      return
+    }
+
     if Window.matches_media("(prefers-reduced-motion: reduce)") { return }
     for step in 0..20 {
       @passing_name = @entries.get(Random.below(@entries.size))?.name else ""
@@ -60,6 +99,7 @@ view Ceremony(register: Register) {
     } else {
       <button class="primary" disabled={draw.running} on.click={draw()}>"Draw the winner"</button>
       <p class="note">"A week is drawn once, and the result is final."</p>
+      if not @refusal.is_empty() { <p class="alert warning" role="alert">{@refusal}</p> }
     }
   </div>
 }
