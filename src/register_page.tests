@@ -216,3 +216,47 @@ test "on a phone, a drawn week names its winner above the list, with no scrollin
     expect not tab.overflows_horizontally(css("html"))
   })
 }
+
+// ## Coming back from a pupil's page
+
+fn come_back(tab: BrowserTab, is_by_link: Bool) {
+  if is_by_link { tab.click("Back to the register") } else { tab.back() }
+}
+
+fn week_shown(tab: BrowserTab) -> Text { tab.texts(css("main .kicker")).join("") }
+
+test "checking a pupil's page keeps her place, so a correction goes on the day that she left" {
+  (is_by_link, is_substitute) = (each(true, false), each(false, true))
+  play(() => {
+    ms_okafor = friday_class([("Ann", "PAAPP"), ("Bo", "PPPPP")])
+    skip_days(5)
+    tab = (if is_substitute { invited("lee") } else { copy ms_okafor }).open_tab("/register")
+    tab.click("Week before")
+    tab.click(css("[role=tab]", showing: "Tue"))
+    tab.click("Ann")
+    come_back(tab, is_by_link)
+    expect headline(tab) == "1 of 2 came on Tuesday"
+      and week_shown(tab) == "Room 12 · Week of Mar 1, 2027"
+
+    tab.click("Ann: Excused")
+    expect all_marks(ms_okafor, week: first_week) == ["PEAPP", "PPPPP"].map(from_letters)
+    expect tab.texts(css(".tickets")) == ["45", "60"]
+    tab.click("Register")
+    expect headline(tab) == "Who came on Wednesday?"
+      and week_shown(tab) == "Room 12 · Week of Mar 8, 2027"
+  })
+}
+
+test "a register that she comes back to on today still moves on overnight" {
+  is_by_link = each(true, false)
+  play(() => {
+    tab = friday_class([("Ann", "PAAPP"), ("Bo", "PPPPP")]).open_tab("/winners")
+    tab.click("Register")
+    tab.click("Ann")
+    come_back(tab, is_by_link)
+    expect headline(tab) == "Everyone came on Friday"
+    skip_days(3)
+    expect becomes_true(10s, () => headline(tab) == "Who came on Monday?")
+    expect week_shown(tab) == "Room 12 · Week of Mar 8, 2027"
+  })
+}
