@@ -18,6 +18,9 @@ Weights:
 - Every Monday starts fresh. No week's marks or win affect another week.
 - Nobody is marked present or absent for a day that hasn't come.
 
+The register:
+- Coming back from a pupil's page, by its link or by the browser's Back, returns to the week and day that were left, even after a night.
+
 Absence notes:
 - A school day that any of a pupil's notes covers counts as excused if it's unmarked or marked absent, whichever came first. Present stays present, and a day with no school stays so. Once no note covers it, its own mark or its blank counts again.
 - Recording or lengthening a note never lowers that pupil's tickets, and never changes a classmate's.
@@ -40,6 +43,7 @@ Names:
 
 ## Other rules that a user would notice
 - The school's time zone, in the settings, decides what day it is. A weekend belongs to the week that has just ended.
+- The Register link opens today, and a register that's left on today moves on overnight. Any other chosen day gives way overnight to its week's latest, or to today if no other week was opened. A reload keeps the chosen day.
 - A day with no mark or note counts for nothing, so everyone starts Monday with 60 tickets.
 - Staff can mark a day as having no school. It then counts for nobody, and its marks come back if it's reopened.
 - Staff can excuse a pupil, or close a day, as far ahead as next week. The register opens no further, even if a note does.

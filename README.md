@@ -70,7 +70,7 @@ Roles:
 - That a pupil's other replies tell them nothing more, and exactly which fields they're sent.
 - Signing in, how long a slip lasts, which names are accepted, usernames, what else removing a pupil deletes, pointing out a forgotten week, and the order of each list.
 - Two people at once, stale screens, lost replies and crashes. The gate tries each race in only about a dozen orders.
-- Everything that the page shows, including that the draw's screen gives no marks or notes away, and what can be seen without scrolling. src/draw_page.tests generates unfinished business, bad networks and ways of leaving a page, and checks every line of that screen afterward.
+- Everything that the page shows, including that the draw's screen gives no marks or notes away, that the register keeps her place, and what can be seen without scrolling. src/draw_page.tests generates unfinished business, bad networks and ways of leaving a page, and checks every line of that screen afterward.
 
 src/model.tests also runs generated weeks and notes through the whole server, and compares its answers with a plain model's.
 

@@ -350,3 +350,21 @@ test "the register is always on the week and day that she expects" (moves: Moves
     }
   })
 }
+
+test "her day lasts through Forward and a reload, and choosing one needs no network" {
+  play(() => {
+    tab = friday_class([("Ann", "PAAPP"), ("Bo", "PPPPP")]).open_tab("/register")
+    tab.set_network(:offline)
+    tab.click(css("[role=tab]", showing: "Tue"))
+    expect headline(tab) == "1 of 2 came on Tuesday"
+    tab.set_network(:ok)
+    tab.click("Ann")
+    tab.back()
+    tab.forward()
+    tab.back()
+    tab.reload()
+    expect headline(tab) == "1 of 2 came on Tuesday"
+    tab.visit("/register?day=2026-03-03")
+    expect headline(tab) == "Everyone came on Friday"
+  })
+}

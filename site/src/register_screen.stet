@@ -14,19 +14,43 @@ import ./squares { Legend }
 import ./week_nav { WeekNav }
 import ./words
 
-view RegisterScreen(week: time.Date? = none) at "/register" in MemberLayout {
-  live shown = await Server.register.of_week(week.map(calendar.week_of))
+// The address has the place that she chose, so that Back finds it. With no `week` it follows today,
+// and with no `day` it's on the week's latest.
+view RegisterScreen(
+  edit week: time.Date? = none,
+  edit day: time.Date? = none,
+) at "/register" in MemberLayout {
+  live shown = await Server.register.of_week(@week.map(calendar.week_of))
+  live shown_week = @shown.sheet.week
+  live latest = calendar.latest_day(@shown_week, @shown.today)
+  live chosen = Day.all.first_where(it => calendar.date_of(@shown_week, it) == @day) else @latest
+
+  fn choose(wanted: Day) {
+    @day = if wanted == @latest { none } else { some(calendar.date_of(@shown_week, wanted)) }
+  }
+
+  task follow_today {
+    // A pupil's page sends her back to an exact place, which may be today's.
+    if @day is not none and @shown_week == calendar.week_of(@shown.today) {
+      choose(@chosen)
+      @week = none
+    }
+
+    // A tab that was left open overnight moves on to the new day.
+    loop {
+      today = @shown.today
+      await until @shown.today != today
+      @day = none
+    }
+  }
 
   <title>"Register"</title>
-
-  // The key makes a tab that was left open overnight move on to the new day.
-  <RegisterWeek register={@shown} key="{@shown.sheet.week} {@shown.today}"/>
+  <RegisterWeek register={@shown} day={@chosen} on.choose={choose(value)} key={@shown_week}/>
 }
 
-view RegisterWeek(register: Register) {
+view RegisterWeek(register: Register, day: Day, on.choose: Day) {
   live sheet = register.sheet
-  var day = calendar.latest_day(register.sheet.week, register.today)
-  live has_come = calendar.has_come(@sheet.week, @day, register.today)
+  live has_come = calendar.has_come(@sheet.week, day, register.today)
   live can_draw = register.outcome is none and hat.obstacle(@sheet, register.today) is none
 
   <div>
@@ -36,7 +60,7 @@ view RegisterWeek(register: Register) {
       week={@sheet.week}
       today={register.today}
     />
-    <h1>{headline(@sheet, @day, @has_come)}</h1>
+    <h1>{headline(@sheet, day, @has_come)}</h1>
     if register.outcome is some(outcome) and not @sheet.lines.is_empty() {
       <p class="deck winner"><b>{outcome.winner.name}</b> " won the draw."</p>
     }
@@ -58,14 +82,14 @@ view RegisterWeek(register: Register) {
           id="days"
           aria-label="Days"
           items={Day.all}
-          selected={@day}
-          on.select={@day = value}
+          selected={day}
+          on.select={on.choose(value)}
         >
           view label(tab) { <DayTab sheet={@sheet} day={tab}/> }
         </tabs.Tabs>
         <tabs.Panel id="days" class="stack">
-          <DayActions sheet={@sheet} day={@day} has_come={@has_come} can_draw={@can_draw}/>
-          <RegisterTable register={register} day={@day}/>
+          <DayActions sheet={@sheet} day={day} has_come={@has_come} can_draw={@can_draw}/>
+          <RegisterTable register={register} day={day}/>
         </tabs.Panel>
       </div>
       <aside>

@@ -9,6 +9,7 @@ import ../../src/standing { Odds, Standing }
 import ./charts { ForecastChart, HundredDraws, TicketGrid }
 import ./day_squares { DaySquares }
 import ./layout { MemberLayout }
+import ./register_table { register_on }
 import ./squares { Strip }
 import ./week_nav { WeekNav }
 import ./winners_screen { LatestWinner }
@@ -25,19 +26,25 @@ view MyWeekScreen(week: time.Date? = none) at "/week" in MemberLayout {
   }
 }
 
-view PreviewScreen(id: Text, week: time.Date? = none) at "/register/pupils/{id}" in MemberLayout {
+// `from` is the day on the register that she came from.
+view PreviewScreen(
+  id: Text,
+  week: time.Date? = none,
+  from: time.Date? = none,
+) at "/register/pupils/{id}" in MemberLayout {
   live shown = await Server.pupil_week.of_pupil(id, week.map(calendar.week_of))
 
   <title>"{@shown.name}'s week"</title>
   <p class="alert preview">
     <span>
-      "This is the page that {@shown.name} sees. " <a href="/register">"Back to the register"</a>
+      "This is the page that {@shown.name} sees. "
+      <a href={from.map(register_on) else "/register"}>"Back to the register"</a>
     </span>
   </p>
-  <Story shown={@shown} address="/register/pupils/{id}"/>
+  <Story shown={@shown} address="/register/pupils/{id}" from={from}/>
 }
 
-view Story(shown: PupilWeek, address: Href) {
+view Story(shown: PupilWeek, address: Href, from: time.Date? = none) {
   live standing = shown.standing
 
   <div class="story">
@@ -48,6 +55,7 @@ view Story(shown: PupilWeek, address: Href) {
         week={@standing.week}
         today={shown.today}
         first_week={shown.first_week}
+        from={from}
       />
       <h1>{headline(@standing)}</h1>
       <p class="deck">{deck(@standing)}</p>
