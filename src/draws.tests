@@ -1,7 +1,7 @@
 import calls { Edit, ExportCall }
 import tasks
 import test_tabs { css }
-import server/scenarios { TestClient, becomes_true, kill, move_clock, start, wait }
+import server/scenarios { TestClient, becomes_true, kill, move_clock, start, stored_rows, wait }
 import ../share/calendar { Day }
 import ./classroom { class_of }
 import ./colleagues { invited }
@@ -323,5 +323,27 @@ test "a week whose register was never finished is pointed out too" with test_tab
     tab.click("Open that week")
     tab.click("No school")
     expect tab.is_visible("Go to the draw")
+  })
+}
+
+// An excuse that's taken back leaves a row of blanks, as it did in earlier releases.
+test "a week whose marks were all taken back isn't pointed out, and hides no other" with test_tabs {
+  (presses, is_drawn, named) =
+    each<(Int, Bool, Text?)>((2, false, "Mar 1"), (2, true, none), (1, false, "Mar 8"))
+  play(() => {
+    ms_okafor = friday_class([("Ann", "PAAPP"), ("Bo", "PPPPP")])
+    if is_drawn { ms_okafor.send(drawing(ms_okafor)) }
+    tab = ms_okafor.open_tab("/register")
+    tab.click("Week after")
+    for _ in 0..presses {
+      tab.click("Ann: Excused")
+      wait(1s)
+    }
+
+    expect stored_rows("marks").size == 3
+    skip_days(10)
+    tab.click("Register")
+    expect tab.texts(css(".alert")).first()
+      == named.map(monday => "The week of {monday} hasn't been drawn. Open that week")
   })
 }
