@@ -16,6 +16,11 @@ pub spec fn State.saved_mark(self, week: Week, id: Text, day: Day) -> Mark {
   marks[Int(day)]
 }
 
+// Whether any mark still stands in that week, even on a day that has since been closed.
+pub spec fn State.has_marks(self, week: Week) -> Bool {
+  any id: Text { any day: Day { @saved_mark(week, id, day) != :unmarked } }
+}
+
 pub spec fn State.saved_note(self, id: Text, note_id: Text) -> Note? {
   row = try @notes.row((id, note_id))
   row.read(private_rows.read_as(row.owner))
@@ -89,6 +94,22 @@ pub spec fn State.is_fit_to_draw(self, week: Week) -> Bool {
       every day: Day { @is_closed(week, day) or line.marks[Int(day)] != :unmarked }
     })
     and (any line in @register(week) { weight.tickets(line.marks) > 0 })
+}
+
+// No later week that has ended has marks.
+pub spec fn State.is_last_with_marks(self, week: Week, this_week: Week) -> Bool {
+  week < this_week and @has_marks(week) and every later: Week {
+    not (week < later < this_week and @has_marks(later))
+  }
+}
+
+// The week hasn't been drawn, and either it's ready or its register is still to be finished.
+pub spec fn State.awaits_its_draw(self, week: Week) -> Bool {
+  is_unfinished = any line in @register(week) {
+    any day: Day { not @is_closed(week, day) and line.marks[Int(day)] == :unmarked }
+  }
+
+  @draws.row(week) is none and (@is_fit_to_draw(week) or is_unfinished)
 }
 
 pub spec fn State.saved_draw(self, week: Week) -> Draw? {

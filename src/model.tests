@@ -116,6 +116,20 @@ fn Model.may_draw(self, week: Int) -> Bool {
     and @hat(week).any(it => it.1 > 0)
 }
 
+// The last week that has ended with a mark still standing, if it could yet be drawn.
+fn Model.forgotten_week(self) -> Int? {
+  marked = @marks.keys().filter(key => {
+    @marks.get(key) != :unmarked and @children.any((_, child) => child.id == key.0)
+  })
+
+  week = try marked.map(key => key.1).filter(week => week < @week(0)).max()
+  has_blanks = @class(week).any(name => {
+    Day.all.any(day => not @is_closed(week, day) and @marks_of(name, week)[Int(day)] is :unmarked)
+  })
+
+  if not @draws.has(week) and (has_blanks or @may_draw(week)) { week } else { none }
+}
+
 // No chance in a class of three is near enough to 0% or 100% to be rounded to it.
 fn odds_in(hat: [(Text, Int)], id: Str) -> Odds? {
   tickets = (try hat.first_where(it => it.0 == id)).1
@@ -251,6 +265,7 @@ fn Model.compare(self, staff: TestClient, week: Int) {
   shown = staff.send(Server.register.of_week(week))
   expect shown.sheet.lines.map(line => line.name)
     == @class(week).map(name => @called(@child(name).id))
+  expect shown.forgotten_week.map(it => Int(it)) == @forgotten_week()
   expect shown.outcome?.winner.id == drawn?.winner_id
   expect shown.outcome?.entries.map(entry => (entry.id, Int(entry.tickets))) == drawn?.tickets
   expect shown.outcome?.entries.map(entry => entry.name) == drawn?.tickets.map(it => @called(it.0))
@@ -392,6 +407,31 @@ test "it agrees as notes come and go over a drawn week and an open one" (overlap
 
   steps.extend([:wait(2), :finish_and_draw(0)])
   play(() => { expect compare_with_model(steps) >= 1 })
+}
+
+type Marking = mark(Name, Offset, Mark) | take_back(Name, Offset) | next_week | draw_last_week
+type Markings = List<Marking> where it.size <= 8
+
+// Few lists of steps take back all of a week's marks and then let it end, so these do little else.
+test "it agrees about a forgotten week as marks are taken back" (markings: Markings)
+    with scenarios {
+  set_time_limit(5m)
+  var steps = List<Step>()
+  for marking in markings + [:next_week, :next_week] {
+    match marking {
+      :mark(name, offset, mark) => steps.push(:mark(name, offset, :monday, mark))
+      :take_back(name, offset) => {
+        steps.extend([
+          :mark(name, offset, :monday, :excused),
+          :mark(name, offset, :monday, :unmarked),
+        ])
+      }
+      :next_week => steps.extend([:wait(3), :wait(4)])
+      :draw_last_week => steps.push(:finish_and_draw(-1))
+    }
+  }
+
+  play(() => { _ = compare_with_model(steps) })
 }
 
 test "it agrees over three weeks with corrections, a leaver and a late draw" with scenarios {

@@ -58,6 +58,15 @@ export query of_week(staff: Staff, db: State, now: Now, week: Week?) -> Register
   claim succeeds == (db.classroom is not none and (week else this_week) <= this_week + 1)
   claim if succeeds and week is none { result.sheet.week == this_week }
 
+  // The reminder never names a week that has no marks, and no such week hides a forgotten one.
+  claim if succeeds and result.forgotten_week is some(named) { db.has_marks(named) }
+  claim if succeeds {
+    every past: Week {
+      (result.forgotten_week == past)
+        == (db.is_last_with_marks(past, this_week) and db.awaits_its_draw(past))
+    }
+  }
+
   today = db.today(now)
   shown = week else calendar.week_of(today)
   check_is_near(shown, today)
