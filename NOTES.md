@@ -20,6 +20,7 @@ Weights:
 
 The register:
 - Coming back from a pupil's page, by its link or by the browser's Back, returns to the week and day that were left, even after a night.
+- The reminder of an undrawn week never names a week that has no marks, and no such week hides a forgotten one.
 
 Absence notes:
 - A school day that any of a pupil's notes covers counts as excused if it's unmarked or marked absent, whichever came first. Present stays present, and a day with no school stays so. Once no note covers it, its own mark or its blank counts again.
@@ -58,7 +59,7 @@ Names:
 - If the hat's names or tickets change while the draw's screen is open, the first press is refused and says so.
 - The draw's screen shows its own refusals, and word of a slow or lost connection. Of any other page's message, such as a late refusal, it only says that one is waiting, and that shows again on the next page. A message that quotes unsaved typing is dropped there.
 - A forgotten week may be drawn at any later time, without pupils who have since been removed.
-- The register points out an undrawn week only if it's the last one that has marks. A note isn't a mark, so one that runs through a vacation brings no reminder.
+- The register points out an undrawn week only if it's the last ended one that has marks. A mark that was taken back doesn't count, but an excuse that stands does, and so does a mark on a day that has since been closed. A note isn't a mark, so one that runs through a vacation brings no reminder.
 - Marks can be corrected after a draw. The squares then change, but the tickets and odds that are shown stay those that were drawn with.
 - A stub on Winners says "Won with 48 tickets, a 3.9% chance" under the name, to staff and to that winner. The chance is written as in a pupil's headline, after "an" where English has it.
 - A pupil's chart is about the next day that has school, and no mark or note. If the week has none left, it's about today until the register is taken.

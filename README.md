@@ -39,6 +39,7 @@ The draw:
 - The list of winners gives staff each winner's tickets and chance, and gives a pupil those of their own wins and of no other. They come from the saved draw alone, so nothing later changes them, and neither is ever zero. Their wording on the stub is only tested.
 - A draw touches no mark, and a second click changes nothing. A week that's ready is drawn, unless the check for an out-of-date screen refuses it. That check is only tested.
 - Nothing changes a draw, and only clearing the sample removes one. A class that has pupils or draws never becomes the sample. That real pupils can't be added to the sample, where clearing it would delete their draws, is only tested.
+- The register's reminder is for the last ended week in which a mark still stands, just when that week is undrawn and either ready or unfinished. So it never names a week with no marks, and no such week hides a forgotten one. Showing it on the page is only tested.
 - No week is drawn before its Friday, and weeks and their days fall on the right dates.
 
 Names:
@@ -68,7 +69,7 @@ Roles:
 
 **Only tested:**
 - That a pupil's other replies tell them nothing more, and exactly which fields they're sent.
-- Signing in, how long a slip lasts, which names are accepted, usernames, what else removing a pupil deletes, pointing out a forgotten week, and the order of each list.
+- Signing in, how long a slip lasts, which names are accepted, usernames, what else removing a pupil deletes, and the order of each list.
 - Two people at once, stale screens, lost replies and crashes. The gate tries each race in only about a dozen orders.
 - Everything that the page shows, including that the draw's screen gives no marks or notes away, that the register keeps her place, and what can be seen without scrolling. src/draw_page.tests generates unfinished business, bad networks and ways of leaving a page, and checks every line of that screen afterward.
 

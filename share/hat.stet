@@ -120,6 +120,9 @@ pub fn obstacle(sheet: Sheet, today: time.Date) -> Obstacle? {
       and has_tickets
       and calendar.has_come(sheet.week, :friday, today))
 
+  claim (result is some(:unfinished(_)))
+    == (not is_finished and calendar.has_come(sheet.week, :friday, today))
+
   proof an_unfinished_day_has_a_blank(sheet)
   if sheet.lines.is_empty() { return :no_pupils }
   if sheet.school_days().is_empty() { return :no_school }

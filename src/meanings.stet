@@ -18,7 +18,9 @@ pub spec fn State.saved_mark(self, week: Week, id: Text, day: Day) -> Mark {
 
 // Whether any mark still stands in that week, even on a day that has since been closed.
 pub spec fn State.has_marks(self, week: Week) -> Bool {
-  any id: Text { any day: Day { @saved_mark(week, id, day) != :unmarked } }
+  any id: Text {
+    any day: Day { @saved_mark(week, id, day) != :unmarked }
+  }
 }
 
 pub spec fn State.saved_note(self, id: Text, note_id: Text) -> Note? {
@@ -98,15 +100,17 @@ pub spec fn State.is_fit_to_draw(self, week: Week) -> Bool {
 
 // No later week that has ended has marks.
 pub spec fn State.is_last_with_marks(self, week: Week, this_week: Week) -> Bool {
-  week < this_week and @has_marks(week) and every later: Week {
-    not (week < later < this_week and @has_marks(later))
-  }
+  week < this_week
+    and @has_marks(week)
+    and every later: Week { not (week < later < this_week and @has_marks(later)) }
 }
 
 // The week hasn't been drawn, and either it's ready or its register is still to be finished.
 pub spec fn State.awaits_its_draw(self, week: Week) -> Bool {
   is_unfinished = any line in @register(week) {
-    any day: Day { not @is_closed(week, day) and line.marks[Int(day)] == :unmarked }
+    any day: Day {
+      not @is_closed(week, day) and line.marks[Int(day)] == :unmarked
+    }
   }
 
   @draws.row(week) is none and (@is_fit_to_draw(week) or is_unfinished)

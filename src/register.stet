@@ -81,13 +81,45 @@ export query of_week(staff: Staff, db: State, now: Now, week: Week?) -> Register
 
 // This looks at just the last week that has marks, so a week that she chose to skip stops nagging.
 fn forgotten_week(db: State, staff: Staff, today: time.Date) -> Week? {
-  latest = db.marks.all().before((calendar.week_of(today), "")).reversed().limit(1).keys()
-  (week, _) = try latest.first()
+  claim every past: Week {
+    (result == past)
+      == (db.is_last_with_marks(past, calendar.week_of(today)) and db.awaits_its_draw(past))
+  }
+
+  week = try last_week_with_marks(db, staff, calendar.week_of(today))
   if db.draws.has(week) { return none }
-  match hat.obstacle(access.sheet(db, staff, week), today) {
+  sheet = access.sheet(db, staff, week)
+  prove calendar.has_come(week, :friday, today)
+  prove every line in db.register(week) { sheet.lines.has(line) }
+  prove every line in sheet.lines { db.register(week).has(line) }
+  match hat.obstacle(sheet, today) {
     none | some(:unfinished(_)) => week
     else => none
   }
+}
+
+// A row stays when its marks are taken back, so a week can have rows and no marks.
+fn last_week_with_marks(db: State, staff: Staff, this_week: Week) -> Week? {
+  claim every past: Week { (result == past) == db.is_last_with_marks(past, this_week) }
+
+  for row in db.marks.all().before((this_week, "")).reversed() {
+    invariant every key: (Week, Text) {
+      if _rest.rows_left().has(key) {
+        key.0 < this_week
+      } else {
+        key.0 >= this_week or every day: Day { db.saved_mark(key.0, key.1, day) == :unmarked }
+      }
+    }
+
+    (week, pupil_id) = row.key()
+    saved = access.marks(db, staff, week, pupil_id) catch _ {
+      panic("marks are only kept for a pupil who is in that week's class")
+    }
+
+    if saved != weight.no_marks { return week }
+  }
+
+  none
 }
 
 export mutation set_mark(staff: Staff, edit db: State, now: Now, square: Square, mark: Mark) {
