@@ -28,6 +28,29 @@ test "pupils are listed by name, each with a username of their own" {
   })
 }
 
+test "a name that's written surname first gets its username from the word after the comma" {
+  play(() => {
+    pasted: [Str] = ["Smith, Ann", "Jones,Cy", "de la Cruz, Zoë Marie", "Eve,", "Dee Lee"]
+    ms_okafor = class_of(["Ann", "Bo"])
+    ms_okafor.send(Server.pupils.add(pasted.join("\n")))
+    expect pasted.map(name => listed(ms_okafor, name).username)
+      == ["ann2", "cy", "zoe", "eve", "dee"]
+
+    // README.md gives this limit.
+    ms_okafor.send(Server.pupils.add("Dee Lee, Jr."))
+    expect listed(ms_okafor, "Dee Lee, Jr.").username == "jr"
+  })
+}
+
+test "a pupil who has their surname for a username still signs in with it" {
+  play(() => {
+    ms_okafor = class_of(["Smith"])
+    id = listed(ms_okafor, "Smith").id
+    _ = ms_okafor.send(Server.pupils.rename(id, Edit.of("Smith", "Smith, Bo")))
+    expect as_pupil(ms_okafor, "Smith, Bo").send(Server.account.me()).username == "smith"
+  })
+}
+
 test "a list with a mistake in it adds nobody" {
   play(() => {
     expect teacher().send(Server.pupils.add("Ann")) fails e
