@@ -137,6 +137,44 @@ test "a name is refused just when it reads as a classmate's" (one: Spelling, oth
   })
 }
 
+table GivenName | text: Str   | username: Str {
+  short         | "Cy"        | "cy"
+  accented      | "Zoë"       | "zoe"
+  with_middle   | "Ann Marie" | "ann"
+  hyphenated    | "Mary-Jo"   | "maryjo"
+  no_latin      | "明"        | "pupil"
+}
+
+table Surname | text: Str {
+  plain       | "Smith"
+  three_words | "de la Cruz"
+  apostrophe  | "O'Neil"
+}
+
+type Order = given_first | given_alone | stray_comma | surname_first | with_suffix
+
+// A name as a school's list may have it, with any padding around its commas.
+data ListEntry { given: GivenName, surname: Surname, order: Order, before: Padding, after: Padding }
+
+fn ListEntry.text(self) -> Text {
+  comma = "{padded(@before)},{padded(@after)}"
+  match @order {
+    :given_first => "{@given.text} {@surname.text}"
+    :given_alone => "{@given.text}{comma}"
+    :stray_comma => "{@given.text} {@surname.text}{comma}"
+    :surname_first => "{@surname.text}{comma}{@given.text}"
+    :with_suffix => "{@surname.text}{comma}{@given.text}{comma}Jr."
+  }
+}
+
+test "a username comes from the first name, however the list is written" (entry: ListEntry) {
+  set_time_limit(5m)
+  play(() => {
+    expect class_of([entry.text()]).send(Server.pupils.list()).map(it => it.username)
+      == [entry.given.username]
+  })
+}
+
 test "a name's spacing is tidied, and one with nothing to see isn't a name" {
   play(() => {
     ms_okafor = class_of(["Kim\u{a0} Park", "\u{200e}"])
