@@ -160,7 +160,7 @@ fn check_name_is_free(db: State, name: Str, except: Str = "") {
 
 // A first name is easy to remember and to type, so Zoë Park is "zoe", and a second Zoe is "zoe2".
 fn free_username(tx: Tx, name: Str) -> Text {
-  letters = text_search.fold(name.cut(' ').0).bytes.filter(letter => letter is 'a'..='z')
+  letters = text_search.fold(first_name(name)).bytes.filter(letter => letter is 'a'..='z')
   stem = if letters.is_empty() { "pupil" } else { letters.utf8_lossy().first_bytes(20) }
   var username = Text(stem), number = 1
   while tx.members.any_by_name(username) is not none {
@@ -169,4 +169,10 @@ fn free_username(tx: Tx, name: Str) -> Text {
   }
 
   username
+}
+
+// School lists often have the surname first, as in "Smith, Ann".
+fn first_name(name: Str) -> Text {
+  words = unicode.split_where(name.cut(',').1 else "", letter => letter is ' ' | ',')
+  words.first_where(word => word.chars.any(unicode.is_letter)) else name.cut(' ').0
 }
