@@ -73,6 +73,27 @@ test "a stray or invisible space doesn't tell two names apart" {
   })
 }
 
+test "nor does a Turkish i or a blank Braille cell, though another accent does" {
+  twin = each("ipek", "ışık", "Ann\u{2800}")
+  play(() => {
+    ms_okafor = class_of(["Ann", "Bo", "İpek", "Işık", "Zoe", "Zoë"])
+    id = listed(ms_okafor, "Bo").id
+    expect ms_okafor.send(Server.pupils.add(twin)) fails e and e.message.contains("Add an initial")
+    expect ms_okafor.send(Server.pupils.rename(id, Edit.of("Bo", twin))) fails e
+      and e.message.contains("Add an initial")
+  })
+}
+
+test "a blank Braille cell is a space, so it isn't a name by itself" {
+  play(() => {
+    ms_okafor = class_of(["Kim\u{2800}Park", "\u{2800}"])
+    expect ms_okafor.send(Server.pupils.list()).map(it => "{it.name}: {it.username}")
+      == ["Kim Park: kim"]
+    blank = Server.pupils.rename(listed(ms_okafor, "Kim Park").id, Edit.of("Kim Park", "\u{2800}"))
+    expect ms_okafor.send(blank) fails e and e.message == "Enter a name that can be seen."
+  })
+}
+
 table Gap   | text: Str {
   space     | " "
   tab       | "\t"

@@ -67,6 +67,31 @@ test "two such names that are already saved can stay, or be told apart" {
   expect may_change(:teacher, twins, :monday, db => db.pupils.put("ann2", renamed))
 }
 
+test "names that an earlier release let in can be marked, drawn and told apart" {
+  var db = State {}
+  for (id, name) in [("a", "İpek"), ("b", "ipek"), ("c", "\u{2800}")] {
+    db.pupils.insert(id, Pupil { name: PupilName.of(name) else panic("too long"), first_week: 0 })
+  }
+
+  expect may_change(:teacher, db, :friday, after => {
+    for id in ["a", "b", "c"] {
+      after.marks.put((week, id), Private(id, from_letters("PPPPP")))
+    }
+
+    entries = hat.entries(after.sheet(week, id => private_rows.read_as(id)))
+    expect entries.size == 3
+    after.draws.put(week, Private(staff_room, Draw {
+      entries,
+      ticket: 0,
+      drawn_at: Moment.epoch(),
+    }))
+  })
+
+  renamed = Pupil { name: "İpek B", first_week: 0 }
+  id = each("b", "c")
+  expect may_change(:teacher, db, :monday, after => after.pupils.put(id, renamed))
+}
+
 test "a sample pupil's name never changes" {
   renamed = Pupil { name: each("Di", "ANN"), first_week: 0 }
   expect is_allowed(:teacher, db => db.pupils.put("ann", renamed))
