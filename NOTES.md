@@ -64,7 +64,7 @@ Names:
 - A stub on Winners says "Won with 48 tickets, a 3.9% chance" under the name, to staff and to that winner. The chance is written as in a pupil's headline, after "an" where English has it.
 - A pupil's chart is about the next day that has school, and no mark or note. If the week has none left, it's about today until the register is taken.
 - A pupil is in the class for the whole week in which they're added, or from Monday if that's on a weekend. They see no winners from before then.
-- No two pupils share a name, and case, spacing and invisible characters don't tell two apart.
+- No two pupils share a name, and case, spacing and invisible characters don't tell two apart. I, i, İ and ı count as one letter, but other accents do tell names apart. A blank Braille cell is a space, and is saved as one. Pupils who were already saved under names that now count as the same keep them.
 - A username comes from the first name, and never changes. The first name is the first word after a name's first comma, or else its first word. Only something with a letter in it counts as a word after a comma.
 - Removing a pupil deletes their account, marks and notes. Past draws keep their tickets, and their name is kept only if they were in a draw's hat.
 - A pupil who was removed before renames reached past draws is shown, in each draw, under the name that it was drawn with.

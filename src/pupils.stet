@@ -146,7 +146,7 @@ export mutation new_slip(
 }
 
 fn tidied(typed: Str) -> PupilName {
-  name = unicode.words(typed).join(" ")
+  name = state.with_single_spaces(typed)
   if state.as_read(name).is_empty() { fail calls.invalid("Enter a name that can be seen.") }
   PupilName.of(name) else fail calls.invalid("Put one name on each line, of up to 40 characters.")
 }

@@ -101,7 +101,7 @@ table Gap   | text: Str {
   thin      | "\u{2009}"
   wide      | "\u{3000}"
   next_line | "\u{2028}"
-  braille | "\u{2800}"
+  braille   | "\u{2800}"
 }
 
 table Unseen    | text: Str {

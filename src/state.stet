@@ -54,8 +54,30 @@ pub fn as_read(name: Str) -> Text {
     if letter.is_space() or not is_unseen { seen.push_char(letter) }
   }
 
-  unicode.name_key(unicode.words(seen).join(" "))
+  unicode.name_key(with_one_i(with_single_spaces(seen)))
 }
+
+// Unicode doesn't count a blank Braille cell as a space, but it looks like one.
+pub fn with_single_spaces(name: Str) -> Text {
+  unicode.words(name.replace("\u{2800}", " ")).join(" ")
+}
+
+// Turkish pairs İ with i, and I with ı, so all four count as one letter. Other accents stay.
+fn with_one_i(name: Str) -> Text {
+  var plain = "", is_on_i = false
+  for letter in unicode.nfd(name).chars {
+    if unicode.mark_category(letter) is none {
+      is_on_i = letter is 'I' | 'i' | 'ı'
+      plain.push_char(if is_on_i { 'i' } else { letter })
+    } else if not (is_on_i and letter == dot_above) {
+      plain.push_char(letter)
+    }
+  }
+
+  plain
+}
+
+const dot_above: Char = '\u{307}'
 
 pub type State {
   // It's none until the teacher has set it up.
