@@ -1,7 +1,7 @@
 # Notes
 
 ## Open questions
-- **Should a pupil see the odds on a classmate's stub?** The ticket for the Winners page asks for the line on each stub. But SPEC.md gives pupils "only their own marks and odds, plus the winner's name", the Rules page promises them so, and 48 tickets would tell the class that the winner had an unexcused absence. So staff see the line on every stub, and a pupil only on their own. If a teacher shows her Winners page to the class, they'll see every line.
+None.
 
 ## Rules that always hold
 Who may see and do what:
@@ -61,7 +61,7 @@ Names:
 - A forgotten week may be drawn at any later time, without pupils who have since been removed.
 - The register points out an undrawn week only if it's the last ended one that has marks. A mark that was taken back doesn't count, but an excuse that stands does, and so does a mark on a day that has since been closed. A note isn't a mark, so one that runs through a vacation brings no reminder.
 - Marks can be corrected after a draw. The squares then change, but the tickets and odds that are shown stay those that were drawn with.
-- A stub on Winners says "Won with 48 tickets, a 3.9% chance" under the name, to staff and to that winner. The chance is written as in a pupil's headline, after "an" where English has it.
+- A stub on Winners says "Won with 48 tickets, a 3.9% chance" under the name, to staff and to that winner, and never to a classmate. The chance is written as in a pupil's headline, after "an" where English has it.
 - A pupil's chart is about the next day that has school, and no mark or note. If the week has none left, it's about today until the register is taken.
 - A pupil is in the class for the whole week in which they're added, or from Monday if that's on a weekend. They see no winners from before then.
 - No two pupils share a name, and case, spacing and invisible characters don't tell two apart. I, i, İ and ı count as one letter, but other accents do tell names apart. A blank Braille cell is a space, and is saved as one. Pupils who were already saved under names that now count as the same keep them.
