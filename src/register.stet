@@ -88,11 +88,7 @@ fn forgotten_week(db: State, staff: Staff, today: time.Date) -> Week? {
 
   week = try last_week_with_marks(db, staff, calendar.week_of(today))
   if db.draws.has(week) { return none }
-  sheet = access.sheet(db, staff, week)
-  prove calendar.has_come(week, :friday, today)
-  prove every line in db.register(week) { sheet.lines.has(line) }
-  prove every line in sheet.lines { db.register(week).has(line) }
-  match hat.obstacle(sheet, today) {
+  match hat.obstacle(access.sheet(db, staff, week), today) {
     none | some(:unfinished(_)) => week
     else => none
   }
