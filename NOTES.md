@@ -1,7 +1,7 @@
 # Notes
 
 ## Open questions
-None.
+- **Is a mark on a closed day still a mark, for the reminder?** It's kept, and comes back if the day is reopened, so it counts, as it did before. So if a pupil is excused ahead, and that whole week is then marked as having no school, an earlier forgotten week isn't pointed out.
 
 ## Rules that always hold
 Who may see and do what:
@@ -44,7 +44,7 @@ Names:
 
 ## Other rules that a user would notice
 - The school's time zone, in the settings, decides what day it is. A weekend belongs to the week that has just ended.
-- The Register link opens today, and a register that's left on today moves on overnight. Any other chosen day gives way overnight to its week's latest, or to today if no other week was opened. A reload keeps the chosen day.
+- The Register link opens today. An open register moves on to the new day overnight, or to its own week's latest day if she had picked that week. A reload keeps the chosen day.
 - A day with no mark or note counts for nothing, so everyone starts Monday with 60 tickets.
 - Staff can mark a day as having no school. It then counts for nobody, and its marks come back if it's reopened.
 - Staff can excuse a pupil, or close a day, as far ahead as next week. The register opens no further, even if a note does.

@@ -14,6 +14,7 @@ No mail is sent. A teacher hands out the slips for choosing a password, so she c
 - A chance can give away a classmate's mark and the size of the class.
 - Staff's Winners page has every winner's tickets, so showing it to the class tells them who had an unexcused absence.
 - Letters of different alphabets that only look alike, such as a Latin and a Cyrillic A, still tell names apart.
+- Only the draw's screen withholds other pages' messages. One that's still waiting, such as a note's late refusal, shows on the next page that she opens, even Winners.
 - A username comes from the word after a name's first comma, if there is one. So "Smith, Ann" gets "ann", but "Dee Lee, Jr." gets "jr".
 - A teacher can bring Friday forward by changing the time zone.
 - A removed teacher keeps any other account that she opened with a slip, until that pupil gets a new slip or that adult is removed.
