@@ -16,6 +16,11 @@ No mail is sent. A teacher hands out the slips for choosing a password, so she c
 - Letters of different alphabets that only look alike, such as a Latin and a Cyrillic A, still tell names apart.
 - Only the draw's screen withholds other pages' messages. One that's still waiting, such as a note's late refusal, shows on the next page that she opens, even Winners.
 - A username comes from the word after a name's first comma, if there is one. So "Smith, Ann" gets "ann", but "Dee Lee, Jr." gets "jr".
+- The register and the class list show only the first 500 pupils.
+- The register's reminder of an undrawn week counts a mark on a day that was later closed. So a week that has an excuse in it, and is then all marked "No school", can hide an earlier week that was forgotten.
+- The "latest" winner is that of the latest week, even if an earlier week was drawn afterward.
+- A winner called "You" gives classmates the headline "You won the draw".
+- A screen that's refused to someone who is signed in has the masthead twice.
 - A teacher can bring Friday forward by changing the time zone.
 - A removed teacher keeps any other account that she opened with a slip, until that pupil gets a new slip or that adult is removed.
 - Someone guessing a teacher's password on the school's network can delay her signing in there.
