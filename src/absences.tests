@@ -1,17 +1,12 @@
-import server/scenarios { TestClient }
-import ./classroom { class_of }
-import ./draws { drawing, friday_class }
+import server/scenarios
+import ./helpers {
+  class_of, dates, drawing, excuse, first_week, friday_class, listed, mark_week, owed, skip_days,
+}
 import ./main { play }
-import ./notes { dates, excuse }
-import ./pupils { listed }
-import ./register { first_week, mark_week, skip_days }
+import ./pupils
+import ./register
 
 with scenarios
-
-// Each is a name and a day of March.
-pub fn owed(staff: TestClient) -> List<Text> {
-  staff.send(Server.absences.absent_days()).map(it => "{it.name} {it.date.day}")
-}
 
 test "notes that haven't ended are listed by their start, and then the others by their end" {
   play(() => {

@@ -3,13 +3,12 @@ import calls
 import test_tabs { BrowserTab, css, open_blank_tab, role }
 import server/scenarios { becomes_true, wait }
 import ../share/weight { from_letters }
-import ./classroom { class_of }
-import ./colleagues { invited }
-import ./draws { drawing, friday_class, result_of }
+import ./helpers {
+  all_marks, as_pupil, class_of, class_with_ann, dates, drawing, excuse, first_week, friday_class,
+  invited, mark_week, notes_of, result_of, skip_days,
+}
 import ./main { play }
-import ./notes { class_with_ann, dates, excuse, notes_of }
-import ./pupils { as_pupil }
-import ./register { all_marks, first_week, mark_week, skip_days }
+import ./notes
 
 with scenarios, test_tabs
 

@@ -2,14 +2,15 @@ import calls { Edit, ExportCall, Seen }
 import server/access_test { Customer }
 import server/scenarios { Reply, TestClient, anonymous }
 import server/two_worlds
-import ./account { teacher }
-import ./classroom { class_of }
-import ./colleagues { colleague_id, invited }
-import ./draws { drawing, friday_class }
+import ./colleagues
+import ./helpers {
+  as_pupil, class_of, class_with_ann, colleague_id, dates, drawing, excuse, friday_class, invited,
+  listed, mark_week, notes_of, recording, skip_days, square, teacher,
+}
 import ./main { play }
-import ./notes { ShownNote, class_with_ann, dates, excuse, notes_of, recording }
-import ./pupils { PupilName, as_pupil, listed }
-import ./register { mark_week, skip_days, square }
+import ./notes { ShownNote }
+import ./pupils { PupilName }
+import ./register
 import ./sample
 
 // This fails if a pupil can see or change what's another's, or if anyone can use what's only for a

@@ -1,27 +1,8 @@
 import test_tabs { BrowserTab, css, open_tab }
-import server/scenarios { TestClient, anonymous, as_user }
+import server/scenarios { anonymous }
 import ./colleagues
+import ./helpers { fill_in_slip, teacher }
 import ./main { play }
-
-pub fn teacher() -> TestClient { signed_in("teacher@example.com") }
-
-pub fn signed_in(username: Str) -> TestClient {
-  as_user(username)
-    .with_login(anonymous().post_call(Server.account.sign_in(username, "a-password")))
-}
-
-// Chooses a password with a slip's code, and signs in.
-pub fn with_slip(username: Str, code: Str) -> TestClient {
-  anonymous().send(Server.account.use_slip(username, code, "a-password"))
-  signed_in(username)
-}
-
-pub fn fill_in_slip(tab: BrowserTab, username: Str, code: Str) {
-  tab.type("Username", username)
-  tab.type("Code", code)
-  tab.type("Choose a password", "a-password")
-  tab.click("Set my password")
-}
 
 fn sign_in_by_form(tab: BrowserTab, password: Str) {
   tab.type("Username or email", "teacher@example.com")

@@ -1,17 +1,7 @@
-import test_tabs { css, role }
-import server/scenarios { TestClient }
-import ./account { teacher }
-import ./colleagues { invited }
+import test_tabs { role }
+import server/scenarios
+import ./helpers { class_of, invited, teacher }
 import ./main { play }
-import ./pupils
-
-// Sets up a class with these pupils, and returns its teacher.
-pub fn class_of(names: [Str], zone: Str = "UTC") -> TestClient {
-  ms_okafor = teacher()
-  ms_okafor.send(Server.classroom.set_up(Settings { name: "Room 12", zone }))
-  if not names.is_empty() { ms_okafor.send(Server.pupils.add(names.join("\n"))) }
-  ms_okafor
-}
 
 test "a class is set up once, by a teacher, in a real time zone" with scenarios {
   play(() => {

@@ -1,19 +1,10 @@
 import tasks
 import test_tabs { css }
-import server/scenarios { TestClient, wait }
-import ./account { teacher, with_slip }
-import ./classroom { class_of }
+import server/scenarios { wait }
+import ./account
+import ./helpers { class_of, colleague_id, invited, teacher, with_slip }
 import ./main { play }
 import ./pupils
-
-pub fn invited(username: Str, role: Role = :substitute) -> TestClient {
-  with_slip(username, teacher().send(Server.colleagues.invite(username, role)))
-}
-
-pub fn colleague_id(username: Str) -> Text {
-  everyone = teacher().send(Server.colleagues.list())
-  copy (everyone.first_where(it => it.username == username) else panic("not listed")).id
-}
 
 test "a substitute can't list, invite or remove anyone" with scenarios {
   play(() => {

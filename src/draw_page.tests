@@ -2,12 +2,10 @@
 import calls
 import test_tabs { BrowserTab, css, role }
 import server/scenarios { TestClient, wait }
-import ./colleagues { invited }
-import ./draws { friday_class }
+import ./helpers { dates, excuse, friday_class, invited, listed, mark_week, notes_of }
 import ./main { play }
-import ./notes { dates, excuse, notes_of }
-import ./pupils { listed }
-import ./register { mark_week }
+import ./notes
+import ./pupils
 
 with scenarios, test_tabs
 

@@ -1,34 +1,19 @@
-import calls { Edit, ExportCall }
+import calls { Edit }
 import tasks
 import test_tabs { css }
-import server/scenarios { TestClient, becomes_true, kill, move_clock, start, stored_rows, wait }
+import server/scenarios { becomes_true, kill, move_clock, start, stored_rows, wait }
 import ../share/calendar { Day }
-import ./classroom { class_of }
-import ./colleagues { invited }
+import ./helpers {
+  all_marks, as_pupil, class_of, drawing, first_week, friday_class, invited, listed, mark_week,
+  result_of, skip_days, square,
+}
 import ./main { play }
-import ./pupils { as_pupil, listed }
-import ./register { Outcome, all_marks, first_week, mark_week, skip_days, square }
 import ./pupil_week
+import ./pupils
+import ./register
 import ./standing { Odds }
 
 with scenarios
-
-// Moves on to Friday, with these pupils and these marks. Returns their teacher.
-pub fn friday_class(weeks: [(Str, Str)]) -> TestClient {
-  ms_okafor = class_of(weeks.map(((name, _)) => name))
-  skip_days(4)
-  mark_week(ms_okafor, weeks)
-  ms_okafor
-}
-
-// The call that a screen would make if it showed the week as it is now.
-pub fn drawing(staff: TestClient, week: Week = first_week) -> ExportCall<()> {
-  Server.draws.draw(week, Seen.of(hat.entries(staff.send(Server.register.of_week(week)).sheet)))
-}
-
-pub fn result_of(staff: TestClient, week: Week = first_week) -> Outcome? {
-  staff.send(Server.register.of_week(week)).outcome
-}
 
 // Gives this number when asked for one of 117, which nothing but the hat below asks for.
 shared type KnownNumber { number: Int }

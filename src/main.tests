@@ -2,7 +2,7 @@
 // 2027-03-01, just after 09:00 UTC.
 import test_tabs { css, open_tab }
 import server/scenarios
-import ./account { teacher }  // so that stet eval has it
+import ./helpers { teacher }  // so that stet eval has it
 
 pub fn play(scene: fn()) {
   settings: [Str] = ["ADMIN_EMAIL=teacher@example.com", "ADMIN_PASSWORD=a-password"]

@@ -5,13 +5,15 @@ import server/scenarios { TestClient, kill, start }
 import ../share/calendar { Day }
 import ../share/weight { Mark }
 import ./absences
-import ./classroom { class_of }
-import ./draws { drawing }
+import ./draws
+import ./helpers {
+  as_pupil, class_of, dates, drawing, first_week, listed, march, notes_of, skip_days,
+}
 import ./main { play }
-import ./notes { dates, march, notes_of }
+import ./notes
 import ./pupil_week
-import ./pupils { as_pupil, listed }
-import ./register { Square, first_week, skip_days }
+import ./pupils
+import ./register { Square }
 import ./standing { Odds }
 
 type Name = ann | bo | cy  // The steps know each child by the name that they joined with.

@@ -3,13 +3,13 @@ import calls { Edit }
 import tasks
 import test_tabs { css }
 import server/scenarios { TestClient, becomes_true, kill, start, stored_rows }
-import ./account { signed_in }
-import ./colleagues { invited }
-import ./draws { Win, drawing, friday_class, result_of }
+import ./draws { Win }
+import ./helpers {
+  as_pupil, drawing, first_week, friday_class, invited, listed, result_of, signed_in, skip_days,
+}
 import ./main { play }
 import ./pupil_week
-import ./pupils { PupilName, as_pupil, listed }
-import ./register { first_week, skip_days }
+import ./pupils { PupilName }
 import ./standing { Odds, Standing, Verdict }
 
 with scenarios

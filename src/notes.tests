@@ -1,50 +1,21 @@
 // The ticket's cases, through the server. Every figure here was worked out by hand.
-import calls { Edit, ExportCall }
+import calls { Edit }
 import tasks
 import server/scenarios { TestClient, anonymous, kill, start, stored_rows }
 import ../share/weight { from_letters }
-import ./absences { owed }
-import ./classroom { class_of }
-import ./colleagues { invited }
-import ./draws { drawing, result_of }
+import ./absences
+import ./helpers {
+  all_marks, as_pupil, class_of, class_with_ann, dates, drawing, excuse, first_week, invited,
+  listed, march, mark_week, notes_of, owed, recording, result_of, skip_days,
+}
 import ./main { play }
 import ./pupil_week
-import ./pupils { as_pupil, listed }
-import ./register { all_marks, first_week, mark_week, skip_days }
+import ./pupils
+import ./register
 import ./sample
 import ./standing { Forecast, Odds, Standing }
 
 with scenarios
-
-pub fn march(day: Int) -> time.Date {
-  calendar.date_of(first_week, :monday).plus_days(day - 1) else panic("not a date")
-}
-
-// Dates are days of March 2027, and may run past either end of it.
-pub fn dates(first: Int, last: Int, reason: Reason = "") -> Details {
-  Details { first: march(first), last: march(last), reason }
-}
-
-pub fn recording(staff: TestClient, name: Str, details: Details) -> ExportCall<List<Week>> {
-  Server.notes.record(listed(staff, name).id, details)
-}
-
-pub fn excuse(staff: TestClient, name: Str, details: Details) -> List<Week> {
-  staff.send(recording(staff, name, details))
-}
-
-pub fn notes_of(staff: TestClient) -> List<ShownNote> {
-  staff.send(Server.absences.all_notes()).map(it => it.note)
-}
-
-// Ann has these marks, up to today. Bo and Cy have come every day.
-pub fn class_with_ann(letters: Str) -> TestClient {
-  ms_okafor = class_of(["Ann", "Bo", "Cy"])
-  skip_days(letters.size - 1)
-  (anns, others) = (letters.pad_end(5), "P".repeat(letters.size).pad_end(5))
-  mark_week(ms_okafor, [("Ann", anns), ("Bo", others), ("Cy", others)])
-  ms_okafor
-}
 
 fn week_of(staff: TestClient, name: Str, week: Week = first_week) -> Standing {
   staff.send(Server.pupil_week.of_pupil(listed(staff, name).id, week)).standing

@@ -1,13 +1,13 @@
 import json
 import server/scenarios { anonymous }
 import ../share/weight { from_letters }
-import ./draws { drawing, friday_class }
-import ./main { play }
-import ./pupils { as_pupil, listed }
-import ./register { first_week, mark_week, skip_days }
-import ./standing { Odds, Verdict }
-import ./classroom
 import ./account
+import ./classroom
+import ./draws
+import ./helpers { as_pupil, drawing, first_week, friday_class, listed, mark_week, skip_days }
+import ./main { play }
+import ./pupils
+import ./standing { Odds, Verdict }
 
 with scenarios
 

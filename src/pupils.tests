@@ -1,24 +1,14 @@
 import test_tabs { css, open_tab }
-import server/scenarios { TestClient, anonymous, becomes_true, move_clock, wait }
-import ./account { fill_in_slip, signed_in, teacher, with_slip }
-import ./classroom { class_of }
-import ./colleagues { colleague_id, invited }
-import ./draws { friday_class }
+import server/scenarios { anonymous, becomes_true, move_clock, wait }
+import ./account
+import ./colleagues
+import ./helpers {
+  as_pupil, class_of, colleague_id, fill_in_slip, friday_class, invited, listed, teacher, with_slip,
+}
 import ./main { play }
 import ./pupil_week { PupilWeek }
 
 with scenarios
-
-pub fn listed(staff: TestClient, name: Str) -> ListedPupil {
-  copy (staff.send(Server.pupils.list()).first_where(it => it.name == name)
-    else panic("not listed"))
-}
-
-// Gives a pupil their slip, and signs them in.
-pub fn as_pupil(staff: TestClient, name: Str) -> TestClient {
-  pupil = listed(staff, name)
-  with_slip(pupil.username, staff.send(Server.pupils.new_slip(pupil.id, false)))
-}
 
 test "pupils are listed by name, each with a username of their own" {
   play(() => {

@@ -1,40 +1,13 @@
 import tasks
-import server/scenarios { TestClient, kill, move_clock, start, stored_rows }
-import ../share/weight { Marks, from_letters }
-import ./classroom { class_of }
-import ./colleagues { invited }
+import server/scenarios { kill, move_clock, start, stored_rows }
+import ../share/weight { from_letters }
+import ./helpers {
+  all_marks, as_pupil, class_of, first_week, invited, mark_week, skip_days, square,
+}
 import ./main { play }
-import ./pupils { as_pupil, listed }
+import ./pupils
 
 with scenarios
-
-// The week in which every scene starts.
-pub const first_week = 2_983
-
-expect "{calendar.date_of(first_week, :monday)}" == "2027-03-01"
-
-pub fn skip_days(count: Int) { move_clock(24h * count) }
-
-// Gives each named pupil a week of marks, such as "PAE..".
-pub fn mark_week(staff: TestClient, weeks: [(Str, Str)], week: Week = first_week) {
-  for (name, letters) in weeks {
-    pupil_id = listed(staff, name).id
-    for day in Day.all {
-      mark = from_letters(letters)[Int(day)]
-      if mark is not :unmarked {
-        staff.send(Server.register.set_mark(Square { pupil_id, week, day }, mark))
-      }
-    }
-  }
-}
-
-pub fn all_marks(staff: TestClient, week: Week? = none) -> List<Marks> {
-  staff.send(Server.register.of_week(week)).sheet.lines.map(line => line.marks)
-}
-
-pub fn square(staff: TestClient, name: Str, day: Day, week: Week = first_week) -> Square {
-  Square { pupil_id: listed(staff, name).id, week, day }
-}
 
 test "marks survive a restart, and Monday starts fresh" {
   play(() => {

@@ -3,13 +3,11 @@ import test_tabs { BrowserTab, css, role }
 import server/scenarios { becomes_true, wait }
 import ../share/calendar { Day }
 import ../share/weight { from_letters }
-import ./classroom { class_of }
-import ./colleagues { invited }
-import ./draws { drawing, friday_class }
+import ./helpers {
+  all_marks, as_pupil, class_of, class_with_ann, dates, drawing, excuse, first_week, friday_class,
+  invited, march, mark_week, skip_days,
+}
 import ./main { play }
-import ./notes { class_with_ann, dates, excuse, march }
-import ./pupils { as_pupil }
-import ./register { all_marks, first_week, mark_week, skip_days }
 
 with scenarios, test_tabs
 

@@ -1,11 +1,9 @@
 import calls { Edit }
 import test_tabs { css }
 import server/scenarios { stored_rows }
-import ./classroom { class_of }
-import ./draws { drawing, friday_class, result_of }
+import ./helpers { class_of, drawing, first_week, friday_class, listed, result_of, skip_days }
 import ./main { play }
-import ./pupils { listed }
-import ./register { first_week, skip_days }
+import ./register
 
 with scenarios
 

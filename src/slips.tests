@@ -1,11 +1,11 @@
 // Makes, replaces and uses slips in generated orders, while the teachers who made them leave.
 import server/scenarios { TestClient, anonymous, kill, start, stored_rows }
-import ./account { teacher }
-import ./classroom { class_of }
-import ./colleagues { colleague_id, invited }
 import ../share/roles { Role }
+import ./account
+import ./colleagues
+import ./helpers { class_of, colleague_id, invited, listed, teacher }
 import ./main { play }
-import ./pupils { listed }
+import ./pupils
 
 type Maker = kim | lee
 type Holder = pupil | substitute | new_teacher

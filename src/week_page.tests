@@ -3,12 +3,13 @@ import test_tabs { BrowserTab, css }
 import server/scenarios { TestClient, becomes_true }
 import ../share/calendar { Day }
 import ../share/weight { Marks }
-import ./classroom { class_of }
-import ./draws { drawing, friday_class }
+import ./helpers {
+  as_pupil, class_of, drawing, first_week, friday_class, listed, mark_week, skip_days, square,
+}
 import ./main { play }
-import ./pupils { as_pupil, listed }
-import ./register { first_week, mark_week, skip_days, square }
 import ./pupil_week
+import ./pupils
+import ./register
 
 with scenarios, test_tabs
 

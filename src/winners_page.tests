@@ -2,13 +2,13 @@
 import calls { Edit }
 import test_tabs { css }
 import server/scenarios { TestClient, kill, start }
-import ./classroom { class_of }
-import ./colleagues { invited }
-import ./draws { drawing, friday_class }
+import ./helpers {
+  as_pupil, class_of, class_with_ann, dates, drawing, excuse, first_week, friday_class, invited,
+  listed, mark_week, skip_days, square,
+}
 import ./main { play }
-import ./notes { class_with_ann, dates, excuse }
-import ./pupils { PupilName, as_pupil, listed }
-import ./register { first_week, mark_week, skip_days, square }
+import ./pupils { PupilName }
+import ./register
 import ./sample
 
 with scenarios, test_tabs
