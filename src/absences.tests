@@ -1,9 +1,6 @@
 import server/scenarios
-import ./helpers {
-  class_of, dates, drawing, excuse, first_week, friday_class, listed, mark_week, owed, skip_days,
-}
+import ./helpers { class_of, dates, drawing, excuse, first_week, friday_class, mark_week, owed, remove_pupil, skip_days }
 import ./main { play }
-import ./pupils
 import ./register
 
 with scenarios
@@ -33,7 +30,7 @@ test "absent days are listed by date and name, from every undrawn week however o
   play(() => {
     ms_okafor = friday_class([("Zoe", "AAPPP"), ("Émile", "PAEPA"), ("Di", "AAAAA")])
     ms_okafor.send(Server.register.set_closed(first_week, :friday, true))
-    ms_okafor.send(Server.pupils.remove(listed(ms_okafor, "Di").id))
+    remove_pupil(ms_okafor, "Di")
     skip_days(21)
     mark_week(ms_okafor, [("Zoe", "AAAAA"), ("Émile", "PPPPP")], week: first_week + 1)
     ms_okafor.send(drawing(ms_okafor, week: first_week + 1))

@@ -1,11 +1,12 @@
-import calls { Edit, ExportCall, Seen }
+import calls { ExportCall, Seen }
 import server/access_test { Customer }
 import server/scenarios { Reply, TestClient, anonymous }
 import server/two_worlds
 import ./colleagues
 import ./helpers {
   as_pupil, class_of, class_with_ann, colleague_id, dates, drawing, excuse, friday_class, invited,
-  listed, mark_week, notes_of, recording, skip_days, square, teacher,
+  listed, mark_week, notes_of, recording, remove_pupil, rename_pupil, renaming, skip_days, square,
+  teacher,
 }
 import ./main { play }
 import ./notes { ShownNote }
@@ -86,17 +87,17 @@ test "a pupil can't tell the winner's marks, or a classmate's name" with scenari
   set_time_limit(5m)
   two_worlds.run(play, worlds => {
     ms_okafor = friday_class([("Ann", "AAAAA"), ("Bo", "PPPP."), ("Cy", "AAAAA")])
-    (bos, cy_id) = (square(ms_okafor, "Bo", :friday), listed(ms_okafor, "Cy").id)
+    bos = square(ms_okafor, "Bo", :friday)
     (outsiders, guess) = ([as_pupil(ms_okafor, "Ann"), anonymous()], drawing(ms_okafor))
     _ = worlds.secretly_either(
       owner: ms_okafor,
       outsiders: outsiders,
       () => {
-        _ = ms_okafor.send(Server.pupils.rename(cy_id, Edit.of("Cy", "Al")))
+        rename_pupil(ms_okafor, "Cy", "Al")
         ms_okafor.post_call(Server.register.set_mark(bos, :absent))
       },
       () => {
-        _ = ms_okafor.send(Server.pupils.rename(cy_id, Edit.of("Cy", "Di")))
+        rename_pupil(ms_okafor, "Cy", "Di")
         ms_okafor.post_call(Server.register.set_mark(bos, :excused))
       },
     )
@@ -111,25 +112,24 @@ test "a pupil can't tell the name that a renamed winner was drawn under" with sc
   has_left = each(false, true)
   two_worlds.run(play, worlds => {
     ms_okafor = friday_class([("Ann", "AAAAA"), ("Bo", "PPPPP")])
-    bo_id = listed(ms_okafor, "Bo").id
     (outsiders, guess) = ([as_pupil(ms_okafor, "Ann"), anonymous()], drawing(ms_okafor))
     _ = worlds.secretly_either(
       owner: ms_okafor,
       outsiders: outsiders,
-      () => draw_as(ms_okafor, bo_id, "Al"),
-      () => draw_as(ms_okafor, bo_id, "Di"),
+      () => draw_as(ms_okafor, "Al"),
+      () => draw_as(ms_okafor, "Di"),
     )
 
-    if has_left { ms_okafor.send(Server.pupils.remove(bo_id)) }
+    if has_left { remove_pupil(ms_okafor, "Bo") }
     try_staff_calls(outsiders, guess)
   })
 }
 
 // Bo has this name just for the draw.
-fn draw_as(staff: TestClient, bo_id: Str, name: PupilName) -> Reply {
-  _ = staff.send(Server.pupils.rename(bo_id, Edit.of("Bo", name)))
+fn draw_as(staff: TestClient, name: PupilName) -> Reply {
+  rename_pupil(staff, "Bo", name)
   staff.send(drawing(staff))
-  staff.post_call(Server.pupils.rename(bo_id, Edit.of(name, "Bo")))
+  staff.post_call(renaming(staff, name, "Bo"))
 }
 
 // The others have 1,245 tickets or 1,240. Either way, Ann's chance rounds to 4.6% with 60 tickets,

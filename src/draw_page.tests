@@ -2,7 +2,7 @@
 import calls
 import test_tabs { BrowserTab, css, role }
 import server/scenarios { TestClient, wait }
-import ./helpers { dates, excuse, friday_class, invited, listed, mark_week, notes_of }
+import ./helpers { dates, excuse, friday_class, invited, mark_week, notes_of, remove_pupil }
 import ./main { play }
 import ./notes
 import ./pupils
@@ -209,7 +209,7 @@ fn begin(tab: BrowserTab, detour: Detour, kim: TestClient) {
   match detour.meddling {
     :nothing => {}
     :withdraws_note => withdraw_notes(kim)
-    :removes_pupil => kim.send(Server.pupils.remove(listed(kim, "Ann").id))
+    :removes_pupil => remove_pupil(kim, "Ann")
   }
 
   if detour.network is not :late_reply { wait(1m) }

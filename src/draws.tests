@@ -1,12 +1,8 @@
-import calls { Edit }
 import tasks
 import test_tabs { css }
 import server/scenarios { becomes_true, kill, move_clock, start, stored_rows, wait }
 import ../share/calendar { Day }
-import ./helpers {
-  all_marks, as_pupil, class_of, drawing, first_week, friday_class, invited, listed, mark_week,
-  result_of, skip_days, square,
-}
+import ./helpers { KnownNumber, all_marks, as_pupil, class_of, close_week, drawing, first_week, friday_class, invited, listed, mark_week, remove_pupil, rename_pupil, result_of, skip_days, square }
 import ./main { play }
 import ./pupil_week
 import ./pupils
@@ -15,20 +11,9 @@ import ./standing { Odds }
 
 with scenarios
 
-// Gives this number when asked for one of 117, which nothing but the hat below asks for.
-shared type KnownNumber { number: Int }
-
-KnownNumber is Random {
-  fn below(self, count: Int) -> Int {
-    if count == 117 { @number } else { Random.below(count) }
-  }
-
-  forward bytes
-}
-
 test "the number that's pulled decides who wins, and everyone is told that name" {
   (number, name) = each((0, "Ann"), (59, "Ann"), (60, "Cy"), (71, "Cy"), (72, "Di"), (116, "Di"))
-  with Random = KnownNumber { number } {
+  with Random = KnownNumber { number, out_of: 117 } {
     play(() => {
       ms_okafor =
         friday_class([("Di", "PPAEP"), ("Cy", "PAAAA"), ("Bo", "AAAAA"), ("Ann", "EEEEE")])
@@ -56,10 +41,9 @@ test "nothing that happens after a draw changes more of it than a name" {
 
     mark_week(ms_okafor, [("Ann", "PPPPP"), ("Bo", "AAAAA")])
     ms_okafor.send(Server.register.set_closed(first_week, :monday, true))
-    bo_id = listed(ms_okafor, "Bo").id
-    _ = ms_okafor.send(Server.pupils.rename(bo_id, Edit.of("Bo", "Cy")))
+    rename_pupil(ms_okafor, "Bo", "Cy")
     ms_okafor.send(drawing(ms_okafor))
-    ms_okafor.send(Server.pupils.remove(bo_id))
+    remove_pupil(ms_okafor, "Cy")
     kill()
     start([])
     ms_okafor.send(drawing(ms_okafor))
@@ -179,7 +163,7 @@ test "a week that's drawn weeks late leaves out a pupil who has since been remov
   play(() => {
     ms_okafor = friday_class([("Ann", "PPPPP"), ("Bo", "PAAAA")])
     skip_days(24)
-    ms_okafor.send(Server.pupils.remove(listed(ms_okafor, "Ann").id))
+    remove_pupil(ms_okafor, "Ann")
     ms_okafor.send(drawing(ms_okafor))
     expect result_of(ms_okafor)?.entries.map(entry => entry.name) == ["Bo"]
   })
@@ -191,10 +175,7 @@ test "a week that can't be drawn isn't pointed out, and nor is one before the la
     skip_days(10)
     mark_week(ms_okafor, [("Ann", "AAAAA")], week: first_week + 1)
     expect ms_okafor.send(Server.register.of_week(none)).forgotten_week is none
-    for day in Day.all {
-      ms_okafor.send(Server.register.set_closed(first_week + 1, day, true))
-    }
-
+    close_week(ms_okafor, first_week + 1)
     expect ms_okafor.send(Server.register.of_week(none)).forgotten_week is none
   })
 }
@@ -269,7 +250,7 @@ test "a drawn week keeps its result on the register after all its pupils have le
   play(() => {
     ms_okafor = friday_class([("Ann", "PPPPP")])
     ms_okafor.send(drawing(ms_okafor))
-    ms_okafor.send(Server.pupils.remove(listed(ms_okafor, "Ann").id))
+    remove_pupil(ms_okafor, "Ann")
     tab = ms_okafor.open_tab("/winners")
     tab.click(css(".stubs a"))
     expect tab.is_visible("Ann won") and tab.has_text(css(".draw-panel"), "The winner held 60")
@@ -285,9 +266,7 @@ test "every mix of later changes leaves the register's account of a draw as it w
     ms_okafor.send(drawing(ms_okafor))
     at_the_draw = ms_okafor.open_tab("/register").texts(css(".draw-panel"))
     if is_corrected { mark_week(ms_okafor, [("Ann", "AAAAA"), ("Bo", "AAAAA")]) }
-    for name in ["Ann", "Bo"][..leavers] {
-      ms_okafor.send(Server.pupils.remove(listed(ms_okafor, name).id))
-    }
+    for name in ["Ann", "Bo"][..leavers] { remove_pupil(ms_okafor, name) }
 
     for day in Day.all[..closed_days] {
       ms_okafor.send(Server.register.set_closed(first_week, day, true))

@@ -1,6 +1,6 @@
 // The helpers that the scenes share. `play`, which starts a scene, is in main.tests.
-import calls { ExportCall, Seen }
-import test_tabs { BrowserTab }
+import calls { Edit, ExportCall, Seen }
+import test_tabs { BrowserTab, css }
 import time
 import server/scenarios { TestClient, anonymous, as_user, move_clock }
 import ../share/calendar { Day, Week }
@@ -13,7 +13,7 @@ import ./classroom { Settings }
 import ./colleagues
 import ./draws
 import ./notes { Details, Reason, ShownNote }
-import ./pupils { ListedPupil }
+import ./pupils { ListedPupil, PupilName }
 import ./register { Outcome, Square }
 
 // ## Dates
@@ -91,6 +91,18 @@ pub fn listed(staff: TestClient, name: Str) -> ListedPupil {
     else panic("not listed"))
 }
 
+pub fn renaming(staff: TestClient, from: PupilName, to: PupilName) -> ExportCall<PupilName> {
+  Server.pupils.rename(listed(staff, from).id, Edit.of(from, to))
+}
+
+pub fn rename_pupil(staff: TestClient, from: PupilName, to: PupilName) {
+  _ = staff.send(renaming(staff, from, to))
+}
+
+pub fn remove_pupil(staff: TestClient, name: Str) {
+  staff.send(Server.pupils.remove(listed(staff, name).id))
+}
+
 // ## The register
 
 // Gives each named pupil a week of marks, such as "PAE..".
@@ -104,6 +116,10 @@ pub fn mark_week(staff: TestClient, weeks: [(Str, Str)], week: Week = first_week
       }
     }
   }
+}
+
+pub fn close_week(staff: TestClient, week: Week) {
+  for day in Day.all { staff.send(Server.register.set_closed(week, day, true)) }
 }
 
 pub fn all_marks(staff: TestClient, week: Week? = none) -> List<Marks> {
@@ -149,7 +165,21 @@ pub fn result_of(staff: TestClient, week: Week = first_week) -> Outcome? {
   staff.send(Server.register.of_week(week)).outcome
 }
 
+// Gives `number` when it's asked for one of `out_of`. Make that the hat's total, and choose a total
+// that nothing else asks for.
+pub shared type KnownNumber { pub number: Int, pub out_of: Int }
+
+pub KnownNumber is Random {
+  fn below(self, count: Int) -> Int {
+    if count == @out_of { @number } else { Random.below(count) }
+  }
+
+  forward bytes
+}
+
 // ## The page
+
+pub fn headline(tab: BrowserTab) -> Text { tab.texts(css("h1")).join("") }
 
 pub fn fill_in_slip(tab: BrowserTab, username: Str, code: Str) {
   tab.type("Username", username)

@@ -6,9 +6,7 @@ import ../share/calendar { Day }
 import ../share/weight { Mark }
 import ./absences
 import ./draws
-import ./helpers {
-  as_pupil, class_of, dates, drawing, first_week, listed, march, notes_of, skip_days,
-}
+import ./helpers { as_pupil, class_of, dates, drawing, first_week, listed, march, notes_of, skip_days }
 import ./main { play }
 import ./notes
 import ./pupil_week

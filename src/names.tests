@@ -1,15 +1,12 @@
 // The names that past draws show, as pupils are renamed and removed.
-import calls { Edit }
 import tasks
 import test_tabs { css }
 import server/scenarios { TestClient, becomes_true, kill, start, stored_rows }
 import ./draws { Win }
-import ./helpers {
-  as_pupil, drawing, first_week, friday_class, invited, listed, result_of, signed_in, skip_days,
-}
+import ./helpers { as_pupil, drawing, first_week, friday_class, invited, listed, remove_pupil, rename_pupil, renaming, result_of, signed_in, skip_days }
 import ./main { play }
 import ./pupil_week
-import ./pupils { PupilName }
+import ./pupils
 import ./standing { Odds, Standing, Verdict }
 
 with scenarios
@@ -20,12 +17,6 @@ fn class_that_ann_won() -> TestClient {
   ms_okafor.send(drawing(ms_okafor))
   ms_okafor
 }
-
-fn rename(staff: TestClient, from: PupilName, to: PupilName) {
-  _ = staff.send(Server.pupils.rename(listed(staff, from).id, Edit.of(from, to)))
-}
-
-fn remove(staff: TestClient, name: Str) { staff.send(Server.pupils.remove(listed(staff, name).id)) }
 
 fn drawn_week(pupil: TestClient) -> Standing {
   pupil.send(Server.pupil_week.mine(first_week)).standing
@@ -39,7 +30,7 @@ test "every screen shows a renamed winner's new name, and none is sent the old o
   play(() => {
     ms_okafor = class_that_ann_won()
     bo = as_pupil(ms_okafor, "Bo Chen")
-    rename(ms_okafor, "Ann Lee", "Zoe Park")
+    rename_pupil(ms_okafor, "Ann Lee", "Zoe Park")
     bo_id = listed(ms_okafor, "Bo Chen").id
 
     expect_renamed(bo, "/winners", "Zoe Park won the latest draw")
@@ -64,7 +55,7 @@ test "a winner who now sorts last keeps her ticket, her odds and her username" w
     ms_okafor = class_that_ann_won()
     _ = as_pupil(ms_okafor, "Ann Lee")
     ticket = result_of(ms_okafor)?.ticket
-    rename(ms_okafor, "Ann Lee", "Zoe Park")
+    rename_pupil(ms_okafor, "Ann Lee", "Zoe Park")
     expect result_of(ms_okafor)?.ticket == ticket
     expect names_in_hat(ms_okafor) == ["Zoe Park", "Bo Chen", "Cy Diaz"]
     expect ms_okafor.open_tab("/register").texts(css(".draw-panel figcaption"))
@@ -81,8 +72,8 @@ test "a classmate who takes the winner's old name gains nothing" with test_tabs 
     ms_okafor = class_that_ann_won()
     bo = as_pupil(ms_okafor, "Bo Chen")
     left_open = bo.open_tab("/week")
-    rename(ms_okafor, "Ann Lee", "Ann Park")
-    rename(ms_okafor, "Bo Chen", "Ann Lee")
+    rename_pupil(ms_okafor, "Ann Lee", "Ann Park")
+    rename_pupil(ms_okafor, "Bo Chen", "Ann Lee")
     expect result_of(ms_okafor)?.winner.name == "Ann Park"
     expect drawn_week(bo).verdict == Verdict { winner_name: "Ann Park", is_mine: false }
     expect drawn_week(bo).odds == Odds { tickets: 0, chance: 0 }
@@ -95,8 +86,8 @@ test "a classmate who takes the winner's old name gains nothing" with test_tabs 
 test "a removed winner keeps the name that she left with, and a namesake isn't her" {
   play(() => {
     ms_okafor = class_that_ann_won()
-    rename(ms_okafor, "Ann Lee", "Ann Park")
-    remove(ms_okafor, "Ann Park")
+    rename_pupil(ms_okafor, "Ann Lee", "Ann Park")
+    remove_pupil(ms_okafor, "Ann Park")
     kill()
     start([])
     expect result_of(ms_okafor)?.winner.name == "Ann Park"
@@ -104,7 +95,7 @@ test "a removed winner keeps the name that she left with, and a namesake isn't h
     ms_okafor.send(Server.pupils.add("Ann Park"))
     newcomer = as_pupil(ms_okafor, "Ann Park")
     for is_renamed in [false, true] {
-      if is_renamed { rename(ms_okafor, "Ann Park", "Di Ross") }
+      if is_renamed { rename_pupil(ms_okafor, "Ann Park", "Di Ross") }
       expect names_in_hat(ms_okafor) == ["Ann Park", "Bo Chen", "Cy Diaz"]
       expect drawn_week(newcomer).verdict == Verdict { winner_name: "Ann Park", is_mine: false }
       expect newcomer.send(Server.draws.winners())
@@ -118,9 +109,9 @@ test "a pupil can't tell that a classmate who didn't win was renamed or removed"
     ms_okafor = class_that_ann_won()
     bo = as_pupil(ms_okafor, "Bo Chen")
     at_the_draw = replies_to(bo)
-    rename(ms_okafor, "Cy Diaz", "Cy Ford")
+    rename_pupil(ms_okafor, "Cy Diaz", "Cy Ford")
     expect replies_to(bo) == at_the_draw
-    remove(ms_okafor, "Cy Ford")
+    remove_pupil(ms_okafor, "Cy Ford")
     expect replies_to(bo) == at_the_draw
     expect names_in_hat(ms_okafor) == ["Ann Lee", "Bo Chen", "Cy Ford"]
   })
@@ -137,7 +128,7 @@ test "the name of a pupil who was in no draw isn't kept" {
   play(() => {
     ms_okafor = class_that_ann_won()
     ms_okafor.send(Server.pupils.add("Di Ross"))
-    remove(ms_okafor, "Di Ross")
+    remove_pupil(ms_okafor, "Di Ross")
     expect stored_rows("leavers").is_empty()
   })
 }
@@ -147,7 +138,7 @@ test "a rename that races with a removal is either shown or refused" {
     ms_okafor = class_that_ann_won()
     id = listed(ms_okafor, "Ann Lee").id
     at_once = [
-      ms_okafor.new_call(Server.pupils.rename(id, Edit.of("Ann Lee", "Ann Park"))),
+      ms_okafor.new_call(renaming(ms_okafor, "Ann Lee", "Ann Park")),
       invited("lee", :teacher).new_call(Server.pupils.remove(id)),
     ]
 

@@ -1,13 +1,9 @@
 // The ticket's cases, through the server. Every figure here was worked out by hand.
-import calls { Edit }
 import tasks
 import server/scenarios { TestClient, anonymous, kill, start, stored_rows }
 import ../share/weight { from_letters }
 import ./absences
-import ./helpers {
-  all_marks, as_pupil, class_of, class_with_ann, dates, drawing, excuse, first_week, invited,
-  listed, march, mark_week, notes_of, owed, recording, result_of, skip_days,
-}
+import ./helpers { all_marks, as_pupil, class_of, class_with_ann, dates, drawing, excuse, first_week, invited, listed, march, mark_week, notes_of, owed, recording, remove_pupil, rename_pupil, result_of, skip_days }
 import ./main { play }
 import ./pupil_week
 import ./pupils
@@ -181,13 +177,13 @@ test "a note follows a rename and a restart, and goes when its pupil is removed"
     _ = excuse(ms_okafor, "Ann", dates(8, 9))
     _ = excuse(ms_okafor, "Bo", dates(5, 5))
     id = listed(ms_okafor, "Ann").id
-    _ = ms_okafor.send(Server.pupils.rename(id, Edit.of("Ann", "Zoe")))
+    rename_pupil(ms_okafor, "Ann", "Zoe")
     kill()
     start([])
     expect ms_okafor.send(Server.absences.all_notes()).map(it => it.name) == ["Zoe", "Bo", "Zoe"]
     expect week_of(ms_okafor, "Zoe").odds?.tickets == 60
 
-    ms_okafor.send(Server.pupils.remove(id))
+    remove_pupil(ms_okafor, "Zoe")
     ms_okafor.send(Server.pupils.add("Zoe"))
     expect ms_okafor.send(Server.absences.all_notes()).map(it => it.name) == ["Bo"]
     expect stored_rows("notes").size == 1

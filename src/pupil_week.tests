@@ -4,7 +4,7 @@ import ../share/weight { from_letters }
 import ./account
 import ./classroom
 import ./draws
-import ./helpers { as_pupil, drawing, first_week, friday_class, listed, mark_week, skip_days }
+import ./helpers { as_pupil, drawing, first_week, friday_class, listed, mark_week, remove_pupil, skip_days }
 import ./main { play }
 import ./pupils
 import ./standing { Odds, Verdict }
@@ -97,11 +97,7 @@ test "once a week is drawn, a classmate's correction or leaving doesn't show in 
     ann = as_pupil(ms_okafor, "Ann")
     ms_okafor.send(drawing(ms_okafor))
     at_the_draw = ann.post_call(Server.pupil_week.mine(none)).body
-    if is_leaving {
-      ms_okafor.send(Server.pupils.remove(listed(ms_okafor, "Bo").id))
-    } else {
-      mark_week(ms_okafor, [("Bo", "EE...")])
-    }
+    if is_leaving { remove_pupil(ms_okafor, "Bo") } else { mark_week(ms_okafor, [("Bo", "EE...")]) }
 
     expect ann.post_call(Server.pupil_week.mine(none)).body == at_the_draw
   })

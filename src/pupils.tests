@@ -2,9 +2,7 @@ import test_tabs { css, open_tab }
 import server/scenarios { anonymous, becomes_true, move_clock, wait }
 import ./account
 import ./colleagues
-import ./helpers {
-  as_pupil, class_of, colleague_id, fill_in_slip, friday_class, invited, listed, teacher, with_slip,
-}
+import ./helpers { as_pupil, class_of, colleague_id, fill_in_slip, friday_class, invited, listed, remove_pupil, rename_pupil, renaming, teacher, with_slip }
 import ./main { play }
 import ./pupil_week { PupilWeek }
 
@@ -35,8 +33,7 @@ test "a name that's written surname first gets its username from the word after 
 test "a pupil who has their surname for a username still signs in with it" {
   play(() => {
     ms_okafor = class_of(["Smith"])
-    id = listed(ms_okafor, "Smith").id
-    _ = ms_okafor.send(Server.pupils.rename(id, Edit.of("Smith", "Smith, Bo")))
+    rename_pupil(ms_okafor, "Smith", "Smith, Bo")
     expect as_pupil(ms_okafor, "Smith, Bo").send(Server.account.me()).username == "smith"
   })
 }
@@ -67,10 +64,8 @@ test "nor does a Turkish i or a blank Braille cell, though another accent does" 
   twin = each("ipek", "ışık", "Ann\u{2800}")
   play(() => {
     ms_okafor = class_of(["Ann", "Bo", "İpek", "Işık", "Zoe", "Zoë"])
-    id = listed(ms_okafor, "Bo").id
     expect ms_okafor.send(Server.pupils.add(twin)) fails e and e.message.contains("Add an initial")
-    expect ms_okafor.send(Server.pupils.rename(id, Edit.of("Bo", twin))) fails e
-      and e.message.contains("Add an initial")
+    expect rename_pupil(ms_okafor, "Bo", twin) fails e and e.message.contains("Add an initial")
   })
 }
 
@@ -79,8 +74,8 @@ test "a blank Braille cell is a space, so it isn't a name by itself" {
     ms_okafor = class_of(["Kim\u{2800}Park", "\u{2800}"])
     expect ms_okafor.send(Server.pupils.list()).map(it => "{it.name}: {it.username}")
       == ["Kim Park: kim"]
-    blank = Server.pupils.rename(listed(ms_okafor, "Kim Park").id, Edit.of("Kim Park", "\u{2800}"))
-    expect ms_okafor.send(blank) fails e and e.message == "Enter a name that can be seen."
+    expect rename_pupil(ms_okafor, "Kim Park", "\u{2800}") fails e
+      and e.message == "Enter a name that can be seen."
   })
 }
 
@@ -141,8 +136,8 @@ test "a name is refused just when it reads as a classmate's" (one: Spelling, oth
   play(() => {
     ms_okafor = class_of([one.text(), "Bo"])
     id = listed(ms_okafor, "Bo").id
-    renaming = Server.pupils.rename(id, Edit.of("Bo", other.text()))
-    expect ms_okafor.post_call(renaming).status() == if are_twins { 400 } else { 200 }
+    change = renaming(ms_okafor, "Bo", other.text())
+    expect ms_okafor.post_call(change).status() == if are_twins { 400 } else { 200 }
     ms_okafor.send(Server.pupils.remove(id))
     adding = Server.pupils.add(other.text())
     expect ms_okafor.post_call(adding).status() == if are_twins { 400 } else { 200 }
@@ -192,27 +187,25 @@ test "a name's spacing is tidied, and one with nothing to see isn't a name" {
     ms_okafor = class_of(["Kim\u{a0} Park", "\u{200e}"])
     expect ms_okafor.send(Server.pupils.list()).map(it => "{it.name}: {it.username}")
       == ["Kim Park: kim"]
-    unseen = Server.pupils.rename(listed(ms_okafor, "Kim Park").id, Edit.of("Kim Park", "\u{ad}"))
-    expect ms_okafor.send(unseen) fails e and e.message == "Enter a name that can be seen."
+    expect rename_pupil(ms_okafor, "Kim Park", "\u{ad}") fails e
+      and e.message == "Enter a name that can be seen."
   })
 }
 
 test "a pupil can be renamed, but not to a classmate's name" {
   play(() => {
     ms_okafor = class_of(["ann", "Bo"])
-    id = listed(ms_okafor, "ann").id
-    expect ms_okafor.send(Server.pupils.rename(id, Edit.of("ann", "bo"))) fails e
-      and e.kind is :invalid
-    expect ms_okafor.send(Server.pupils.rename(id, Edit.of("ann", "Ann"))) == "Ann"
+    expect rename_pupil(ms_okafor, "ann", "bo") fails e and e.kind is :invalid
+    expect ms_okafor.send(renaming(ms_okafor, "ann", "Ann")) == "Ann"
   })
 }
 
 test "a renamed pupil keeps their username, their marks and their first week" {
   play(() => {
     ms_okafor = friday_class([("Ann", "PAEPP")])
-    (ann, id) = (as_pupil(ms_okafor, "Ann"), listed(ms_okafor, "Ann").id)
+    ann = as_pupil(ms_okafor, "Ann")
     before = ann.send(Server.pupil_week.mine(none))
-    _ = ms_okafor.send(Server.pupils.rename(id, Edit.of("Ann", "Di")))
+    rename_pupil(ms_okafor, "Ann", "Di")
     expect ann.send(Server.pupil_week.mine(none)) == PupilWeek { ..before, name: "Di" }
     expect listed(ms_okafor, "Di").username == "ann"
   })
@@ -252,7 +245,7 @@ test "a removed pupil is signed out" {
   play(() => {
     ms_okafor = class_of(["Ann"])
     ann = as_pupil(ms_okafor, "Ann")
-    ms_okafor.send(Server.pupils.remove(listed(ms_okafor, "Ann").id))
+    remove_pupil(ms_okafor, "Ann")
     expect ann.send(Server.account.me()) fails e and e.kind is :signed_out
   })
 }

@@ -2,7 +2,7 @@ import tasks
 import server/scenarios { kill, move_clock, start, stored_rows }
 import ../share/weight { from_letters }
 import ./helpers {
-  all_marks, as_pupil, class_of, first_week, invited, mark_week, skip_days, square,
+  all_marks, as_pupil, class_of, first_week, invited, mark_week, remove_pupil, skip_days, square,
 }
 import ./main { play }
 import ./pupils
@@ -103,7 +103,7 @@ test "removing a pupil deletes their marks, and nobody else's" {
     ms_okafor = class_of(["Ann", "Bo"])
     mark_week(ms_okafor, [("Ann", "A...."), ("Bo", "P....")])
     anns = square(ms_okafor, "Ann", :monday)
-    ms_okafor.send(Server.pupils.remove(anns.pupil_id))
+    remove_pupil(ms_okafor, "Ann")
     expect stored_rows("marks").size == 1 and all_marks(ms_okafor) == [from_letters("P....")]
     expect ms_okafor.send(Server.register.set_mark(anns, :present)) fails e and e.kind is :not_found
   })

@@ -3,15 +3,10 @@ import test_tabs { BrowserTab, css, role }
 import server/scenarios { becomes_true, wait }
 import ../share/calendar { Day }
 import ../share/weight { from_letters }
-import ./helpers {
-  all_marks, as_pupil, class_of, class_with_ann, dates, drawing, excuse, first_week, friday_class,
-  invited, march, mark_week, skip_days,
-}
+import ./helpers { all_marks, as_pupil, class_of, class_with_ann, dates, drawing, excuse, first_week, friday_class, headline, invited, march, mark_week, skip_days }
 import ./main { play }
 
 with scenarios, test_tabs
-
-fn headline(tab: BrowserTab) -> Text { tab.texts(css("h1")).join("") }
 
 test "the teacher marks the exceptions, and then everyone else" {
   play(() => {

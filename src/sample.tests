@@ -1,7 +1,6 @@
-import calls { Edit }
 import test_tabs { css }
 import server/scenarios { stored_rows }
-import ./helpers { class_of, drawing, first_week, friday_class, listed, result_of, skip_days }
+import ./helpers { class_of, close_week, drawing, first_week, friday_class, listed, remove_pupil, rename_pupil, renaming, result_of, skip_days }
 import ./main { play }
 import ./register
 
@@ -31,7 +30,7 @@ test "the sample takes no real pupils, and leaves nothing behind" with test_tabs
       and e.message.contains("Clear the sample")
 
     ms_okafor.send(Server.register.set_closed(first_week, :tuesday, true))
-    ms_okafor.send(Server.pupils.remove(listed(ms_okafor, "Dev Patel").id))
+    remove_pupil(ms_okafor, "Dev Patel")
     tab.click("Clear the sample class")
     tab.click("Clear it")
     expect tab.count(css("td .name")) == 0
@@ -53,8 +52,7 @@ test "the sample's pupils can't be renamed, but a real pupil of the same name ca
     tab.press("escape")
 
     made_up = stored_rows("pupils")
-    change: Edit<PupilName> = Edit.of("Amara Okoye", "Ann Lee")
-    expect ms_okafor.send(Server.pupils.rename(listed(ms_okafor, "Amara Okoye").id, change)) fails e
+    expect rename_pupil(ms_okafor, "Amara Okoye", "Ann Lee") fails e
       and e.message
         == "The sample's pupils can't be renamed. Clear the sample class, then add your own."
     expect stored_rows("pupils") == made_up
@@ -65,8 +63,7 @@ test "the sample's pupils can't be renamed, but a real pupil of the same name ca
     tab.click("Add to the class")
     tab.click("Actions for Amara Okoye")
     expect tab.is_visible("Rename")
-    expect ms_okafor.send(Server.pupils.rename(listed(ms_okafor, "Amara Okoye").id, change))
-      == "Ann Lee"
+    expect ms_okafor.send(renaming(ms_okafor, "Amara Okoye", "Ann Lee")) == "Ann Lee"
   })
 }
 
@@ -74,7 +71,7 @@ test "the sample can't be used to erase a real draw" {
   play(() => {
     ms_okafor = friday_class([("Ann", "PPPPP")])
     ms_okafor.send(drawing(ms_okafor))
-    ms_okafor.send(Server.pupils.remove(listed(ms_okafor, "Ann").id))
+    remove_pupil(ms_okafor, "Ann")
     expect ms_okafor.send(Server.sample.load()) fails e and e.kind is :invalid
     expect ms_okafor.send(Server.sample.clear()) fails e and e.kind is :invalid
     expect result_of(ms_okafor)?.winner.name == "Ann"
@@ -84,10 +81,7 @@ test "the sample can't be used to erase a real draw" {
 test "the sample has no draw for a week that had no school" {
   play(() => {
     ms_okafor = class_of([])
-    for day in Day.all {
-      ms_okafor.send(Server.register.set_closed(first_week - 3, day, true))
-    }
-
+    close_week(ms_okafor, first_week - 3)
     ms_okafor.send(Server.sample.load())
     expect result_of(ms_okafor, week: first_week - 3) is none
     expect result_of(ms_okafor, week: first_week - 2) is not none

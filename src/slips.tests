@@ -3,7 +3,7 @@ import server/scenarios { TestClient, anonymous, kill, start, stored_rows }
 import ../share/roles { Role }
 import ./account
 import ./colleagues
-import ./helpers { class_of, colleague_id, invited, listed, teacher }
+import ./helpers { class_of, colleague_id, invited, listed, remove_pupil, teacher }
 import ./main { play }
 import ./pupils
 
@@ -77,7 +77,7 @@ test "the record of who made a slip goes with its holder's account" with scenari
   play(() => {
     ms_okafor = class_of(["Pupil"])
     for holder in Holder.all { _ = make_slip(ms_okafor, holder) }
-    ms_okafor.send(Server.pupils.remove(listed(ms_okafor, "Pupil").id))
+    remove_pupil(ms_okafor, "Pupil")
     ms_okafor.send(Server.colleagues.remove(colleague_id("substitute")))
     expect stored_rows("slip_makers").size == 1
   })

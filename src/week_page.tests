@@ -1,11 +1,9 @@
 // A pupil's week, through the page. Every figure here was worked out by hand.
-import test_tabs { BrowserTab, css }
+import test_tabs { css }
 import server/scenarios { TestClient, becomes_true }
 import ../share/calendar { Day }
 import ../share/weight { Marks }
-import ./helpers {
-  as_pupil, class_of, drawing, first_week, friday_class, listed, mark_week, skip_days, square,
-}
+import ./helpers { as_pupil, class_of, close_week, drawing, first_week, friday_class, headline, listed, mark_week, skip_days, square }
 import ./main { play }
 import ./pupil_week
 import ./pupils
@@ -22,8 +20,6 @@ fn wednesday_class() -> TestClient {
   ])
   ms_okafor
 }
-
-fn headline(tab: BrowserTab) -> Text { tab.texts(css("h1")).join("") }
 
 test "a pupil's page has their chance, and a note on each of five days" {
   play(() => {
@@ -246,10 +242,7 @@ test "on Friday morning, a pupil with no tickets sees what coming today would do
 test "a week with no school offers no chance, until a day is reopened" {
   play(() => {
     ms_okafor = class_of(["Ann", "Bo", "Cy", "Di"])
-    for day in Day.all {
-      ms_okafor.send(Server.register.set_closed(first_week, day, true))
-    }
-
+    close_week(ms_okafor, first_week)
     tab = as_pupil(ms_okafor, "Ann").open_tab("/week")
     expect headline(tab) == "No school, so no draw this week"
     expect not tab.screen().contains("%") and not tab.screen().contains("chance")

@@ -1,11 +1,7 @@
 // The odds on the Winners page. Every figure here was worked out by hand.
-import calls { Edit }
 import test_tabs { css }
 import server/scenarios { TestClient, kill, start }
-import ./helpers {
-  as_pupil, class_of, class_with_ann, dates, drawing, excuse, first_week, friday_class, invited,
-  listed, mark_week, skip_days, square,
-}
+import ./helpers { KnownNumber, as_pupil, class_of, class_with_ann, dates, drawing, excuse, first_week, friday_class, invited, mark_week, remove_pupil, rename_pupil, skip_days, square }
 import ./main { play }
 import ./pupils { PupilName }
 import ./register
@@ -19,17 +15,6 @@ fn stubs(reader: TestClient) -> List<Text> {
   lines = tab.texts(css(".stubs :is(.name, .odds)"))
   tab.close()
   lines
-}
-
-// Gives this number when asked for one of 132, which only the hat below asks for.
-shared type KnownNumber { number: Int }
-
-KnownNumber is Random {
-  fn below(self, count: Int) -> Int {
-    if count == 132 { @number } else { Random.below(count) }
-  }
-
-  forward bytes
 }
 
 // Ann came only on Monday, so she has 12 tickets. Bo and Cy have 60 each.
@@ -48,7 +33,7 @@ const outcomes: List<(Int, PupilName, Text)> = [
 
 test "staff and the winner see the odds on a stub, and a classmate sees only the name" {
   (number, winner, line) = outcomes[each(0..3)]
-  with Random = KnownNumber { number } {
+  with Random = KnownNumber { number, out_of: 132 } {
     play(() => {
       ms_okafor = drawn_class()
       expect stubs(ms_okafor) == [winner, line] and stubs(invited("lee")) == [winner, line]
@@ -62,7 +47,7 @@ test "staff and the winner see the odds on a stub, and a classmate sees only the
 
 test "a later note, correction, closed day or new pupil leaves a stub as it was" {
   (number, winner, line) = outcomes[each(0..3)]
-  with Random = KnownNumber { number } {
+  with Random = KnownNumber { number, out_of: 132 } {
     play(() => {
       ms_okafor = drawn_class()
       _ = excuse(ms_okafor, "Ann", dates(2, 5))
@@ -82,12 +67,12 @@ test "a later note, correction, closed day or new pupil leaves a stub as it was"
 
 test "a winner who is renamed and removed keeps their odds, even after a restart" {
   (number, winner, line) = outcomes[each(0..3)]
-  with Random = KnownNumber { number } {
+  with Random = KnownNumber { number, out_of: 132 } {
     play(() => {
       ms_okafor = drawn_class()
-      _ = ms_okafor.send(Server.pupils.rename(listed(ms_okafor, winner).id, Edit.of(winner, "Zoe")))
+      rename_pupil(ms_okafor, winner, "Zoe")
       for leaver in ["Zoe", if winner == "Bo" { "Cy" } else { "Bo" }] {
-        ms_okafor.send(Server.pupils.remove(listed(ms_okafor, leaver).id))
+        remove_pupil(ms_okafor, leaver)
       }
 
       kill()
