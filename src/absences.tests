@@ -1,5 +1,8 @@
 import server/scenarios
-import ./helpers { class_of, dates, drawing, excuse, first_week, friday_class, mark_week, owed, remove_pupil, skip_days }
+import ./helpers {
+  class_of, dates, drawing, excuse, first_week, friday_class, mark_week, owed, remove_pupil,
+  skip_days,
+}
 import ./main { play }
 import ./register
 

@@ -3,7 +3,10 @@ import calls
 import test_tabs { BrowserTab, css, open_blank_tab, role }
 import server/scenarios { becomes_true, wait }
 import ../share/weight { from_letters }
-import ./helpers { all_marks, as_pupil, class_of, class_with_ann, dates, drawing, excuse, first_week, friday_class, invited, mark_week, notes_of, result_of, skip_days }
+import ./helpers {
+  all_marks, as_pupil, class_of, class_with_ann, dates, drawing, excuse, first_week, friday_class,
+  invited, mark_week, notes_of, result_of, skip_days,
+}
 import ./main { play }
 import ./notes
 

@@ -1,13 +1,63 @@
-// What the class can read on the draw's screen, after the teacher has been busy with notes.
+// The draw's screen, and what the class can read on it.
 import calls
 import test_tabs { BrowserTab, css, role }
-import server/scenarios { TestClient, wait }
+import server/scenarios { TestClient, becomes_true, wait }
 import ./helpers { dates, excuse, friday_class, invited, mark_week, notes_of, remove_pupil }
 import ./main { play }
 import ./notes
 import ./pupils
 
 with scenarios, test_tabs
+
+test "the teacher draws in front of the class, once, whatever the network does" {
+  play(() => {
+    ms_okafor = friday_class([("Ann", "AAAAA"), ("Bo", "PPAEP")])
+    tab = ms_okafor.open_tab("/register/draw/2027-03-01")
+    tab.set_network(each(:ok, :lost_request(1), :lost_reply(1), :repeat(2s)))
+    tab.click("Draw the winner")
+    expect not tab.is_visible("The winner is")
+    expect becomes_true(45s, () => tab.is_visible("The winner is"))
+    expect tab.texts(css(".ticket")) == ["Bo"] and not tab.is_visible("Draw the winner")
+    expect not tab.screen().contains("%") and not tab.screen().contains("45")
+  })
+}
+
+test "the class's screen looks the same whatever the marks, and rolls every name" {
+  play(() => {
+    ms_okafor = friday_class([("Ann", "PPPPP"), ("Bo", "PPPPP")])
+    tab = ms_okafor.open_tab("/register/draw/2027-03-01")
+    with_full_marks = tab.screen()
+    mark_week(ms_okafor, [("Ann", "AAAAA"), ("Bo", "PPAEP")])
+    tab.reload()
+    expect tab.screen() == with_full_marks
+
+    tab.click("Draw the winner")
+    expect becomes_true(5s, () => tab.has_text(css(".ticket"), "Ann"))
+    expect becomes_true(10s, () => tab.is_visible("The winner is"))
+    expect not tab.screen().contains("Ann")
+  })
+}
+
+test "the draw's own refusals and delays are shown" {
+  play(() => {
+    ms_okafor = friday_class([("Ann", "PAAPP"), ("Bo", "PPPPP")])
+    tab = ms_okafor.open_tab("/register/draw/2027-03-01")
+    _ = excuse(ms_okafor, "Ann", dates(2, 3))
+    wait(10s)
+    tab.click("Draw the winner")
+    expect tab.has_text(role(:alert), "changed")
+
+    wait(1s)
+    tab.set_network(:offline)
+    tab.click("Draw the winner")
+    wait(6s)
+    expect tab.screen().contains("Waiting for the server.") and tab.count(role(:alert)) == 0
+    wait(1m)
+    expect tab.has_text(role(:alert), "The server can't be reached.")
+  })
+}
+
+// ## After she has been busy with notes
 
 const anns_note = "Ann's note for Mar 2 to Mar 3, 2027"
 
@@ -69,7 +119,7 @@ test "an unsaved reason doesn't reach the draw's screen" {
   })
 }
 
-test "nor does a question about withdrawing a note, if she leaves it by Back" {
+test "a Withdraw question that she leaves by Back doesn't reach the draw's screen" {
   play(() => {
     ms_okafor = class_with_a_note()
     tab = open_absences(ms_okafor)
@@ -81,7 +131,7 @@ test "nor does a question about withdrawing a note, if she leaves it by Back" {
   })
 }
 
-test "nor does that question if a colleague withdraws the note first" {
+test "a Withdraw question doesn't reach the draw's screen if a colleague withdraws the note first" {
   play(() => {
     (ms_okafor, kim) = (class_with_a_note(), invited("kim", :teacher))
     tab = open_absences(ms_okafor)
@@ -92,7 +142,7 @@ test "nor does that question if a colleague withdraws the note first" {
   })
 }
 
-test "nor does a note's refusal that comes late, which waits for her on the register" {
+test "a note's late refusal doesn't reach the draw's screen, and waits for her on the register" {
   play(() => {
     tab = class_with_a_note().open_tab("/register/draw/2027-03-01")
     tab.click("Back to the register")
@@ -108,25 +158,6 @@ test "nor does a note's refusal that comes late, which waits for her on the regi
     expect tab.is_visible("A message from another page is waiting on the register.")
     tab.click("Back to the register")
     expect tab.screen().contains("A note can't start before March 1, 2027")
-  })
-}
-
-test "the draw's own refusals and delays are shown" {
-  play(() => {
-    ms_okafor = friday_class([("Ann", "PAAPP"), ("Bo", "PPPPP")])
-    tab = ms_okafor.open_tab("/register/draw/2027-03-01")
-    _ = excuse(ms_okafor, "Ann", dates(2, 3))
-    wait(10s)
-    tab.click("Draw the winner")
-    expect tab.has_text(role(:alert), "changed")
-
-    wait(1s)
-    tab.set_network(:offline)
-    tab.click("Draw the winner")
-    wait(6s)
-    expect tab.screen().contains("Waiting for the server.") and tab.count(role(:alert)) == 0
-    wait(1m)
-    expect tab.has_text(role(:alert), "The server can't be reached.")
   })
 }
 

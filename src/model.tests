@@ -6,7 +6,9 @@ import ../share/calendar { Day }
 import ../share/weight { Mark }
 import ./absences
 import ./draws
-import ./helpers { as_pupil, class_of, dates, drawing, first_week, listed, march, notes_of, skip_days }
+import ./helpers {
+  as_pupil, class_of, dates, drawing, first_week, listed, march, notes_of, skip_days,
+}
 import ./main { play }
 import ./notes
 import ./pupil_week
@@ -363,7 +365,8 @@ type Change = join_or_leave(Name) | rename(Name, NewName) | draw_next_week | res
 type Changes = List<Change> where it.size <= 12
 
 // Few lists of steps draw a week and then rename or remove its winner, so these do little else.
-test "it agrees as pupils are renamed and removed between draws" (changes: Changes) with scenarios {
+test "the model agrees as pupils are renamed and removed between draws" (changes: Changes)
+    with scenarios {
   set_time_limit(5m)
   var steps: List<Step> = [:finish_and_draw(0)]
   for change in changes {
@@ -388,7 +391,7 @@ type Overlap =
 type Overlaps = List<Overlap> where it.size <= 10
 
 // Few lists of steps lay one note over another, or over a drawn week, so these do little else.
-test "it agrees as notes come and go over a drawn week and an open one" (overlaps: Overlaps)
+test "the model agrees as notes come and go over a drawn week and an open one" (overlaps: Overlaps)
     with scenarios {
   set_time_limit(5m)
   var steps: List<Step> = [
@@ -413,7 +416,7 @@ type Marking = mark(Name, Offset, Mark) | take_back(Name, Offset) | next_week | 
 type Markings = List<Marking> where it.size <= 8
 
 // Few lists of steps take back all of a week's marks and then let it end, so these do little else.
-test "it agrees about a forgotten week as marks are taken back" (markings: Markings)
+test "the model agrees about a forgotten week as marks are taken back" (markings: Markings)
     with scenarios {
   set_time_limit(5m)
   var steps = List<Step>()
@@ -434,7 +437,7 @@ test "it agrees about a forgotten week as marks are taken back" (markings: Marki
   play(() => { _ = compare_with_model(steps) })
 }
 
-test "it agrees over three weeks with corrections, a leaver and a late draw" with scenarios {
+test "the model agrees over three weeks with corrections, a leaver and a late draw" with scenarios {
   play(() => {
     expect compare_with_model([
       :mark(:ann, 1, :tuesday, :excused), :draw(0), :close(0, :tuesday, true), :finish_and_draw(0),

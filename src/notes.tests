@@ -1,9 +1,13 @@
-// The ticket's cases, through the server. Every figure here was worked out by hand.
+// Absence notes, through the server. Every figure here was worked out by hand.
 import tasks
 import server/scenarios { TestClient, anonymous, kill, start, stored_rows }
 import ../share/weight { from_letters }
 import ./absences
-import ./helpers { all_marks, as_pupil, class_of, class_with_ann, dates, drawing, excuse, first_week, invited, listed, march, mark_week, notes_of, owed, recording, remove_pupil, rename_pupil, result_of, skip_days }
+import ./helpers {
+  all_marks, as_pupil, class_of, class_with_ann, dates, drawing, excuse, first_week, invited,
+  listed, march, mark_week, notes_of, owed, recording, remove_pupil, rename_pupil, result_of,
+  skip_days,
+}
 import ./main { play }
 import ./pupil_week
 import ./pupils

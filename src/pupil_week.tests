@@ -4,7 +4,9 @@ import ../share/weight { from_letters }
 import ./account
 import ./classroom
 import ./draws
-import ./helpers { as_pupil, drawing, first_week, friday_class, listed, mark_week, remove_pupil, skip_days }
+import ./helpers {
+  as_pupil, drawing, first_week, friday_class, listed, mark_week, remove_pupil, skip_days,
+}
 import ./main { play }
 import ./pupils
 import ./standing { Odds, Verdict }

@@ -2,7 +2,10 @@ import test_tabs { css, open_tab }
 import server/scenarios { anonymous, becomes_true, move_clock, wait }
 import ./account
 import ./colleagues
-import ./helpers { as_pupil, class_of, colleague_id, fill_in_slip, friday_class, invited, listed, remove_pupil, rename_pupil, renaming, teacher, with_slip }
+import ./helpers {
+  as_pupil, class_of, colleague_id, fill_in_slip, friday_class, invited, listed, remove_pupil,
+  rename_pupil, renaming, teacher, with_slip,
+}
 import ./main { play }
 import ./pupil_week { PupilWeek }
 
@@ -60,7 +63,7 @@ test "a stray or invisible space doesn't tell two names apart" {
   })
 }
 
-test "nor does a Turkish i or a blank Braille cell, though another accent does" {
+test "a Turkish i or a blank Braille cell doesn't tell two names apart, but another accent does" {
   twin = each("ipek", "ışık", "Ann\u{2800}")
   play(() => {
     ms_okafor = class_of(["Ann", "Bo", "İpek", "Işık", "Zoe", "Zoë"])

@@ -2,7 +2,8 @@ import tasks
 import server/scenarios { kill, move_clock, start, stored_rows }
 import ../share/weight { from_letters }
 import ./helpers {
-  all_marks, as_pupil, class_of, first_week, invited, mark_week, remove_pupil, skip_days, square,
+  all_marks, as_pupil, class_of, close_week, drawing, first_week, friday_class, invited, mark_week,
+  remove_pupil, result_of, skip_days, square,
 }
 import ./main { play }
 import ./pupils
@@ -106,5 +107,31 @@ test "removing a pupil deletes their marks, and nobody else's" {
     remove_pupil(ms_okafor, "Ann")
     expect stored_rows("marks").size == 1 and all_marks(ms_okafor) == [from_letters("P....")]
     expect ms_okafor.send(Server.register.set_mark(anns, :present)) fails e and e.kind is :not_found
+  })
+}
+
+// ## The reminder of a forgotten week
+
+test "a forgotten week is pointed out on Monday, and can still be drawn" {
+  play(() => {
+    ms_okafor = friday_class([("Ann", "PPPPP")])
+    expect ms_okafor.send(Server.register.of_week(none)).forgotten_week is none
+    skip_days(3)
+    mark_week(ms_okafor, [("Ann", "A....")], week: first_week + 1)
+    expect ms_okafor.send(Server.register.of_week(none)).forgotten_week == first_week
+    ms_okafor.send(drawing(ms_okafor))
+    expect result_of(ms_okafor)?.winner.tickets == 60
+    expect ms_okafor.send(Server.register.of_week(none)).forgotten_week is none
+  })
+}
+
+test "a week that can't be drawn isn't pointed out, and nor is one before the last with marks" {
+  play(() => {
+    ms_okafor = friday_class([("Ann", "PPPPP")])
+    skip_days(10)
+    mark_week(ms_okafor, [("Ann", "AAAAA")], week: first_week + 1)
+    expect ms_okafor.send(Server.register.of_week(none)).forgotten_week is none
+    close_week(ms_okafor, first_week + 1)
+    expect ms_okafor.send(Server.register.of_week(none)).forgotten_week is none
   })
 }

@@ -1,10 +1,15 @@
 // The register, through the page.
-import test_tabs { BrowserTab, css, role }
-import server/scenarios { becomes_true, wait }
+import test_tabs { css, role }
+import server/scenarios { becomes_true, stored_rows, wait }
 import ../share/calendar { Day }
 import ../share/weight { from_letters }
-import ./helpers { all_marks, as_pupil, class_of, class_with_ann, dates, drawing, excuse, first_week, friday_class, headline, invited, march, mark_week, skip_days }
+import ./helpers {
+  all_marks, class_of, class_with_ann, dates, drawing, excuse, first_week, friday_class, headline,
+  invited, mark_week, remove_pupil, result_of, skip_days,
+}
 import ./main { play }
+import ./pupils
+import ./register
 
 with scenarios, test_tabs
 
@@ -72,14 +77,6 @@ test "a mark shows at once, and goes back if it can't be saved" {
     expect tab.attribute("Ann: Absent", "aria-pressed") == "true"
     wait(1m)
     expect tab.attribute("Ann: Absent", "aria-pressed") == "false"
-  })
-}
-
-test "a register that's left open overnight moves on to the new day" {
-  play(() => {
-    tab = class_of(["Ann"]).open_tab("/register")
-    skip_days(1)
-    expect becomes_true(10s, () => headline(tab) == "Who came on Tuesday?")
   })
 }
 
@@ -182,16 +179,72 @@ test "on a phone, that count's link lands on the list, below the notes" {
   })
 }
 
-test "a pupil sees an ordinary excused square, and only the Rules page speaks of notes" {
+// ## A drawn week
+
+test "the register explains the draw, and keeps its figures after a correction" {
   play(() => {
-    ms_okafor = class_with_ann("PAA")
-    _ = excuse(ms_okafor, "Ann", dates(1, 4, reason: "Influenza"))
-    tab = as_pupil(ms_okafor, "Ann").open_tab("/week")
-    expect tab.count(css(".days .square.excused")) == 3 and tab.count(css(".over-absence")) == 0
-    expect not tab.screen().contains("note") and not tab.received_text().contains("Influenza")
-    expect tab.is_visible("Coming on Friday keeps your chance at 33.3%")
-    tab.click("Rules")
-    expect tab.has_text(css("main"), "Once your teacher records an absence note")
+    ms_okafor = friday_class([("Ann", "PPPPP"), ("Bo", "PAAA."), ("Cy", "AAAAA")])
+    tab = ms_okafor.open_tab("/register")
+    expect tab.is_visible("75 tickets in the hat") and not tab.is_visible("Go to the draw")
+    expect tab.has_text(css(".draw-panel"), "Finish the register for Friday first")
+    tab.click("Bo: Excused")
+    expect tab.attribute(css(".hat span:first-child"), "style") == "width: 80%;"
+
+    tab.click("Go to the draw")
+    tab.click("Draw the winner")
+    wait(10s)
+    tab.click("Back to the register")
+    outcome = result_of(ms_okafor) else panic("it wasn't drawn")
+    (name, held) = if outcome.ticket < 60 {
+      ("Ann", "60, for a chance of 80%")
+    } else {
+      ("Bo", "15, for a chance of 20%")
+    }
+
+    expect tab.is_visible("{name} won")
+    expect tab.has_text(css(".draw-panel"), "Ticket {outcome.ticket + 1} of 75 was drawn on Mar 5")
+    expect tab.has_text(css(".draw-panel"), "The winner held {held}.")
+
+    pointer = 100.0 * (F64(outcome.ticket) + 0.5) / 75.0
+    left = (tab.attribute(css(".hat i"), "style") else "").replace("left: ", "").replace("%;", "")
+    expect ((left.to_float() else -1.0) - pointer).abs() < 0.01
+    expect tab.count(css(".hat .winner:nth-child({if name == "Ann" { 1 } else { 2 }})")) == 1
+
+    tab.click("Cy: Present")
+    expect tab.texts(css(".tickets")) == ["60", "15", "0*"]
+    expect tab.texts(css(".figure")) == ["80.0%", "20.0%", "0.0%"] and tab.is_visible("{name} won")
+  })
+}
+
+test "a drawn week keeps its result on the register after all its pupils have left" {
+  play(() => {
+    ms_okafor = friday_class([("Ann", "PPPPP")])
+    ms_okafor.send(drawing(ms_okafor))
+    remove_pupil(ms_okafor, "Ann")
+    tab = ms_okafor.open_tab("/winners")
+    tab.click(css(".stubs a"))
+    expect tab.is_visible("Ann won") and tab.has_text(css(".draw-panel"), "The winner held 60")
+  })
+}
+
+test "every mix of later changes leaves the register's account of a draw as it was" {
+  set_time_limit(5m)
+  (leavers, closed_days) = (each(0..=2), each(0, 1, 5))
+  (is_corrected, has_joiner) = (each(false, true), each(false, true))
+  play(() => {
+    ms_okafor = friday_class([("Ann", "PPPPP"), ("Bo", "PAEPP")])
+    ms_okafor.send(drawing(ms_okafor))
+    at_the_draw = ms_okafor.open_tab("/register").texts(css(".draw-panel"))
+    if is_corrected { mark_week(ms_okafor, [("Ann", "AAAAA"), ("Bo", "AAAAA")]) }
+    for name in ["Ann", "Bo"][..leavers] { remove_pupil(ms_okafor, name) }
+
+    for day in Day.all[..closed_days] {
+      ms_okafor.send(Server.register.set_closed(first_week, day, true))
+    }
+
+    if has_joiner { ms_okafor.send(Server.pupils.add("Cy")) }
+    expect at_the_draw.size == 1
+    expect ms_okafor.open_tab("/register").texts(css(".draw-panel")) == at_the_draw
   })
 }
 
@@ -211,153 +264,38 @@ test "on a phone, a drawn week names its winner above the list, with no scrollin
   })
 }
 
-// ## Coming back from a pupil's page
+// ## The reminder of a forgotten week
 
-fn come_back(tab: BrowserTab, is_by_link: Bool) {
-  if is_by_link { tab.click("Back to the register") } else { tab.back() }
+test "a week whose register was never finished is pointed out" {
+  play(() => {
+    ms_okafor = friday_class([("Ann", "PPPP.")])
+    skip_days(3)
+    tab = ms_okafor.open_tab("/register")
+    expect tab.has_text(css(".alert"), "The week of Mar 1 hasn't been drawn.")
+    tab.click("Open that week")
+    tab.click("No school")
+    expect tab.is_visible("Go to the draw")
+  })
 }
 
-fn week_shown(tab: BrowserTab) -> Text { tab.texts(css("main .kicker")).join("") }
-
-test "checking a pupil's page keeps her place, so a correction goes on the day that she left" {
-  (is_by_link, is_substitute) = (each(true, false), each(false, true))
+// An excuse that's taken back leaves a row of blanks, as it did in earlier releases.
+test "a week whose marks were all taken back isn't pointed out, and hides no other" {
+  (presses, is_drawn, named) =
+    each<(Int, Bool, Text?)>((2, false, "Mar 1"), (2, true, none), (1, false, "Mar 8"))
   play(() => {
     ms_okafor = friday_class([("Ann", "PAAPP"), ("Bo", "PPPPP")])
-    skip_days(5)
-    tab = (if is_substitute { invited("lee") } else { copy ms_okafor }).open_tab("/register")
-    tab.click("Week before")
-    tab.click(css("[role=tab]", showing: "Tue"))
-    tab.click("Ann")
-    come_back(tab, is_by_link)
-    expect headline(tab) == "1 of 2 came on Tuesday"
-      and week_shown(tab) == "Room 12 · Week of Mar 1, 2027"
-
-    tab.click("Ann: Excused")
-    expect all_marks(ms_okafor, week: first_week) == ["PEAPP", "PPPPP"].map(from_letters)
-    expect tab.texts(css(".tickets")) == ["45", "60"]
-    tab.click("Register")
-    expect headline(tab) == "Who came on Wednesday?"
-      and week_shown(tab) == "Room 12 · Week of Mar 8, 2027"
-  })
-}
-
-test "a register that she comes back to on today still moves on overnight" {
-  is_by_link = each(true, false)
-  play(() => {
-    tab = friday_class([("Ann", "PAAPP"), ("Bo", "PPPPP")]).open_tab("/winners")
-    tab.click("Register")
-    tab.click("Ann")
-    come_back(tab, is_by_link)
-    expect headline(tab) == "Everyone came on Friday"
-    skip_days(3)
-    expect becomes_true(10s, () => headline(tab) == "Who came on Monday?")
-    expect week_shown(tab) == "Room 12 · Week of Mar 8, 2027"
-  })
-}
-
-type Nights = Int where 1 <= it <= 3
-type Browsing = week_after_and_before | week_after_and_this_week | reload | stay(Nights)
-type Visit = List<Browsing> where it.size <= 2
-
-type Move =
-  | choose(Day)
-  | week_before
-  | week_after
-  | register_link
-  | stay(Nights)
-  | check_pupil(Visit, is_by_link: Bool)
-
-type Moves = List<Move> where it.size <= 6
-
-// Where she should be. Days are counted from March 1, and weeks from its week. `follows_today` is
-// false once she has picked a week by its arrows.
-data Place { today: Int, week: Int, day: Day, follows_today: Bool }
-
-fn Place.open(edit self, week: Int) {
-  @week = week
-  @day = Day.all[(@today - 7 * week).clamp(0, 4)]
-}
-
-// Opens Ann's page, looks around there, and comes back.
-fn Place.check_pupil(edit self, tab: BrowserTab, visit: Visit, is_by_link: Bool) {
-  tab.click("Ann")
-  for browsing in visit {
-    match browsing {
-      :week_after_and_before | :week_after_and_this_week => if tab.is_visible("Week after") {
-        tab.click("Week after")
-        is_offered = browsing is :week_after_and_this_week and tab.is_visible("This week")
-        tab.click(if is_offered { "This week" } else { "Week before" })
-      }
-      :reload => tab.reload()
-      :stay(nights) => @stay(nights)
-    }
-  }
-
-  while not tab.is_visible("Reading the table") { come_back(tab, is_by_link) }
-  @follows_today = @week == @today / 7
-}
-
-// A session lasts for 30 days.
-fn Place.stay(edit self, nights: Int) {
-  skip_days(min(nights, 29 - @today))
-  wait(10s)
-  @today = min(@today + nights, 29)
-}
-
-test "the register is always on the week and day that she expects" (moves: Moves) {
-  set_time_limit(5m)
-  play(() => {
-    ms_okafor = class_of(["Ann"])
-    skip_days(10)
+    if is_drawn { ms_okafor.send(drawing(ms_okafor)) }
     tab = ms_okafor.open_tab("/register")
-    var place = Place { today: 10, week: 1, day: :thursday, follows_today: true }
-    for move in moves + [:check_pupil([], true)] {
-      match move {
-        :choose(day) => {
-          tab.click(css("[role=tab]", showing: day.short))
-          place.day = day
-        }
-        :week_before | :week_after => {
-          week = place.week + if move is :week_after { 1 } else { -1 }
-          if not 0 <= week <= place.today / 7 + 1 { continue }
-          tab.click(if move is :week_after { "Week after" } else { "Week before" })
-          place.open(week)
-          place.follows_today = false
-        }
-        :register_link => {
-          tab.click("Register")
-          place.open(place.today / 7)
-          place.follows_today = true
-        }
-        :stay(nights) => if place.today < 29 {
-          place.stay(nights)
-          place.open(if place.follows_today { place.today / 7 } else { place.week })
-        }
-        :check_pupil(visit, is_by_link) => place.check_pupil(tab, visit, is_by_link)
-      }
-
-      date = march(7 * place.week + Int(place.day) + 1)
-      month = if date.month == 3 { "Mar" } else { "Apr" }
-      expect tab.texts(css("[aria-selected=true] .date")) == ["{month} {date.day}"]
-      expect headline(tab).contains(place.day.title)
+    tab.click("Week after")
+    for _ in 0..presses {
+      tab.click("Ann: Excused")
+      wait(1s)
     }
-  })
-}
 
-test "her day lasts through Forward and a reload, and choosing one needs no network" {
-  play(() => {
-    tab = friday_class([("Ann", "PAAPP"), ("Bo", "PPPPP")]).open_tab("/register")
-    tab.set_network(:offline)
-    tab.click(css("[role=tab]", showing: "Tue"))
-    expect headline(tab) == "1 of 2 came on Tuesday"
-    tab.set_network(:ok)
-    tab.click("Ann")
-    tab.back()
-    tab.forward()
-    tab.back()
-    tab.reload()
-    expect headline(tab) == "1 of 2 came on Tuesday"
-    tab.visit("/register?day=2026-03-03")
-    expect headline(tab) == "Everyone came on Friday"
+    expect stored_rows("marks").size == 3
+    skip_days(10)
+    tab.click("Register")
+    expect tab.texts(css(".alert")).first()
+      == named.map(monday => "The week of {monday} hasn't been drawn. Open that week")
   })
 }

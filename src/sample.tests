@@ -1,6 +1,9 @@
 import test_tabs { css }
 import server/scenarios { stored_rows }
-import ./helpers { class_of, close_week, drawing, first_week, friday_class, listed, remove_pupil, rename_pupil, renaming, result_of, skip_days }
+import ./helpers {
+  class_of, close_week, drawing, first_week, friday_class, listed, remove_pupil, rename_pupil,
+  renaming, result_of, skip_days,
+}
 import ./main { play }
 import ./register
 

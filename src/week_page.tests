@@ -3,7 +3,10 @@ import test_tabs { css }
 import server/scenarios { TestClient, becomes_true }
 import ../share/calendar { Day }
 import ../share/weight { Marks }
-import ./helpers { as_pupil, class_of, close_week, drawing, first_week, friday_class, headline, listed, mark_week, skip_days, square }
+import ./helpers {
+  as_pupil, class_of, class_with_ann, close_week, dates, drawing, excuse, first_week, friday_class,
+  headline, listed, mark_week, skip_days, square,
+}
 import ./main { play }
 import ./pupil_week
 import ./pupils
@@ -59,6 +62,19 @@ test "the chart shows what tomorrow could do, with bars to scale" {
       it => tab.attribute(css(it), "style") else ""
     )
     expect widths == ["width: 100%;", "width: 79%;", "width: 55.5%;", "width: 79%;"]
+  })
+}
+
+test "a pupil sees an ordinary excused square, and only the Rules page speaks of notes" {
+  play(() => {
+    ms_okafor = class_with_ann("PAA")
+    _ = excuse(ms_okafor, "Ann", dates(1, 4, reason: "Influenza"))
+    tab = as_pupil(ms_okafor, "Ann").open_tab("/week")
+    expect tab.count(css(".days .square.excused")) == 3 and tab.count(css(".over-absence")) == 0
+    expect not tab.screen().contains("note") and not tab.received_text().contains("Influenza")
+    expect tab.is_visible("Coming on Friday keeps your chance at 33.3%")
+    tab.click("Rules")
+    expect tab.has_text(css("main"), "Once your teacher records an absence note")
   })
 }
 
@@ -192,32 +208,6 @@ test "the teacher can open a pupil's page from the register" {
     tab.click("Week after")
     expect headline(tab) == "Your chance in Friday's draw is 25%"
     expect tab.is_visible("Coming on Monday keeps your chance at 25%")
-  })
-}
-
-test "winners are listed newest first, from the week in which a pupil joined" {
-  play(() => {
-    ms_okafor = friday_class([("Ann", "PPPPP")])
-    ann = as_pupil(ms_okafor, "Ann")
-    expect headline(ann.open_tab("/winners")) == "No winners yet"
-    ms_okafor.send(drawing(ms_okafor))
-    skip_days(7)
-    ms_okafor.send(Server.pupils.add("Bo"))
-    mark_week(ms_okafor, [("Ann", "AAAAA"), ("Bo", "EEEEP")], week: first_week + 1)
-    ms_okafor.send(drawing(ms_okafor, week: first_week + 1))
-    skip_days(3)
-
-    tab = ann.open_tab("/week")
-    expect tab.texts(css(".latest")) == ["Latest winner: Bo, in the week of Mar 8. All winners"]
-    tab.click("All winners")
-    expect tab.texts(css(".stubs .name")) == ["Bo", "Ann (you!)"]
-    expect tab.texts(css(".stubs .week")) == ["Week of Mar 8, 2027", "Week of Mar 1, 2027"]
-    tab.click(css(".stubs .mine"))
-    expect headline(tab) == "You won the draw!"
-
-    expect as_pupil(ms_okafor, "Bo").open_tab("/winners").texts(css(".stubs .name"))
-      == ["Bo (you!)"]
-    expect ms_okafor.open_tab("/winners").texts(css(".stubs .name")) == ["Bo", "Ann"]
   })
 }
 

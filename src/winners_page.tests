@@ -1,7 +1,10 @@
-// The odds on the Winners page. Every figure here was worked out by hand.
+// The Winners page. Every figure here was worked out by hand.
 import test_tabs { css }
 import server/scenarios { TestClient, kill, start }
-import ./helpers { KnownNumber, as_pupil, class_of, class_with_ann, dates, drawing, excuse, first_week, friday_class, invited, mark_week, remove_pupil, rename_pupil, skip_days, square }
+import ./helpers {
+  KnownNumber, as_pupil, class_of, class_with_ann, dates, drawing, excuse, first_week, friday_class,
+  headline, invited, mark_week, remove_pupil, rename_pupil, skip_days, square,
+}
 import ./main { play }
 import ./pupils { PupilName }
 import ./register
@@ -30,6 +33,32 @@ const outcomes: List<(Int, PupilName, Text)> = [
   (12, "Bo", "Won with 60 tickets, a 45.5% chance"),
   (131, "Cy", "Won with 60 tickets, a 45.5% chance"),
 ]
+
+test "winners are listed newest first, from the week in which a pupil joined" {
+  play(() => {
+    ms_okafor = friday_class([("Ann", "PPPPP")])
+    ann = as_pupil(ms_okafor, "Ann")
+    expect headline(ann.open_tab("/winners")) == "No winners yet"
+    ms_okafor.send(drawing(ms_okafor))
+    skip_days(7)
+    ms_okafor.send(Server.pupils.add("Bo"))
+    mark_week(ms_okafor, [("Ann", "AAAAA"), ("Bo", "EEEEP")], week: first_week + 1)
+    ms_okafor.send(drawing(ms_okafor, week: first_week + 1))
+    skip_days(3)
+
+    tab = ann.open_tab("/week")
+    expect tab.texts(css(".latest")) == ["Latest winner: Bo, in the week of Mar 8. All winners"]
+    tab.click("All winners")
+    expect tab.texts(css(".stubs .name")) == ["Bo", "Ann (you!)"]
+    expect tab.texts(css(".stubs .week")) == ["Week of Mar 8, 2027", "Week of Mar 1, 2027"]
+    tab.click(css(".stubs .mine"))
+    expect headline(tab) == "You won the draw!"
+
+    expect as_pupil(ms_okafor, "Bo").open_tab("/winners").texts(css(".stubs .name"))
+      == ["Bo (you!)"]
+    expect ms_okafor.open_tab("/winners").texts(css(".stubs .name")) == ["Bo", "Ann"]
+  })
+}
 
 test "staff and the winner see the odds on a stub, and a classmate sees only the name" {
   (number, winner, line) = outcomes[each(0..3)]

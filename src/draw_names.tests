@@ -3,7 +3,10 @@ import tasks
 import test_tabs { css }
 import server/scenarios { TestClient, becomes_true, kill, start, stored_rows }
 import ./draws { Win }
-import ./helpers { as_pupil, drawing, first_week, friday_class, invited, listed, remove_pupil, rename_pupil, renaming, result_of, signed_in, skip_days }
+import ./helpers {
+  as_pupil, drawing, first_week, friday_class, invited, listed, remove_pupil, rename_pupil,
+  renaming, result_of, signed_in, skip_days,
+}
 import ./main { play }
 import ./pupil_week
 import ./pupils
