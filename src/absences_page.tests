@@ -5,7 +5,7 @@ import server/scenarios { becomes_true, wait }
 import ../share/weight { from_letters }
 import ./helpers {
   all_marks, as_pupil, class_of, class_with_ann, dates, drawing, excuse, first_week, friday_class,
-  invited, mark_week, notes_of, result_of, skip_days,
+  headline, invited, mark_week, notes_of, result_of, skip_days,
 }
 import ./main { play }
 import ./notes
@@ -209,6 +209,21 @@ test "a note stays if she cancels its withdrawal, or if it changes while she's b
     wait(10s)
     hers.click(css("dialog button", text: "Withdraw"))
     expect hers.has_text(role(:alert), "changed") and notes_of(kim).size == 1
+  })
+}
+
+test "Escape closes the Withdraw question and leaves the note, and she can be asked again" {
+  play(() => {
+    ms_okafor = friday_class([("Ann", "PAAPP"), ("Bo", "PPPPP")])
+    tab = ms_okafor.open_tab("/absences")
+    record(tab, "Ann", "2027-03-02", "2027-03-03")
+    tab.click("Withdraw Ann's note for Mar 2 to Mar 3, 2027")
+    expect tab.count(css("dialog")) == 1
+    tab.press("escape")
+    expect tab.count(css("dialog")) == 0 and notes_of(ms_okafor).size == 1
+
+    withdraw(tab, "Ann's note for Mar 2 to Mar 3, 2027")
+    expect headline(tab) == "2 days still count as absent"
   })
 }
 

@@ -38,6 +38,19 @@ test "the class's screen looks the same whatever the marks, and rolls every name
   })
 }
 
+test "a week that can't be drawn says why, and has no button" {
+  (monday, why) = each(
+    ("2027-03-01", "Nobody has a ticket, so there's nothing to draw."),
+    ("2027-03-08", "The draw opens on Friday."),
+  )
+  play(() => {
+    ms_okafor = friday_class([("Ann", "PAAPP"), ("Bo", "PPPPP")])
+    mark_week(ms_okafor, [("Ann", "AAAAA"), ("Bo", "AAAAA")])
+    tab = ms_okafor.open_tab("/register/draw/{monday}")
+    expect tab.is_visible(why) and not tab.is_visible("Draw the winner")
+  })
+}
+
 test "the draw's own refusals and delays are shown" {
   play(() => {
     ms_okafor = friday_class([("Ann", "PAAPP"), ("Bo", "PPPPP")])

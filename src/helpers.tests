@@ -187,3 +187,6 @@ pub fn fill_in_slip(tab: BrowserTab, username: Str, code: Str) {
   tab.type("Choose a password", "a-password")
   tab.click("Set my password")
 }
+
+// The line above the register's headline.
+pub fn week_shown(tab: BrowserTab) -> Text { tab.texts(css("main .kicker")).join("") }

@@ -33,6 +33,17 @@ test "a name that's written surname first gets its username from the word after 
   })
 }
 
+test "a username isn't an adult's, a number after a comma, or longer than 20 letters" {
+  play(() => {
+    pasted: [Str] = ["Lee Wong", "Park, 2", "Wolfeschlegelsteinhausen Bergerdorff"]
+    ms_okafor = friday_class([("Ann", "PAAPP"), ("Bo", "PPPPP")])
+    _ = invited("lee")
+    ms_okafor.send(Server.pupils.add(pasted.join("\n")))
+    expect pasted.map(name => listed(ms_okafor, name).username)
+      == ["lee2", "park", "wolfeschlegelsteinha"]
+  })
+}
+
 test "a pupil who has their surname for a username still signs in with it" {
   play(() => {
     ms_okafor = class_of(["Smith"])

@@ -4,8 +4,8 @@ import server/scenarios { becomes_true, stored_rows, wait }
 import ../share/calendar { Day }
 import ../share/weight { from_letters }
 import ./helpers {
-  all_marks, class_of, class_with_ann, dates, drawing, excuse, first_week, friday_class, headline,
-  invited, mark_week, remove_pupil, result_of, skip_days,
+  all_marks, class_of, class_with_ann, close_week, dates, drawing, excuse, first_week, friday_class,
+  headline, invited, mark_week, remove_pupil, result_of, skip_days, week_shown,
 }
 import ./main { play }
 import ./pupils
@@ -52,6 +52,17 @@ test "the table and the tabs show the week's figures" {
     tab.click("No school")
     expect headline(tab) == "No school on Tuesday" and tab.is_disabled("Bo: Present")
     expect tab.texts(css(".tickets")) == ["60", "60", "60", "0"]
+  })
+}
+
+test "the heading Tickets sorts the rows, and a second press reverses them" {
+  play(() => {
+    tab = friday_class([("Ann", "PAAPP"), ("Bo", "PPPPP"), ("Cy", "PAAAA")]).open_tab("/register")
+    tab.click("Tickets")
+    expect tab.texts(css("td :is(.name, .tickets, .figure)"))
+      == ["Cy", "12", "11.1%", "Ann", "36", "33.3%", "Bo", "60", "55.6%"]
+    tab.click("Tickets")
+    expect tab.texts(css("td .name")) == ["Bo", "Ann", "Cy"]
   })
 }
 
@@ -297,5 +308,28 @@ test "a week whose marks were all taken back isn't pointed out, and hides no oth
     tab.click("Register")
     expect tab.texts(css(".alert")).first()
       == named.map(monday => "The week of {monday} hasn't been drawn. Open that week")
+  })
+}
+
+// README.md gives this limit.
+test "an excuse in a week with no school hides a forgotten week, which can still be drawn" {
+  play(() => {
+    ms_okafor = friday_class([("Ann", "PAAPP"), ("Bo", "PPPPP")])
+    mark_week(ms_okafor, [("Ann", "E....")], week: first_week + 1)
+    close_week(ms_okafor, first_week + 1)
+    skip_days(10)
+    tab = ms_okafor.open_tab("/register")
+    expect headline(tab) == "Who came on Monday?" and tab.count(css(".alert")) == 0
+
+    tab.click("Week before")
+    tab.click("Week before")
+    tab.click("Go to the draw")
+    tab.click("Draw the winner")
+    wait(10s)
+    winner = result_of(ms_okafor)?.winner.name else panic("it wasn't drawn")
+    expect tab.is_visible("The winner is") and tab.texts(css(".ticket")) == [winner]
+    tab.click("Back to the register")
+    expect headline(tab) == "Everyone came on Friday"
+      and week_shown(tab) == "Room 12 · Week of Mar 1, 2027"
   })
 }

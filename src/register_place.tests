@@ -4,7 +4,8 @@ import server/scenarios { becomes_true, wait }
 import ../share/calendar { Day }
 import ../share/weight { from_letters }
 import ./helpers {
-  all_marks, class_of, first_week, friday_class, headline, invited, march, skip_days,
+  all_marks, class_of, first_week, friday_class, headline, invited, listed, march, skip_days,
+  week_shown,
 }
 import ./main { play }
 
@@ -13,8 +14,6 @@ with scenarios, test_tabs
 fn come_back(tab: BrowserTab, is_by_link: Bool) {
   if is_by_link { tab.click("Back to the register") } else { tab.back() }
 }
-
-fn week_shown(tab: BrowserTab) -> Text { tab.texts(css("main .kicker")).join("") }
 
 test "a register that's left open overnight moves on to the new day" {
   play(() => {
@@ -164,5 +163,30 @@ test "her day lasts through Forward and a reload, and choosing one needs no netw
     expect headline(tab) == "1 of 2 came on Tuesday"
     tab.visit("/register?day=2026-03-03")
     expect headline(tab) == "Everyone came on Friday"
+  })
+}
+
+test "an address may give any date in a week, and only its day chooses a day" {
+  (address, shown) = each(
+    ("/register?week=2027-03-03", "Everyone came on Friday"),
+    ("/register?week=2027-03-02&day=2027-03-02", "1 of 2 came on Tuesday"),
+  )
+  play(() => {
+    ms_okafor = friday_class([("Ann", "PAAPP"), ("Bo", "PPPPP")])
+    skip_days(5)
+    tab = ms_okafor.open_tab(address)
+    expect headline(tab) == shown and week_shown(tab) == "Room 12 · Week of Mar 1, 2027"
+  })
+}
+
+test "a pupil's page that wasn't opened from the register leads back to today" {
+  play(() => {
+    ms_okafor = friday_class([("Ann", "PAAPP"), ("Bo", "PPPPP")])
+    skip_days(5)
+    tab = ms_okafor.open_tab("/register/pupils/{listed(ms_okafor, "Ann").id}?week=2027-03-01")
+    expect headline(tab) == "Your chance in Friday's draw is 37.5%"
+    tab.click("Back to the register")
+    expect headline(tab) == "Who came on Wednesday?"
+      and week_shown(tab) == "Room 12 · Week of Mar 8, 2027"
   })
 }

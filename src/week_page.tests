@@ -49,6 +49,19 @@ test "a pupil's page has their chance, and a note on each of five days" {
   })
 }
 
+test "a small chance is also given as one in so many, and a large one isn't" {
+  (name, deck) = each(
+    ("Ann", "You came on 3 of the 5 days you could have come."),
+    ("Cy", "You came on 1 of the 5 days you could have come. That gives you about 1 chance in 9."),
+  )
+  play(() => {
+    ms_okafor = friday_class([("Ann", "PAAPP"), ("Bo", "PPPPP"), ("Cy", "PAAAA")])
+    tab = as_pupil(ms_okafor, name).open_tab("/week")
+    expect tab.texts(css(".deck")) == [deck]
+    expect tab.screen().contains("1 chance in") == (name == "Cy")
+  })
+}
+
 test "the chart shows what tomorrow could do, with bars to scale" {
   play(() => {
     tab = as_pupil(wednesday_class(), "Maya").open_tab("/week")

@@ -60,6 +60,24 @@ test "winners are listed newest first, from the week in which a pupil joined" {
   })
 }
 
+// README.md gives this limit.
+test "the latest winner is the latest week's, even if an earlier week was drawn afterward" {
+  play(() => {
+    ms_okafor = friday_class([("Ann", "PAAPP"), ("Bo", "PPPPP")])
+    mark_week(ms_okafor, [("Bo", "AAAAA")])
+    skip_days(7)
+    mark_week(ms_okafor, [("Ann", "AAAAA"), ("Bo", "PPPPP")], week: first_week + 1)
+    for week in [first_week + 1, first_week] { ms_okafor.send(drawing(ms_okafor, week: week)) }
+    expect headline(ms_okafor.open_tab("/winners")) == "Bo won the latest draw"
+    expect stubs(ms_okafor)
+      == ["Bo", "Won with 60 tickets, a 100% chance", "Ann", "Won with 36 tickets, a 100% chance"]
+
+    skip_days(3)
+    expect as_pupil(ms_okafor, "Ann").open_tab("/week").texts(css(".latest"))
+      == ["Latest winner: Bo, in the week of Mar 8. All winners"]
+  })
+}
+
 test "staff and the winner see the odds on a stub, and a classmate sees only the name" {
   (number, winner, line) = outcomes[each(0..3)]
   with Random = KnownNumber { number, out_of: 132 } {
