@@ -10,7 +10,8 @@ import ./helpers {
 }
 import ./main { play }
 import ./notes { ShownNote }
-import ./pupils { PupilName }
+import ./pupil_names { PupilName }
+import ./pupils
 import ./register
 import ./sample
 

@@ -13,7 +13,8 @@ import ./classroom { Settings }
 import ./colleagues
 import ./draws
 import ./notes { Details, Reason, ShownNote }
-import ./pupils { ListedPupil, PupilName }
+import ./pupil_names { PupilName }
+import ./pupils { ListedPupil }
 import ./register { Outcome, Square }
 
 // ## Dates

@@ -1,8 +1,6 @@
 // The class list. Each pupil has an account, which a sign-in slip opens.
 import calls { Edit }
 import fields
-import text_search
-import unicode
 import server/backend { ShownOnce, Staff, Tx }
 import server/members
 import ../share/calendar
@@ -10,10 +8,11 @@ import ../share/calendar { Week }
 import ../share/roles { Role }
 import ./access
 import ./classroom
+import ./pupil_names
+import ./pupil_names { PupilName }
 import ./slips
 import ./state { database, Pupil, State }
 
-pub type PupilName = state.PupilName
 pub data ListedPupil { key id: Text, name: PupilName, username: Text, has_password: Bool }
 
 pub ListedPupil is fields.Fields
@@ -34,19 +33,22 @@ export mutation add(staff: Staff, edit db: State, edit tx: Tx, names: Text) {
     fail calls.invalid("Clear the sample class before you add your own pupils.")
   }
 
-  lines = names.lines().filter(line => not state.as_read(line).is_empty())
+  lines = names.lines().filter(line => not pupil_names.as_read(line).is_empty())
   if lines.is_empty() {
     fail calls.invalid("Enter at least one name.", field: "names")
   }
 
   first_week = calendar.school_week(db.today(tx.now))
-  for line in lines { _ = enroll(edit db, edit tx, tidied(line), first_week) }
+  for line in lines {
+    _ = enroll(edit db, edit tx, pupil_names.tidied(line), first_week)
+  }
 }
 
 // Returns the new pupil's id.
 pub fn enroll(edit db: State, edit tx: Tx, name: PupilName, first_week: Week) -> Text {
   check_name_is_free(db, name)
-  account = members.add_account(edit tx, free_username(tx, name), members.no_password(), database)
+  username = pupil_names.free_username(tx, name)
+  account = members.add_account(edit tx, username, members.no_password(), database)
   db.pupils.insert(account.id, Pupil { name, first_week })
   account.id
 }
@@ -69,7 +71,7 @@ export mutation rename(
     )
   }
 
-  name = tidied(change.over(pupil.name))
+  name = pupil_names.tidied(change.over(pupil.name))
   check_name_is_free(db, name, except: id)
   db.pupils.put(id, Pupil { ..pupil, name })
   name
@@ -145,34 +147,9 @@ export mutation new_slip(
   code
 }
 
-fn tidied(typed: Str) -> PupilName {
-  name = state.with_single_spaces(typed)
-  if state.as_read(name).is_empty() { fail calls.invalid("Enter a name that can be seen.") }
-  PupilName.of(name) else fail calls.invalid("Put one name on each line, of up to 40 characters.")
-}
-
 fn check_name_is_free(db: State, name: Str, except: Str = "") {
-  namesakes = db.pupils.all_with_key(it => it.name, state.as_read(name)).keys()
+  namesakes = db.pupils.all_with_key(it => it.name, pupil_names.as_read(name)).keys()
   if namesakes.any(id => id != except) {
     fail calls.invalid("Two pupils would be called {name}. Add an initial to tell them apart.")
   }
-}
-
-// A first name is easy to remember and to type, so Zoë Park is "zoe", and a second Zoe is "zoe2".
-fn free_username(tx: Tx, name: Str) -> Text {
-  letters = text_search.fold(first_name(name)).bytes.filter(letter => letter is 'a'..='z')
-  stem = if letters.is_empty() { "pupil" } else { letters.utf8_lossy().first_bytes(20) }
-  var username = Text(stem), number = 1
-  while tx.members.any_by_name(username) is not none {
-    number += 1
-    username = "{stem}{number}"
-  }
-
-  username
-}
-
-// School lists often have the surname first, as in "Smith, Ann".
-fn first_name(name: Str) -> Text {
-  words = unicode.split_where(name.cut(',').1 else "", letter => letter is ' ' | ',')
-  words.first_where(word => word.chars.any(unicode.is_letter)) else name.cut(' ').0
 }

@@ -10,8 +10,9 @@ import ../share/weight
 import ../share/weight { Marks }
 import ./access
 import ./classroom
+import ./pupil_names { PupilName }
 import ./pupils
-import ./state { PupilName, State }
+import ./state { State }
 
 // Each pupil's current week. Their earlier weeks are borrowed from other rows.
 const sample_class: [(Str, Str)] = [

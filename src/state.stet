@@ -4,7 +4,6 @@ part rules
 
 import time
 import tzdata
-import unicode
 import zone
 import extra/text_order
 import server/members
@@ -20,11 +19,9 @@ import ../share/sheet
 import ../share/sheet { Line, Sheet }
 import ../share/weight
 import ../share/weight { Mark, Marks, no_marks }
+import ./pupil_names { PupilName, as_read }
 
 // A form shows the message that follows each `where`.
-pub type PupilName = Text
-  where not it.is_blank() and it.char_count() <= 40, "Enter a name of up to 40 characters."
-
 pub type ClassName = Text
   where not it.is_blank() and it.char_count() <= 40, "Enter a name of up to 40 characters."
 
@@ -45,39 +42,6 @@ pub data PupilIndexes { name: store.Index<Text> }
 pub PupilIndexes is store.Indexes<Text, Pupil> {
   fn add_keys(edit self, _id: Text, pupil: Pupil) { @name.add(as_read(pupil.name)) }
 }
-
-// A name without its case, its spacing, or anything in it that can't be seen.
-pub fn as_read(name: Str) -> Text {
-  var seen = ""
-  for letter in name.chars {
-    is_unseen = unicode.is_default_ignorable(letter) or unicode.category(letter) is :control
-    if letter.is_space() or not is_unseen { seen.push_char(letter) }
-  }
-
-  unicode.name_key(with_one_i(with_single_spaces(seen)))
-}
-
-// Unicode doesn't count a blank Braille cell as a space, but it looks like one.
-pub fn with_single_spaces(name: Str) -> Text {
-  unicode.words(name.replace("\u{2800}", " ")).join(" ")
-}
-
-// Turkish pairs İ with i, and I with ı, so all four count as one letter. Other accents stay.
-fn with_one_i(name: Str) -> Text {
-  var plain = "", is_on_i = false
-  for letter in unicode.nfd(name).chars {
-    if unicode.mark_category(letter) is none {
-      is_on_i = letter is 'I' | 'i' | 'ı'
-      plain.push_char(if is_on_i { 'i' } else { letter })
-    } else if not (is_on_i and letter == dot_above) {
-      plain.push_char(letter)
-    }
-  }
-
-  plain
-}
-
-const dot_above: Char = '\u{307}'
 
 pub type State {
   // It's none until the teacher has set it up.

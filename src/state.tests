@@ -58,40 +58,7 @@ test "a pupil isn't given a name that reads as a classmate's" {
   expect not is_allowed(:teacher, db => db.pupils.insert("bo", Pupil { name, first_week: 0 }))
 }
 
-// Each row has the ways of writing one letter, and no two rows are the same letter.
-const spellings: List<List<Text>> = [
-  ["i", "I", "ı", "İ", "I\u{307}", "i\u{307}", "I\u{200d}\u{307}"],
-  ["í", "Í", "i\u{301}", "ı\u{301}"],
-  ["î", "Î", "I\u{302}"],
-  ["ï", "Ï"],
-  ["ị", "Ị", "İ\u{323}", "Ị\u{307}"],
-  ["z", "Z"],
-  ["ż", "Ż", "z\u{307}"],
-  ["s", "S"],
-  ["ş", "Ş"],
-  ["\u{456}", "\u{406}"],  // Cyrillic, which only looks like i
-  ["\u{2801}"],            // a Braille cell that has a dot
-  [" ", "\u{a0}", "\u{2800}", " \u{2800}\u{200b} "],
-  ["", "\u{200b}"],
-]
-
-test "two names read the same just when they have the same letters" {
-  (row, other_row) = (each(0..spellings.size), each(0..spellings.size))
-  for one in spellings[row] {
-    for other in spellings[other_row] {
-      expect (as_read("Mi{one}a") == as_read("Mi{other}a")) == (row == other_row)
-    }
-  }
-}
-
-test "no letter of any alphabet reads differently in another case" {
-  for code in 0..0x2_0000 {
-    letter = Char.of(code) else continue
-    expect as_read("{unicode.upper_char(letter)}") == as_read("{unicode.lower_char(letter)}")
-  }
-}
-
-test "two such names that are already saved can stay, or be told apart" {
+test "two saved names that read the same can stay, or be told apart" {
   var twins = State {}
   twins.pupils.insert("ann", Pupil { name: "Ann Lee", first_week: 0 })
   twins.pupils.insert("ann2", Pupil { name: "Ann  Lee", first_week: 0 })

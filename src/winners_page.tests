@@ -6,7 +6,8 @@ import ./helpers {
   headline, invited, mark_week, remove_pupil, rename_pupil, skip_days, square,
 }
 import ./main { play }
-import ./pupils { PupilName }
+import ./pupil_names { PupilName }
+import ./pupils
 import ./register
 import ./sample
 
