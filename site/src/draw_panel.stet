@@ -1,24 +1,23 @@
 // What the register says about its week's draw.
 import locale
-import ../../share/calendar
 import ../../share/calendar { Day, Week }
 import ../../share/hat
 import ../../share/hat { Entry }
 import ../../share/sheet { Sheet }
 import ../../src/register { Outcome, Register }
+import ./register_place { WeeklyScreen, draw_address }
 import ./words
 
 pub view DrawPanel(register: Register) {
   live entries = hat.entries(register.sheet)
   live obstacle = hat.obstacle(register.sheet, register.today)
-  live monday = calendar.date_of(register.sheet.week, :monday)
 
   <section class="draw-panel">
     if register.outcome is some(outcome) {
       <h2>"{outcome.winner.name} won"</h2>
       <HatChart entries={outcome.entries} outcome={outcome}/>
       <p class="note">{account_of(outcome)}</p>
-      <a href="/register/draw/{@monday}">"Show the class"</a>
+      <a href={draw_address(register.sheet.week)}>"Show the class"</a>
     } else {
       <h2>"{words.ticket_count(hat.total(@entries))} in the hat"</h2>
       <HatChart entries={@entries} outcome={none}/>
@@ -81,7 +80,7 @@ pub view ForgottenWeek(week: Week) {
   <p class="alert warning">
     <span>
       "The week of {words.short_date(week, :monday)} hasn't been drawn. "
-      <a href="/register?week={calendar.date_of(week, :monday)}">"Open that week"</a>
+      <a href={WeeklyScreen.register.in_week(week)}>"Open that week"</a>
     </span>
   </p>
 }

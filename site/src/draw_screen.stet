@@ -7,6 +7,7 @@ import ../../share/hat
 import ../../src/draws
 import ../../src/register { Register }
 import ./layout { MemberLayout }
+import ./register_place { WeeklyScreen }
 import ./words
 
 view DrawScreen(week: time.Date) at "/register/draw/{week}" in MemberLayout {
@@ -17,7 +18,7 @@ view DrawScreen(week: time.Date) at "/register/draw/{week}" in MemberLayout {
     <DiscreetNotices/>
     <p class="kicker">"{@shown.class_name} · {words.week_title(@shown.sheet.week)}"</p>
     <Ceremony register={@shown}/>
-    <a class="note" href="/register?week={week}">"Back to the register"</a>
+    <a class="note" href={WeeklyScreen.register.address(week)}>"Back to the register"</a>
   </div>
 }
 

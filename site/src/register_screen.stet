@@ -9,43 +9,33 @@ import ../../share/weight { Mark }
 import ../../src/register { Register }
 import ./draw_panel { DrawPanel, ForgottenWeek, StillAbsent }
 import ./layout { MemberLayout }
+import ./register_place
 import ./register_table { RegisterTable }
 import ./squares { Legend }
 import ./week_nav { WeekNav }
 import ./words
 
-// The address has the place that she chose, so that Back finds it. With no `week` it follows today,
-// and with no `day` it's on the week's latest.
+// register_place.stet says what `week` and `day` mean.
 view RegisterScreen(
   edit week: time.Date? = none,
   edit day: time.Date? = none,
 ) at "/register" in MemberLayout {
   live shown = await Server.register.of_week(@week.map(calendar.week_of))
-  live shown_week = @shown.sheet.week
-  live latest = calendar.latest_day(@shown_week, @shown.today)
-  live chosen = Day.all.first_where(it => calendar.date_of(@shown_week, it) == @day) else @latest
-
-  fn choose(wanted: Day) {
-    @day = if wanted == @latest { none } else { some(calendar.date_of(@shown_week, wanted)) }
-  }
-
-  task follow_today {
-    // A pupil's page sends her back to an exact place, which may be today's.
-    if @day is not none and @shown_week == calendar.week_of(@shown.today) {
-      choose(@chosen)
-      @week = none
-    }
-
-    // A tab that was left open overnight moves on to the new day.
-    loop {
-      today = @shown.today
-      await until @shown.today != today
-      @day = none
-    }
-  }
+  live place = register_place.place(
+    @day,
+    @shown.sheet.week,
+    @shown.today,
+    on.set_day: @day = value,
+    on.clear_week: @week = none,
+  )
 
   <title>"Register"</title>
-  <RegisterWeek register={@shown} day={@chosen} on.choose={choose(value)} key={@shown_week}/>
+  <RegisterWeek
+    register={@shown}
+    day={@place.shown_day}
+    on.choose={@place.choose(value)}
+    key={@shown.sheet.week}
+  />
 }
 
 view RegisterWeek(register: Register, day: Day, on.choose: Day) {
@@ -55,7 +45,7 @@ view RegisterWeek(register: Register, day: Day, on.choose: Day) {
 
   <div>
     <WeekNav
-      address="/register"
+      screen={:register}
       label={register.class_name}
       week={@sheet.week}
       today={register.today}
@@ -152,9 +142,7 @@ view DayActions(sheet: Sheet, day: Day, has_come: Bool, can_draw: Bool) {
 
   <div class="row actions">
     if can_draw {
-      <a class="button primary" href="/register/draw/{calendar.date_of(sheet.week, :monday)}">
-        "Go to the draw"
-      </a>
+      <a class="button primary" href={register_place.draw_address(sheet.week)}>"Go to the draw"</a>
       <StillAbsent sheet={sheet}/>
     } else if @is_closed {
       <p class="note">"This day doesn't count for anyone."</p>

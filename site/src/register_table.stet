@@ -1,7 +1,5 @@
 // The class's marks, tickets and chances, with the buttons for marking one day.
 import fields
-import router
-import time
 import extra/data_table
 import ../../share/calendar
 import ../../share/calendar { Day }
@@ -10,6 +8,7 @@ import ../../share/sheet { Line }
 import ../../share/weight
 import ../../share/weight { Chance, Mark, Marks }
 import ../../src/register { Register, Square }
+import ./register_place { PupilLink }
 import ./squares { Strip, under_note }
 import ./words
 
@@ -33,11 +32,8 @@ fn Row.is_corrected(self) -> Bool {
   @tickets is some(drawn_with) and drawn_with != weight.tickets(@marks)
 }
 
-pub fn register_on(date: time.Date) -> Href { "/register?week={date}&day={date}" }
-
 pub view RegisterTable(register: Register, day: Day) {
   live sheet = register.sheet
-  live date = calendar.date_of(@sheet.week, day)
   live rows = rows_of(register)
   live best = @rows.filter_map(row => row.chance).max() else 0
   live columns = [
@@ -54,17 +50,7 @@ pub view RegisterTable(register: Register, day: Day) {
     view cell(row, field) {
       match field {
         "name" => {
-          // The page's own link and the browser's Back both get the date, since a night may pass.
-          <a
-            class="name"
-            href="/register/pupils/{row.id}?week={calendar.date_of(@sheet.week, :monday)}&from={@date}"
-            on.click={
-              opens_elsewhere = event.ctrl or event.meta or event.shift
-              if not opens_elsewhere { router.replace(register_on(@date)) }
-            }
-          >
-            {row.name}
-          </a>
+          <PupilLink class="name" id={row.id} week={@sheet.week} day={day}>{row.name}</PupilLink>
           // A phone has no room for the week's squares, so this says it for the chosen day.
           if under_note(row.marks, row.by_hand, day) is not none {
             <span class="by-note">"Excused by a note"</span>

@@ -9,7 +9,7 @@ import ../../src/standing { Odds, Standing }
 import ./charts { ForecastChart, HundredDraws, TicketGrid }
 import ./day_squares { DaySquares }
 import ./layout { MemberLayout }
-import ./register_table { register_on }
+import ./register_place { WeeklyScreen, back_to_register }
 import ./squares { Strip }
 import ./week_nav { WeekNav }
 import ./winners_screen { LatestWinner }
@@ -20,7 +20,7 @@ view MyWeekScreen(week: time.Date? = none) at "/week" in MemberLayout {
   live wins = await Server.draws.winners()
 
   <title>"My week"</title>
-  <Story shown={@shown} address="/week"/>
+  <Story shown={@shown} screen={:my_week}/>
   if @wins.first() is some(latest) and latest.week != @shown.standing.week {
     <LatestWinner win={latest}/>
   }
@@ -38,24 +38,23 @@ view PreviewScreen(
   <p class="alert preview">
     <span>
       "This is the page that {@shown.name} sees. "
-      <a href={from.map(register_on) else "/register"}>"Back to the register"</a>
+      <a href={back_to_register(from)}>"Back to the register"</a>
     </span>
   </p>
-  <Story shown={@shown} address="/register/pupils/{id}" from={from}/>
+  <Story shown={@shown} screen={:pupil(id, from)}/>
 }
 
-view Story(shown: PupilWeek, address: Href, from: time.Date? = none) {
+view Story(shown: PupilWeek, screen: WeeklyScreen) {
   live standing = shown.standing
 
   <div class="story">
     <div class="lead" class.winner={@standing.verdict?.is_mine == true}>
       <WeekNav
-        address={address}
+        screen={screen}
         label={shown.name}
         week={@standing.week}
         today={shown.today}
         first_week={shown.first_week}
-        from={from}
       />
       <h1>{headline(@standing)}</h1>
       <p class="deck">{deck(@standing)}</p>

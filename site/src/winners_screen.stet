@@ -1,14 +1,14 @@
 // Every week's winner, newest first.
-import ../../share/calendar
 import ../../src/account
 import ../../src/draws { Win }
 import ./layout { Headline, MemberLayout }
+import ./register_place { WeeklyScreen }
 import ./words
 
 view WinnersScreen() at "/winners" in MemberLayout {
   live me = await Server.account.me()
   live wins = await Server.draws.winners()
-  live address: Href = if @me.role is :pupil { "/week" } else { "/register" }
+  live screen: WeeklyScreen = if @me.role is :pupil { :my_week } else { :register }
 
   <title>"Winners"</title>
   if @wins.first() is some(latest) {
@@ -26,11 +26,7 @@ view WinnersScreen() at "/winners" in MemberLayout {
   <ol class="stubs">
     for win in @wins {
       <li>
-        <a
-          href="{@address}?week={calendar.date_of(win.week, :monday)}"
-          class="ticket-shape"
-          class.mine={win.is_mine}
-        >
+        <a href={@screen.in_week(win.week)} class="ticket-shape" class.mine={win.is_mine}>
           <span class="week">{words.week_title(win.week)}</span>
           <span class="name">
             {win.name} if win.is_mine { " (you!)" }
