@@ -4,7 +4,7 @@ import ./calendar
 import ./calendar { Day }
 import ./sheet { Sheet }
 import ./weight
-import ./weight { Chance, Tickets }
+import ./weight { Chance, Marks, Tickets }
 
 pub data Entry { key id: Text, name: Text, tickets: Tickets }
 
@@ -22,8 +22,25 @@ pub fn tickets_of_others(entries: [Entry], id: Str) -> Size {
   total(entries.filter(entry => entry.id != id))
 }
 
-pub fn chance_of(entries: [Entry], entry: Entry) -> Chance {
-  weight.chance(entry.tickets, tickets_of_others(entries, entry.id))
+pub data Odds { tickets: Tickets, chance: Chance }
+
+// The odds that these tickets have in a hat with `others` more.
+pub fn Odds.new(tickets: Tickets, others: Size) -> Odds {
+  Odds { tickets, chance: weight.chance(tickets, others) }
+}
+
+pub fn odds_of(entries: [Entry], entry: Entry) -> Odds {
+  Odds(entry.tickets, tickets_of_others(entries, entry.id))
+}
+
+// Returns none if that pupil isn't in the hat.
+pub fn odds_in(entries: [Entry], id: Str) -> Odds? {
+  odds_of(entries, try entries.first_where(entry => entry.id == id))
+}
+
+// Whether these are the odds of a pupil with these marks, in a hat with `others` more tickets.
+pub spec fn Odds.follow_from(self, marks: Marks, others: Int) -> Bool {
+  @tickets == weight.tickets(marks) and @chance == weight.rounded_chance(@tickets, others)
 }
 
 // The tickets are numbered from 0, and dealt out in the order of the list. This finds who has one.
@@ -58,6 +75,13 @@ pub fn Draw.winner(self) -> Entry {
   claim result.tickets > 0 and @entries.has(result)
 
   @entries[holder(@entries, @ticket)]
+}
+
+// Whether these are the odds that its winner had in this draw.
+pub spec fn Odds.are_winners_in(self, draw: Draw) -> Bool {
+  winner = draw.winner()
+  others = draw.entries.filter(entry => entry.id != winner.id).sum(entry => Int(entry.tickets))
+  @tickets == winner.tickets and @chance == weight.rounded_chance(@tickets, others)
 }
 
 // So the winner of a draw is whoever was dealt the ticket that it saved.

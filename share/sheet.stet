@@ -11,6 +11,11 @@ pub data Sheet { week: Week, lines: List<Line>, closed_days: List<Day> }
 
 pub fn Line.mark_on(self, day: Day) -> Mark { @marks[Int(day)] }
 
+// If a note excuses this day, returns the mark that's under it.
+pub fn Line.under_note(self, day: Day) -> Mark? {
+  if @marks[Int(day)] == @by_hand[Int(day)] { none } else { @by_hand[Int(day)] }
+}
+
 pub fn Sheet.school_days(self) -> List<Day> { Day.all.filter(day => not @closed_days.has(day)) }
 
 pub fn Sheet.count(self, day: Day, mark: Mark) -> Size {

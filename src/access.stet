@@ -7,12 +7,12 @@ import server/backend { Staff, User }
 import server/private_rows
 import ../share/calendar { Day, Week }
 import ../share/hat
-import ../share/hat { Draw }
+import ../share/hat { Draw, Odds }
 import ../share/roles { Role }
 import ../share/sheet { Sheet }
 import ../share/weight { Marks }
 import ./standing
-import ./standing { Odds, Standing }
+import ./standing { Standing }
 import ./state { Pupil, Reason, State }
 
 // ## For staff
@@ -54,7 +54,7 @@ pub fn marks(db: State, _staff: Staff, week: Week, pupil_id: Str) -> Marks {
 // A pupil's marks as they count, once notes and closed days are laid over them.
 pub fn squares(db: State, _staff: Staff, week: Week, pupil_id: Str) -> Marks {
   (as_pupil, as_staff) = (private_rows.read_as(pupil_id), private_rows.read_as(state.staff_room))
-  db.line(week, pupil_id, "", as_pupil, as_staff).marks
+  db.squares(week, pupil_id, as_pupil, as_staff)
 }
 
 // Only a teacher is given the reason.
@@ -156,12 +156,7 @@ pub fn winners(db: State, user: User) -> List<Win> {
     saved = try db.draw(week, private_rows.read_as(state.staff_room))
     winner = saved.winner()
     is_mine = winner.id == user.id
-    odds = if is_staff or is_mine {
-      some(Odds { tickets: winner.tickets, chance: hat.chance_of(saved.entries, winner) })
-    } else {
-      none
-    }
-
+    odds = if is_staff or is_mine { some(hat.odds_of(saved.entries, winner)) } else { none }
     Win { week, name: db.current_name(winner), is_mine, odds }
   })
 }

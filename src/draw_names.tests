@@ -2,6 +2,7 @@
 import tasks
 import test_tabs { css }
 import server/scenarios { TestClient, becomes_true, kill, start, stored_rows }
+import ../share/hat { Odds }
 import ./draws { Win }
 import ./helpers {
   as_pupil, drawing, first_week, friday_class, invited, listed, remove_pupil, rename_pupil,
@@ -10,7 +11,7 @@ import ./helpers {
 import ./main { play }
 import ./pupil_week
 import ./pupils
-import ./standing { Odds, Standing, Verdict }
+import ./standing { Standing, Verdict }
 
 with scenarios
 

@@ -1,5 +1,6 @@
 import tasks
 import server/scenarios { kill, move_clock, start }
+import ../share/hat { Odds }
 import ./helpers {
   KnownNumber, all_marks, as_pupil, class_of, drawing, first_week, friday_class, invited, listed,
   mark_week, remove_pupil, rename_pupil, result_of, skip_days, square,
@@ -8,7 +9,6 @@ import ./main { play }
 import ./pupil_week
 import ./pupils
 import ./register
-import ./standing { Odds }
 
 with scenarios
 

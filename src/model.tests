@@ -3,6 +3,7 @@
 import calls
 import server/scenarios { TestClient, kill, start }
 import ../share/calendar { Day }
+import ../share/hat { Odds }
 import ../share/weight { Mark }
 import ./absences
 import ./draws
@@ -14,7 +15,6 @@ import ./notes
 import ./pupil_week
 import ./pupils
 import ./register { Square }
-import ./standing { Odds }
 
 type Name = ann | bo | cy  // The steps know each child by the name that they joined with.
 type NewName = al | ann | bo | cy | zoe

@@ -1,6 +1,7 @@
 // Absence notes, through the server. Every figure here was worked out by hand.
 import tasks
 import server/scenarios { TestClient, anonymous, kill, start, stored_rows }
+import ../share/hat { Odds }
 import ../share/weight { from_letters }
 import ./absences
 import ./helpers {
@@ -13,7 +14,7 @@ import ./pupil_week
 import ./pupils
 import ./register
 import ./sample
-import ./standing { Forecast, Odds, Standing }
+import ./standing { Forecast, Standing }
 
 with scenarios
 

@@ -1,5 +1,6 @@
 import json
 import server/scenarios { anonymous }
+import ../share/hat { Odds }
 import ../share/weight { from_letters }
 import ./account
 import ./classroom
@@ -9,7 +10,7 @@ import ./helpers {
 }
 import ./main { play }
 import ./pupils
-import ./standing { Odds, Verdict }
+import ./standing { Verdict }
 
 with scenarios
 

@@ -227,6 +227,26 @@ test "the register explains the draw, and keeps its figures after a correction" 
   })
 }
 
+test "a pupil who joined after the draw has no tickets or chance, however the rows are sorted" {
+  (heading, first, second) = each(
+    ("Tickets", "Bo Cy Al", "Cy Bo Al"),
+    ("Chance", "Bo Cy Al", "Cy Bo Al"),
+    ("Pupil", "Al Bo Cy", "Cy Bo Al"),
+  )
+  play(() => {
+    ms_okafor = friday_class([("Bo", "PAAPP"), ("Cy", "PPPPP")])
+    ms_okafor.send(drawing(ms_okafor))
+    ms_okafor.send(Server.pupils.add("Al"))
+    tab = ms_okafor.open_tab("/register")
+    expect tab.texts(css(".tickets")) == ["–", "36", "60"]
+    expect tab.texts(css(".figure")) == ["37.5%", "62.5%"]
+    for order in [first, second] {
+      tab.click(heading)
+      expect tab.texts(css("td .name")).join(" ") == order
+    }
+  })
+}
+
 test "a drawn week keeps its result on the register after all its pupils have left" {
   play(() => {
     ms_okafor = friday_class([("Ann", "PPPPP")])

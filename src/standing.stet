@@ -4,12 +4,10 @@ import time
 import ../share/calendar
 import ../share/calendar { Day, Week }
 import ../share/hat
-import ../share/hat { Draw }
+import ../share/hat { Draw, Odds }
 import ../share/sheet { Line, Sheet }
 import ../share/weight
-import ../share/weight { Chance, Marks, Tickets }
-
-pub data Odds { tickets: Tickets, chance: Chance }
+import ../share/weight { Marks }
 
 // What one more day could do, if everyone else's tickets stayed as they are.
 pub data Forecast { day: Day, if_present: Odds, if_excused: Odds, if_absent: Odds }
@@ -29,18 +27,6 @@ pub data Standing {
 
 pub spec fn tickets_of_classmates(lines: [Line], pupil_id: Str) -> Int {
   lines.filter(line => line.id != pupil_id).sum(line => Int(weight.tickets(line.marks)))
-}
-
-// Whether these are the odds of a pupil with these marks, in a hat with `others` more tickets.
-pub spec fn Odds.follow_from(self, marks: Marks, others: Int) -> Bool {
-  @tickets == weight.tickets(marks) and @chance == weight.rounded_chance(@tickets, others)
-}
-
-// Whether these are the odds that its winner had in this draw.
-pub spec fn Odds.are_winners_in(self, draw: Draw) -> Bool {
-  winner = draw.winner()
-  others = draw.entries.filter(entry => entry.id != winner.id).sum(entry => Int(entry.tickets))
-  @tickets == winner.tickets and @chance == weight.rounded_chance(@tickets, others)
 }
 
 pub spec fn Forecast.follows_from(self, marks: Marks, others: Int) -> Bool {
@@ -110,7 +96,11 @@ pub fn of(sheet: Sheet, draw: Draw?, pupil_id: Str, today: time.Date) -> Standin
   Sheet { week, closed_days, .. } = sheet
   bare = Standing { week, marks, closed_days, odds: none, forecast: none, verdict: none }
   if draw is some(drawn) {
-    return Standing { ..bare, odds: odds_in(drawn, pupil_id), verdict: verdict(drawn, pupil_id) }
+    return Standing {
+      ..bare,
+      odds: hat.odds_in(drawn.entries, pupil_id),
+      verdict: verdict(drawn, pupil_id),
+    }
   }
 
   if sheet.school_days().is_empty() { return bare }
@@ -119,7 +109,7 @@ pub fn of(sheet: Sheet, draw: Draw?, pupil_id: Str, today: time.Date) -> Standin
   next_day = day_to_forecast(week, closed_days, marks, today)
   Standing {
     ..bare,
-    odds: odds_of(marks, others),
+    odds: Odds(weight.tickets(marks), others),
     forecast: next_day.map(day => forecast(marks, day, others)),
   }
 }
@@ -131,11 +121,6 @@ proof fn classmates_are_the_others(sheet: Sheet, pupil_id: Str) {
 
 fn own_marks(sheet: Sheet, pupil_id: Str) -> Marks? {
   sheet.lines.first_where(line => line.id == pupil_id)?.marks
-}
-
-fn odds_of(marks: Marks, others: Size) -> Odds {
-  tickets = weight.tickets(marks)
-  Odds { tickets, chance: weight.chance(tickets, others) }
 }
 
 // Tomorrow, or the next day that's still open. If the week has none left, it's today until the
@@ -176,15 +161,10 @@ fn forecast(marks: Marks, day: Day, others: Size) -> Forecast {
 
   Forecast {
     day,
-    if_present: odds_of(weight.with_mark(marks, day, :present), others),
-    if_excused: odds_of(weight.with_mark(marks, day, :excused), others),
-    if_absent: odds_of(weight.with_mark(marks, day, :absent), others),
+    if_present: Odds(weight.tickets(weight.with_mark(marks, day, :present)), others),
+    if_excused: Odds(weight.tickets(weight.with_mark(marks, day, :excused)), others),
+    if_absent: Odds(weight.tickets(weight.with_mark(marks, day, :absent)), others),
   }
-}
-
-fn odds_in(draw: Draw, pupil_id: Str) -> Odds? {
-  own = try draw.entries.first_where(entry => entry.id == pupil_id)
-  Odds { tickets: own.tickets, chance: hat.chance_of(draw.entries, own) }
 }
 
 fn verdict(draw: Draw, pupil_id: Str) -> Verdict {

@@ -104,27 +104,31 @@ pub fn State.sheet(self, week: Week, reader_for: fn(Str) -> Reader) -> Sheet {
   Sheet { week, lines, closed_days: @closed_days.get(week) else [] }
 }
 
-// Notes are laid over the marks as they're read, so that no note ever changes a saved mark.
-pub fn State.line(
-  self,
-  week: Week,
-  id: Str,
-  name: Str,
-  as_pupil: Reader,
-  as_staff: Reader,
-) -> Line {
+fn State.line(self, week: Week, id: Str, name: Str, as_pupil: Reader, as_staff: Reader) -> Line {
   claim result.id == id and result.name == name
   claim result.marks == @marks_of(week, id) and result.by_hand == @marks_by_hand(week, id)
 
   closed_days = @closed_days.get(week) else []
   saved = opened(@marks.get((week, id)), as_pupil)
-  marks = sheet.with_notes(saved, @covered_days(week, id, as_staff))
   Line {
     id,
     name,
-    marks: sheet.counted(marks, closed_days),
+    marks: as_counted(saved, @covered_days(week, id, as_staff), closed_days),
     by_hand: sheet.counted(saved, closed_days),
   }
+}
+
+// Just the marks that count, of one pupil's line.
+pub fn State.squares(self, week: Week, id: Str, as_pupil: Reader, as_staff: Reader) -> Marks {
+  claim result == @marks_of(week, id)
+
+  saved = opened(@marks.get((week, id)), as_pupil)
+  as_counted(saved, @covered_days(week, id, as_staff), @closed_days.get(week) else [])
+}
+
+// Notes are laid over the marks as they're read, so that no note ever changes a saved mark.
+fn as_counted(saved: Marks, covered_days: [Day], closed_days: [Day]) -> Marks {
+  sheet.counted(sheet.with_notes(saved, covered_days), closed_days)
 }
 
 fn State.covered_days(self, week: Week, id: Str, reader: Reader) -> List<Day> {

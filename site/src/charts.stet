@@ -2,8 +2,9 @@
 import time
 import ../../share/calendar
 import ../../share/calendar { Week }
+import ../../share/hat { Odds }
 import ../../share/weight { Chance, Mark, Tickets, full_weight }
-import ../../src/standing { Forecast, Odds }
+import ../../src/standing { Forecast }
 import ./words
 
 pub view ForecastChart(now: Odds, forecast: Forecast, week: Week, today: time.Date) {

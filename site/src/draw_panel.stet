@@ -46,9 +46,9 @@ pub view StillAbsent(sheet: Sheet) {
 
 fn account_of(outcome: Outcome) -> Text {
   Outcome { winner, entries, ticket, drawn_at } = outcome
-  chance = words.percent(hat.chance_of(entries, winner))
+  odds = hat.odds_of(entries, winner)
   drawn = "Ticket {(ticket + 1).with_commas()} of {hat.total(entries).with_commas()} was drawn on {locale.date_time(drawn_at)}."
-  "{drawn} The winner held {winner.tickets}, for a chance of {chance}. Corrections won't change the result."
+  "{drawn} The winner held {odds.tickets}, for a chance of {words.percent(odds.chance)}. Corrections won't change the result."
 }
 
 // Every ticket, laid end to end, with a pointer at the one that was drawn.

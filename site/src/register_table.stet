@@ -4,65 +4,63 @@ import extra/data_table
 import ../../share/calendar
 import ../../share/calendar { Day }
 import ../../share/hat
+import ../../share/hat { Odds }
 import ../../share/sheet { Line }
 import ../../share/weight
-import ../../share/weight { Chance, Mark, Marks }
+import ../../share/weight { Chance, Mark }
 import ../../src/register { Register, Square }
 import ./register_place { PupilLink }
-import ./squares { Strip, under_note }
+import ./squares { LineStrip }
 import ./words
 
-// A pupil who joined after the draw has no tickets or chance.
-data Row { id: Text, name: Text, marks: Marks, by_hand: Marks, tickets: Int?, chance: Chance? }
+// A pupil who joined after the draw has no odds.
+data Row { line: Line, odds: Odds? }
 
 Row is fields.Fields
 
 // Once the week is drawn, the figures are those that it was drawn with.
 fn rows_of(register: Register) -> List<Row> {
   entries = register.outcome?.entries else hat.entries(register.sheet)
-  register.sheet.lines.map(line => {
-    entry = entries.first_where(it => it.id == line.id)
-    chance = entry.map(it => hat.chance_of(entries, it))
-    Line { id, name, marks, by_hand } = line
-    Row { id, name, marks, by_hand, tickets: entry?.tickets, chance }
-  })
+  register.sheet.lines.map(line => Row { line, odds: hat.odds_in(entries, line.id) })
 }
 
 fn Row.is_corrected(self) -> Bool {
-  @tickets is some(drawn_with) and drawn_with != weight.tickets(@marks)
+  @odds is some(drawn_with) and drawn_with.tickets != weight.tickets(@line.marks)
 }
 
 pub view RegisterTable(register: Register, day: Day) {
   live sheet = register.sheet
   live rows = rows_of(register)
-  live best = @rows.filter_map(row => row.chance).max() else 0
+  live best = @rows.filter_map(row => row.odds?.chance).max() else 0
   live columns = [
-    data_table.column("name", "Pupil"),
+    data_table.column("line.name", "Pupil"),
     data_table.column("mark", day.title, has_data: false),
     data_table.column("week", "The week", has_data: false),
-    data_table.column("tickets", "Tickets"),
-    data_table.column("chance", "Chance"),
+    data_table.column("odds.tickets", "Tickets"),
+    data_table.column("odds.chance", "Chance"),
   ]
   var query = data_table.Query { page_size: 500 }  // The whole class is on one page.
-  live table = data_table.table(@rows, row => row.id, @columns, @query, on.query: @query = value)
+  live table =
+    data_table.table(@rows, row => row.line.id, @columns, @query, on.query: @query = value)
 
   <data_table.Table table={@table} label="Register" class="register" cards={false}>
     view cell(row, field) {
+      line = row.line
       match field {
-        "name" => {
-          <PupilLink class="name" id={row.id} week={@sheet.week} day={day}>{row.name}</PupilLink>
+        "line.name" => {
+          <PupilLink class="name" id={line.id} week={@sheet.week} day={day}>{line.name}</PupilLink>
           // A phone has no room for the week's squares, so this says it for the chosen day.
-          if under_note(row.marks, row.by_hand, day) is not none {
+          if line.under_note(day) is not none {
             <span class="by-note">"Excused by a note"</span>
           }
         }
-        "mark" => <MarkButtons register={register} row={row} day={day}/>
-        "week" => <Strip marks={row.marks} closed_days={@sheet.closed_days} by_hand={row.by_hand}/>
-        "tickets" => <span class="tickets">
-          if row.tickets is some(tickets) { "{tickets}" } else { "–" }
+        "mark" => <MarkButtons register={register} line={line} day={day}/>
+        "week" => <LineStrip line={line} closed_days={@sheet.closed_days}/>
+        "odds.tickets" => <span class="tickets">
+          if row.odds is some(odds) { "{odds.tickets}" } else { "–" }
           if row.is_corrected() { "*" }
         </span>
-        else => if row.chance is some(chance) { <ChanceBar chance={chance} best={@best}/> }
+        else => if row.odds is some(odds) { <ChanceBar chance={odds.chance} best={@best}/> }
       }
     }
   </data_table.Table>
@@ -80,10 +78,10 @@ view ChanceBar(chance: Chance, best: Int) {
 
 // These show the mark that staff made, even under a note. A press shows at once, and goes back with
 // a notice if it isn't saved.
-view MarkButtons(register: Register, row: Row, day: Day) {
+view MarkButtons(register: Register, line: Line, day: Day) {
   live week = register.sheet.week
-  live square = Square { pupil_id: row.id, week: @week, day }
-  live chosen = Server.register.set_mark.pending_for(@square)?.mark else row.by_hand[Int(day)]
+  live square = Square { pupil_id: line.id, week: @week, day }
+  live chosen = Server.register.set_mark.pending_for(@square)?.mark else line.by_hand[Int(day)]
   live has_come = calendar.has_come(@week, day, register.today)
 
   fn press(mark: Mark) {
@@ -98,7 +96,7 @@ view MarkButtons(register: Register, row: Row, day: Day) {
     for mark in [Mark.present, Mark.absent, Mark.excused] key mark {
       <button
         class="plain {mark.name}"
-        aria-label="{row.name}: {mark.title}"
+        aria-label="{line.name}: {mark.title}"
         aria-pressed={@chosen == mark}
         disabled={register.sheet.closed_days.has(day) or (not @has_come and mark is not :excused)}
         on.click={press(mark)}

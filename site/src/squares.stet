@@ -1,12 +1,8 @@
 // The square that stands for one day. Each kind has a sign of its own as well as a color.
 import icons { Icon }
 import ../../share/calendar { Day }
+import ../../share/sheet { Line }
 import ../../share/weight { Mark, Marks }
-
-// If a note excuses this day, returns the mark that's under it.
-pub fn under_note(marks: Marks, by_hand: Marks, day: Day) -> Mark? {
-  if marks[Int(day)] == by_hand[Int(day)] { none } else { by_hand[Int(day)] }
-}
 
 table describe(mark: Mark, is_closed: Bool, under_note: Mark?) -> Str {
   _ | true | _             => "No school"
@@ -32,11 +28,23 @@ pub view Square(mark: Mark, is_closed: Bool = false, under_note: Mark? = none) {
   </span>
 }
 
-// A week of small squares. Given the marks that staff made, it shows which days a note excuses.
-pub view Strip(marks: Marks, closed_days: List<Day> = [], by_hand: Marks? = none) {
-  live under_notes = Day.all.map(day => under_note(marks, by_hand else marks, day))
+// A week of small squares.
+pub view Strip(marks: Marks) {
+  <SmallSquares marks={marks} closed_days={[]} under_notes={Day.all.map(_ => none)}/>
+}
+
+// The same for a line of the register, with its closed days and those that a note excuses.
+pub view LineStrip(line: Line, closed_days: List<Day>) {
+  <SmallSquares
+    marks={line.marks}
+    closed_days={closed_days}
+    under_notes={Day.all.map(day => line.under_note(day))}
+  />
+}
+
+view SmallSquares(marks: Marks, closed_days: List<Day>, under_notes: List<Mark?>) {
   live in_words = Day.all.map(day => {
-    "{day.short} {describe(marks[Int(day)], closed_days.has(day), @under_notes[Int(day)])}"
+    "{day.short} {describe(marks[Int(day)], closed_days.has(day), under_notes[Int(day)])}"
   })
 
   <span class="strip" role="img" aria-label={@in_words.join(", ")}>
@@ -44,7 +52,7 @@ pub view Strip(marks: Marks, closed_days: List<Day> = [], by_hand: Marks? = none
       <Square
         mark={marks[Int(day)]}
         is_closed={closed_days.has(day)}
-        under_note={@under_notes[Int(day)]}
+        under_note={under_notes[Int(day)]}
       />
     }
   </span>

@@ -1,11 +1,12 @@
 // A pupil's own week, told as a newspaper would tell it.
 import time
 import ../../share/calendar
+import ../../share/hat { Odds }
 import ../../share/weight
 import ../../share/weight { Marks, full_weight }
 import ../../src/draws
 import ../../src/pupil_week { PupilWeek }
-import ../../src/standing { Odds, Standing }
+import ../../src/standing { Standing }
 import ./charts { ForecastChart, HundredDraws, TicketGrid }
 import ./day_squares { DaySquares }
 import ./layout { MemberLayout }
