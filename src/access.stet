@@ -112,41 +112,27 @@ pub fn standing_of(db: State, user: User, id: Str, week: Week, today: time.Date)
 // would tell of an absence.
 pub data Win { key week: Week, name: Text, is_mine: Bool, odds: Odds? }
 
-// Newest first. A pupil gets none from before they joined.
+// Whether these are just the wins that this user may see. Staff see every draw, and a pupil those
+// since they joined. Only staff and that winner are given the odds, from the saved draw alone.
+pub spec fn are_wins_for(db: State, user: User, wins: [Win]) -> Bool {
+  is_staff = user.role >= Role.substitute.rank
+  has_right_weeks = every week: Week {
+    is_listed = any win in wins { win.week == week }
+    is_listed == (db.saved_draw(week) is not none and (is_staff or db.is_in_class(week, user.id)))
+  }
+
+  has_right_weeks and every win in wins {
+    db.saved_draw(win.week) is some(saved)
+      and win.name == db.shown_winner(win.week)?.name
+      and win.is_mine == (saved.winner().id == user.id)
+      and (win.odds is not none) == (is_staff or win.is_mine)
+      and if win.odds is some(odds) { odds.are_winners_in(saved) }
+  }
+}
+
+// Newest first.
 pub fn winners(db: State, user: User) -> List<Win> {
-  // Each is its own week's winner.
-  claim if succeeds {
-    every win in result {
-      db.saved_draw(win.week) is some(saved)
-        and win == Win {
-          week: win.week,
-          name: db.as_shown(saved.winner()).name,
-          is_mine: saved.winner().id == user.id,
-          odds: win.odds,
-        }
-    }
-  }
-
-  // Staff and that winner are given the odds, which come from the saved draw alone.
-  claim if succeeds {
-    every win in result {
-      db.saved_draw(win.week) is some(saved)
-        and (win.odds is not none) == (user.role >= Role.substitute.rank or win.is_mine)
-        and if win.odds is some(odds) { odds.are_winners_in(saved) }
-    }
-  }
-
-  // None is left out.
-  claim if succeeds {
-    every week: Week {
-      may_see = user.role >= Role.substitute.rank or db.is_in_class(week, user.id)
-      not may_see or db.saved_draw(week) is none or any win in result { win.week == week }
-    }
-  }
-
-  claim if succeeds and user.role < Role.substitute.rank {
-    every win in result { db.is_in_class(win.week, user.id) }
-  }
+  claim if succeeds { are_wins_for(db, user, result) }
 
   is_staff = user.role >= Role.substitute.rank
   first_week = if is_staff { 0 } else { pupil_to_see(db, user, user.id).first_week }

@@ -12,29 +12,10 @@ import ./state { State }
 pub type Win = access.Win
 
 export query winners(user: User, db: State) -> List<Win> {
-  claim if succeeds {
-    every win in result { win.name == db.shown_winner(win.week)?.name }
-  }
-
-  // Staff and pupils always get the list, with every draw since the pupil joined.
+  // Staff and pupils always get the list.
   spec is_staff = user.role >= Role.substitute.rank
   claim succeeds == (is_staff or db.pupils.row(user.id) is not none)
-  claim if succeeds {
-    every week: Week {
-      is_listed = any win in result { win.week == week }
-      is_listed == (db.saved_draw(week) is not none and (is_staff or db.is_in_class(week, user.id)))
-    }
-  }
-
-  // Staff and that winner are given the odds that the week was drawn with.
-  claim if succeeds {
-    every win in result {
-      db.saved_draw(win.week) is some(saved)
-        and if is_staff or saved.winner().id == user.id {
-          win.odds is some(odds) and odds.are_winners_in(saved)
-        }
-    }
-  }
+  claim if succeeds { access.are_wins_for(db, user, result) }
 
   // A pupil is never sent a classmate's tickets or chance.
   claim if succeeds and not is_staff {

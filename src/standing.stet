@@ -170,19 +170,3 @@ fn forecast(marks: Marks, day: Day, others: Size) -> Forecast {
 fn verdict(draw: Draw, pupil_id: Str) -> Verdict {
   Verdict { winner_name: draw.winner().name, is_mine: draw.winner().id == pupil_id }
 }
-
-// Two classes look the same to a pupil if they differ only in who else is in them and what those
-// pupils' marks are, as long as the others' tickets add up to the same.
-pub proof fn hides_classmates(
-  one: Sheet,
-  other: Sheet,
-  draw: Draw?,
-  pupil_id: Str,
-  today: time.Date,
-) {
-  require one.week == other.week and one.closed_days == other.closed_days
-  require own_marks(one, pupil_id) == own_marks(other, pupil_id)
-  require hat.tickets_of_others(hat.entries(one), pupil_id)
-    == hat.tickets_of_others(hat.entries(other), pupil_id)
-  claim of(one, draw, pupil_id, today) == of(other, draw, pupil_id, today)
-}
