@@ -42,7 +42,7 @@ pub helper place(
     loop {
       was = today
       await until today != was
-      await on.set_day(none)
+      on.set_day(none)
     }
   }
 }
