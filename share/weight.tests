@@ -7,7 +7,7 @@ expect tickets(from_letters("EEEEE")) == 60
 expect tickets(from_letters(".....")) == 60
 expect tickets(from_letters("EEAEE")) == 0
 
-// This is the first open question in NOTES.md.
+// Correcting present to excused takes back a day in school, so it can cost tickets.
 expect tickets(from_letters("PA...")) == 30 and tickets(from_letters("EA...")) == 0
 
 expect chance(60, 120) == 333

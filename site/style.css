@@ -27,7 +27,7 @@ h2 { font-size: 1.35rem; font-weight: 700; line-height: 1.2; letter-spacing: -0.
 .kicker { margin-block: 0.5rem; color: var(--muted-foreground); font-size: 0.75rem; font-weight: 700; letter-spacing: 0.09em; text-transform: uppercase }
 h1 + .deck { margin-top: 0.6rem }
 .deck { max-width: 52rem; color: var(--muted-foreground); font: 1.2rem / 1.45 var(--font-serif) }
-.note { color: var(--muted-foreground); font-size: 0.85rem; line-height: 1.45 }
+.small-print { color: var(--muted-foreground); font-size: 0.85rem; line-height: 1.45 }
 .name { font: 600 1.05rem var(--font-serif) }
 
 /* A wide story with a narrow column beside it. Each part of that column starts with a rule. */

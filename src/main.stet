@@ -40,7 +40,7 @@ claim never uses password_reset.invite_by_hand except [slips.make]
 
 // Each function here is proved to refuse anyone but a teacher.
 claim never uses members.set_password except [pupils.new_slip]
-claim never uses members.remove_account except [pupils.withdraw, colleagues.remove]
+claim never uses members.remove_account except [pupils.delete_pupil, colleagues.remove]
 
 // Apart from the first teacher's, only an invitation gives anyone a role.
 claim never uses members.set_role except [colleagues.invite, colleagues.add_first_teacher]

@@ -1,5 +1,7 @@
-// What the saved rows mean, for claims to use. These read the tables directly and share no helper
-// with the code, so that a slip there can't change a claim too.
+// What the saved rows mean, for claims to use. These read the tables directly, and not through the
+// code that they check, so that a slip there can't change a claim too. They do share
+// `weight.tickets`, `calendar.date_of` and `Draw.winner` with it, so those have claims of their
+// own.
 part of state
 
 pub spec fn State.is_in_class(self, week: Week, id: Text) -> Bool {

@@ -80,11 +80,11 @@ export mutation rename(
 export mutation remove(staff: Staff, edit db: State, edit tx: Tx, id: Text) {
   claim if succeeds { db.shows_the_same_draws(old db) }
 
-  withdraw(edit db, edit tx, staff, id)
+  delete_pupil(edit db, edit tx, staff, id)
 }
 
 // Deletes a pupil, their account, marks and notes. Their name is kept only if a draw shows it.
-pub fn withdraw(edit db: State, edit tx: Tx, staff: Staff, id: Str) {
+pub fn delete_pupil(edit db: State, edit tx: Tx, staff: Staff, id: Str) {
   claim if succeeds {
     staff.role >= Role.teacher.rank and (old db).pupils.row(id) is not none
   }

@@ -133,7 +133,7 @@ export mutation clear(staff: Staff, edit db: State, edit tx: Tx) {
   for done, id in ids {
     invariant every left: Text { db.pupils.row(left) is none or ids[done..].has(left) }
 
-    pupils.withdraw(edit db, edit tx, staff, id)
+    pupils.delete_pupil(edit db, edit tx, staff, id)
   }
 
   db.remove_draws()

@@ -24,7 +24,7 @@ fn wednesday_class() -> TestClient {
   ms_okafor
 }
 
-test "a pupil's page has their chance, and a note on each of five days" {
+test "a pupil's page has their chance, and an annotation on each of five days" {
   play(() => {
     ms_okafor = wednesday_class()
     ms_okafor.send(Server.register.set_closed(first_week, :friday, true))
@@ -162,7 +162,7 @@ test "pupils see the winner as it's drawn, and a correction doesn't change their
   })
 }
 
-test "after the draw, the squares' notes give no tickets that weren't in the hat" {
+test "after the draw, the squares' annotations give no tickets that weren't in the hat" {
   play(() => {
     ms_okafor = friday_class([("Ann", "PPPPP"), ("Bo", "AAAAA")])
     ms_okafor.send(drawing(ms_okafor))
@@ -189,7 +189,10 @@ fn last_count(texts: [Text]) -> Int? {
   sentence.words().list().filter_map(word => word.to_int()).last()
 }
 
-test "the notes end on the tickets that count, whatever the marks" (timing: Timing, marks: Marks) {
+test "the annotations end on the tickets that count, whatever the marks" (
+  timing: Timing,
+  marks: Marks,
+) {
   set_time_limit(5m)
   play(() => {
     ms_okafor = friday_class([("Ann", "PPPPP"), ("Bo", "PPAPP")])
@@ -202,13 +205,13 @@ test "the notes end on the tickets that count, whatever the marks" (timing: Timi
 
     pupil = as_pupil(ms_okafor, name)
     held = pupil.send(Server.pupil_week.mine(none)).standing.odds.map(odds => Int(odds.tickets))
-    notes = pupil.open_tab("/week").texts(css(".annotation"))
-    expect last_count(notes) is none or last_count(notes) == held
+    annotations = pupil.open_tab("/week").texts(css(".annotation"))
+    expect last_count(annotations) is none or last_count(annotations) == held
 
     // They're only left out if the marks no longer explain the tickets, or there are no marks.
-    expect (last_count(notes) is not none)
+    expect (last_count(annotations) is not none)
       == (held == weight.tickets(marks) and marks != weight.no_marks)
-    expect notes.any(note => note.contains("It counts once"))
+    expect annotations.any(it => it.contains("It counts once"))
       == (timing is :before_the_draw and marks.has(:unmarked))
   })
 }

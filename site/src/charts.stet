@@ -27,7 +27,7 @@ pub view ForecastChart(now: Odds, forecast: Forecast, week: Week, today: time.Da
       <Bar label="If you're excused" mark={:excused} odds={forecast.if_excused} longest={@longest}/>
       <Bar label="If you're absent" mark={:absent} odds={forecast.if_absent} longest={@longest}/>
     </div>
-    <p class="note">
+    <p class="small-print">
       "That's if nothing else changes. Your classmates' days move it a little too."
     </p>
   </section>
@@ -77,7 +77,7 @@ pub view HundredDraws(chance: Chance) {
         />
       }
     </svg>
-    <p class="note">
+    <p class="small-print">
       "Each dot is one draw. If this one were held 100 times, you'd expect "
       if @wins == 0 { "less than one win." } else { "about {@wins.with_noun("win", "wins")}." }
     </p>

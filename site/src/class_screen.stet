@@ -48,7 +48,7 @@ view ClassScreen() at "/class" in MemberLayout {
       if not @newcomers.is_empty() {
         <section>
           <h2>"Sign-in slips"</h2>
-          <p class="note">
+          <p class="small-print">
             "Each pupil chooses a password with the code on their slip. New slips replace any that haven't been used."
           </p>
           <button disabled={make_slips.running} on.click={make_slips(@newcomers)}>
@@ -80,7 +80,7 @@ view AddForm() {
           "Names, one on each line" <textarea name="names" rows="4" required></textarea>
         </label>
       </div>
-      <p class="note">
+      <p class="small-print">
         "If someone joins midweek, excuse the days before they came. Pupils added on a weekend start on Monday."
       </p>
       <button class="primary">"Add to the class"</button>
@@ -106,7 +106,7 @@ view SampleSection(status: sample.Status) {
   if status is :available {
     <section>
       <h2>"Just looking?"</h2>
-      <p class="note">
+      <p class="small-print">
         "Try it with 22 made-up pupils and a few weeks of marks. You can clear them afterward."
       </p>
       <button on.click={await Server.sample.load()}>"Load a sample class"</button>
@@ -114,7 +114,7 @@ view SampleSection(status: sample.Status) {
   } else if status is :loaded {
     <section>
       <h2>"These pupils are made up"</h2>
-      <p class="note">
+      <p class="small-print">
         "Take their "
         <a href="/register">"register"</a>
         ", draw a winner, or sign in with one of their slips. Clear them when you're ready to add your own."

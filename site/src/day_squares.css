@@ -4,7 +4,7 @@ li { display: grid; align-content: start; margin: 0 }
 .date span { color: var(--muted-foreground); font-size: 0.8rem; white-space: nowrap }
 .today .date span { padding: 0.1rem 0.35rem; background: var(--foreground); color: var(--background); font-weight: 600 }
 
-/* A leader line ties each note to its square. */
+/* A leader line ties each annotation to its square. */
 .annotation { position: relative; max-width: 11.5rem; padding-top: 1.6rem; font: 0.98rem / 1.35 var(--font-serif) }
 .annotation::before { content: ""; position: absolute; inset: 0 auto auto 0.6rem; height: 1.3rem; border-inline-start: 1px solid var(--foreground) }
 .present { color: var(--present) }

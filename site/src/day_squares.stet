@@ -1,4 +1,4 @@
-// A pupil's week as five large squares, each with a note on what it did to their tickets.
+// A pupil's week as five large squares, each annotated with what it did to their tickets.
 import time
 import ../../share/calendar
 import ../../share/calendar { Day, Week }

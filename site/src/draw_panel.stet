@@ -16,12 +16,12 @@ pub view DrawPanel(register: Register) {
     if register.outcome is some(outcome) {
       <h2>"{outcome.winner.name} won"</h2>
       <HatChart entries={outcome.entries} outcome={outcome}/>
-      <p class="note">{account_of(outcome)}</p>
+      <p class="small-print">{account_of(outcome)}</p>
       <a href={draw_address(register.sheet.week)}>"Show the class"</a>
     } else {
       <h2>"{words.ticket_count(hat.total(@entries))} in the hat"</h2>
       <HatChart entries={@entries} outcome={none}/>
-      <p class="note">
+      <p class="small-print">
         if @obstacle is some(obstacle) {
           "{obstacle.message()}"
         } else {
@@ -68,7 +68,7 @@ view HatChart(entries: List<Entry>, outcome: read Outcome?) {
           <i style.left="{words.share(2 * drawn.ticket + 1, 2 * @total)}%"></i>
         }
       </div>
-      <figcaption class="note">
+      <figcaption class="small-print">
         "Each block is one pupil's tickets, from A to Z"
         if outcome is none { "." } else { " by their names at the draw." }
       </figcaption>

@@ -18,7 +18,7 @@ view DrawScreen(week: time.Date) at "/register/draw/{week}" in MemberLayout {
     <DiscreetNotices/>
     <p class="kicker">"{@shown.class_name} · {words.week_title(@shown.sheet.week)}"</p>
     <Ceremony register={@shown}/>
-    <a class="note" href={WeeklyScreen.register.address(week)}>"Back to the register"</a>
+    <a class="small-print" href={WeeklyScreen.register.address(week)}>"Back to the register"</a>
   </div>
 }
 
@@ -34,6 +34,8 @@ view DiscreetNotices() {
     }
   }
 
+  // A Notices takes either errors and questions or, with `status`, status messages. Stet would show
+  // the other kind by itself, so it takes two to withhold them all.
   <Notices>
     view show(_notice) { <Withheld/> }
   </Notices>
@@ -99,7 +101,7 @@ view Ceremony(register: Register) {
       <p class="deck">{obstacle.message()}</p>
     } else {
       <button class="primary" disabled={draw.running} on.click={draw()}>"Draw the winner"</button>
-      <p class="note">"A week is drawn once, and the result is final."</p>
+      <p class="small-print">"A week is drawn once, and the result is final."</p>
       if not @refusal.is_empty() { <p class="alert warning" role="alert">{@refusal}</p> }
     }
   </div>

@@ -48,7 +48,7 @@ pub view ChangeDialog(listed: ListedNote, on.saved: List<Week>, on.close) {
     >
       <h2>"Change {listed.name}'s note"</h2>
       // This follows someone else's change, which a field that she has typed in doesn't.
-      <p class="note as-saved">
+      <p class="small-print as-saved">
         "Saved as {words.date_span(@note.first, @note.last)}"
         if @note.reason is some(reason) and not reason.is_blank() { ": {reason}" }
       </p>

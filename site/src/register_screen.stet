@@ -87,10 +87,10 @@ view RegisterWeek(register: Register, day: Day, on.choose: Day) {
         <section>
           <h2>"Reading the table"</h2>
           <Legend has_notes={true}/>
-          <p class="note">
+          <p class="small-print">
             "A note excuses each day in it that's blank or marked absent. The buttons still show the day's own mark, which counts again if the note is withdrawn."
           </p>
-          <p class="note">
+          <p class="small-print">
             "Tickets are 60 times the share of days that a pupil came, out of the days they could have come. Excused days aren't counted. Choose a name to see that pupil's own page."
           </p>
         </section>
@@ -145,9 +145,9 @@ view DayActions(sheet: Sheet, day: Day, has_come: Bool, can_draw: Bool) {
       <a class="button primary" href={register_place.draw_address(sheet.week)}>"Go to the draw"</a>
       <StillAbsent sheet={sheet}/>
     } else if @is_closed {
-      <p class="note">"This day doesn't count for anyone."</p>
+      <p class="small-print">"This day doesn't count for anyone."</p>
     } else if not has_come {
-      <p class="note">"You can excuse someone ahead of time."</p>
+      <p class="small-print">"You can excuse someone ahead of time."</p>
     } else if @blanks > 0 {
       <button class="primary" on.click={await Server.register.mark_rest_present(sheet.week, day)}>
         if @blanks == sheet.lines.size {
@@ -157,7 +157,7 @@ view DayActions(sheet: Sheet, day: Day, has_come: Bool, can_draw: Bool) {
         }
       </button>
     } else {
-      <p class="note">"Everyone is marked. Corrections are saved as you make them."</p>
+      <p class="small-print">"Everyone is marked. Corrections are saved as you make them."</p>
     }
     <button
       class="end"

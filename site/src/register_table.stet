@@ -65,7 +65,9 @@ pub view RegisterTable(register: Register, day: Day) {
     }
   </data_table.Table>
   if @rows.any(row => row.is_corrected()) {
-    <p class="note">"* Corrected since the draw. These are the tickets that were in the hat."</p>
+    <p class="small-print">
+      "* Corrected since the draw. These are the tickets that were in the hat."
+    </p>
   }
 }
 

@@ -35,6 +35,8 @@ pub view SettingsForm(settings: Settings) {
   var search = ""
   var draft = Draft.of(settings)
 
+  // A form that edits needs a key to say which record it's for. There's only one class, so any
+  // constant will do.
   <form
     class="short-form"
     edits={edit @draft}

@@ -22,7 +22,7 @@ view SettingsScreen() at "/class/settings" in MemberLayout {
     }
     <section>
       <h2>"Teachers and substitutes"</h2>
-      <p class="note">
+      <p class="small-print">
         "A substitute takes the register and draws. A teacher can also change the class list and remove any other adult, including you."
       </p>
       <ul class="list">

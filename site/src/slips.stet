@@ -12,7 +12,7 @@ pub view SlipSheet(slips: List<Slip>, on.close) {
     <header>
       <div>
         <h2>"Sign-in slips"</h2>
-        <p class="note">
+        <p class="small-print">
           "Print or copy these now, since they're shown only once. Each works for a week."
         </p>
       </div>

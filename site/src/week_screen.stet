@@ -71,7 +71,7 @@ view Story(shown: PupilWeek, screen: WeeklyScreen) {
             "You {if @standing.verdict is none { "hold" } else { "held" }} {odds.tickets} of {full_weight} tickets"
           </h2>
           <TicketGrid tickets={odds.tickets}/>
-          <p class="note">{working(@standing, odds)}</p>
+          <p class="small-print">{working(@standing, odds)}</p>
         </section>
         if odds.chance > 0 { <HundredDraws chance={odds.chance}/> }
       }
@@ -84,7 +84,7 @@ view FreshStart() {
   <section class="fresh-start">
     <h2>"Monday starts fresh"</h2>
     <Strip marks={weight.no_marks}/>
-    <p class="note">
+    <p class="small-print">
       "Whatever happened this week, everyone begins the next with five blank days and all {full_weight} tickets."
     </p>
   </section>
