@@ -1,8 +1,8 @@
 import test_tabs { css }
-import server/scenarios { stored_rows }
+import server/scenarios { stored_rows, wait }
 import ./helpers {
   class_of, close_week, drawing, first_week, friday_class, listed, remove_pupil, rename_pupil,
-  renaming, result_of, skip_days,
+  renaming, result_of, skip_days, teacher,
 }
 import ./main { play }
 import ./register
@@ -20,6 +20,29 @@ test "on any day, the sample has earlier winners and a week that's ready to draw
     expect register.forgotten_week == first_week - 1
     expect result_of(ms_okafor, week: first_week - 2) is not none
     ms_okafor.send(drawing(ms_okafor, week: first_week - 1))
+  })
+}
+
+test "README.md's example leads from signing in to the sample's winner" with test_tabs {
+  days = each(0, 4, 6)
+  play(() => {
+    skip_days(days)
+    tab = teacher().open_tab("/")
+    tab.type("Name of the class", "Room 12")
+    for label in [
+      "Set up my class",
+      "Load a sample class",
+      "Register",
+      "Open that week",
+      "Go to the draw",
+      "Draw the winner",
+    ] {
+      tab.click(label)
+    }
+
+    wait(10s)
+    winner = result_of(teacher(), week: first_week - 1)?.winner.name else panic("it wasn't drawn")
+    expect tab.is_visible("The winner is") and tab.texts(css(".ticket")) == [winner]
   })
 }
 
