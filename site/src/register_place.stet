@@ -10,9 +10,10 @@ import ../../share/calendar { Day, Week }
 
 // ## On the register
 
-// `day` is the one in the address, and `shown_week` and `today` are the server's answer. The
-// handlers change the address, which only its screen can do.
+// `week` and `day` are those in the address, and `shown_week` and `today` are the server's answer.
+// The handlers change the address, which only its screen can do.
 pub helper place(
+  week: time.Date?,
   day: time.Date?,
   shown_week: Week,
   today: time.Date,
@@ -34,7 +35,7 @@ pub helper place(
   task unpin_on_return {
     if day is not none and shown_week == calendar.week_of(today) {
       if @shown_day == @latest_day { on.set_day(none) }
-      on.clear_week()
+      if week is not none { on.clear_week() }
     }
   }
 
@@ -42,7 +43,7 @@ pub helper place(
     loop {
       was = today
       await until today != was
-      on.set_day(none)
+      if day is not none { on.set_day(none) }
     }
   }
 }

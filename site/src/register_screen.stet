@@ -22,6 +22,7 @@ view RegisterScreen(
 ) at "/register" in MemberLayout {
   live shown = await Server.register.of_week(@week.map(calendar.week_of))
   live place = register_place.place(
+    @week,
     @day,
     @shown.sheet.week,
     @shown.today,
